@@ -1,0 +1,33 @@
+// What an analyst commits to before an experiment begins. Each range is part of a type, so it's
+// checked once, where the value is read from a request or from the disk.
+import time
+
+pub const max_sample = 1_000_000
+
+pub type Name = Text where is_identifier(it)
+pub type Weight = Int where 1 <= it <= 1_000
+pub type SampleSize = Int where 1 <= it <= max_sample
+pub type Window = Duration where it > 0s
+pub type Grace = Duration where it >= 0s
+
+// The planned proportions of the two groups, such as 50 to 50 or 2 to 1.
+pub data Split { a: Weight, b: Weight }
+
+pub data Plan {
+  split: Split,
+  sample: SampleSize,  // The number of shoppers in both groups together.
+  window: Window,      // How long after exposure an order still counts.
+  grace: Grace,        // How long to wait for events that are still on their way.
+}
+
+// Writes the plan as the PLAN command takes it.
+pub fn Plan.settings(self) -> Text {
+  window = time.format_duration(@window)
+  grace = time.format_duration(@grace)
+  "split={@split.a}/{@split.b} sample={@sample} window={window} grace={grace}"
+}
+
+pub fn is_identifier(text: Str) -> Bool {
+  1 <= text.size <= 64
+    and text.bytes.all(c => c is 'a'..='z' | 'A'..='Z' | '0'..='9' | '-' | '_' | '.')
+}

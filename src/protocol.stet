@@ -1,0 +1,42 @@
+// Parses a line into a request. README.md lists the commands.
+import time
+import ./plan { Grace, Name, Plan, SampleSize, Split, Weight, Window }
+import ./rejection { Rejection }
+
+pub type Command = plan(Name, Plan)
+
+pub fn parse_command(line: [u8]) -> Command {
+  text = line.utf8() else fail Rejection.unknown_command
+  match text.words().list()[..] {
+    ["PLAN", name, split, sample, window, grace] => :plan(parse_name(name), Plan {
+      split: parse_split(split) else fail Rejection.bad_split,
+      sample: parse_sample(sample) else fail Rejection.bad_sample,
+      window: parse_window(window) else fail Rejection.bad_window,
+      grace: parse_grace(grace) else fail Rejection.bad_grace,
+    })
+    ["PLAN", ..] => fail Rejection.bad_arguments
+    else => fail Rejection.unknown_command
+  }
+}
+
+fn parse_name(word: Str) -> Name { Name.of(word) else fail Rejection.bad_name }
+
+fn parse_split(word: Str) -> Split? {
+  (a, b) = (try word.strip_prefix("split=")).cut('/')
+  Split { a: try parse_weight(a), b: try parse_weight(try b) }
+}
+
+fn parse_weight(text: Str) -> Weight? { Weight.of(try text.parse_digits(10)) }
+
+fn parse_sample(word: Str) -> SampleSize? {
+  digits = try word.strip_prefix("sample=")
+  SampleSize.of(try digits.parse_digits(10))
+}
+
+fn parse_window(word: Str) -> Window? {
+  Window.of(try time.parse_duration(try word.strip_prefix("window=")))
+}
+
+fn parse_grace(word: Str) -> Grace? {
+  Grace.of(try time.parse_duration(try word.strip_prefix("grace=")))
+}

@@ -4,10 +4,15 @@ import server/scenarios { checkpoint, power_loss, send_sigterm, start, write_byt
 
 with scenarios
 
+const analyst_token = "analyst-0123456789abcdef"
 const plan_line = "PLAN pickup split=50/50 sample=200 window=1h grace=10m"
 
 fn with_server(scenario: fn()) {
-  scenarios.run(main, settings: ["--listen", "127.0.0.1:8090"], scenario)
+  scenarios.run(
+    main,
+    settings: ["--listen", "127.0.0.1:8090", "ANALYST_TOKENS=ana:{analyst_token}"],
+    scenario,
+  )
 }
 
 // Sends a request on the named connection, which stays open. Returns the reply, which is empty if
@@ -16,14 +21,20 @@ fn send(connection: Str, request: Str) -> Text {
   write_bytes(connection, "{request}\n", 10s).bytes().utf8_lossy().trim_end()
 }
 
+fn sign_in_analyst(connection: Str = "analyst") {
+  expect send(connection, "AUTH {analyst_token}") == "OK analyst"
+}
+
 // ## Plans
 
 test "a plan can be repeated but not changed, even after a power failure" {
   with_server(() => {
+    sign_in_analyst("before")
     expect send("before", plan_line) == "OK"
 
     power_loss()
     start([])
+    sign_in_analyst("after")
     expect send("after", plan_line.replace("200", "100")) == "ERR plan_is_fixed"
     expect send("after", plan_line) == "OK"
   })
@@ -31,6 +42,7 @@ test "a plan can be repeated but not changed, even after a power failure" {
 
 test "when two analysts plan the same experiment at once, only one plan is taken" {
   with_server(() => {
+    for sample in ["300", "400"] { sign_in_analyst(sample) }
     replies = simulate(only: [], () => {
       tasks.map(["300", "400"], sample => send(sample, plan_line.replace("200", sample)))
     })
@@ -41,8 +53,25 @@ test "when two analysts plan the same experiment at once, only one plan is taken
 
 // ## Connections
 
+test "a client that doesn't sign in is disconnected, and its later lines aren't run" {
+  (first_line, refusal) = each(
+    (plan_line, "ERR sign_in_first\n"),
+    ("AUTH wrong-0123456789abcdef", "ERR bad_token\n"),
+    ("AUTH ", "ERR bad_token\n"),
+  )
+  with_server(() => {
+    reply = write_bytes("stranger", "{first_line}\nAUTH {analyst_token}\n{plan_line}\n", 1s)
+    expect reply.bytes() == refusal
+    expect reply.is_closed()
+
+    sign_in_analyst()
+    expect send("analyst", plan_line.replace("200", "100")) == "OK"
+  })
+}
+
 test "a line that's too long closes the connection" {
   with_server(() => {
+    sign_in_analyst()
     reply = write_bytes("analyst", "{"x".repeat(1_025)}\n{plan_line}\n", 1s)
     expect reply.bytes() == "ERR too_long\n"
     expect reply.is_closed()
@@ -51,7 +80,7 @@ test "a line that's too long closes the connection" {
 
 test "a shutdown doesn't wait for an idle client" {
   with_server(() => {
-    expect send("analyst", plan_line) == "OK"
+    sign_in_analyst()
     since = checkpoint()
     send_sigterm()
     expect since.exit_codes() == [0]

@@ -5,6 +5,12 @@ import ./rejection { Rejection }
 
 pub type Command = plan(Name, Plan)
 
+// Returns the token.
+pub fn parse_sign_in(line: [u8]) -> Str {
+  text = line.utf8() else fail Rejection.sign_in_first
+  text.strip_prefix("AUTH ") else fail Rejection.sign_in_first
+}
+
 pub fn parse_command(line: [u8]) -> Command {
   text = line.utf8() else fail Rejection.unknown_command
   match text.words().list()[..] {

@@ -3,6 +3,7 @@ import error
 import net
 import server/listener
 import server/rules
+import ./access { Access }
 import ./protocol
 import ./rejection { Rejection }
 import ./state { database }
@@ -15,7 +16,22 @@ pub const options: listener.Options = listener.Options {
   shutdown_timeout: 4s,
 }
 
-pub fn handle_connection(edit connection: listener.Connection) {
+pub fn handle_connection(edit connection: listener.Connection, access: Access) {
+  connection.mark_idle()
+  line = connection.read_line(max_line_size)
+
+  // The client may be speaking another protocol or guessing at tokens, so it gets only one try.
+  role = access.sign_in(connection.socket, protocol.parse_sign_in(line)) catch reason {
+    return connection.send("{reason.reply()}\n")
+  }
+
+  connection.send("OK {role.name}\n")
+  match role {
+    :analyst => serve_analyst(edit connection)
+  }
+}
+
+fn serve_analyst(edit connection: listener.Connection) {
   loop {
     connection.mark_idle()  // A shutdown doesn't wait for a connection that is between requests.
     line = connection.read_line(max_line_size)
@@ -39,10 +55,9 @@ fn run_command(line: [u8]) -> Text {
   }
 }
 
-// The change may or may not have been saved, but every request is safe to send again.
 fn reply_to_failed_save(failure: error.Error) -> Text {
   Log.line("can't save a change: {failure}")
-  "ERR try_again"
+  Rejection.try_again.reply()
 }
 
 // The listener calls this when a connection ends, unless handle_connection returned normally.

@@ -3,6 +3,8 @@
 set -e
 trap 'kill "$pid" 2> /dev/null || true' EXIT
 
+export ANALYST_TOKENS=ana:analyst-0123456789abcdef
+
 # Opens a connection as file descriptor 3.
 connect() { exec 3<> "/dev/tcp/127.0.0.1/$PORT"; }
 
@@ -22,14 +24,19 @@ expect_reply() {
   [ "$reply" = "$2" ] || { echo "$1 gave $reply"; exit 1; }
 }
 
+sign_in_as() {
+  connect
+  expect_reply "AUTH $1-0123456789abcdef" "OK $1"
+}
+
 start_server
-connect
+sign_in_as analyst
 expect_reply 'PLAN pickup split=50/50 sample=40 window=1h grace=0s' OK
 
 kill -9 "$pid"
 wait "$pid" 2> /dev/null || true
 start_server
-connect
+sign_in_as analyst
 expect_reply 'PLAN pickup split=50/50 sample=20 window=1h grace=0s' 'ERR plan_is_fixed'
 
 kill "$pid"

@@ -4,6 +4,11 @@ import time
 
 pub const max_sample = 1_000_000
 
+pub table Design | letter: Str {
+  a              | "A"
+  b              | "B"
+}
+
 pub type Name = Text where is_identifier(it)
 pub type Weight = Int where 1 <= it <= 1_000
 pub type SampleSize = Int where 1 <= it <= max_sample

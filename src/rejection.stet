@@ -9,8 +9,9 @@ pub type Rejection =
   | bad_sample
   | bad_window
   | bad_grace
-  | plan_is_fixed  // The experiment already has a different plan.
-  | full           // A quota has been reached.
-  | try_again      // The request may or may not have been carried out, and is safe to repeat.
+  | plan_is_fixed    // The experiment already has a different plan.
+  | too_many_orders  // The shopper has reached their quota.
+  | full             // Another quota has been reached.
+  | try_again        // The request may or may not have been carried out, and is safe to repeat.
 
 pub fn Rejection.reply(self) -> Text { "ERR {@name}" }

@@ -1,0 +1,104 @@
+// Joins one shopper's exposures with their orders. The events come from different servers, so they
+// may arrive in any order, and more than once.
+import server/store
+import ./plan { Design, Plan }
+import ./rejection { Rejection }
+
+pub const max_orders = 1_000
+
+// A shopper's earliest exposure. `at` is by the shop's clock, and `arrived` is by ours.
+pub data FirstExposure { design: Design, at: Moment, arrived: Moment }
+
+pub type Exposure = unexposed | saw_one(FirstExposure) | saw_both
+
+pub type Shopper {
+  pub readonly exposure: Exposure = :unexposed,
+
+  // Orders that don't count are kept too, since an earlier exposure may still arrive.
+  pub readonly orders: List<Moment> = [],
+}
+
+pub Shopper is store.Row
+
+pub fn Shopper.new() -> Shopper { Shopper {} }
+
+pub fn Shopper.record_exposure(edit self, seen: FirstExposure) {
+  claim @orders == old @orders
+  claim if old @exposure is :unexposed { @exposure == :saw_one(seen) }
+
+  // Seeing the other design excludes a shopper, and nothing brings them back.
+  claim if old @exposure is :saw_one(first) and first.design != seen.design {
+    @exposure is :saw_both
+  }
+
+  claim if old @exposure is :saw_both { @exposure is :saw_both }
+
+  // Seeing the same design again doesn't give a shopper a longer window.
+  claim if old @exposure is :saw_one(first) and first.design == seen.design {
+    @exposure is :saw_one(kept)
+      and kept.design == first.design
+      and kept.at == min(first.at, seen.at)
+  }
+
+  match @exposure {
+    :unexposed => @exposure = :saw_one(seen)
+    :saw_one(first) if first.design != seen.design => @exposure = :saw_both
+    :saw_one(first) => if seen.at < first.at { @exposure = :saw_one(seen) }
+    :saw_both => {}
+  }
+}
+
+pub fn Shopper.record_order(edit self, at: Moment) {
+  claim @exposure == old @exposure
+  claim succeeds == ((old @orders).has(at) or old @orders.size < max_orders)
+  claim @orders == if fails or (old @orders).has(at) { old @orders } else { old @orders + [at] }
+
+  if @orders.has(at) { return }
+  if @orders.size >= max_orders { fail Rejection.too_many_orders }
+  @orders.push(at)
+}
+
+// A shopper who saw just one design.
+pub data Member {
+  design: Design,
+  exposed_at: Moment,
+  has_converted: Bool,
+  is_settled: Bool,  // Any order that could convert them should have arrived by now.
+}
+
+pub type Standing = unexposed | excluded | member(Member)
+
+pub fn Shopper.standing(self, plan: Plan, now: Moment) -> Standing {
+  claim (result is :excluded) == (@exposure is :saw_both)
+  claim (result is :unexposed) == (@exposure is :unexposed)
+  claim if @exposure is :saw_one(first) and result is :member(member) {
+    member.design == first.design and member.exposed_at == first.at
+  }
+
+  // A shopper converts exactly when they have an order in their window.
+  claim if result is :member(member) {
+    member.has_converted == any order in @orders {
+      member.exposed_at <= order and order - member.exposed_at <= plan.window
+    }
+  }
+
+  // Nobody is settled while an order placed now would still count.
+  claim if result is :member(member) and member.is_settled { now - member.exposed_at > plan.window }
+
+  match @exposure {
+    :unexposed => :unexposed
+    :saw_both => :excluded
+    :saw_one(first) => :member(Member {
+      design: first.design,
+      exposed_at: first.at,
+      has_converted: @orders.any(order => 0s <= order - first.at <= plan.window),
+      is_settled: first.is_settled(plan, now),
+    })
+  }
+}
+
+// An exposure that arrives late is part of a backlog, and the shopper's order may be behind it. So
+// the grace period runs from its arrival, as well as from the end of the window.
+fn FirstExposure.is_settled(self, plan: Plan, now: Moment) -> Bool {
+  now - @at > plan.window + plan.grace and now - @arrived >= plan.grace
+}

@@ -4,18 +4,31 @@ import server/auth_throttle
 import server/config
 import ./rejection { Rejection }
 
-pub type Role = analyst
+// A shop's server only sends events, and an analyst only plans experiments and reads results.
+pub type Role = shop | analyst
 
-pub type Access { analysts: config.Tokens }
+pub type Access { shops: config.Tokens, analysts: config.Tokens }
 
 pub fn from_env() -> Access {
-  Access { analysts: config.tokens_from_env("ANALYST_TOKENS") }
+  shops = config.tokens_from_env("SHOP_TOKENS")
+  analysts = config.tokens_from_env("ANALYST_TOKENS")
+  if shops.overlaps(analysts) {
+    fail config.exit_error(2, "SHOP_TOKENS and ANALYST_TOKENS can't share a token")
+  }
+
+  Access { shops, analysts }
 }
 
 pub fn Access.sign_in(self, socket: net.Conn, token: Str) -> Role {
-  match auth_throttle.verify_token_text(socket, token, @analysts) {
-    :valid(_) => :analyst
-    :invalid => fail Rejection.bad_token
+  if is_among(@shops, socket, token) { return :shop }
+  if is_among(@analysts, socket, token) { return :analyst }
+  fail Rejection.bad_token
+}
+
+fn is_among(tokens: config.Tokens, socket: net.Conn, token: Str) -> Bool {
+  match auth_throttle.verify_token_text(socket, token, tokens) {
+    :valid(_) => true
+    :invalid => false
     :try_later => fail Rejection.try_again
   }
 }

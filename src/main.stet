@@ -1,7 +1,7 @@
-// ANALYST_TOKENS=name:token,… scorekeeper --listen HOST:PORT [--data DIR]
+// scorekeeper --listen HOST:PORT [--data DIR]
 //
 // Collects exposure and purchase events, and compares two checkout designs. README.md describes the
-// protocol.
+// protocol. SHOP_TOKENS and ANALYST_TOKENS each hold name:token pairs, separated by commas.
 import cli
 import net
 import system

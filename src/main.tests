@@ -4,13 +4,19 @@ import server/scenarios { checkpoint, power_loss, send_sigterm, start, write_byt
 
 with scenarios
 
+const shop_token = "shop-0123456789abcdef"
 const analyst_token = "analyst-0123456789abcdef"
 const plan_line = "PLAN pickup split=50/50 sample=200 window=1h grace=10m"
 
 fn with_server(scenario: fn()) {
   scenarios.run(
     main,
-    settings: ["--listen", "127.0.0.1:8090", "ANALYST_TOKENS=ana:{analyst_token}"],
+    settings: [
+      "--listen",
+      "127.0.0.1:8090",
+      "SHOP_TOKENS=norte:{shop_token}",
+      "ANALYST_TOKENS=ana:{analyst_token}",
+    ],
     scenario,
   )
 }
@@ -24,6 +30,26 @@ fn send(connection: Str, request: Str) -> Text {
 fn sign_in_analyst(connection: Str = "analyst") {
   expect send(connection, "AUTH {analyst_token}") == "OK analyst"
 }
+
+fn sign_in_shop(connection: Str = "shop") {
+  expect send(connection, "AUTH {shop_token}") == "OK shop"
+}
+
+// Runs `scenario` once the pickup experiment is planned, with "shop" and "analyst" signed in.
+fn with_experiment(scenario: fn()) {
+  with_server(() => {
+    sign_in_shop()
+    sign_in_analyst()
+    expect send("analyst", plan_line) == "OK"
+    scenario()
+  })
+}
+
+fn exposure(shopper: Str, design: Str, at: Moment) -> Text {
+  "EXPOSURE pickup {shopper} {design} {at}"
+}
+
+fn order(shopper: Str, at: Moment) -> Text { "ORDER pickup {shopper} {at}" }
 
 // ## Plans
 
@@ -51,7 +77,40 @@ test "when two analysts plan the same experiment at once, only one plan is taken
   })
 }
 
+// ## Events
+
+test "each event gets its own reply, in order, and a bad one doesn't stop the stream" {
+  with_experiment(() => {
+    now = Clock.now()
+    events = [
+      exposure("s-1", "A", now),
+      exposure("s-2", "C", now),
+      order("s-1", now + 1h),
+      "ORDER delivery s-1 {now}",
+      order("s-1", now),
+    ]
+    expect send("shop", events.join("\n"))
+      == "OK\nERR bad_design\nERR future_time\nERR no_such_experiment\nOK"
+  })
+}
+
 // ## Connections
+
+test "a shop can't plan an experiment, and an analyst can't send events" {
+  with_experiment(() => {
+    expect send("shop", plan_line) == "ERR unknown_command"
+    expect send("analyst", order("s-1", Clock.now())) == "ERR unknown_command"
+  })
+}
+
+test "the server won't start if one token has both roles" {
+  with_server(() => {
+    send_sigterm()
+    since = checkpoint()
+    start(["SHOP_TOKENS=norte:{analyst_token}"])
+    expect since.exit_codes() == [2]
+  })
+}
 
 test "a client that doesn't sign in is disconnected, and its later lines aren't run" {
   (first_line, refusal) = each(

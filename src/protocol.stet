@@ -1,6 +1,7 @@
 // Parses a line into a request. README.md lists the commands.
 import time
-import ./plan { Grace, Name, Plan, SampleSize, Split, Weight, Window }
+import ./event { Action, Event, ShopperId }
+import ./plan { Design, Grace, Name, Plan, SampleSize, Split, Weight, Window }
 import ./rejection { Rejection }
 
 pub type Command = plan(Name, Plan)
@@ -23,6 +24,30 @@ pub fn parse_command(line: [u8]) -> Command {
     ["PLAN", ..] => fail Rejection.bad_arguments
     else => fail Rejection.unknown_command
   }
+}
+
+pub fn parse_event(line: [u8]) -> Event {
+  text = line.utf8() else fail Rejection.unknown_command
+  match text.words().list()[..] {
+    ["EXPOSURE", name, shopper, design, at] =>
+      event_of(name, shopper, :saw(parse_design(design)), at)
+    ["ORDER", name, shopper, at] => event_of(name, shopper, :ordered, at)
+    ["EXPOSURE" | "ORDER", ..] => fail Rejection.bad_arguments
+    else => fail Rejection.unknown_command
+  }
+}
+
+fn event_of(name: Str, shopper: Str, action: Action, at: Str) -> Event {
+  Event {
+    experiment: parse_name(name),
+    shopper: ShopperId.of(shopper) else fail Rejection.bad_shopper,
+    action,
+    at: time.parse(at) else fail Rejection.bad_time,
+  }
+}
+
+fn parse_design(word: Str) -> Design {
+  Design.all.first_where(design => design.letter == word) else fail Rejection.bad_design
 }
 
 fn parse_name(word: Str) -> Name { Name.of(word) else fail Rejection.bad_name }

@@ -2,13 +2,18 @@
 pub type Rejection =
   | sign_in_first
   | bad_token
-  | unknown_command
-  | bad_arguments  // There are too many or too few.
+  | unknown_command  // There's no such command for this role.
+  | bad_arguments    // There are too many or too few.
   | bad_name
   | bad_split
   | bad_sample
   | bad_window
   | bad_grace
+  | bad_shopper
+  | bad_design
+  | bad_time
+  | future_time  // The event's time is too far ahead of our clock.
+  | no_such_experiment
   | plan_is_fixed    // The experiment already has a different plan.
   | too_many_orders  // The shopper has reached their quota.
   | full             // Another quota has been reached.

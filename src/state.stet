@@ -1,14 +1,23 @@
 // The stored data, and the rules that every change to it has to follow.
 import server/saved_state
 import server/store
+import ./event { Event, ShopperId }
 import ./plan { Name, Plan }
 import ./rejection { Rejection }
+import ./shopper { FirstExposure, Shopper }
 
 const max_experiments = 1_000
+const max_shoppers_per_experiment = 3 * plan.max_sample
+
+// How far a shop's clock may run ahead of ours.
+const max_clock_skew = 5m
 
 pub data Experiment { plan: Plan }
 
-pub type State { experiments: store.Table<Name, Experiment> = store.Table() }
+pub type State {
+  experiments: store.Table<Name, Experiment> = store.Table(),
+  shoppers: store.Table<(Name, ShopperId), Shopper> = store.Table(),
+}
 
 pub State is store.Tables
 
@@ -22,6 +31,12 @@ pub State is saved_state.Stored {
       (_, was, now) => was is none or now?.plan == was?.plan,
     )
     tx.guard_rule("a plan is never changed or removed", plans_are_fixed)
+
+    exclusions_last = after.shoppers.all_changes(
+      before.shoppers,
+      (_, was, now) => was?.exposure != some(:saw_both) or now?.exposure == some(:saw_both),
+    )
+    tx.guard_rule("a shopper who saw both designs stays excluded", exclusions_last)
   }
 }
 
@@ -34,4 +49,28 @@ pub fn State.add_experiment(edit self, name: Name, plan: Plan) {
 
   if @experiments.size() >= max_experiments { fail Rejection.full }
   @experiments.insert(name, Experiment { plan })
+}
+
+pub fn State.experiment(self, name: Name) -> Experiment {
+  @experiments.get(name) else fail Rejection.no_such_experiment
+}
+
+// An event that's refused changes nothing, and neither does one that was already recorded.
+pub fn State.record(edit self, event: Event, now: Moment) {
+  _ = @experiment(event.experiment)
+  if event.at - now > max_clock_skew { fail Rejection.future_time }
+
+  key = (event.experiment, event.shopper)
+  var shopper = @shoppers.get(key) else @new_shopper(event.experiment)
+  match event.action {
+    :saw(design) => shopper.record_exposure(FirstExposure { design, at: event.at, arrived: now })
+    :ordered => shopper.record_order(event.at)
+  }
+
+  @shoppers.put(key, shopper)
+}
+
+fn State.new_shopper(self, name: Name) -> Shopper {
+  if @shoppers.count_under(name) >= max_shoppers_per_experiment { fail Rejection.full }
+  Shopper()
 }

@@ -1,11 +1,17 @@
+import ./event { Action }
 import ./plan { Split }
 
+const noon = Moment.from_seconds(1_800_014_400)
 const even_plan = Plan { split: Split { a: 1, b: 1 }, sample: 100, window: 1h, grace: 0s }
 
 fn with_pickup() -> State {
   var state = State {}
   state.add_experiment("pickup", even_plan)
   state
+}
+
+fn event_at(at: Moment, action: Action, shopper: ShopperId = "s-1") -> Event {
+  Event { experiment: "pickup", shopper, action, at }
 }
 
 // Returns whether `State.rules` allows this edit.
@@ -30,4 +36,20 @@ test "an experiment past the quota is refused" {
   for i in 0..max_experiments { state.add_experiment("trial-{i}", even_plan) }
   expect state.add_experiment("one-more", even_plan) fails :full
   state.add_experiment("trial-0", even_plan)
+}
+
+test "the store refuses to bring back an excluded shopper" {
+  var before = with_pickup()
+  for design in plan.Design.all { before.record(event_at(noon, :saw(design)), noon) }
+  expect is_allowed(before, state => state.record(event_at(noon, :ordered), noon))
+  expect not is_allowed(before, state => state.shoppers.put(("pickup", "s-1"), Shopper()))
+  expect not is_allowed(before, state => state.shoppers.remove(("pickup", "s-1")))
+}
+
+test "an event may be up to five minutes ahead of our clock" {
+  var state = with_pickup()
+  expect state.record(event_at(noon + 5m + 1us, :ordered), noon) fails :future_time
+  expect state.shoppers.size() == 0
+  state.record(event_at(noon + 5m, :ordered), noon)
+  expect state.shoppers.size() == 1
 }

@@ -6,7 +6,7 @@ import server/rules
 import ./access { Access }
 import ./protocol
 import ./rejection { Rejection }
-import ./state { database }
+import ./state { database, State }
 
 const max_line_size = 1_024
 
@@ -27,8 +27,29 @@ pub fn handle_connection(edit connection: listener.Connection, access: Access) {
 
   connection.send("OK {role.name}\n")
   match role {
+    :shop => serve_shop(edit connection)
     :analyst => serve_analyst(edit connection)
   }
+}
+
+fn serve_shop(edit connection: listener.Connection) {
+  loop {
+    connection.mark_idle()
+    line = connection.read_line(max_line_size)
+    reply = database.change(
+      rules.no_caller(),
+      (state, tx) => record(edit state, line, tx.now),
+    ) catch e {
+      reply_to_failed_save(e)
+    }
+
+    connection.send("{reply}\n")
+  }
+}
+
+fn record(edit state: State, line: [u8], now: Moment) -> Text {
+  state.record(protocol.parse_event(line), now) catch reason { return reason.reply() }
+  "OK"
 }
 
 fn serve_analyst(edit connection: listener.Connection) {

@@ -3,6 +3,7 @@
 set -e
 trap 'kill "$pid" 2> /dev/null || true' EXIT
 
+export SHOP_TOKENS=norte:shop-0123456789abcdef
 export ANALYST_TOKENS=ana:analyst-0123456789abcdef
 
 # Opens a connection as file descriptor 3.
@@ -32,6 +33,8 @@ sign_in_as() {
 start_server
 sign_in_as analyst
 expect_reply 'PLAN pickup split=50/50 sample=40 window=1h grace=0s' OK
+sign_in_as shop
+expect_reply 'EXPOSURE pickup s-1 A 2020-01-07T12:00:00-06:00' OK
 
 kill -9 "$pid"
 wait "$pid" 2> /dev/null || true

@@ -51,6 +51,13 @@ fn exposure(shopper: Str, design: Str, at: Moment) -> Text {
 
 fn order(shopper: Str, at: Moment) -> Text { "ORDER pickup {shopper} {at}" }
 
+// Returns the rest of each line of the experiment's result that begins with this word.
+fn result_lines(word: Str, connection: Str = "analyst") -> List<Text> {
+  send(connection, "RESULT pickup")
+    .lines()
+    .filter_map(line => line.strip_prefix("{word} ").map(rest => Text(rest)))
+}
+
 // ## Plans
 
 test "a plan can be repeated but not changed, even after a power failure" {
@@ -94,11 +101,65 @@ test "each event gets its own reply, in order, and a bad one doesn't stop the st
   })
 }
 
+test "shops that report on the same shoppers at once don't overwrite each other" {
+  with_experiment(() => {
+    now = Clock.now()
+    streams: [(Str, List<Text>)] = [
+      ("norte", [exposure("s-1", "A", now), exposure("s-2", "A", now), order("s-2", now)]),
+      ("sur", [exposure("s-1", "B", now), order("s-2", now + 1s)]),
+    ]
+    for (shop, _) in streams { sign_in_shop(shop) }
+    _ = simulate(
+      only: [],
+      () => tasks.map(streams, ((shop, events)) => send(shop, events.join("\n"))),
+    )
+
+    expect result_lines("shoppers") == ["A=1 B=0"]
+    expect result_lines("converted") == ["1"]
+    expect result_lines("excluded_saw_both") == ["1"]
+  })
+}
+
+// This runs many times, each with a different fault inside `simulate`: a crash, a power loss, a
+// full disk or a failed sync.
+test "whatever fails, a confirmed event is kept, and sending it again counts it once" {
+  with_experiment(() => {
+    now = Clock.now()
+    events = "{exposure("s-1", "A", now)}\n{order("s-1", now)}"
+    replies = simulate(() => send("shop", events))
+
+    sign_in_analyst("reader")
+    if replies.starts_with("OK") { expect result_lines("shoppers", "reader") == ["A=1 B=0"] }
+    if replies == "OK\nOK" { expect result_lines("converted", "reader") == ["1"] }
+
+    sign_in_shop("retry")
+    expect send("retry", events) == "OK\nOK"
+    power_loss()
+    start([])
+    sign_in_analyst("last")
+    expect result_lines("shoppers", "last") == ["A=1 B=0"]
+    expect result_lines("converted", "last") == ["1"]
+  })
+}
+
+// ## Results
+
+test "a result counts only its own experiment's shoppers" {
+  with_experiment(() => {
+    expect send("analyst", plan_line.replace("pickup", "pickup-2")) == "OK"
+    expect send("shop", "EXPOSURE pickup-2 s-1 B {Clock.now()}") == "OK"
+    expect send("shop", exposure("s-1", "A", Clock.now())) == "OK"
+    expect result_lines("shoppers") == ["A=1 B=0"]
+    expect send("analyst", "RESULT pick") == "ERR no_such_experiment"
+  })
+}
+
 // ## Connections
 
-test "a shop can't plan an experiment, and an analyst can't send events" {
+test "a shop can't plan or read an experiment, and an analyst can't send events" {
   with_experiment(() => {
     expect send("shop", plan_line) == "ERR unknown_command"
+    expect send("shop", "RESULT pickup") == "ERR unknown_command"
     expect send("analyst", order("s-1", Clock.now())) == "ERR unknown_command"
   })
 }

@@ -4,7 +4,7 @@ import ./event { Action, Event, ShopperId }
 import ./plan { Design, Grace, Name, Plan, SampleSize, Split, Weight, Window }
 import ./rejection { Rejection }
 
-pub type Command = plan(Name, Plan)
+pub type Command = plan(Name, Plan) | result(Name)
 
 // Returns the token.
 pub fn parse_sign_in(line: [u8]) -> Str {
@@ -21,7 +21,8 @@ pub fn parse_command(line: [u8]) -> Command {
       window: parse_window(window) else fail Rejection.bad_window,
       grace: parse_grace(grace) else fail Rejection.bad_grace,
     })
-    ["PLAN", ..] => fail Rejection.bad_arguments
+    ["RESULT", name] => :result(parse_name(name))
+    ["PLAN" | "RESULT", ..] => fail Rejection.bad_arguments
     else => fail Rejection.unknown_command
   }
 }

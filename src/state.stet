@@ -5,6 +5,7 @@ import ./event { Event, ShopperId }
 import ./plan { Name, Plan }
 import ./rejection { Rejection }
 import ./shopper { FirstExposure, Shopper }
+import ./tally { Tally }
 
 const max_experiments = 1_000
 const max_shoppers_per_experiment = 3 * plan.max_sample
@@ -73,4 +74,11 @@ pub fn State.record(edit self, event: Event, now: Moment) {
 fn State.new_shopper(self, name: Name) -> Shopper {
   if @shoppers.count_under(name) >= max_shoppers_per_experiment { fail Rejection.full }
   Shopper()
+}
+
+// This visits each of the experiment's shoppers.
+pub fn State.tally(self, name: Name, now: Moment) -> Tally {
+  experiment = @experiment(name)
+  standings = @shoppers.all().under(name).map(row => row.value().standing(experiment.plan, now))
+  tally.tally(standings, experiment.plan.sample)
 }

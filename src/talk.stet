@@ -1,11 +1,15 @@
-// Handles one connection. A write gets its reply only once it's safely on disk.
+// Handles one connection. A write gets its reply only once it's safely on disk, and a read sees
+// only what's on disk.
+import cores
 import error
 import net
 import server/listener
 import server/rules
 import ./access { Access }
+import ./plan { Name }
 import ./protocol
 import ./rejection { Rejection }
+import ./report
 import ./state { database, State }
 
 const max_line_size = 1_024
@@ -73,7 +77,16 @@ fn run_command(line: [u8]) -> Text {
       database.change(rules.no_caller(), (state, _) => state.add_experiment(name, plan))
       "OK"
     }
+    :result(name) => result_of(name)
   }
+}
+
+// A large experiment takes a while to count, so events go on being served meanwhile.
+fn result_of(name: Name) -> Text {
+  state = database.state()
+  now = Clock.now()
+  counts = cores.compute(() => state.tally(name, now)) else fail Rejection.try_again
+  report.reply(state.experiment(name).plan, counts)
 }
 
 fn reply_to_failed_save(failure: error.Error) -> Text {

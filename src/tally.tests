@@ -1,0 +1,34 @@
+fn member(
+  design: Design,
+  second: Int,
+  has_converted: Bool = false,
+  is_settled: Bool = true,
+) -> Standing {
+  :member(Member { design, exposed_at: Moment.from_seconds(second), has_converted, is_settled })
+}
+
+test "an experiment with no shoppers has an empty tally" { expect tally([], 10) == Tally {} }
+
+test "the sample is the shoppers who were exposed first, and the excluded take no place in it" {
+  standings = [
+    member(:a, 40, has_converted: true, is_settled: false),
+    member(:b, 30, is_settled: false),
+    Standing.excluded,
+    member(:a, 10, has_converted: true),
+    Standing.unexposed,
+    member(:b, 20),
+  ]
+  expect tally(standings, 3) == Tally {
+    a: Group { shoppers: 1, converted: 1 },
+    b: Group { shoppers: 2, converted: 0 },
+    waiting: 1,
+    after_sample: 1,
+    excluded: 1,
+    unexposed: 1,
+  }
+}
+
+test "shoppers who tie for the last place are all in the sample" {
+  counts = tally([member(:a, 10), member(:a, 20), member(:b, 20), member(:b, 21)], 2)
+  expect counts.a.shoppers == 2 and counts.b.shoppers == 1 and counts.after_sample == 1
+}

@@ -1,6 +1,6 @@
 // These tests run the real main on a simulated network, disk and clock.
 import tasks
-import server/scenarios { checkpoint, power_loss, send_sigterm, start, write_bytes }
+import server/scenarios { checkpoint, power_loss, send_sigterm, start, wait, write_bytes }
 
 with scenarios
 
@@ -56,6 +56,30 @@ fn result_lines(word: Str, connection: Str = "analyst") -> List<Text> {
   send(connection, "RESULT pickup")
     .lines()
     .filter_map(line => line.strip_prefix("{word} ").map(rest => Text(rest)))
+}
+
+// Exposes a group of shoppers to a design now, and has the first `orders` of them order.
+fn send_group(design: Str, shoppers: Size, orders: Size) {
+  now = Clock.now()
+  events = List.filled_by(shoppers, i => exposure("{design}-{i}", design, now))
+    + List.filled_by(orders, i => order("{design}-{i}", now))
+  confirmations = "OK\n".repeat(events.size)
+  reply = scenarios.write_bytes_until(
+    "shop",
+    "{events.join("\n")}\n",
+    10s,
+    arrived => arrived.bytes().size >= confirmations.size,
+  )
+  expect reply.bytes() == confirmations
+}
+
+// Waits until the shoppers who were just exposed have settled, and then signs in again, since idle
+// connections are closed meanwhile.
+fn wait_until_settled() {
+  wait(71m, jumps: 5)
+  for connection in ["shop", "analyst"] { scenarios.close(connection) }
+  sign_in_shop()
+  sign_in_analyst()
 }
 
 // ## Plans
@@ -143,6 +167,27 @@ test "whatever fails, a confirmed event is kept, and sending it again counts it 
 }
 
 // ## Results
+
+test "an analyst is told each reason that the result can't be trusted" {
+  with_experiment(() => {
+    send_group("A", 130, 0)
+    send_group("B", 69, 0)
+    unbalanced = "unbalanced: groups of 130 and 69 don't fit the planned 50/50 split (p < 0.001)"
+    expect result_lines("reason") == [
+      unbalanced,
+      "sample_incomplete: it has 199 of the 200 planned shoppers",
+      "windows_open: orders may still arrive for 199 of the sample's shoppers",
+    ]
+
+    send_group("B", 70, 0)
+    wait_until_settled()
+    expect result_lines("reason") == [
+      unbalanced.replace("69", "70"),
+      "too_few_outcomes: at this conversion rate, a group expects fewer than 5 shoppers who order,"
+        + " or who don't",
+    ]
+  })
+}
 
 test "a result counts only its own experiment's shoppers" {
   with_experiment(() => {

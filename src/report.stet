@@ -1,10 +1,12 @@
 // Words the reply to RESULT.
 import ./plan { Plan }
 import ./tally { Tally }
+import ./verdict { Concern }
 
 // The reply is "OK n", followed by n lines.
 pub fn reply(plan: Plan, counts: Tally) -> Text {
-  lines = count_lines(plan, counts)
+  reasons = verdict.concerns(plan, counts).map(concern => reason_line(concern, plan, counts))
+  lines = count_lines(plan, counts) + reasons
   "OK {lines.size}\n{lines.join("\n")}"
 }
 
@@ -18,4 +20,17 @@ fn count_lines(plan: Plan, counts: Tally) -> List<Text> {
     "ordered_without_exposure {counts.unexposed}",
     "exposed_after_sample {counts.after_sample}",
   ]
+}
+
+fn reason_line(concern: Concern, plan: Plan, counts: Tally) -> Text {
+  explanation = match concern {
+    :unbalanced => "groups of {counts.a.shoppers} and {counts.b.shoppers} don't fit the planned"
+      + " {plan.split.a}/{plan.split.b} split (p < 0.001)"
+    :sample_incomplete => "it has {counts.sample_size()} of the {plan.sample} planned shoppers"
+    :windows_open => "orders may still arrive for {counts.waiting} of the sample's shoppers"
+    :too_few_outcomes => "at this conversion rate, a group expects fewer than"
+      + " {verdict.min_expected_outcomes} shoppers who order, or who don't"
+  }
+
+  "reason {concern.name}: {explanation}"
 }

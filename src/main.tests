@@ -168,6 +168,57 @@ test "whatever fails, a confirmed event is kept, and sending it again counts it 
 
 // ## Results
 
+test "a winner is named once the last window has closed, and later shoppers don't change it" {
+  with_experiment(() => {
+    send_group("A", 100, 40)
+    send_group("B", 100, 60)
+    now = Clock.now()
+    others = [
+      exposure("both", "A", now),
+      exposure("both", "B", now),
+      order("both", now),
+      order("stray", now),
+    ]
+    expect send("shop", others.join("\n")) == "OK\nOK\nOK\nOK"
+    expect send("analyst", "RESULT pickup") == """
+      OK 8
+      verdict withheld
+      reason windows_open: orders may still arrive for 200 of the sample's shoppers
+      plan split=50/50 sample=200 window=1h0m0s grace=10m0s
+      shoppers A=100 B=100
+      converted 100
+      excluded_saw_both 1
+      ordered_without_exposure 1
+      exposed_after_sample 0
+      """
+
+    wait_until_settled()
+    send_group("A", 150, 150)
+    expect send("analyst", "RESULT pickup") == """
+      OK 9
+      verdict winner B
+      difference B-A=20.00 points, 95% range 6.14 to 32.81
+      conversion A=40.00% (40/100) B=60.00% (60/100)
+      plan split=50/50 sample=200 window=1h0m0s grace=10m0s
+      shoppers A=100 B=100
+      converted 100
+      excluded_saw_both 1
+      ordered_without_exposure 1
+      exposed_after_sample 50
+      """
+  })
+}
+
+test "the verdict follows the orders" {
+  (orders_a, orders_b, expected) = each((60, 40, "winner A"), (48, 52, "inconclusive"))
+  with_experiment(() => {
+    send_group("A", 100, orders_a)
+    send_group("B", 100, orders_b)
+    wait_until_settled()
+    expect result_lines("verdict") == [expected]
+  })
+}
+
 test "an analyst is told each reason that the result can't be trusted" {
   with_experiment(() => {
     send_group("A", 130, 0)

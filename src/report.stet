@@ -1,13 +1,33 @@
 // Words the reply to RESULT.
+import ./difference { Difference }
 import ./plan { Plan }
-import ./tally { Tally }
-import ./verdict { Concern }
+import ./tally { Group, Tally }
+import ./verdict { Concern, Score }
 
 // The reply is "OK n", followed by n lines.
-pub fn reply(plan: Plan, counts: Tally) -> Text {
-  reasons = verdict.concerns(plan, counts).map(concern => reason_line(concern, plan, counts))
-  lines = count_lines(plan, counts) + reasons
+pub fn reply(plan: Plan, score: Score) -> Text {
+  lines = verdict_lines(plan, score) + count_lines(plan, score.counts)
   "OK {lines.size}\n{lines.join("\n")}"
+}
+
+fn verdict_lines(plan: Plan, score: Score) -> List<Text> {
+  match score.verdict {
+    :withheld(concerns) =>
+      ["verdict withheld"] + concerns.map(concern => reason_line(concern, plan, score.counts))
+    :inconclusive(gap) => ["verdict inconclusive"] + comparison_lines(score.counts, gap)
+    :winner(design, gap) => ["verdict winner {design.letter}"] + comparison_lines(score.counts, gap)
+  }
+}
+
+fn comparison_lines(counts: Tally, gap: Difference) -> List<Text> {
+  [
+    "difference B-A={gap.estimate} points, 95% range {gap.low} to {gap.high}",
+    "conversion A={conversion(counts.a)} B={conversion(counts.b)}",
+  ]
+}
+
+fn conversion(group: Group) -> Text {
+  "{difference.rate(group)}% ({group.converted}/{group.shoppers})"
 }
 
 // These don't split the conversions by design, so they give away nothing about a winner.

@@ -5,7 +5,7 @@ import ./event { Event, ShopperId }
 import ./plan { Name, Plan }
 import ./rejection { Rejection }
 import ./shopper { FirstExposure, Shopper }
-import ./tally { Tally }
+import ./verdict { Score }
 
 const max_experiments = 1_000
 const max_shoppers_per_experiment = 3 * plan.max_sample
@@ -77,8 +77,8 @@ fn State.new_shopper(self, name: Name) -> Shopper {
 }
 
 // This visits each of the experiment's shoppers.
-pub fn State.tally(self, name: Name, now: Moment) -> Tally {
+pub fn State.score(self, name: Name, now: Moment) -> Score {
   experiment = @experiment(name)
   standings = @shoppers.all().under(name).map(row => row.value().standing(experiment.plan, now))
-  tally.tally(standings, experiment.plan.sample)
+  verdict.score(experiment.plan, standings)
 }

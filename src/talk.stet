@@ -85,8 +85,8 @@ fn run_command(line: [u8]) -> Text {
 fn result_of(name: Name) -> Text {
   state = database.state()
   now = Clock.now()
-  counts = cores.compute(() => state.tally(name, now)) else fail Rejection.try_again
-  report.reply(state.experiment(name).plan, counts)
+  score = cores.compute(() => state.score(name, now)) else fail Rejection.try_again
+  report.reply(state.experiment(name).plan, score)
 }
 
 fn reply_to_failed_save(failure: error.Error) -> Text {

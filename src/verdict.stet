@@ -1,6 +1,8 @@
-// Decides whether an experiment's result can be trusted.
+// Decides whether an experiment's result can be trusted, and if so, which design won.
 import ./balance
-import ./plan { Plan }
+import ./difference { Difference }
+import ./plan { Design, Plan }
+import ./shopper { Standing }
 import ./tally { Tally }
 
 // The usual condition for comparing two proportions by a normal approximation.
@@ -9,7 +11,51 @@ pub const min_expected_outcomes = 5
 // A reason to withhold the verdict.
 pub type Concern = unbalanced | sample_incomplete | windows_open | too_few_outcomes
 
-pub fn concerns(plan: Plan, counts: Tally) -> List<Concern> {
+pub type Verdict = withheld(List<Concern>) | inconclusive(Difference) | winner(Design, Difference)
+
+// Only `score` can make one, so every verdict that's reported has been through it.
+pub type Score { pub readonly counts: Tally, pub readonly verdict: Verdict }
+
+pub fn score(plan: Plan, standings: [Standing]) -> Score {
+  // Nothing is decided until the planned number of shoppers have had their whole window.
+  claim if result.verdict is not :withheld(_) { tally.settled_count(standings) >= plan.sample }
+
+  counts = tally.tally(standings, plan.sample)
+  Score { counts, verdict: judge(plan, counts) }
+}
+
+fn judge(plan: Plan, counts: Tally) -> Verdict {
+  spec a = counts.a
+  spec b = counts.b
+  spec is_complete = a.shoppers + b.shoppers >= plan.sample and counts.waiting == 0
+  spec is_sound =
+    balance.is_balanced(plan.split, a.shoppers, b.shoppers) and has_enough_outcomes(counts)
+
+  // The verdict is withheld exactly when something is wrong, and never without a reason.
+  claim (result is :withheld(_)) == not (is_complete and is_sound)
+  claim if result is :withheld(reasons) { not reasons.is_empty() }
+
+  // A winner converted a larger share of its shoppers, and the whole range is on its side.
+  claim if result is :winner(:a, gap) {
+    a.converted * b.shoppers > b.converted * a.shoppers and gap.high < 0
+  }
+
+  claim if result is :winner(:b, gap) {
+    b.converted * a.shoppers > a.converted * b.shoppers and gap.low > 0
+  }
+
+  claim if result is :inconclusive(gap) { gap.low <= 0 <= gap.high }
+
+  reasons = concerns(plan, counts)
+  if not reasons.is_empty() { return :withheld(reasons) }
+
+  gap = difference.between(counts.a, counts.b)
+  if gap.low > 0 { return :winner(:b, gap) }
+  if gap.high < 0 { return :winner(:a, gap) }
+  :inconclusive(gap)
+}
+
+fn concerns(plan: Plan, counts: Tally) -> List<Concern> {
   Concern.all.filter(concern => concern.applies_to(plan, counts))
 }
 

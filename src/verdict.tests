@@ -38,3 +38,40 @@ test "an empty group is a concern even where it passes the balance check" {
   lopsided = Plan { ..even_plan, split: Split { a: 99, b: 1 } }
   expect concerns(lopsided, tally_of((100, 200), (0, 0))) == [:too_few_outcomes]
 }
+
+test "a design wins only if the whole range is on its side" {
+  expect judge(even_plan, tally_of((40, 100), (54, 100))) is :winner(:b, _)
+  expect judge(even_plan, tally_of((54, 100), (40, 100))) is :winner(:a, _)
+  expect judge(even_plan, tally_of((40, 100), (53, 100))) is :inconclusive(_)
+}
+
+test "no lead is large enough to outweigh a concern" {
+  expect judge(even_plan, tally_of((0, 100), (99, 99))) == :withheld([:sample_incomplete])
+  expect judge(even_plan, tally_of((0, 124), (76, 76))) == :withheld([:unbalanced])
+}
+
+// The chance of each number of conversions, from 0 to `shoppers`.
+fn binomial(shoppers: Size, rate: F64) -> List<F64> {
+  var chances: List<F64> = [(1.0 - rate).powi(shoppers)]
+  for k in 0..shoppers {
+    chances.push(chances[k] * F64(shoppers - k) / F64(k + 1) * rate / (1.0 - rate))
+  }
+
+  chances
+}
+
+test "if the designs are equally good, a winner is named about one time in twenty at most" {
+  (size_a, size_b) = each((100, 100), (180, 20))
+  rate = each(0.01, 0.05, 0.3, 0.5, 0.9)
+  planned = Plan { ..even_plan, split: Split { a: size_a, b: size_b } }
+  chances_b = binomial(size_b, rate)
+  var false_wins = 0.0
+  for orders_a, chance_a in binomial(size_a, rate) {
+    for orders_b, chance_b in chances_b {
+      counts = tally_of((orders_a, size_a), (orders_b, size_b))
+      if judge(planned, counts) is :winner(_, _) { false_wins += chance_a * chance_b }
+    }
+  }
+
+  expect false_wins < 0.06
+}

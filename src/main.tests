@@ -250,12 +250,57 @@ test "a result counts only its own experiment's shoppers" {
   })
 }
 
+// ## Closing
+
+test "closing fixes the result, so rolling out the winner doesn't exclude the other group" {
+  with_experiment(() => {
+    send_group("A", 100, 40)
+    send_group("B", 100, 60)
+    wait_until_settled()
+    expect send("analyst", "CLOSE pickup") == "OK"
+    final = send("analyst", "RESULT pickup")
+    expect final.contains("\nverdict winner B\n") and final.contains("\nclosed 20")
+    expect send("shop", exposure("A-0", "B", Clock.now())) == "ERR closed"
+
+    power_loss()
+    start([])
+    sign_in_analyst("after")
+    expect send("after", "CLOSE pickup") == "OK"
+    expect send("after", plan_line) == "OK"
+    expect send("after", "RESULT pickup") == final
+  })
+}
+
+test "an experiment that's closed early never gets a verdict" {
+  with_experiment(() => {
+    send_group("A", 100, 40)
+    send_group("B", 100, 60)
+    expect send("analyst", "CLOSE pickup") == "OK"
+    wait_until_settled()
+    expect result_lines("verdict") == ["withheld"]
+  })
+}
+
+test "an event that races with closing is counted exactly if it was confirmed" {
+  with_experiment(() => {
+    (reply, _) = simulate(
+      only: [],
+      () => tasks.all(
+        () => send("shop", exposure("s-1", "A", Clock.now())),
+        () => send("analyst", "CLOSE pickup"),
+      ),
+    )
+    expect (reply, result_lines("shoppers")[0][..]) is ("OK", "A=1 B=0") | ("ERR closed", "A=0 B=0")
+  })
+}
+
 // ## Connections
 
-test "a shop can't plan or read an experiment, and an analyst can't send events" {
+test "a shop can't plan, read or close an experiment, and an analyst can't send events" {
   with_experiment(() => {
     expect send("shop", plan_line) == "ERR unknown_command"
     expect send("shop", "RESULT pickup") == "ERR unknown_command"
+    expect send("shop", "CLOSE pickup") == "ERR unknown_command"
     expect send("analyst", order("s-1", Clock.now())) == "ERR unknown_command"
   })
 }

@@ -4,7 +4,7 @@ import ./event { Action, Event, ShopperId }
 import ./plan { Design, Grace, Name, Plan, SampleSize, Split, Weight, Window }
 import ./rejection { Rejection }
 
-pub type Command = plan(Name, Plan) | result(Name)
+pub type Command = plan(Name, Plan) | result(Name) | close(Name)
 
 // Returns the token.
 pub fn parse_sign_in(line: [u8]) -> Str {
@@ -22,7 +22,8 @@ pub fn parse_command(line: [u8]) -> Command {
       grace: parse_grace(grace) else fail Rejection.bad_grace,
     })
     ["RESULT", name] => :result(parse_name(name))
-    ["PLAN" | "RESULT", ..] => fail Rejection.bad_arguments
+    ["CLOSE", name] => :close(parse_name(name))
+    ["PLAN" | "RESULT" | "CLOSE", ..] => fail Rejection.bad_arguments
     else => fail Rejection.unknown_command
   }
 }

@@ -14,6 +14,7 @@ pub type Rejection =
   | bad_time
   | future_time  // The event's time is too far ahead of our clock.
   | no_such_experiment
+  | closed           // The experiment takes no more events.
   | plan_is_fixed    // The experiment already has a different plan.
   | too_many_orders  // The shopper has reached their quota.
   | full             // Another quota has been reached.

@@ -1,12 +1,14 @@
 // Words the reply to RESULT.
 import ./difference { Difference }
 import ./plan { Plan }
+import ./state { Experiment }
 import ./tally { Group, Tally }
 import ./verdict { Concern, Score }
 
 // The reply is "OK n", followed by n lines.
-pub fn reply(plan: Plan, score: Score) -> Text {
-  lines = verdict_lines(plan, score) + count_lines(plan, score.counts)
+pub fn reply(experiment: Experiment, score: Score) -> Text {
+  var lines = verdict_lines(experiment.plan, score) + count_lines(experiment.plan, score.counts)
+  if experiment.closed_at is some(time) { lines.push("closed {time}") }
   "OK {lines.size}\n{lines.join("\n")}"
 }
 

@@ -13,7 +13,7 @@ const max_shoppers_per_experiment = 3 * plan.max_sample
 // How far a shop's clock may run ahead of ours.
 const max_clock_skew = 5m
 
-pub data Experiment { plan: Plan }
+pub data Experiment { plan: Plan, closed_at: Moment? = none }
 
 pub type State {
   experiments: store.Table<Name, Experiment> = store.Table(),
@@ -38,6 +38,13 @@ pub State is saved_state.Stored {
       (_, was, now) => was?.exposure != some(:saw_both) or now?.exposure == some(:saw_both),
     )
     tx.guard_rule("a shopper who saw both designs stays excluded", exclusions_last)
+
+    closings_last = after.experiments.all_old_rows(before.experiments, was => was.closed_at is none)
+    closed_rows_are_fixed = after.shoppers.all_changes(
+      before.shoppers,
+      ((name, _), _, _) => before.experiments.get(name)?.closed_at is none,
+    )
+    tx.guard_rule("a closed experiment never changes", closings_last and closed_rows_are_fixed)
   }
 }
 
@@ -56,9 +63,17 @@ pub fn State.experiment(self, name: Name) -> Experiment {
   @experiments.get(name) else fail Rejection.no_such_experiment
 }
 
+// Fixes the result as it stands. Closing an experiment again does nothing.
+pub fn State.close(edit self, name: Name, now: Moment) {
+  experiment = @experiment(name)
+  if experiment.closed_at is none {
+    @experiments.put(name, Experiment { ..experiment, closed_at: now })
+  }
+}
+
 // An event that's refused changes nothing, and neither does one that was already recorded.
 pub fn State.record(edit self, event: Event, now: Moment) {
-  _ = @experiment(event.experiment)
+  if @experiment(event.experiment).closed_at is not none { fail Rejection.closed }
   if event.at - now > max_clock_skew { fail Rejection.future_time }
 
   key = (event.experiment, event.shopper)
@@ -79,6 +94,9 @@ fn State.new_shopper(self, name: Name) -> Shopper {
 // This visits each of the experiment's shoppers.
 pub fn State.score(self, name: Name, now: Moment) -> Score {
   experiment = @experiment(name)
-  standings = @shoppers.all().under(name).map(row => row.value().standing(experiment.plan, now))
+
+  // A window that was cut short by closing never settles, since its later orders were refused.
+  as_of = experiment.closed_at else now
+  standings = @shoppers.all().under(name).map(row => row.value().standing(experiment.plan, as_of))
   verdict.score(experiment.plan, standings)
 }

@@ -53,3 +53,16 @@ test "an event may be up to five minutes ahead of our clock" {
   state.record(event_at(noon + 5m, :ordered), noon)
   expect state.shoppers.size() == 1
 }
+
+test "the store refuses to reopen a closed experiment or change its shoppers" {
+  var before = with_pickup()
+  expect is_allowed(before, state => state.close("pickup", noon))
+
+  before.close("pickup", noon)
+  expect is_allowed(before, state => state.close("pickup", noon + 1h))
+  expect not is_allowed(before, state => state.experiments.put("pickup", Experiment {
+    plan: even_plan,
+  }))
+
+  expect not is_allowed(before, state => state.shoppers.put(("pickup", "s-1"), Shopper()))
+}

@@ -77,6 +77,10 @@ fn run_command(line: [u8]) -> Text {
       database.change(rules.no_caller(), (state, _) => state.add_experiment(name, plan))
       "OK"
     }
+    :close(name) => {
+      database.change(rules.no_caller(), (state, tx) => state.close(name, tx.now))
+      "OK"
+    }
     :result(name) => result_of(name)
   }
 }
@@ -86,7 +90,7 @@ fn result_of(name: Name) -> Text {
   state = database.state()
   now = Clock.now()
   score = cores.compute(() => state.score(name, now)) else fail Rejection.try_again
-  report.reply(state.experiment(name).plan, score)
+  report.reply(state.experiment(name), score)
 }
 
 fn reply_to_failed_save(failure: error.Error) -> Text {

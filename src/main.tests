@@ -1,6 +1,8 @@
 // These tests run the real main on a simulated network, disk and clock.
 import tasks
-import server/scenarios { checkpoint, power_loss, send_sigterm, start, wait, write_bytes }
+import server/scenarios {
+  checkpoint, power_loss, send_sigterm, set_disk_fault, start, wait, write_bytes,
+}
 
 with scenarios
 
@@ -122,6 +124,35 @@ test "each event gets its own reply, in order, and a bad one doesn't stop the st
     ]
     expect send("shop", events.join("\n"))
       == "OK\nERR bad_design\nERR future_time\nERR no_such_experiment\nOK"
+  })
+}
+
+test "a stream that's longer than one batch is all counted" {
+  with_experiment(() => {
+    send_group("A", 1_200, 900)
+    expect result_lines("shoppers") == ["A=1200 B=0"]
+    expect result_lines("converted") == ["900"]
+  })
+}
+
+test "an event is confirmed even if half a line, or one that's too long, comes after it" {
+  with_experiment(() => {
+    event = order("s-1", Clock.now())
+    expect write_bytes("shop", "{event}\r\n{event[..9]}", 1s).bytes() == "OK\n"
+    expect send("shop", "{event[9..]}\n{"x".repeat(1_025)}") == "OK\nERR too_long"
+  })
+}
+
+test "each event that can't be saved is told to try again, and isn't counted" {
+  with_experiment(() => {
+    events = "{exposure("s-1", "A", Clock.now())}\n{exposure("s-2", "B", Clock.now())}"
+    set_disk_fault(:full)
+    expect send("shop", events) == "ERR try_again\nERR try_again"
+    expect result_lines("shoppers") == ["A=0 B=0"]
+
+    set_disk_fault(:ok)
+    expect send("shop", events) == "OK\nOK"
+    expect result_lines("shoppers") == ["A=1 B=1"]
   })
 }
 

@@ -13,11 +13,13 @@ import ./report
 import ./state { database, State }
 
 const max_line_size = 1_024
+const max_batch_size = 1_000
 
 pub const options: listener.Options = listener.Options {
   idle_timeout: 10m,
   request_read_timeout: 30s,
   shutdown_timeout: 4s,
+  memory_per_connection: 256 << 10,  // This allows for a batch of events.
 }
 
 pub fn handle_connection(edit connection: listener.Connection, access: Access) {
@@ -36,18 +38,30 @@ pub fn handle_connection(edit connection: listener.Connection, access: Access) {
   }
 }
 
+// Events that have arrived together are saved in one change, so a stream doesn't wait for the disk
+// once for each of them.
 fn serve_shop(edit connection: listener.Connection) {
   loop {
     connection.mark_idle()
-    line = connection.read_line(max_line_size)
-    reply = database.change(
-      rules.no_caller(),
-      (state, tx) => record(edit state, line, tx.now),
-    ) catch e {
-      reply_to_failed_save(e)
+    var lines: List<List<u8>> = [connection.read_line(max_line_size)]
+    while lines.size < max_batch_size and has_whole_line(connection.buffered()) {
+      lines.push(connection.read_line(max_line_size))
     }
 
-    connection.send("{reply}\n")
+    connection.send("{save_events(lines).join("\n")}\n")
+    connection.flush()
+  }
+}
+
+// A line that's too long ends the batch, so that the events before it still get their replies.
+fn has_whole_line(buffered: [u8]) -> Bool { buffered.first_items(max_line_size).has('\n') }
+
+// Returns a reply for each line.
+fn save_events(lines: [List<u8>]) -> List<Text> {
+  database.change(rules.no_caller(), (state, tx) => {
+    lines.map(line => record(edit state, line, tx.now))
+  }) catch e {
+    List.filled(lines.size, reply_to_failed_save(e))
   }
 }
 

@@ -6,6 +6,8 @@ SPEC.md leaves these open. Each has the answer that the program gives today.
 - **Does seeing the other design exclude a shopper even after their window has ended?** Yes, at any time. So close an experiment before the winner is rolled out to everyone, or the rollout will exclude the other group.
 - **Do excluded shoppers count toward the planned sample?** No. The next shopper to have been exposed takes the place.
 - **Should many exclusions withhold the verdict by themselves?** They don't. They're tallied, and they withhold it only if they unbalance the groups.
+- **Can a verdict change?** Until the experiment is closed, yes. An event that arrives after the grace period still counts by its own time. The server can't tell that a shop is holding events back, so check that they've all caught up before you close.
+- **When should an experiment's data be removed?** It never is. Every experiment stays in memory and on disk, and if either fills up, events get `ERR try_again`.
 - **How strict are the statistics?** The groups fail the balance check at p < 0.001, and the range has 95% confidence. A plan can't change either.
 
 ## Rules that must always hold
@@ -16,3 +18,14 @@ SPEC.md leaves these open. Each has the answer that the program gives today.
 5. No winner is named while the groups fail the balance check.
 6. The design that converted a smaller share of its shoppers is never named the winner.
 7. An event that was answered `OK` is never lost, and the order in which events arrive doesn't change the result.
+
+## Other rules
+- Shoppers whose exposure ties with the one that fills the sample are all in it, so it can be larger than planned.
+- If an exposure arrives after its window has ended, the grace period runs from its arrival.
+- An event more than 5 minutes ahead of the server's clock is refused with `ERR future_time`. An old one is taken, even from before the plan, so that a backlog can be replayed.
+- The balance check looks at the sample so far, including shoppers whose windows are open. It's made afresh at each reading, so a failure can clear.
+- `ordered_without_exposure` counts shoppers who have orders and no exposure at all. One who only ordered before their exposure is in their group, unconverted.
+- The range is rounded to a hundredth of a point before it's judged, so one that's shown as reaching 0.00 is inconclusive.
+- Each side of a split is 1 to 1,000, and a sample is 1 to 1,000,000.
+- The quotas are 1,000 experiments, 3,000,000 shoppers in each, and 1,000 different order times for each shopper.
+- A connection is closed after a failed sign-in, after a line of over 1,024 bytes (`ERR too_long`), or after 10 minutes of silence. Any other refusal leaves it open.

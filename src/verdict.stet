@@ -20,6 +20,9 @@ pub fn score(plan: Plan, standings: [Standing]) -> Score {
   // Nothing is decided until the planned number of shoppers have had their whole window.
   claim if result.verdict is not :withheld(_) { tally.settled_count(standings) >= plan.sample }
 
+  // The verdict is about the counts that are reported with it.
+  claim result.verdict == judge(plan, result.counts)
+
   counts = tally.tally(standings, plan.sample)
   Score { counts, verdict: judge(plan, counts) }
 }

@@ -8,12 +8,43 @@ const critical_value = 10_828
 
 // This is Pearson's chi-square test, rearranged so that it's exact in integers.
 pub fn is_balanced(split: Split, a: Size, b: Size) -> Bool {
+  // The groups pass exactly when the textbook statistic is at most 10.828.
+  claim result == fits(split, a, b)
+
   // Groups in exactly the planned proportions pass.
   claim if a * split.b == b * split.a { result }
 
   // In an even split of 10,000 shoppers or more, a group with 52% of them fails.
   claim if split.a == split.b and a + b >= 10_000 and 100 * max(a, b) >= 52 * (a + b) { not result }
 
+  // In any split of that many, so does a group whose share is 2 points from its planned one.
+  spec weights = split.a + split.b
+  spec excess = (a * weights - (a + b) * split.a).abs()
+  claim if a + b >= 10_000 and 100 * excess >= 2 * (a + b) * weights { not result } by {
+    two_points_stand_out(split, a + b, excess)
+  }
+
   gap = i128(a) * split.b - i128(b) * split.a
   1_000 * gap * gap <= critical_value * (i128(a) + b) * split.a * split.b
+}
+
+// Whether the sum over both groups of (observed - expected)² / expected is at most 10.828. The
+// counts are scaled by the sum of the weights, and both sides by the divisors, to stay in integers.
+pub spec fn fits(split: Split, a: Int, b: Int) -> Bool {
+  weights = split.a + split.b
+  (expected_a, expected_b) = ((a + b) * split.a, (a + b) * split.b)
+  (excess_a, excess_b) = (a * weights - expected_a, b * weights - expected_b)
+  1_000 * (excess_a * excess_a * expected_b + excess_b * excess_b * expected_a)
+    <= 10_828 * expected_a * expected_b * weights
+}
+
+proof fn two_points_stand_out(split: Split, total: Int, excess: Int) {
+  require total >= 10_000, 50 * excess >= total * (split.a + split.b)
+  claim excess * excess >= 16 * total * split.a * split.b
+
+  weights = split.a + split.b
+  prove weights * weights >= 4 * split.a * split.b
+  prove 2_500 * excess * excess >= total * total * weights * weights
+  prove total * total * weights * weights >= 10_000 * total * weights * weights
+  prove total * weights * weights >= 4 * total * split.a * split.b
 }

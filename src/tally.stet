@@ -1,6 +1,8 @@
 // Picks the planned sample from an experiment's shoppers, and counts it. The sample is the shoppers
 // who were exposed first. If later ones could join, an analyst could keep asking until chance
 // produced a winner.
+part proofs/tally
+
 import ./plan { Design, SampleSize }
 import ./shopper { Member, Standing }
 
@@ -18,6 +20,9 @@ pub data Tally {
 pub fn Tally.sample_size(self) -> Int { @a.shoppers + @b.shoppers }
 
 pub fn tally(standings: [Standing], planned: SampleSize) -> Tally {
+  // The sample is the shoppers who were exposed first, and every count is exact.
+  claim result.is_exact(standings, planned)
+
   // Every shopper is counted in exactly one place.
   claim result.sample_size() + result.after_sample + result.excluded + result.unexposed
     == standings.size
@@ -30,9 +35,23 @@ pub fn tally(standings: [Standing], planned: SampleSize) -> Tally {
   // Those in the sample who aren't waiting have really settled.
   claim result.sample_size() - result.waiting <= settled_count(standings)
 
+  // The sample is only short of the plan if nobody was left out of it.
+  claim result.sample_size() >= planned or result.after_sample == 0
+
   filled_at = time_filled(standings, planned)
   var counts = Tally {}
-  for standing in standings {
+  for at, standing in standings {
+    invariant counts.is_exact_for(standings[..at], standings, planned)
+    invariant counts.sample_size() + counts.after_sample + counts.excluded + counts.unexposed == at
+    invariant counts.a.converted <= converts_of(standings[..at], :a)
+    invariant counts.b.converted <= converts_of(standings[..at], :b)
+    invariant counts.sample_size() - counts.waiting <= settled_count(standings[..at])
+    invariant if filled_at is some(last) {
+      counts.sample_size() >= exposed_before(standings[..at], last + 1us)
+    } else {
+      counts.after_sample == 0
+    }
+
     match standing {
       :unexposed => counts.unexposed += 1
       :excluded => counts.excluded += 1
@@ -48,12 +67,27 @@ pub fn tally(standings: [Standing], planned: SampleSize) -> Tally {
 // Returns the time of the exposure that filled the sample. Shoppers who tie with it are all
 // included, since breaking the tie by ID could favor one design.
 fn time_filled(standings: [Standing], planned: SampleSize) -> Moment? {
-  var times = standings.filter_map(standing => {
-    if standing is :member(member) { some(member.exposed_at) } else { none }
-  })
+  claim every time: Moment {
+    (exposed_before(standings, time) >= planned) == (result is some(last) and time > last)
+  }
 
+  var times = standings.filter_map(standing => exposure_time(standing))
+  spec unsorted = times
   times.sort()
+  prove every time: Moment {
+    (exposed_before(standings, time) >= planned)
+      == (planned <= times.size and times[planned - 1] < time)
+  } by {
+    earlier_times_are_counted(standings, time)
+    prove times.count(other => other < time) == unsorted.count(other => other < time)
+    rank_in_sorted(times, time, planned)
+  }
+
   times.get(planned - 1)
+}
+
+fn exposure_time(standing: Standing) -> Moment? {
+  if standing is :member(member) { member.exposed_at } else { none }
 }
 
 fn Tally.add_to_sample(edit self, member: Member) {
@@ -78,4 +112,36 @@ spec fn converts_of(standings: [Standing], design: Design) -> Int {
 
 pub spec fn settled_count(standings: [Standing]) -> Int {
   standings.count(standing => standing is :member(member) and member.is_settled)
+}
+
+spec fn exposed_before(standings: [Standing], time: Moment) -> Int {
+  standings.count(standing => standing is :member(member) and member.exposed_at < time)
+}
+
+// A shopper is in the sample unless the planned number were exposed before them.
+pub spec fn is_sampled(member: Member, standings: [Standing], planned: Int) -> Bool {
+  exposed_before(standings, member.exposed_at) < planned
+}
+
+// Whether each count is just the number of shoppers that it describes.
+pub spec fn Tally.is_exact(self, standings: [Standing], planned: Int) -> Bool {
+  @is_exact_for(standings, standings, planned)
+}
+
+// The same for the shoppers who have been counted so far. The sample is still picked from them all.
+spec fn Tally.is_exact_for(self, counted: [Standing], all: [Standing], planned: Int) -> Bool {
+  members = members_of(counted)
+  sample = members.filter(member => is_sampled(member, all, planned))
+  @a.shoppers == sample.count(member => member.design is :a)
+    and @b.shoppers == sample.count(member => member.design is :b)
+    and @a.converted == sample.count(member => member.design is :a and member.has_converted)
+    and @b.converted == sample.count(member => member.design is :b and member.has_converted)
+    and @waiting == sample.count(member => not member.is_settled)
+    and @after_sample == members.size - sample.size
+    and @excluded == counted.count(standing => standing is :excluded)
+    and @unexposed == counted.count(standing => standing is :unexposed)
+}
+
+spec fn members_of(standings: [Standing]) -> List<Member> {
+  standings.filter_map(standing => if standing is :member(member) { some(member) } else { none })
 }

@@ -40,6 +40,11 @@ pub fn Shopper.record_exposure(edit self, seen: FirstExposure) {
       and kept.at == min(first.at, seen.at)
   }
 
+  // Only an earlier exposure restarts the grace period, so a repeat can't put off the verdict.
+  claim if old @exposure is :saw_one(first) and @exposure is :saw_one(kept) {
+    kept.arrived == if seen.at < first.at { seen.arrived } else { first.arrived }
+  }
+
   match @exposure {
     :unexposed => @exposure = :saw_one(seen)
     :saw_one(first) if first.design != seen.design => @exposure = :saw_both
@@ -84,6 +89,13 @@ pub fn Shopper.standing(self, plan: Plan, now: Moment) -> Standing {
 
   // Nobody is settled while an order placed now would still count.
   claim if result is :member(member) and member.is_settled { now - member.exposed_at > plan.window }
+
+  // They settle once the grace period has run from both the window's end and the exposure's
+  // arrival.
+  claim if @exposure is :saw_one(first) and result is :member(member) {
+    member.is_settled
+      == (now - first.at - plan.window > plan.grace and now - first.arrived >= plan.grace)
+  }
 
   match @exposure {
     :unexposed => :unexposed

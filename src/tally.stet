@@ -35,6 +35,9 @@ pub fn tally(standings: [Standing], planned: SampleSize) -> Tally {
   // Those in the sample who aren't waiting have really settled.
   claim result.sample_size() - result.waiting <= settled_count(standings)
 
+  // If nobody is counted as waiting, nobody in the sample is.
+  claim if result.waiting == 0 { sample_has_settled(standings, planned) }
+
   // The sample is only short of the plan if nobody was left out of it.
   claim result.sample_size() >= planned or result.after_sample == 0
 
@@ -50,6 +53,10 @@ pub fn tally(standings: [Standing], planned: SampleSize) -> Tally {
       counts.sample_size() >= exposed_before(standings[..at], last + 1us)
     } else {
       counts.after_sample == 0
+    }
+
+    invariant if counts.waiting == 0 {
+      every each in standings[..at] { not is_awaited(each, standings, planned) }
     }
 
     match standing {
@@ -119,8 +126,16 @@ spec fn exposed_before(standings: [Standing], time: Moment) -> Int {
 }
 
 // A shopper is in the sample unless the planned number were exposed before them.
-pub spec fn is_sampled(member: Member, standings: [Standing], planned: Int) -> Bool {
+spec fn is_sampled(member: Member, standings: [Standing], planned: Int) -> Bool {
   exposed_before(standings, member.exposed_at) < planned
+}
+
+pub spec fn sample_has_settled(standings: [Standing], planned: Int) -> Bool {
+  every standing in standings { not is_awaited(standing, standings, planned) }
+}
+
+spec fn is_awaited(standing: Standing, all: [Standing], planned: Int) -> Bool {
+  standing is :member(member) and is_sampled(member, all, planned) and not member.is_settled
 }
 
 // Whether each count is just the number of shoppers that it describes.

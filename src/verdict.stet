@@ -3,7 +3,7 @@ import ./balance
 import ./difference { Difference }
 import ./plan { Design, Plan }
 import ./shopper { Standing }
-import ./tally { Tally }
+import ./tally { Group, Tally }
 
 // The usual condition for comparing two proportions by a normal approximation.
 pub const min_expected_outcomes = 5
@@ -20,7 +20,11 @@ pub fn score(plan: Plan, standings: [Standing]) -> Score {
   // Nothing is decided until the planned number of shoppers have had their whole window.
   claim if result.verdict is not :withheld(_) { tally.settled_count(standings) >= plan.sample }
 
-  // The verdict is about the counts that are reported with it.
+  // Nor while anyone in the sample is waiting, however many later shoppers have settled.
+  claim if result.verdict is not :withheld(_) { tally.sample_has_settled(standings, plan.sample) }
+
+  // The verdict is about the counts that are reported with it, and those are exact.
+  claim result.counts.is_exact(standings, plan.sample)
   claim result.verdict == judge(plan, result.counts)
 
   counts = tally.tally(standings, plan.sample)
@@ -31,12 +35,20 @@ fn judge(plan: Plan, counts: Tally) -> Verdict {
   spec a = counts.a
   spec b = counts.b
   spec is_complete = a.shoppers + b.shoppers >= plan.sample and counts.waiting == 0
-  spec is_sound =
-    balance.is_balanced(plan.split, a.shoppers, b.shoppers) and has_enough_outcomes(counts)
+  spec is_balanced = balance.fits(plan.split, a.shoppers, b.shoppers)
+  spec has_enough = expects_enough(a, counts) and expects_enough(b, counts)
 
   // The verdict is withheld exactly when something is wrong, and never without a reason.
-  claim (result is :withheld(_)) == not (is_complete and is_sound)
+  claim (result is :withheld(_)) == not (is_complete and is_balanced and has_enough)
   claim if result is :withheld(reasons) { not reasons.is_empty() }
+
+  // Each reason is given exactly when it applies.
+  claim if result is :withheld(reasons) {
+    reasons.has(:unbalanced) == not is_balanced
+      and reasons.has(:sample_incomplete) == (a.shoppers + b.shoppers < plan.sample)
+      and reasons.has(:windows_open) == (counts.waiting > 0)
+      and reasons.has(:too_few_outcomes) == (is_complete and not has_enough)
+  }
 
   // A winner converted a larger share of its shoppers, and the whole range is on its side.
   claim if result is :winner(:a, gap) {
@@ -48,6 +60,9 @@ fn judge(plan: Plan, counts: Tally) -> Verdict {
   }
 
   claim if result is :inconclusive(gap) { gap.low <= 0 <= gap.high }
+
+  // The range that's reported is the one for these two groups.
+  claim if result is :winner(_, gap) | :inconclusive(gap) { gap == difference.between(a, b) }
 
   reasons = concerns(plan, counts)
   if not reasons.is_empty() { return :withheld(reasons) }
@@ -77,8 +92,17 @@ fn Concern.applies_to(self, plan: Plan, counts: Tally) -> Bool {
 // At the overall conversion rate, the smaller group has to expect enough shoppers who order, and
 // enough who don't. This also catches an empty group, and orders that were never reported at all.
 fn has_enough_outcomes(counts: Tally) -> Bool {
+  claim result == (expects_enough(counts.a, counts) and expects_enough(counts.b, counts))
+
   converted = counts.a.converted + counts.b.converted
   rarer_outcome = min(converted, counts.sample_size() - converted)
   smaller_group = min(counts.a.shoppers, counts.b.shoppers)
   smaller_group * rarer_outcome >= min_expected_outcomes * counts.sample_size()
+}
+
+// Whether the group expects 5 shoppers who order and 5 who don't, at the whole sample's rate.
+spec fn expects_enough(group: Group, counts: Tally) -> Bool {
+  total = counts.a.shoppers + counts.b.shoppers
+  converted = counts.a.converted + counts.b.converted
+  group.shoppers * converted >= 5 * total and group.shoppers * (total - converted) >= 5 * total
 }

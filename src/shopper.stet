@@ -1,6 +1,9 @@
 // Joins one shopper's exposures with their orders. The events come from different servers, so they
 // may arrive in any order, and more than once.
+part history
+
 import server/store
+import ./event { Event }
 import ./plan { Design, Plan }
 import ./rejection { Rejection }
 
@@ -22,7 +25,21 @@ pub Shopper is store.Row
 
 pub fn Shopper.new() -> Shopper { Shopper {} }
 
-pub fn Shopper.record_exposure(edit self, seen: FirstExposure) {
+pub fn Shopper.record(edit self, event: Event, now: Moment) {
+  claim succeeds == (old self).has_room_for(event)
+  claim if fails {
+    fails Rejection.too_many_orders and identical(self, old self)
+  }
+
+  claim if succeeds { @follows(old self, event, now) }
+
+  match event.action {
+    :saw(design) => @record_exposure(FirstExposure { design, at: event.at, arrived: now })
+    :ordered => @record_order(event.at)
+  }
+}
+
+fn Shopper.record_exposure(edit self, seen: FirstExposure) {
   claim @orders == old @orders
   claim if old @exposure is :unexposed { @exposure == :saw_one(seen) }
 
@@ -53,7 +70,7 @@ pub fn Shopper.record_exposure(edit self, seen: FirstExposure) {
   }
 }
 
-pub fn Shopper.record_order(edit self, at: Moment) {
+fn Shopper.record_order(edit self, at: Moment) {
   claim @exposure == old @exposure
   claim succeeds == ((old @orders).has(at) or old @orders.size < max_orders)
   claim @orders == if fails or (old @orders).has(at) { old @orders } else { old @orders + [at] }

@@ -4,7 +4,7 @@ import server/store
 import ./event { Event, ShopperId }
 import ./plan { Name, Plan }
 import ./rejection { Rejection }
-import ./shopper { FirstExposure, Shopper }
+import ./shopper { Shopper }
 import ./verdict { Score }
 
 const max_experiments = 1_000
@@ -80,11 +80,7 @@ pub fn State.record(edit self, event: Event, now: Moment) {
 
   key = (event.experiment, event.shopper)
   var shopper = @shoppers.get(key) else @new_shopper(event.experiment)
-  match event.action {
-    :saw(design) => shopper.record_exposure(FirstExposure { design, at: event.at, arrived: now })
-    :ordered => shopper.record_order(event.at)
-  }
-
+  shopper.record(event, now)
   @shoppers.put(key, shopper)
 }
 

@@ -1,0 +1,74 @@
+// Says what a shopper's record has to be, in terms of the events that were taken for them.
+part of shopper
+
+pub spec fn Shopper.has_room_for(self, event: Event) -> Bool {
+  event.action is :saw(_) or @orders.has(event.at) or @orders.size < 1_000
+}
+
+// Whether this record is `was` with one more event, which arrived at `now`.
+pub spec fn Shopper.follows(self, was: Shopper, event: Event, now: Moment) -> Bool {
+  match event.action {
+    :ordered => @exposure == was.exposure
+      and @orders == if was.orders.has(event.at) { was.orders } else { was.orders + [event.at] }
+    :saw(design) => @orders == was.orders and match was.exposure {
+      :saw_both => @exposure is :saw_both
+      :saw_one(first) if first.design != design => @exposure is :saw_both
+      :saw_one(first) if first.at <= event.at => @exposure == was.exposure
+      else => @exposure == :saw_one(FirstExposure { design, at: event.at, arrived: now })
+    }
+  }
+}
+
+// An event, and when it arrived.
+pub data Delivery { event: Event, now: Moment }
+
+// Builds a shopper's record as the server does. Only proofs call it.
+pub fn replay(log: [Delivery]) -> Shopper {
+  claim if succeeds { result.sums_up(log) }
+  claim if log.size <= 1_000 { succeeds }
+
+  var shopper = Shopper()
+  for at, delivery in log {
+    invariant shopper.sums_up(log[..at]) and shopper.orders.size <= at
+
+    shopper.record(delivery.event, delivery.now)
+  }
+
+  shopper
+}
+
+// This only asks which events are in the log, and never where or how often.
+spec fn Shopper.sums_up(self, log: [Delivery]) -> Bool {
+  has_each_order = every time: Moment {
+    @orders.has(time) == log.any(each => each.event.action is :ordered and each.event.at == time)
+  }
+
+  has_each_order and match @exposure {
+    :unexposed => not saw(log, :a) and not saw(log, :b)
+    :saw_both => saw(log, :a) and saw(log, :b)
+    :saw_one(first) => log.any(
+      each => each.event.action == :saw(first.design) and each.event.at == first.at
+    )
+      and log.all(
+        each => each.event.action is :ordered
+          or (each.event.action == :saw(first.design) and first.at <= each.event.at)
+      )
+  }
+}
+
+spec fn saw(log: [Delivery], design: Design) -> Bool {
+  log.any(each => each.event.action == :saw(design))
+}
+
+// Two logs with the same events give a shopper the same standing, whatever their order and however
+// often each is repeated. Only the time at which the shopper settles depends on when they arrived.
+pub proof fn arrival_is_ignored(first: [Delivery], second: [Delivery], plan: Plan, now: Moment) {
+  require every each in first { second.any(other => other.event == each.event) }
+  require every each in second { first.any(other => other.event == each.event) }
+  claim if replay(first) returns one and replay(second) returns other {
+    match (one.standing(plan, now), other.standing(plan, now)) {
+      (:member(x), :member(y)) => x == Member { ..y, is_settled: x.is_settled }
+      (x, y) => x == y
+    }
+  }
+}

@@ -52,6 +52,22 @@ pub State is saved_state.Stored {
 
 // Repeating the same plan does nothing, so it's safe to retry.
 pub fn State.add_experiment(edit self, name: Name, plan: Plan) {
+  spec existing_row = (old @experiments).row(name)
+  claim succeeds
+    == if existing_row is some(was) {
+      was.plan == plan
+    } else {
+      (old @experiments).count_in(:all) < 1_000
+    }
+
+  claim if fails or existing_row is not none {
+    identical(self, old self)
+  } else {
+    @experiments.row(name) == Experiment { plan, closed_at: none }
+      and @experiments.differs_only_at(old @experiments, name)
+      and identical(@shoppers, old @shoppers)
+  }
+
   if @experiments.get(name) is some(existing) {
     if existing.plan != plan { fail Rejection.plan_is_fixed }
     return
@@ -67,6 +83,15 @@ pub fn State.experiment(self, name: Name) -> Experiment {
 
 // Fixes the result as it stands. Closing an experiment again does nothing.
 pub fn State.close(edit self, name: Name, now: Moment) {
+  claim succeeds == ((old @experiments).row(name) is not none)
+  claim if (old @experiments).row(name) is some(was) and was.closed_at is none {
+    @experiments.row(name) == Experiment { plan: was.plan, closed_at: now }
+      and @experiments.differs_only_at(old @experiments, name)
+      and identical(@shoppers, old @shoppers)
+  } else {
+    identical(self, old self)
+  }
+
   experiment = @experiment(name)
   if experiment.closed_at is none {
     @experiments.put(name, Experiment { ..experiment, closed_at: now })
@@ -75,6 +100,27 @@ pub fn State.close(edit self, name: Name, now: Moment) {
 
 // An event that's refused changes nothing, and neither does one that was already recorded.
 pub fn State.record(edit self, event: Event, now: Moment) {
+  spec row_key = (event.experiment, event.shopper)
+
+  // Every valid event is taken, and any other is refused for the right reason.
+  claim if (old self).refusal(event, now) is some(reason) {
+    fails problem and problem == reason
+  } else {
+    succeeds
+  }
+
+  claim if fails { identical(self, old self) }
+
+  // An event that's taken is added to its own shopper's record, and nothing else changes.
+  claim if succeeds {
+    @shoppers.row(row_key) is some(saved)
+      and saved.follows((old @shoppers).row(row_key) else Shopper(), event, now)
+  }
+
+  claim if succeeds {
+    @shoppers.differs_only_at(old @shoppers, row_key) and identical(@experiments, old @experiments)
+  }
+
   if @experiment(event.experiment).closed_at is not none { fail Rejection.closed }
   if event.at - now > max_clock_skew { fail Rejection.future_time }
 
@@ -82,6 +128,18 @@ pub fn State.record(edit self, event: Event, now: Moment) {
   var shopper = @shoppers.get(key) else @new_shopper(event.experiment)
   shopper.record(event, now)
   @shoppers.put(key, shopper)
+}
+
+// Why an event has to be refused, if it does. The limits are those that NOTES.md gives.
+pub spec fn State.refusal(self, event: Event, now: Moment) -> Rejection? {
+  experiment = @experiments.row(event.experiment) else return :no_such_experiment
+  if experiment.closed_at is not none { return :closed }
+  if event.at - now > 5m { return :future_time }
+  match @shoppers.row((event.experiment, event.shopper)) {
+    some(known) if not known.has_room_for(event) => :too_many_orders
+    none if @shoppers.count_in(:under(event.experiment)) >= 3_000_000 => :full
+    else => none
+  }
 }
 
 fn State.new_shopper(self, name: Name) -> Shopper {

@@ -19,6 +19,16 @@ pub spec fn Shopper.follows(self, was: Shopper, event: Event, now: Moment) -> Bo
   }
 }
 
+// Whether this record already says all that the event does.
+pub spec fn Shopper.accounts_for(self, event: Event) -> Bool {
+  match (event.action, @exposure) {
+    (:ordered, _) => @orders.has(event.at)
+    (:saw(_), :saw_both) => true
+    (:saw(design), :saw_one(first)) => first.design == design and first.at <= event.at
+    (:saw(_), :unexposed) => false
+  }
+}
+
 // An event, and when it arrived.
 pub data Delivery { event: Event, now: Moment }
 

@@ -80,6 +80,17 @@ fn Shopper.record_order(edit self, at: Moment) {
   @orders.push(at)
 }
 
+// Whether this record still accounts for every event that an earlier one did.
+pub fn Shopper.remembers(self, earlier: Shopper) -> Bool {
+  has_exposures = match (earlier.exposure, @exposure) {
+    (:unexposed, _) | (_, :saw_both) => true
+    (:saw_one(was), :saw_one(now)) => now.design == was.design and now.at <= was.at
+    else => false
+  }
+
+  has_exposures and @orders.first_items(earlier.orders.size) == earlier.orders[..]
+}
+
 // A shopper who saw just one design.
 pub data Member {
   design: Design,

@@ -27,26 +27,42 @@ pub const database = saved_state.Database<State>.new()
 pub fn State.new() -> State { State {} }
 
 pub State is saved_state.Stored {
-  // This runs after every change, and nothing is saved if a rule is broken.
+  // No request can break these rules. They also run after every change, before it's saved.
   fn rules(before: State, after: State, edit tx: saved_state.Tx) {
     plans_are_fixed = after.experiments.all_changes(
       before.experiments,
       (_, was, now) => was is none or now?.plan == was?.plan,
     )
-    tx.guard_rule("a plan is never changed or removed", plans_are_fixed)
+    kept_plans_are_fixed = tx.keeps_rule("a plan is never changed or removed", plans_are_fixed)
+    proved require kept_plans_are_fixed
 
     exclusions_last = after.shoppers.all_changes(
       before.shoppers,
       (_, was, now) => was?.exposure != some(:saw_both) or now?.exposure == some(:saw_both),
     )
-    tx.guard_rule("a shopper who saw both designs stays excluded", exclusions_last)
+    kept_exclusions_last =
+      tx.keeps_rule("a shopper who saw both designs stays excluded", exclusions_last)
+    proved require kept_exclusions_last
+
+    events_last = after.shoppers.all_changes(
+      before.shoppers,
+      (_, was, now) => if was is some(earlier) {
+        now is some(later) and later.remembers(earlier)
+      } else {
+        true
+      },
+    )
+    kept_events_last = tx.keeps_rule("a recorded event is never forgotten", events_last)
+    proved require kept_events_last
 
     closings_last = after.experiments.all_old_rows(before.experiments, was => was.closed_at is none)
     closed_rows_are_fixed = after.shoppers.all_changes(
       before.shoppers,
       ((name, _), _, _) => before.experiments.get(name)?.closed_at is none,
     )
-    tx.guard_rule("a closed experiment never changes", closings_last and closed_rows_are_fixed)
+    closed_is_final = closings_last and closed_rows_are_fixed
+    kept_closed_is_final = tx.keeps_rule("a closed experiment never changes", closed_is_final)
+    proved require kept_closed_is_final
   }
 }
 
@@ -121,6 +137,9 @@ pub fn State.record(edit self, event: Event, now: Moment) {
     @shoppers.differs_only_at(old @shoppers, row_key) and identical(@experiments, old @experiments)
   }
 
+  claim @grew_from(old self)
+  claim if succeeds { @has_recorded(event) }
+
   if @experiment(event.experiment).closed_at is not none { fail Rejection.closed }
   if event.at - now > max_clock_skew { fail Rejection.future_time }
 
@@ -139,6 +158,20 @@ pub spec fn State.refusal(self, event: Event, now: Moment) -> Rejection? {
     some(known) if not known.has_room_for(event) => :too_many_orders
     none if @shoppers.count_in(:under(event.experiment)) >= 3_000_000 => :full
     else => none
+  }
+}
+
+pub spec fn State.has_recorded(self, event: Event) -> Bool {
+  @shoppers.row((event.experiment, event.shopper)) is some(known) and known.accounts_for(event)
+}
+
+// Whether this state is `was` with at most some more events, none of them for a closed experiment.
+pub spec fn State.grew_from(self, was: State) -> Bool {
+  identical(@experiments, was.experiments) and every key: (Name, ShopperId) {
+    identical(@shoppers.row(key), was.shoppers.row(key))
+      or (was.experiments.row(key.0)?.closed_at is none
+        and @shoppers.row(key) is some(later)
+        and if was.shoppers.row(key) is some(earlier) { later.remembers(earlier) })
   }
 }
 

@@ -46,6 +46,36 @@ test "the store refuses to bring back an excluded shopper" {
   expect not is_allowed(before, state => state.shoppers.remove(("pickup", "s-1")))
 }
 
+fn shopper_after(events: [Event]) -> Shopper {
+  var shopper = Shopper()
+  for event in events { shopper.record(event, noon) }
+  shopper
+}
+
+test "the store refuses to forget an order or an exposure" {
+  (seen, order) = (event_at(noon, :saw(:a)), event_at(noon, :ordered))
+  var before = with_pickup()
+  for event in [seen, order] { before.record(event, noon) }
+  expect is_allowed(before, state => state.record(event_at(noon - 1s, :saw(:a)), noon))
+  expect is_allowed(before, state => state.record(event_at(noon, :saw(:b)), noon))
+  expect is_allowed(before, state => state.record(event_at(noon - 1s, :ordered), noon))
+  expect not is_allowed(before, state => state.shoppers.remove(("pickup", "s-1")))
+
+  rewritten: List<List<Event>> = [
+    [seen],
+    [order],
+    [seen, event_at(noon + 1s, :ordered)],
+    [event_at(noon + 1s, :saw(:a)), order],
+    [event_at(noon, :saw(:b)), order],
+  ]
+  for events in rewritten {
+    expect not is_allowed(
+      before,
+      state => state.shoppers.put(("pickup", "s-1"), shopper_after(events)),
+    )
+  }
+}
+
 test "an event may be up to five minutes ahead of our clock" {
   var state = with_pickup()
   expect state.record(event_at(noon + 5m + 1us, :ordered), noon) fails :future_time

@@ -58,16 +58,47 @@ fn has_whole_line(buffered: [u8]) -> Bool { buffered.first_items(max_line_size).
 
 // Returns a reply for each line.
 fn save_events(lines: [List<u8>]) -> List<Text> {
-  database.change(rules.no_caller(), (state, tx) => {
-    lines.map(line => record(edit state, line, tx.now))
-  }) catch e {
+  database.change(rules.no_caller(), (state, tx) => record_all(edit state, lines, tx.now)) catch e {
     List.filled(lines.size, reply_to_failed_save(e))
   }
 }
 
+fn record_all(edit state: State, lines: [List<u8>], now: Moment) -> List<Text> {
+  claim state.grew_from(old state)
+
+  // Each line gets its own reply, and one that gets OK is still recorded when the batch ends.
+  claim result.size == lines.size
+  claim every i, reply in result {
+    if reply == "OK" { is_recorded(state, lines[i]) }
+  }
+
+  var replies = List<Text>()
+  for at, line in lines {
+    invariant state.grew_from(old state) and replies.size == at
+    invariant every i, reply in replies {
+      if reply == "OK" { is_recorded(state, lines[i]) }
+    }
+
+    replies.push(record(edit state, line, now))
+  }
+
+  replies
+}
+
 fn record(edit state: State, line: [u8], now: Moment) -> Text {
+  claim state.grew_from(old state)
+
+  // The reply is OK exactly if the line is a valid event.
+  claim (result == "OK")
+    == (protocol.parse_event(line) returns event and (old state).refusal(event, now) is none)
+  claim if result == "OK" { is_recorded(state, line) } else { identical(state, old state) }
+
   state.record(protocol.parse_event(line), now) catch reason { return reason.reply() }
   "OK"
+}
+
+spec fn is_recorded(state: State, line: [u8]) -> Bool {
+  protocol.parse_event(line) returns event and state.has_recorded(event)
 }
 
 fn serve_analyst(edit connection: listener.Connection) {

@@ -1,10 +1,12 @@
 // The stored data, and the rules that every change to it has to follow.
+part proofs/state
+
 import server/saved_state
 import server/store
 import ./event { Event, ShopperId }
 import ./plan { Name, Plan }
 import ./rejection { Rejection }
-import ./shopper { Shopper }
+import ./shopper { Shopper, Standing }
 import ./verdict { Score }
 
 const max_experiments = 1_000
@@ -14,6 +16,8 @@ const max_shoppers_per_experiment = 3 * plan.max_sample
 const max_clock_skew = 5m
 
 pub data Experiment { plan: Plan, closed_at: Moment? = none }
+
+type ShopperKey = (Name, ShopperId)
 
 pub type State {
   experiments: store.Table<Name, Experiment> = store.Table(),
@@ -167,7 +171,7 @@ pub spec fn State.has_recorded(self, event: Event) -> Bool {
 
 // Whether this state is `was` with at most some more events, none of them for a closed experiment.
 pub spec fn State.grew_from(self, was: State) -> Bool {
-  identical(@experiments, was.experiments) and every key: (Name, ShopperId) {
+  identical(@experiments, was.experiments) and every key: ShopperKey {
     identical(@shoppers.row(key), was.shoppers.row(key))
       or (was.experiments.row(key.0)?.closed_at is none
         and @shoppers.row(key) is some(later)
@@ -180,12 +184,68 @@ fn State.new_shopper(self, name: Name) -> Shopper {
   Shopper()
 }
 
-// This visits each of the experiment's shoppers.
 pub fn State.score(self, name: Name, now: Moment) -> Score {
+  claim succeeds == (@experiments.row(name) is not none)
+
+  // It's the score of this experiment's shoppers, all of them and no others, by its own plan.
+  claim if @experiments.row(name) is some(found) {
+    succeeds
+      and result
+        == verdict.score(found.plan, @standings_of(name, found.plan, found.closed_at else now))
+  }
+
   experiment = @experiment(name)
 
   // A window that was cut short by closing never settles, since its later orders were refused.
   as_of = experiment.closed_at else now
-  standings = @shoppers.all().under(name).map(row => row.value().standing(experiment.plan, as_of))
-  verdict.score(experiment.plan, standings)
+  verdict.score(experiment.plan, @standings(name, experiment.plan, as_of))
+}
+
+// This visits each of the experiment's shoppers.
+fn State.standings(self, name: Name, plan: Plan, now: Moment) -> List<Standing> {
+  claim result == @standings_of(name, plan, now)
+
+  var standings = List<Standing>()
+  spec var seen = List<Entry>()
+  for row in @shoppers.all().under(name) {
+    invariant standings == seen.map(entry => entry.1.standing(plan, now))
+    invariant @has_walked(name, seen, _rest.rows_left())
+
+    standings.push(row.value().standing(plan, now))
+    spec seen = seen + [(row.key(), row.value())]
+  }
+
+  proof walk_gives_entries(self, name, seen)
+  standings
+}
+
+spec fn State.standings_of(self, name: Name, plan: Plan, now: Moment) -> List<Standing> {
+  @entries_of(name).map(entry => entry.1.standing(plan, now))
+}
+
+spec fn State.entries_of(self, name: Name) -> List<Entry> {
+  @shoppers.entries().filter(entry => entry.0.0 == name)
+}
+
+// Once an experiment is closed, neither the clock nor any other experiment changes its score. The
+// store's rules keep its own rows as they are.
+pub proof fn closed_score_is_fixed(
+  before: State,
+  after: State,
+  name: Name,
+  now: Moment,
+  later: Moment,
+) {
+  require before.experiments.row(name)?.closed_at is not none
+  require after.experiments.row(name) == before.experiments.row(name)
+  require every key: ShopperKey {
+    if key.0 == name { identical(after.shoppers.row(key), before.shoppers.row(key)) }
+  }
+
+  claim if before.score(name, now) returns first and after.score(name, later) returns second {
+    first == second
+  }
+
+  entries_are_rows(before, name)
+  walk_gives_entries(after, name, before.entries_of(name))
 }

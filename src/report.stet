@@ -1,6 +1,7 @@
 // Words the reply to RESULT.
 import ./difference { Difference }
 import ./plan { Plan }
+import ./shopper { Standing }
 import ./state { Experiment }
 import ./tally { Group, Tally }
 import ./verdict { Concern, Score }
@@ -55,4 +56,25 @@ fn reason_line(concern: Concern, plan: Plan, counts: Tally) -> Text {
   }
 
   "reason {concern.name}: {explanation}"
+}
+
+// A withheld reply is the same, byte for byte, whichever shoppers placed the orders. All that it
+// shows of them is how many of the whole sample converted.
+pub proof fn withheld_reply_hides_who_converted(
+  experiment: Experiment,
+  first: [Standing],
+  second: [Standing],
+) {
+  require tally.differ_only_in_orders(first, second)
+  claim if verdict.score(experiment.plan, first) returns one
+      and verdict.score(experiment.plan, second) returns other
+      and one.verdict is :withheld(_)
+      and one.counts.a.converted + one.counts.b.converted
+        == other.counts.a.converted + other.counts.b.converted
+      and reply(experiment, one) returns text
+      and reply(experiment, other) returns other_text {
+    text == other_text
+  }
+
+  tally.orders_only_move_conversions(first, second, experiment.plan.sample)
 }

@@ -59,6 +59,7 @@ pub fn tally(standings: [Standing], planned: SampleSize) -> Tally {
       every each in standings[..at] { not is_awaited(each, standings, planned) }
     }
 
+    proof one_more_standing(standings, at, planned)
     match standing {
       :unexposed => counts.unexposed += 1
       :excluded => counts.excluded += 1
@@ -145,18 +146,51 @@ pub spec fn Tally.is_exact(self, standings: [Standing], planned: Int) -> Bool {
 
 // The same for the shoppers who have been counted so far. The sample is still picked from them all.
 spec fn Tally.is_exact_for(self, counted: [Standing], all: [Standing], planned: Int) -> Bool {
-  members = members_of(counted)
-  sample = members.filter(member => is_sampled(member, all, planned))
+  sample = sample_of(counted, all, planned)
   @a.shoppers == sample.count(member => member.design is :a)
     and @b.shoppers == sample.count(member => member.design is :b)
     and @a.converted == sample.count(member => member.design is :a and member.has_converted)
     and @b.converted == sample.count(member => member.design is :b and member.has_converted)
     and @waiting == sample.count(member => not member.is_settled)
-    and @after_sample == members.size - sample.size
+    and @after_sample == members_of(counted).size - sample.size
     and @excluded == counted.count(standing => standing is :excluded)
     and @unexposed == counted.count(standing => standing is :unexposed)
 }
 
+spec fn sample_of(counted: [Standing], all: [Standing], planned: Int) -> List<Member> {
+  members_of(counted).filter(member => is_sampled(member, all, planned))
+}
+
 spec fn members_of(standings: [Standing]) -> List<Member> {
   standings.filter_map(standing => if standing is :member(member) { some(member) } else { none })
+}
+
+// Whether these are the same shoppers, apart from which of them converted.
+pub spec fn differ_only_in_orders(first: [Standing], second: [Standing]) -> Bool {
+  first.size == second.size
+    and every i in 0..first.size { without_orders(first[i]) == without_orders(second[i]) }
+}
+
+spec fn without_orders(standing: Standing) -> Standing {
+  if standing is :member(member) {
+    :member(Member { ..member, has_converted: false })
+  } else {
+    standing
+  }
+}
+
+// Who converted makes no difference to who is in the sample, or to any other count.
+pub proof fn orders_only_move_conversions(first: [Standing], second: [Standing], planned: Int) {
+  require differ_only_in_orders(first, second)
+  claim every one: Tally {
+    every other: Tally {
+      if one.is_exact(first, planned) and other.is_exact(second, planned) {
+        one.a.shoppers == other.a.shoppers
+          and one.b.shoppers == other.b.shoppers
+          and one == Tally { ..other, a: one.a, b: one.b }
+      }
+    }
+  }
+
+  prefixes_count_alike(first, second, planned, first.size)
 }

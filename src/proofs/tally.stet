@@ -1,4 +1,5 @@
-// Lemmas that tie the sort in `time_filled` to the definition of the sample.
+// Lemmas about the sample: that the sort in `time_filled` finds it, and that orders don't affect
+// it.
 part of tally
 
 // In a sorted list, `rank` times are earlier than `time` exactly if the one at that rank is.
@@ -24,4 +25,51 @@ proof fn rank_in_sorted(times: [Moment], time: Moment, rank: Int) {
 proof fn earlier_times_are_counted(standings: [Standing], time: Moment) {
   claim standings.filter_map(standing => exposure_time(standing)).count(other => other < time)
     == exposed_before(standings, time)
+}
+
+proof fn one_more_standing(all: [Standing], at: Int, planned: Int) {
+  require 0 <= at < all.size
+  claim if all[at] is :member(member) {
+    members_of(all[..at + 1]) == members_of(all[..at]) + [member]
+  } else {
+    members_of(all[..at + 1]) == members_of(all[..at])
+  }
+
+  claim if all[at] is :member(member) and is_sampled(member, all, planned) {
+    sample_of(all[..at + 1], all, planned) == sample_of(all[..at], all, planned) + [member]
+  } else {
+    sample_of(all[..at + 1], all, planned) == sample_of(all[..at], all, planned)
+  }
+}
+
+proof fn exposures_count_alike(first: [Standing], second: [Standing], time: Moment, size: Int) {
+  require differ_only_in_orders(first, second), 0 <= size <= first.size
+  claim exposed_before(first[..size], time) == exposed_before(second[..size], time)
+  decreases size
+
+  if size > 0 { exposures_count_alike(first, second, time, size - 1) }
+}
+
+proof fn prefixes_count_alike(first: [Standing], second: [Standing], planned: Int, size: Int) {
+  require differ_only_in_orders(first, second), 0 <= size <= first.size
+
+  spec one = sample_of(first[..size], first, planned)
+  spec other = sample_of(second[..size], second, planned)
+  claim one.size == other.size and members_of(first[..size]).size == members_of(second[..size]).size
+  claim one.count(member => member.design is :a) == other.count(member => member.design is :a)
+  claim one.count(member => member.design is :b) == other.count(member => member.design is :b)
+  claim one.count(member => not member.is_settled) == other.count(member => not member.is_settled)
+  claim first[..size].count(each => each is :excluded)
+    == second[..size].count(each => each is :excluded)
+  claim first[..size].count(each => each is :unexposed)
+    == second[..size].count(each => each is :unexposed)
+
+  decreases size
+
+  if size == 0 { return }
+  prefixes_count_alike(first, second, planned, size - 1)
+  prove without_orders(first[size - 1]) == without_orders(second[size - 1])
+  if first[size - 1] is :member(last) {
+    exposures_count_alike(first, second, last.exposed_at, first.size)
+  }
 }

@@ -5,6 +5,7 @@ import error
 import net
 import server/listener
 import server/rules
+import server/saved_state
 import ./access { Access }
 import ./plan { Name }
 import ./protocol
@@ -23,6 +24,12 @@ pub const options: listener.Options = listener.Options {
 }
 
 pub fn handle_connection(edit connection: listener.Connection, access: Access) {
+  // Only a shop sends events, and only an analyst plans, closes or reads an experiment.
+  claim before State.record(_, _, _) { Access.sign_in returned :shop }
+  claim before State.add_experiment(_, _, _) { Access.sign_in returned :analyst }
+  claim before State.close(_, _, _) { Access.sign_in returned :analyst }
+  claim before State.score(_, _, _) { Access.sign_in returned :analyst }
+
   connection.mark_idle()
   line = connection.read_line(max_line_size)
 
@@ -58,6 +65,11 @@ fn has_whole_line(buffered: [u8]) -> Bool { buffered.first_items(max_line_size).
 
 // Returns a reply for each line.
 fn save_events(lines: [List<u8>]) -> List<Text> {
+  // No event is confirmed unless the store has said that the change is on disk.
+  claim if result.has("OK") {
+    any saved_state.Database<State>.change<List<Text>>(_, _) returned saved { saved == result }
+  }
+
   database.change(rules.no_caller(), (state, tx) => record_all(edit state, lines, tx.now)) catch e {
     List.filled(lines.size, reply_to_failed_save(e))
   }

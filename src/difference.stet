@@ -24,6 +24,13 @@ pub fn between(a: Group, b: Group) -> Difference {
   claim if result.estimate > 0 { b.converted * a.shoppers > a.converted * b.shoppers }
   claim if result.estimate < 0 { b.converted * a.shoppers < a.converted * b.shoppers }
 
+  // It's the difference in the rates, to the nearest hundredth of a point.
+  claim is_nearest(
+    result.estimate,
+    b.converted * a.shoppers - a.converted * b.shoppers,
+    a.shoppers * b.shoppers,
+  )
+
   lead = b.converted * a.shoppers - a.converted * b.shoppers
   estimate = billionths(lead, a.shoppers * b.shoppers)
   margins_a = wilson_margins(a)
@@ -37,8 +44,13 @@ pub fn between(a: Group, b: Group) -> Difference {
 
 pub fn rate(group: Group) -> Percent {
   require group.shoppers > 0
+  claim is_nearest(result, group.converted, group.shoppers)
 
   to_percent(billionths(group.converted, group.shoppers))
+}
+
+spec fn is_nearest(percent: Percent, part: Int, whole: Int) -> Bool {
+  2 * (percent.units * whole - 10_000 * part).abs() <= whole
 }
 
 fn billionths(part: Int, whole: Int) -> Int {

@@ -1,8 +1,12 @@
 // These tests run the real main on a simulated network, disk and clock.
 import tasks
+import time
 import server/scenarios {
-  checkpoint, power_loss, send_sigterm, set_disk_fault, start, wait, write_bytes,
+  checkpoint, move_clock, power_loss, send_sigterm, set_disk_fault, start, wait, write_bytes,
 }
+import ./reference { Reference, Report }
+import ./stories { Step }
+import ./verdict { Concern }
 
 with scenarios
 
@@ -323,6 +327,78 @@ test "an event that races with closing is counted exactly if it was confirmed" {
     )
     expect (reply, result_lines("shoppers")[0][..]) is ("OK", "A=1 B=0") | ("ERR closed", "A=0 B=0")
   })
+}
+
+// ## The whole server against a model
+
+fn report_line(report: Report, began: Moment) -> Text {
+  at = began + report.minute * 1m
+  design = report.saw else return "ORDER {report.trial} s-{report.shopper} {at}"
+  "EXPOSURE {report.trial} s-{report.shopper} {design} {at}"
+}
+
+fn result_in_minutes(name: Str, began: Moment) -> Text {
+  reply = send("analyst", "RESULT {name}")
+  (start, closed) = reply.cut_text("\nclosed ")
+  closed_at = time.parse(closed else return reply) else panic("it should be a time")
+  "{start}\nclosed {(closed_at - began) / 1m}"
+}
+
+// Expects the model's reply to each step, and its result for each experiment after each step.
+// Returns all of the results.
+fn follow(steps: [Step]) -> Text {
+  var results = ""
+  with_server(() => {
+    began = Clock.now()
+    sign_in_shop()
+    sign_in_analyst()
+    var model = Reference()
+    for step in steps {
+      match step {
+        :plan(trial) =>
+          expect send("analyst", "PLAN {trial.name} {trial.settings()}") == model.plan(trial)
+        :close(name) => expect send("analyst", "CLOSE {name}") == model.close(name)
+        :report(reports) => if not reports.is_empty() {
+          replies = send("shop", reports.map(report => report_line(report, began)).join("\n"))
+          expect replies == reports.map(report => model.report(report)).join("\n")
+        }
+        :wait(minutes) => {
+          move_clock(minutes * 1m)
+          model.wait(minutes)
+        }
+        :restart => {
+          power_loss()
+          start([])
+          for connection in ["shop", "analyst"] { scenarios.close(connection) }
+          sign_in_shop()
+          sign_in_analyst()
+        }
+      }
+
+      for name in stories.trial_names {
+        reply = result_in_minutes(name, began)
+        expect reply == model.result(name)
+        results.add("{reply}\n")
+      }
+    }
+  })
+
+  results
+}
+
+test "every reply matches the model's" (seed: u64) {
+  set_time_limit(120s)
+  _ = follow(stories.story(seed))
+}
+
+// This would fail if the stories became too tame to tell anything.
+test "the stories reach each verdict and each reason" {
+  results = List.filled_by(12, seed => follow(stories.story(u64(seed)))).join("")
+  for outcome in ["winner A", "winner B", "inconclusive"] {
+    expect results.contains("verdict {outcome}")
+  }
+
+  for concern in Concern.all { expect results.contains("reason {concern.name}") }
 }
 
 // ## Connections

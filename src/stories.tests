@@ -1,0 +1,82 @@
+// Makes up what shops and analysts do. Steps that are drawn evenly would almost never fill a
+// sample, so these are weighted to reach each verdict as well as each reason to withhold one.
+import random
+import ./reference { Report, Trial }
+
+// One name begins with the other, and they share their shoppers' IDs.
+pub const trial_names: List<Text> = ["pickup", "pickup-2"]
+
+pub type Step = plan(Trial) | report(List<Report>) | close(Text) | wait(Int) | restart
+
+// How the shoppers of one experiment behave. Each chance is a percentage.
+data Habits { name: Text, sees_a: Int, orders_a: Int, orders_b: Int }
+
+pub fn story(seed: u64) -> List<Step> {
+  var rng = random.new(seed), steps = List<Step>(), sent = List<Report>(), now = 0
+  habits = trial_names.map(name => {
+    orders_a = pick(edit rng, [10, 55, 100])
+    Habits {
+      name,
+      sees_a: pick(edit rng, [50, 55, 60, 67, 95]),
+      orders_a,
+      orders_b: 110 - orders_a,
+    }
+  })
+
+  for turn in 0..20 {
+    trial = habits[rng.below(habits.size)]
+    match rng.below(20) {
+      0 => steps.push(:plan(any_trial(edit rng, trial.name)))
+      1 => steps.push(:restart)
+      2 | 3 if turn > 10 => steps.push(:close(trial.name))
+      4 => steps.push(:report(sent.filter(_ => rng.below(4) == 0)))
+      5..=9 => {
+        minutes = 1 + rng.below(4)
+        steps.push(:wait(minutes))
+        now += minutes
+      }
+      else => {
+        reports = crowd(edit rng, trial, turn, now)
+        steps.push(:report(reports))
+        sent.extend(reports)
+      }
+    }
+
+    // The second experiment starts late, so its first events are refused.
+    if turn < trial_names.size { steps.push(:plan(any_trial(edit rng, trial_names[turn]))) }
+  }
+
+  steps + [Step.wait(2), Step.wait(10), Step.close("pickup"), Step.wait(10)]
+}
+
+fn pick(edit rng: random.Rng, choices: [Int]) -> Int { choices[rng.below(choices.size)] }
+
+fn any_trial(edit rng: random.Rng, name: Str) -> Trial {
+  Trial {
+    name,
+    split: (pick(edit rng, [1, 1, 2]), 1),
+    sample: 30 + rng.below(25),
+    window: 1 + rng.below(3),
+    grace: rng.below(4),
+  }
+}
+
+// Most of the shoppers are new, and a few have been here before. Their events are up to 8 minutes
+// old, or now and then from a clock that's fast, and an order may miss its window on either side.
+fn crowd(edit rng: random.Rng, habits: Habits, turn: Int, now: Int) -> List<Report> {
+  var reports = List<Report>()
+  for i in 0..20 {
+    shopper = if rng.below(8) == 0 { rng.below(20 * (turn + 1)) } else { 20 * turn + i }
+    minute = now + if rng.below(30) == 0 { 5 + rng.below(2) } else { -rng.below(9) }
+    sees_a = rng.below(100) < habits.sees_a
+    exposure = Report { trial: habits.name, shopper, saw: if sees_a { "A" } else { "B" }, minute }
+    if rng.below(20) > 0 { reports.push(exposure) }
+    if rng.below(100) < if sees_a { habits.orders_a } else { habits.orders_b } {
+      delay = pick(edit rng, [-1, 0, 0, 0, 1, 1, 1, 2, 3, 4])
+      reports.push(Report { ..exposure, saw: none, minute: minute + delay })
+    }
+  }
+
+  rng.shuffle(edit reports)
+  reports
+}

@@ -38,3 +38,39 @@ test "swapping the designs mirrors the range, which stays within 100 points" (
     == Difference { estimate: -forward.estimate, low: -forward.high, high: -forward.low }
   expect -100 <= forward.low and forward.high <= 100
 }
+
+// Finds an end of a group's Wilson interval from its definition, by bisection. It's the rate, on
+// the way to `limit`, that is 1.96 of its own standard errors from the observed one.
+fn wilson_end(of: Group, limit: F64) -> F64 {
+  observed = F64(of.converted) / F64(of.shoppers)
+  var inside = observed, outside = limit
+  for _ in 0..60 {
+    middle = (inside + outside) / 2.0
+    variance = middle * (1.0 - middle) / F64(of.shoppers)
+    if (middle - observed).powi(2) <= 3.841458820694124 * variance {
+      inside = middle
+    } else {
+      outside = middle
+    }
+  }
+
+  inside
+}
+
+test "the range is Newcombe's to the nearest hundredth, for groups of any size" (
+  orders_a: Count,
+  others_a: Count,
+  orders_b: Count,
+  others_b: Count,
+) {
+  a = group(orders_a, max(orders_a + others_a, 1))
+  b = group(orders_b, max(orders_b + others_b, 1))
+  (rate_a, rate_b) = (F64(a.converted) / F64(a.shoppers), F64(b.converted) / F64(b.shoppers))
+  low = rate_b - rate_a - (rate_b - wilson_end(b, 0.0)).hypot(wilson_end(a, 1.0) - rate_a)
+  high = rate_b - rate_a + (wilson_end(b, 1.0) - rate_b).hypot(rate_a - wilson_end(a, 0.0))
+
+  // Half a unit is the rounding, and the rest is two of the billionths that `between` works in.
+  found = between(a, b)
+  expect (F64(found.low.units) - 10_000.0 * low).abs() <= 0.50002
+  expect (F64(found.high.units) - 10_000.0 * high).abs() <= 0.50002
+}

@@ -114,6 +114,18 @@ test "when two analysts plan the same experiment at once, only one plan is taken
   })
 }
 
+test "a plan or a closing that can't be saved is told to try again, and doesn't take effect" {
+  with_experiment(() => {
+    set_disk_fault(:full)
+    expect send("analyst", plan_line.replace("pickup", "delivery")) == "ERR try_again"
+    expect send("analyst", "CLOSE pickup") == "ERR try_again"
+
+    set_disk_fault(:ok)
+    expect send("analyst", "RESULT delivery") == "ERR no_such_experiment"
+    expect send("shop", order("s-1", Clock.now())) == "OK"
+  })
+}
+
 // ## Events
 
 test "each event gets its own reply, in order, and a bad one doesn't stop the stream" {
@@ -136,6 +148,44 @@ test "a stream that's longer than one batch is all counted" {
     send_group("A", 1_200, 900)
     expect result_lines("shoppers") == ["A=1200 B=0"]
     expect result_lines("converted") == ["900"]
+  })
+}
+
+test "an order past a shopper's quota is refused, and the rest of its batch is kept" {
+  with_experiment(() => {
+    now = Clock.now()
+    for hundred in 0..10 {
+      orders = List.filled_by(100, i => order("s-1", now - (1 + 100 * hundred + i) * 1s))
+      expect send("shop", orders.join("\n")) == List.filled(100, "OK").join("\n")
+    }
+
+    events = [
+      exposure("s-1", "A", now),
+      order("s-1", now),
+      order("s-1", now - 1s),
+      order("s-2", now),
+    ]
+    expect send("shop", events.join("\n")) == "OK\nERR too_many_orders\nOK\nOK"
+    expect result_lines("shoppers") == ["A=1 B=0"]
+    expect result_lines("converted") == ["0"]
+    expect result_lines("ordered_without_exposure") == ["1"]
+  })
+}
+
+test "the oldest times and the longest windows are scored like any others" {
+  with_server(() => {
+    sign_in_shop()
+    sign_in_analyst()
+    expect send("analyst", "PLAN pickup split=1/1 sample=1 window=100000d grace=100000d") == "OK"
+    events = [
+      "EXPOSURE pickup old A 0000-01-01T00:00:00Z",
+      "EXPOSURE pickup old B 9999-12-31T23:59:59Z",
+      "ORDER pickup old 0200-01-01T00:00:00Z",
+    ]
+    expect send("shop", events.join("\n")) == "OK\nERR future_time\nOK"
+    expect result_lines("converted") == ["1"]
+    expect result_lines("reason")
+      == ["windows_open: orders may still arrive for 1 of the sample's shoppers"]
   })
 }
 
@@ -316,6 +366,22 @@ test "an experiment that's closed early never gets a verdict" {
   })
 }
 
+test "whatever fails, a confirmed closing is kept, and the result is as it was" {
+  with_experiment(() => {
+    expect send("shop", exposure("s-1", "A", Clock.now())) == "OK"
+    reply = simulate(() => send("analyst", "CLOSE pickup"))
+
+    power_loss()
+    start([])
+    sign_in_analyst("after")
+    sign_in_shop("late")
+    is_closed = not result_lines("closed", "after").is_empty()
+    if reply == "OK" { expect is_closed }
+    expect result_lines("shoppers", "after") == ["A=1 B=0"]
+    expect send("late", order("s-1", Clock.now())) == if is_closed { "ERR closed" } else { "OK" }
+  })
+}
+
 test "an event that races with closing is counted exactly if it was confirmed" {
   with_experiment(() => {
     (reply, _) = simulate(
@@ -443,6 +509,23 @@ test "a line that's too long closes the connection" {
     reply = write_bytes("analyst", "{"x".repeat(1_025)}\n{plan_line}\n", 1s)
     expect reply.bytes() == "ERR too_long\n"
     expect reply.is_closed()
+  })
+}
+
+test "a line of 1,024 bytes is read" {
+  with_experiment(() => {
+    event = order("s-1", Clock.now()).pad_end(1_024)
+    expect send("shop", "{event}\n{event}") == "OK\nOK"
+  })
+}
+
+test "a connection is closed after 10 minutes of silence, and not before" {
+  connection = each("shop", "analyst")
+  with_experiment(() => {
+    wait(9m + 50s)
+    expect not write_bytes(connection, "", 1s).is_closed()
+    wait(20s)
+    expect write_bytes(connection, "", 1s).is_closed()
   })
 }
 

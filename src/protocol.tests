@@ -39,6 +39,11 @@ test "an event's time is read with its offset from UTC" {
     == Event { experiment: "pickup", shopper: "s-1", action: :ordered, at: at + 250ms }
 }
 
+test "a time is kept to the microsecond" {
+  expect parse_event("ORDER pickup s-1 2027-01-07T18:00:00.000001999Z").at
+    == Moment.from_seconds(1_799_344_800) + 1us
+}
+
 test "a bad event is refused for the part that's wrong" {
   expect parse_event("") fails :unknown_command
   expect parse_event([0xff]) fails :unknown_command

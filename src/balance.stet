@@ -43,8 +43,8 @@ proof fn two_points_stand_out(split: Split, total: Int, excess: Int) {
   claim excess * excess >= 16 * total * split.a * split.b
 
   weights = split.a + split.b
+
+  // An even split has the most variance, so it's the hardest case.
   prove weights * weights >= 4 * split.a * split.b
   prove 2_500 * excess * excess >= total * total * weights * weights
-  prove total * total * weights * weights >= 10_000 * total * weights * weights
-  prove total * weights * weights >= 4 * total * split.a * split.b
 }

@@ -246,6 +246,5 @@ pub proof fn closed_score_is_fixed(
     first == second
   }
 
-  entries_are_rows(before, name)
   walk_gives_entries(after, name, before.entries_of(name))
 }

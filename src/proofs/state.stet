@@ -36,15 +36,9 @@ spec fn State.has_no_other_rows(self, name: Name, entries: [Entry]) -> Bool {
   }
 }
 
-proof fn entries_are_rows(state: State, name: Name) {
-  claim state.are_rows_in_order(name, state.entries_of(name))
-  claim state.has_no_other_rows(name, state.entries_of(name))
-}
-
 proof fn walk_gives_entries(state: State, name: Name, seen: [Entry]) {
   require state.are_rows_in_order(name, seen), state.has_no_other_rows(name, seen)
   claim identical(seen, state.entries_of(name))
 
-  entries_are_rows(state, name)
   same_members_sorted(seen, state.entries_of(name), (a, b) => a.0 < b.0)
 }

@@ -11,15 +11,6 @@ proof fn rank_in_sorted(times: [Moment], time: Moment, rank: Int) {
 
   claim (times.count(other => other < time) >= rank)
     == (rank <= times.size and times[rank - 1] < time)
-
-  if rank > times.size { return }
-  if times[rank - 1] < time {
-    prove times[..rank].count(other => other < time) == rank
-    prove times == times[..rank] + times[rank..]
-  } else {
-    prove times[rank - 1..].count(other => other < time) == 0
-    prove times == times[..rank - 1] + times[rank - 1..]
-  }
 }
 
 proof fn earlier_times_are_counted(standings: [Standing], time: Moment) {

@@ -7,6 +7,7 @@ SPEC.md leaves these open. Each has the answer that the program gives today.
 - **Do excluded shoppers count toward the planned sample?** No. The next shopper to have been exposed takes the place.
 - **Should many exclusions withhold the verdict by themselves?** They don't. They're tallied, and they withhold it only if they unbalance the groups.
 - **Can a verdict change?** Until the experiment is closed, yes. An event that arrives after the grace period still counts by its own time. The server can't tell that a shop is holding events back, so check that they've all caught up before you close.
+- **Should a withheld reply show the total of conversions?** It does, so that missing orders are noticed. But it gives a design's conversion away if the other group is empty, or if nobody or everybody converted. An analyst who keeps asking while traffic is light may also match a new conversion to the group that just grew.
 - **When should an experiment's data be removed?** It never is. Every experiment stays in memory and on disk, and if either fills up, events get `ERR try_again`.
 - **How strict are the statistics?** The groups fail the balance check at p < 0.001, and the range has 95% confidence. A plan can't change either.
 
@@ -18,11 +19,16 @@ SPEC.md leaves these open. Each has the answer that the program gives today.
 5. No winner is named while the groups fail the balance check.
 6. The design that converted a smaller share of its shoppers is never named the winner.
 7. An event that was answered `OK` is never lost, and the order in which events arrive doesn't change the result.
+8. An event that's refused for what it says changes nothing, and one that's taken changes only its own shopper.
+9. A plan never changes, and neither does a closed experiment's result.
+10. A withheld reply depends on the orders of exposed shoppers only through the sample's total of conversions.
 
 ## Other rules
 - Shoppers whose exposure ties with the one that fills the sample are all in it, so it can be larger than planned.
 - If an exposure arrives after its window has ended, the grace period runs from its arrival.
 - An event more than 5 minutes ahead of the server's clock is refused with `ERR future_time`. An old one is taken, even from before the plan, so that a backlog can be replayed.
+- An event's time is kept to the microsecond. So an order that's less than that before its exposure may count as simultaneous.
+- CLOSE scores as of the server's clock, to the millisecond. If that clock has been set back since a verdict was read, the windows may be open again, and then they stay open.
 - The balance check looks at the sample so far, including shoppers whose windows are open. It's made afresh at each reading, so a failure can clear.
 - `ordered_without_exposure` counts shoppers who have orders and no exposure at all. One who only ordered before their exposure is in their group, unconverted.
 - The range is rounded to a hundredth of a point before it's judged, so one that's shown as reaching 0.00 is inconclusive.

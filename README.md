@@ -62,7 +62,7 @@ A shop needn't wait for one reply before it sends the next event, but it has to 
 - **The grace period** is how long to wait after a window for events that are still on their way. Make it longer than your servers' worst delay.
 - **The verdict** is `winner A` or `winner B` if the whole range is on that side of zero, and otherwise `inconclusive`. The range is Newcombe's interval for a difference of proportions.
 
-Until it can be trusted, the verdict is `withheld`, and the reply doesn't show either design's conversion. It has a `reason` line for each of these that applies:
+Until it can be trusted, the verdict is `withheld`, and the reply gives only the total of conversions, and not each design's. It has a `reason` line for each of these that applies:
 
 | Reason | Meaning |
 |-|-|
@@ -72,19 +72,31 @@ Until it can be trusted, the verdict is `withheld`, and the reply doesn't show e
 | `too_few_outcomes` | The sample is complete, but at the overall rate a group expects fewer than 5 shoppers who order, or 5 who don't. Check that orders are being sent. |
 
 ## What's proved and what's tested
-Proved, for every input to the functions that join and judge:
-- A shopper converts exactly when they have an order between their exposure and the end of their window. Seeing the same design again never makes the window start later.
-- Seeing the other design excludes a shopper, and no later event brings them back.
-- Each shopper is tallied in exactly one place, and the count of the excluded is exact. A design never has more conversions than it has shoppers who converted.
-- There's no verdict until at least the planned number of shoppers have had their whole window, or while the balance check fails. A withheld verdict always has a reason.
-- Groups in exactly the planned proportions pass the balance check. In an even split of 10,000 or more, a group with 52% fails it.
-- A winner converted a larger share of its group than the other design, and the whole range is on its side.
+The proofs cover every input, for calls that return. They take the store's word for its tables, and for when a change is on disk.
 
-Checked on every write, which isn't saved if it breaks one: a plan never changes, an excluded shopper stays excluded, and a closed experiment never changes.
+**Proved about events**
+- An event that parses is answered `OK` exactly when its experiment is open, it isn't from the future and the quotas allow it. It's then added to its own shopper's record, and nothing else changes. One that's refused changes nothing.
+- `OK` is only given once the store has saved the change that records the event.
+- Seeing the other design excludes a shopper. Otherwise they convert exactly when they have an order between their earliest exposure and the end of their window.
+- The order in which a shopper's events are taken, and repeats of them, make no difference to the shopper's design, window or conversion. They can affect when the grace period ends.
 
-The rest is only tested:
-- Finding each shopper's record, choosing the earliest shoppers and the groups' exact counts are compared with a plain model, with events shuffled and repeated.
-- The balance check's threshold is compared with the textbook p-value, and the range with Newcombe's published table.
-- Parsing, sign-in, the wording of replies, clients acting at once, and that confirmed events survive crashes and disk faults are tested on the whole server.
+**Proved about results**
+- A score is made from all of its experiment's shoppers and no others, by its own plan.
+- A shopper who saw one design is in the sample unless the planned number were exposed before them. Each group's size and conversions are exact, and so is every other tally.
+- A verdict is given exactly when the sample is full, all of it has had its window and grace period, the groups pass the balance check and there are enough outcomes. Otherwise the reasons are just those that apply.
+- For any plan, the groups pass the balance check exactly when Pearson's chi-square is at most 10.828. So among 10,000 shoppers or more, a group that's 2 points off its planned share fails.
+- A winner converted a larger share of its group than the other design, and the whole range is on its side. The rates and their difference are right to the nearest hundredth of a point.
+- A closed experiment's score stays the same as the clock moves and other experiments change.
+- A withheld reply is the same, byte for byte, whichever shoppers placed the orders, so long as the same number of the sample converted. That's about one reply, and the total can still tell something (see NOTES.md).
+
+**Proved of every request, and checked again on each write**
+- A plan never changes, an excluded shopper stays excluded, a recorded event is never forgotten, and a closed experiment never changes.
+
+It's also proved that only a connection that signed in as a shop records events, and only an analyst's plans, closes or scores an experiment. Matching a token to its role is only tested.
+
+**Only tested**
+- The ends of the range are compared with Newcombe's published table, and with a slow search for groups of any size. That 10.828 means p < 0.001 is compared with the textbook p-value.
+- Parsing, the wording of replies, and that each request is run on the right experiment at the right time. For the last two, every reply of the whole server is compared with a plain model, over two experiments with closings, restarts, and events that are late, repeated or refused. The model takes the range from the real code.
+- Sign-in, the limits on a connection, clients acting at once, and that confirmed events, plans and closings survive crashes, are tested on the whole server. So are disk faults.
 
 slow/largest.sh runs the largest experiment, with 3 million shoppers. At that size, one machine took about 60,000 events a second, kept them in about 300 MB of memory, answered RESULT in 0.4 s and restarted in 3 s.

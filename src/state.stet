@@ -141,6 +141,7 @@ pub fn State.record(edit self, event: Event, now: Moment) {
     @shoppers.differs_only_at(old @shoppers, row_key) and identical(@experiments, old @experiments)
   }
 
+  // A batch relies on these two, to show that it keeps the store's rules and its own replies.
   claim @grew_from(old self)
   claim if succeeds { @has_recorded(event) }
 

@@ -75,8 +75,8 @@ Until it can be trusted, the verdict is `withheld`, and the reply gives only the
 The proofs cover every input, for calls that return. They take the store's word for its tables, and for when a change is on disk.
 
 **Proved about events**
-- An event that parses is answered `OK` exactly when its experiment is open, it isn't from the future and the quotas allow it. It's then added to its own shopper's record, and nothing else changes. One that's refused changes nothing.
-- `OK` is only given once the store has saved the change that records the event.
+- An event that parses is taken exactly when its experiment is open, it isn't from the future and the quotas allow it. It's then added to its own shopper's record, and nothing else changes. One that's refused changes nothing.
+- `OK` is only given once the store has saved the change that records the event. That it's given whenever the save succeeds is only tested.
 - Seeing the other design excludes a shopper. Otherwise they convert exactly when they have an order between their earliest exposure and the end of their window.
 - The order in which a shopper's events are taken, and repeats of them, make no difference to the shopper's design, window or conversion. They can affect when the grace period ends.
 

@@ -70,6 +70,11 @@ fn save_events(lines: [List<u8>]) -> List<Text> {
     any saved_state.Database<State>.change<List<Text>>(_, _) returned saved { saved == result }
   }
 
+  // That change recorded these very lines.
+  claim if result.has("OK") {
+    any record_all(_, given, _) returned replies { given == lines and replies == result }
+  }
+
   database.change(rules.no_caller(), (state, tx) => record_all(edit state, lines, tx.now)) catch e {
     List.filled(lines.size, reply_to_failed_save(e))
   }

@@ -172,6 +172,20 @@ test "an order past a shopper's quota is refused, and the rest of its batch is k
   })
 }
 
+test "an order that's a nanosecond outside the window doesn't count" {
+  (ordered_at, converted) = each(
+    ("12:00:00.000000499Z", "0"),
+    ("12:00:00.000000500Z", "1"),
+    ("13:00:00.000000500Z", "1"),
+    ("13:00:00.000000501Z", "0"),
+  )
+  with_experiment(() => {
+    expect send("shop", "EXPOSURE pickup s-1 A 2026-11-02T12:00:00.000000500Z") == "OK"
+    expect send("shop", "ORDER pickup s-1 2026-11-02T{ordered_at}") == "OK"
+    expect result_lines("converted") == [converted]
+  })
+}
+
 test "the oldest times and the longest windows are scored like any others" {
   with_server(() => {
     sign_in_shop()

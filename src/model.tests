@@ -1,7 +1,9 @@
 // Compares the State with a slow model that keeps every event, and works from SPEC.md's words.
 import random
+import time
 import ./event { Event }
 import ./plan { Design, Plan, Split }
+import ./protocol
 import ./state { State }
 import ./tally { Group, Tally }
 
@@ -50,7 +52,7 @@ fn model(log: [Logged], planned: Planned, now: Int) -> Tally {
 
 fn at_minute(minute: Int) -> Moment { Moment.epoch() + minute * 1m }
 
-fn actual(log: [Logged], planned: Planned, now: Int) -> Tally {
+fn with_pickup(planned: Planned) -> State {
   var state = State.new()
   state.add_experiment("pickup", Plan {
     split: Split { a: 1, b: 1 },
@@ -59,6 +61,11 @@ fn actual(log: [Logged], planned: Planned, now: Int) -> Tally {
     grace: grace_minutes * 1m,
   })
 
+  state
+}
+
+fn actual(log: [Logged], planned: Planned, now: Int) -> Tally {
+  var state = with_pickup(planned)
   for entry in log {
     at = at_minute(entry.minute)
     action: event.Action = if entry.saw is some(design) { :saw(design) } else { :ordered }
@@ -80,4 +87,27 @@ test "the tally matches the model, in any order of arrival and with events sent 
   var repeated = log + log, rng = random.new(seed)
   rng.shuffle(edit repeated)
   expect actual(repeated, planned, now) == expected
+}
+
+// These are in nanoseconds. An order lands so near an end of its window that any rounding shows.
+type SinceEpoch = Int where -2_000_000_000_000_000_000 <= it <= 2_000_000_000_000_000_000
+type Miss = Int where -1_500 <= it <= 1_500
+
+test "an order counts exactly if the time that the shop wrote is in the window" (
+  exposed: SinceEpoch,
+  miss: Miss,
+) {
+  window = window_minutes * 60_000_000_000
+  ordered = exposed + each(0, window) + miss
+  now = Moment.from_seconds(2_100_000_000)
+  var state = with_pickup(1)
+  for line in [
+    "EXPOSURE pickup s-1 A {time.Timestamp.from_nanos(exposed)}",
+    "ORDER pickup s-1 {time.Timestamp.from_nanos(ordered)}",
+  ] {
+    state.record(protocol.parse_event(line), now)
+  }
+
+  expect state.score("pickup", now).counts.a.converted
+    == Int(exposed <= ordered <= exposed + window)
 }

@@ -40,6 +40,11 @@ pub fn parse_event(line: [u8]) -> Event {
 }
 
 fn event_of(name: Str, shopper: Str, action: Action, at: Str) -> Event {
+  // The time is just what the shop wrote, since rounding could move an order into its window.
+  claim if succeeds {
+    time.Timestamp.parse(at) returns written and time.Timestamp.of(result.at) == written
+  }
+
   Event {
     experiment: parse_name(name),
     shopper: ShopperId.of(shopper) else fail Rejection.bad_shopper,

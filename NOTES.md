@@ -24,10 +24,10 @@ SPEC.md leaves these open. Each has the answer that the program gives today.
 10. A withheld reply depends on the orders of exposed shoppers only through the sample's total of conversions.
 
 ## Other rules
-- Shoppers whose exposure ties with the one that fills the sample are all in it, so it can be larger than planned.
+- Shoppers whose exposure ties with the one that fills the sample, to the microsecond, are all in it, so it can be larger than planned.
 - If an exposure arrives after its window has ended, the grace period runs from its arrival.
 - An event more than 5 minutes ahead of the server's clock is refused with `ERR future_time`. An old one is taken, even from before the plan, so that a backlog can be replayed.
-- An event's time is kept to the microsecond. So an order that's less than that before its exposure may count as simultaneous.
+- An event's time is kept to the nanosecond. Further digits are dropped, and a leap second is read as the second after it.
 - CLOSE scores as of the server's clock, to the millisecond. If that clock has been set back since a verdict was read, the windows may be open again, and then they stay open.
 - The balance check looks at the sample so far, including shoppers whose windows are open. It's made afresh at each reading, so a failure can clear.
 - `ordered_without_exposure` counts shoppers who have orders and no exposure at all. One who only ordered before their exposure is in their group, unconverted.

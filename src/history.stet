@@ -49,8 +49,8 @@ pub fn replay(log: [Delivery]) -> Shopper {
 
 // This only asks which events are in the log, and never where or how often.
 spec fn Shopper.sums_up(self, log: [Delivery]) -> Bool {
-  has_each_order = every time: Moment {
-    @orders.has(time) == log.any(each => each.event.action is :ordered and each.event.at == time)
+  has_each_order = every at: Timestamp {
+    @orders.has(at) == log.any(each => each.event.action is :ordered and each.event.at == at)
   }
 
   has_each_order and match @exposure {

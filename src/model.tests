@@ -1,6 +1,6 @@
 // Compares the State with a slow model that keeps every event, and works from SPEC.md's words.
 import random
-import time
+import time { Timestamp }
 import ./event { Event }
 import ./plan { Design, Plan, Split }
 import ./protocol
@@ -67,9 +67,12 @@ fn with_pickup(planned: Planned) -> State {
 fn actual(log: [Logged], planned: Planned, now: Int) -> Tally {
   var state = with_pickup(planned)
   for entry in log {
-    at = at_minute(entry.minute)
+    at = Timestamp.of(at_minute(entry.minute))
     action: event.Action = if entry.saw is some(design) { :saw(design) } else { :ordered }
-    state.record(Event { experiment: "pickup", shopper: "s-{entry.person}", action, at }, at)
+    state.record(
+      Event { experiment: "pickup", shopper: "s-{entry.person}", action, at },
+      at.moment(),
+    )
   }
 
   state.score("pickup", at_minute(now)).counts
@@ -102,8 +105,8 @@ test "an order counts exactly if the time that the shop wrote is in the window" 
   now = Moment.from_seconds(2_100_000_000)
   var state = with_pickup(1)
   for line in [
-    "EXPOSURE pickup s-1 A {time.Timestamp.from_nanos(exposed)}",
-    "ORDER pickup s-1 {time.Timestamp.from_nanos(ordered)}",
+    "EXPOSURE pickup s-1 A {Timestamp.from_nanos(exposed)}",
+    "ORDER pickup s-1 {Timestamp.from_nanos(ordered)}",
   ] {
     state.record(protocol.parse_event(line), now)
   }

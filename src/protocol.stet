@@ -42,14 +42,14 @@ pub fn parse_event(line: [u8]) -> Event {
 fn event_of(name: Str, shopper: Str, action: Action, at: Str) -> Event {
   // The time is just what the shop wrote, since rounding could move an order into its window.
   claim if succeeds {
-    time.Timestamp.parse(at) returns written and time.Timestamp.of(result.at) == written
+    time.Timestamp.parse(at) returns written and result.at == written
   }
 
   Event {
     experiment: parse_name(name),
     shopper: ShopperId.of(shopper) else fail Rejection.bad_shopper,
     action,
-    at: time.parse(at) else fail Rejection.bad_time,
+    at: time.Timestamp.parse(at) catch _ { fail Rejection.bad_time },
   }
 }
 

@@ -32,16 +32,17 @@ test "a bad plan is refused for the part that's wrong" {
 }
 
 test "an event's time is read with its offset from UTC" {
-  at = Moment.from_seconds(1_799_344_800)
+  noon = Moment.from_seconds(1_799_344_800)
+  (at, later) = (time.Timestamp.of(noon), time.Timestamp.of(noon + 250ms))
   expect parse_event("EXPOSURE pickup s-1 B 2027-01-07T12:00:00-06:00")
     == Event { experiment: "pickup", shopper: "s-1", action: :saw(:b), at }
   expect parse_event("ORDER pickup s-1 2027-01-07T18:00:00.250Z")
-    == Event { experiment: "pickup", shopper: "s-1", action: :ordered, at: at + 250ms }
+    == Event { experiment: "pickup", shopper: "s-1", action: :ordered, at: later }
 }
 
-test "a time is kept to the microsecond" {
+test "a time is kept to the nanosecond" {
   expect parse_event("ORDER pickup s-1 2027-01-07T18:00:00.000001999Z").at
-    == Moment.from_seconds(1_799_344_800) + 1us
+    == time.Timestamp.from_nanos(1_799_344_800_000_001_999)
 }
 
 test "a bad event is refused for the part that's wrong" {

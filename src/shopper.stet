@@ -1,7 +1,8 @@
 // Joins one shopper's exposures with their orders. The events come from different servers, so they
 // may arrive in any order, and more than once.
-part history
+part history, upgrade
 
+import time { Timestamp }
 import server/store
 import ./event { Event }
 import ./plan { Design, Plan }
@@ -10,7 +11,7 @@ import ./rejection { Rejection }
 pub const max_orders = 1_000
 
 // A shopper's earliest exposure. `at` is by the shop's clock, and `arrived` is by ours.
-pub data FirstExposure { design: Design, at: Moment, arrived: Moment }
+pub data FirstExposure { design: Design, at: Timestamp, arrived: Moment }
 
 pub type Exposure = unexposed | saw_one(FirstExposure) | saw_both
 
@@ -18,10 +19,13 @@ pub type Shopper {
   pub readonly exposure: Exposure = :unexposed,
 
   // Orders that don't count are kept too, since an earlier exposure may still arrive.
-  pub readonly orders: List<Moment> = [],
+  pub readonly orders: List<Timestamp> = [],
 }
 
-pub Shopper is store.Row
+pub Shopper is store.Row {
+  version = 2
+  fn upgrade(take old: ShopperV1) -> Shopper { from_version_1(old) }
+}
 
 pub fn Shopper.new() -> Shopper { Shopper {} }
 
@@ -70,7 +74,7 @@ fn Shopper.record_exposure(edit self, seen: FirstExposure) {
   }
 }
 
-fn Shopper.record_order(edit self, at: Moment) {
+fn Shopper.record_order(edit self, at: Timestamp) {
   claim @exposure == old @exposure
   claim succeeds == ((old @orders).has(at) or old @orders.size < max_orders)
   claim @orders == if fails or (old @orders).has(at) { old @orders } else { old @orders + [at] }
@@ -105,13 +109,13 @@ pub fn Shopper.standing(self, plan: Plan, now: Moment) -> Standing {
   claim (result is :excluded) == (@exposure is :saw_both)
   claim (result is :unexposed) == (@exposure is :unexposed)
   claim if @exposure is :saw_one(first) and result is :member(member) {
-    member.design == first.design and member.exposed_at == first.at
+    member.design == first.design and member.exposed_at == first.at.moment()
   }
 
   // A shopper converts exactly when they have an order in their window.
-  claim if result is :member(member) {
+  claim if @exposure is :saw_one(first) and result is :member(member) {
     member.has_converted == any order in @orders {
-      member.exposed_at <= order and order - member.exposed_at <= plan.window
+      first.at <= order and nanos(order) - nanos(first.at) <= 1_000 * plan.window.micros()
     }
   }
 
@@ -122,7 +126,7 @@ pub fn Shopper.standing(self, plan: Plan, now: Moment) -> Standing {
   // arrival.
   claim if @exposure is :saw_one(first) and result is :member(member) {
     member.is_settled
-      == (now - first.at - plan.window > plan.grace and now - first.arrived >= plan.grace)
+      == (now - first.at.moment() - plan.window > plan.grace and now - first.arrived >= plan.grace)
   }
 
   match @exposure {
@@ -130,15 +134,25 @@ pub fn Shopper.standing(self, plan: Plan, now: Moment) -> Standing {
     :saw_both => :excluded
     :saw_one(first) => :member(Member {
       design: first.design,
-      exposed_at: first.at,
-      has_converted: @orders.any(order => 0s <= order - first.at <= plan.window),
+      exposed_at: first.at.moment(),
+      has_converted: @orders.any(order => first.has_in_window(order, plan)),
       is_settled: first.is_settled(plan, now),
     })
   }
 }
 
+spec fn nanos(at: Timestamp) -> Int { 1_000_000_000 * at.to_parts().0 + at.to_parts().1 }
+
+// A Moment only holds microseconds, and rounding to those could move an order into the window.
+fn FirstExposure.has_in_window(self, order: Timestamp, plan: Plan) -> Bool {
+  (start_seconds, start_nanos) = @at.to_parts()
+  (order_seconds, order_nanos) = order.to_parts()
+  delay = i128(order_seconds - start_seconds) * 1_000_000_000 + (order_nanos - start_nanos)
+  0 <= delay <= i128(plan.window.micros()) * 1_000
+}
+
 // An exposure that arrives late is part of a backlog, and the shopper's order may be behind it. So
 // the grace period runs from its arrival, as well as from the end of the window.
 fn FirstExposure.is_settled(self, plan: Plan, now: Moment) -> Bool {
-  now - @at > plan.window + plan.grace and now - @arrived >= plan.grace
+  now - @at.moment() > plan.window + plan.grace and now - @arrived >= plan.grace
 }

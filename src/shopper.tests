@@ -10,9 +10,12 @@ fn after_steps(steps: [Step]) -> Shopper {
   var shopper = Shopper()
   for step in steps {
     match step {
-      :saw(design, offset) =>
-        shopper.record_exposure(FirstExposure { design, at: noon + offset, arrived: noon })
-      :ordered(offset) => shopper.record_order(noon + offset)
+      :saw(design, offset) => shopper.record_exposure(FirstExposure {
+        design,
+        at: Timestamp.of(noon + offset),
+        arrived: noon,
+      })
+      :ordered(offset) => shopper.record_order(Timestamp.of(noon + offset))
     }
   }
 
@@ -56,14 +59,28 @@ test "a shopper settles once the window and the grace period are over" {
 
 test "an exposure that arrives late gets a whole grace period, which a repeat doesn't extend" {
   var shopper = after_steps([:saw(:a, -48h)])
-  shopper.record_exposure(FirstExposure { design: :a, at: noon - 48h, arrived: noon + 5m })
+  shopper.record_exposure(FirstExposure {
+    design: :a,
+    at: Timestamp.of(noon - 48h),
+    arrived: noon + 5m,
+  })
+
   expect not is_settled(shopper, noon + 10m - 1us)
   expect is_settled(shopper, noon + 10m)
 }
 
 test "an order past the quota is refused, but a repeated one isn't" {
   var shopper = after_steps(List.filled_by(max_orders, i => Step.ordered(i * 1s)))
-  expect shopper.record_order(noon - 1s) fails :too_many_orders
-  shopper.record_order(noon)
+  expect shopper.record_order(Timestamp.of(noon - 1s)) fails :too_many_orders
+  shopper.record_order(Timestamp.of(noon))
   expect shopper.orders.size == max_orders
+}
+
+test "a shopper who was saved in version 1 has the same record as one who is saved now" {
+  first = FirstExposureV1 { design: :b, at: noon - 1us, arrived: noon }
+  expect from_version_1(ShopperV1 { exposure: :saw_one(first), orders: [noon + 1h, noon - 2us] })
+    == after_steps([:saw(:b, -1us), :ordered(1h), :ordered(-2us)])
+  expect from_version_1(ShopperV1 { exposure: :saw_both })
+    == after_steps([:saw(:a, 0s), :saw(:b, 0s)])
+  expect from_version_1(ShopperV1 { orders: [noon] }) == after_steps([:ordered(0s)])
 }

@@ -146,7 +146,7 @@ pub fn State.record(edit self, event: Event, now: Moment) {
   claim if succeeds { @has_recorded(event) }
 
   if @experiment(event.experiment).closed_at is not none { fail Rejection.closed }
-  if event.at - now > max_clock_skew { fail Rejection.future_time }
+  if event.at.moment() - now > max_clock_skew { fail Rejection.future_time }
 
   key = (event.experiment, event.shopper)
   var shopper = @shoppers.get(key) else @new_shopper(event.experiment)
@@ -158,7 +158,7 @@ pub fn State.record(edit self, event: Event, now: Moment) {
 pub spec fn State.refusal(self, event: Event, now: Moment) -> Rejection? {
   experiment = @experiments.row(event.experiment) else return :no_such_experiment
   if experiment.closed_at is not none { return :closed }
-  if event.at - now > 5m { return :future_time }
+  if event.at.moment() - now > 5m { return :future_time }
   match @shoppers.row((event.experiment, event.shopper)) {
     some(known) if not known.has_room_for(event) => :too_many_orders
     none if @shoppers.count_in(:under(event.experiment)) >= 3_000_000 => :full

@@ -1,3 +1,4 @@
+import time { Timestamp }
 import ./event { Action }
 import ./plan { Split }
 
@@ -11,7 +12,7 @@ fn with_pickup() -> State {
 }
 
 fn event_at(at: Moment, action: Action, shopper: ShopperId = "s-1") -> Event {
-  Event { experiment: "pickup", shopper, action, at }
+  Event { experiment: "pickup", shopper, action, at: Timestamp.of(at) }
 }
 
 // Returns whether `State.rules` allows this edit.

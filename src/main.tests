@@ -339,6 +339,18 @@ test "an analyst is told each reason that the result can't be trusted" {
   })
 }
 
+test "a verdict counts an order that arrived in time and is still being saved" {
+  with_experiment(() => {
+    send_group("A", 100, 40)
+    send_group("B", 100, 54)
+    last_order = order("A-99", Clock.now())
+    move_clock(70m - 2s)
+    set_disk_fault(:slow(5s))
+    _ = write_bytes("shop", "{last_order}\n", 3s)
+    expect result_lines("verdict") == ["inconclusive"]
+  })
+}
+
 test "a result counts only its own experiment's shoppers" {
   with_experiment(() => {
     expect send("analyst", plan_line.replace("pickup", "pickup-2")) == "OK"
@@ -367,6 +379,34 @@ test "closing fixes the result, so rolling out the winner doesn't exclude the ot
     expect send("after", "CLOSE pickup") == "OK"
     expect send("after", plan_line) == "OK"
     expect send("after", "RESULT pickup") == final
+  })
+}
+
+test "closing keeps a verdict that was read in the millisecond in which it appeared" {
+  early = each(0..4) * 1ms  // A request takes about a millisecond to arrive.
+  with_experiment(() => {
+    send_group("A", 100, 40)
+    send_group("B", 99, 60)
+    filled_at = Moment.from_ms(Clock.now().ms())
+    expect send("shop", exposure("last", "B", filled_at)) == "OK"
+
+    move_clock(filled_at + 70m - early - Moment.from_ms(Clock.now().ms()))
+    replies = send("analyst", "RESULT pickup\nCLOSE pickup").lines()
+    expect replies.last() == "OK"
+    expect "verdict {result_lines("verdict")[0]}" == replies[1]
+  })
+}
+
+test "closing keeps a verdict that was read before the clock was set back a little" {
+  with_experiment(() => {
+    send_group("A", 100, 40)
+    send_group("B", 100, 60)
+    move_clock(70m + 5s)
+    expect result_lines("verdict") == ["winner B"]
+
+    move_clock(-30s)
+    expect send("analyst", "CLOSE pickup") == "OK"
+    expect result_lines("verdict") == ["winner B"]
   })
 }
 

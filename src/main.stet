@@ -9,8 +9,18 @@ import tasks
 import server/listener
 import server/saved_state
 import ./access { Access }
-import ./state { database }
+import ./state { database, State }
 import ./talk
+
+// A score is as of a time that the store gave to the same request. The state is read after that, so
+// it has every change from before that time.
+claim before State.score(_, _, now) inside talk.run_command {
+  any saved_state.Database<State>.change<Moment>(_, _) returned time { time == now }
+}
+
+claim before saved_state.Database.state(_) inside talk.run_command {
+  saved_state.Database.change returned _
+}
 
 data Options is cli.Cli {
   listen: net.Address,  // where shop servers and analysts connect

@@ -15,7 +15,7 @@ import ./talk
 // A score is as of a time that the store gave to the same request. The state is read after that, so
 // it has every change from before that time.
 claim before State.score(_, _, now) inside talk.run_command {
-  any saved_state.Database<State>.change<Moment>(_, _) returned time { time == now }
+  any saved_state.Database<State>.change<saved_state.ChangeTime>(_, _) returned time { time == now }
 }
 
 claim before saved_state.Database.state(_) inside talk.run_command {

@@ -351,6 +351,18 @@ test "a verdict counts an order that arrived in time and is still being saved" {
   })
 }
 
+test "a result is told to try again while it's unknown which events were saved" {
+  with_experiment(() => {
+    set_disk_fault(:error)
+    expect send("shop", exposure("s-1", "A", Clock.now())) == "ERR try_again"
+    expect send("analyst", "RESULT pickup") == "ERR try_again"
+
+    set_disk_fault(:ok)
+    wait(5s)
+    expect result_lines("shoppers") == ["A=0 B=0"]
+  })
+}
+
 test "a result counts only its own experiment's shoppers" {
   with_experiment(() => {
     expect send("analyst", plan_line.replace("pickup", "pickup-2")) == "OK"
@@ -397,7 +409,8 @@ test "closing keeps a verdict that was read in the millisecond in which it appea
   })
 }
 
-test "closing keeps a verdict that was read before the clock was set back a little" {
+// The clock may have been fast, so the earlier verdict can't be trusted. See NOTES.md.
+test "closing after the clock was set back withholds a verdict whose windows have reopened" {
   with_experiment(() => {
     send_group("A", 100, 40)
     send_group("B", 100, 60)
@@ -406,7 +419,7 @@ test "closing keeps a verdict that was read before the clock was set back a litt
 
     move_clock(-30s)
     expect send("analyst", "CLOSE pickup") == "OK"
-    expect result_lines("verdict") == ["winner B"]
+    expect result_lines("verdict") == ["withheld"]
   })
 }
 

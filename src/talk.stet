@@ -147,10 +147,13 @@ fn run_command(line: [u8]) -> Text {
   }
 }
 
-// A large experiment takes a while to count, so events go on being served meanwhile.
 fn result_of(name: Name) -> Text {
+  // An empty change waits for the events that are being saved, and gives the time by the clock that
+  // CLOSE uses.
+  now = database.change(rules.no_caller(), (_, tx) => tx.now)
   state = database.state()
-  now = Clock.now()
+
+  // A large experiment takes a while to count, so events go on being served meanwhile.
   score = cores.compute(() => state.score(name, now)) else fail Rejection.try_again
   report.reply(state.experiment(name), score)
 }

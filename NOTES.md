@@ -30,6 +30,7 @@ SPEC.md leaves these open. Each has the answer that the program gives today.
 - An event's time is kept to the nanosecond. Further digits are dropped, and a leap second is read as the second after it.
 - RESULT and CLOSE score as of the server's clock, to the millisecond. If that clock has been set back since a verdict was read, the windows may be open again, and then they stay open.
 - RESULT waits for the events that are being saved. It works on a full disk, but gets `ERR try_again` while the disk's syncs are failing.
+- Scoring needs about 30 bytes of spare memory for each of the experiment's shoppers. Without that, RESULT gets `ERR low_memory`, and nothing is lost.
 - The balance check looks at the sample so far, including shoppers whose windows are open. It's made afresh at each reading, so a failure can clear.
 - `ordered_without_exposure` counts shoppers who have orders and no exposure at all. One who only ordered before their exposure is in their group, unconverted.
 - The range is rounded to a hundredth of a point before it's judged, so one that's shown as reaching 0.00 is inconclusive.

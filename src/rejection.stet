@@ -18,6 +18,7 @@ pub type Rejection =
   | plan_is_fixed    // The experiment already has a different plan.
   | too_many_orders  // The shopper has reached their quota.
   | full             // Another quota has been reached.
+  | low_memory       // There isn't enough memory to score the experiment.
   | try_again        // The request may or may not have been carried out, and is safe to repeat.
 
 pub fn Rejection.reply(self) -> Text { "ERR {@name}" }

@@ -3,6 +3,7 @@
 import cores
 import error
 import net
+import tasks
 import server/listener
 import server/rules
 import server/saved_state
@@ -154,7 +155,16 @@ fn result_of(name: Name) -> Text {
   state = database.state()
 
   // A large experiment takes a while to count, so events go on being served meanwhile.
-  score = cores.compute(() => state.score(name, now)) else fail Rejection.try_again
+  score = tasks.isolated(() => {
+    cores.compute(() => state.score(name, now)) else fail Rejection.try_again
+  }) catch tasks.StopReport(stop) {
+    match stop.reason {
+      :memory => fail Rejection.low_memory
+      :canceled | :shutdown => fail Rejection.try_again
+      :panic | :cpu => panic("scoring should finish")
+    }
+  }
+
   report.reply(state.experiment(name), score)
 }
 

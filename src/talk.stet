@@ -49,6 +49,11 @@ pub fn handle_connection(edit connection: listener.Connection, access: Access) {
 // Events that have arrived together are saved in one change, so a stream doesn't wait for the disk
 // once for each of them.
 fn serve_shop(edit connection: listener.Connection) {
+  // A shop is only told what its latest batch's save returned.
+  claim before listener.Connection.send(_, sent) {
+    last save_events(_) returned replies and sent == "{replies.join("\n")}\n"
+  }
+
   loop {
     connection.mark_idle()
     var lines: List<List<u8>> = [connection.read_line(max_line_size)]

@@ -430,6 +430,9 @@ test "an experiment that's closed early never gets a verdict" {
     expect send("analyst", "CLOSE pickup") == "OK"
     wait_until_settled()
     expect result_lines("verdict") == ["withheld"]
+    expect result_lines("reason") == [
+      "windows_open: it was closed while orders could still arrive for 200 of the sample's shoppers",
+    ]
   })
 }
 

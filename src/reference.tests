@@ -64,7 +64,7 @@ pub fn Reference.result(self, name: Str) -> Text {
 
   sample = visitors.filter(one => visitors.count(other => other.minute < one.minute) < trial.sample)
   (a, b) = (group(sample, "A"), group(sample, "B"))
-  reasons = reason_lines(trial, a, b, sample.count(one => one.is_waiting))
+  reasons = reason_lines(trial, a, b, sample.count(one => one.is_waiting), @closings.has(name))
   var lines = if reasons.is_empty() { verdict_lines(a, b) } else { ["verdict withheld"] + reasons }
   lines.append([
     "plan {trial.settings()}",
@@ -97,7 +97,7 @@ fn group(sample: [Visitor], design: Str) -> Group {
   Group { shoppers: members.size, converted: members.count(one => one.has_ordered) }
 }
 
-fn reason_lines(trial: Trial, a: Group, b: Group, waiting: Int) -> List<Text> {
+fn reason_lines(trial: Trial, a: Group, b: Group, waiting: Int, is_closed: Bool) -> List<Text> {
   (size, converted) = (a.shoppers + b.shoppers, a.converted + b.converted)
   var lines = List<Text>()
   share = F64(trial.split.0) / F64(trial.split.0 + trial.split.1)
@@ -114,9 +114,8 @@ fn reason_lines(trial: Trial, a: Group, b: Group, waiting: Int) -> List<Text> {
   }
 
   if waiting > 0 {
-    lines.push(
-      "reason windows_open: orders may still arrive for {waiting} of the sample's shoppers"
-    )
+    cause = if is_closed { "it was closed while orders could" } else { "orders may" }
+    lines.push("reason windows_open: {cause} still arrive for {waiting} of the sample's shoppers")
   }
 
   expects_too_few =

@@ -8,15 +8,15 @@ import ./verdict { Concern, Score }
 
 // The reply is "OK n", followed by n lines.
 pub fn reply(experiment: Experiment, score: Score) -> Text {
-  var lines = verdict_lines(experiment.plan, score) + count_lines(experiment.plan, score.counts)
+  var lines = verdict_lines(experiment, score) + count_lines(experiment.plan, score.counts)
   if experiment.closed_at is some(time) { lines.push("closed {time}") }
   "OK {lines.size}\n{lines.join("\n")}"
 }
 
-fn verdict_lines(plan: Plan, score: Score) -> List<Text> {
+fn verdict_lines(experiment: Experiment, score: Score) -> List<Text> {
   match score.verdict {
     :withheld(concerns) =>
-      ["verdict withheld"] + concerns.map(concern => reason_line(concern, plan, score.counts))
+      ["verdict withheld"] + concerns.map(concern => reason_line(concern, experiment, score.counts))
     :inconclusive(gap) => ["verdict inconclusive"] + comparison_lines(score.counts, gap)
     :winner(design, gap) => ["verdict winner {design.letter}"] + comparison_lines(score.counts, gap)
   }
@@ -45,11 +45,14 @@ fn count_lines(plan: Plan, counts: Tally) -> List<Text> {
   ]
 }
 
-fn reason_line(concern: Concern, plan: Plan, counts: Tally) -> Text {
+fn reason_line(concern: Concern, experiment: Experiment, counts: Tally) -> Text {
+  plan = experiment.plan
   explanation = match concern {
     :unbalanced => "groups of {counts.a.shoppers} and {counts.b.shoppers} don't fit the planned"
       + " {plan.split.a}/{plan.split.b} split (p < 0.001)"
     :sample_incomplete => "it has {counts.sample_size()} of the {plan.sample} planned shoppers"
+    :windows_open if experiment.closed_at is not none => "it was closed while orders could still"
+      + " arrive for {counts.waiting} of the sample's shoppers"
     :windows_open => "orders may still arrive for {counts.waiting} of the sample's shoppers"
     :too_few_outcomes => "at this conversion rate, a group expects fewer than"
       + " {verdict.min_expected_outcomes} shoppers who order, or who don't"

@@ -573,6 +573,14 @@ test "a client that doesn't sign in is disconnected, and its later lines aren't 
   })
 }
 
+test "an analyst's reply doesn't wait for their next request to finish" {
+  with_experiment(() => {
+    set_disk_fault(:slow(5s))
+    reply = write_bytes("analyst", "RESULT delivery\nCLOSE pickup\n", 1s)
+    expect reply.bytes() == "ERR no_such_experiment\n"
+  })
+}
+
 test "a line that's too long closes the connection" {
   with_server(() => {
     sign_in_analyst()

@@ -136,6 +136,7 @@ fn serve_analyst(edit connection: listener.Connection) {
     }
 
     connection.send("{reply}\n")
+    connection.flush()
   }
 }
 

@@ -3,11 +3,13 @@
 ## Open questions
 SPEC.md leaves these open. Each has the answer that the program gives today.
 
+- **Should the grace period run while the server is down, or can't save events?** It does. So after an outage that outlasts it, RESULT can name a winner without the orders that the shops have yet to send again, and CLOSE would make that final. The alternative is to withhold open experiments' verdicts, and refuse CLOSE, for a grace period after every start or failed save.
+- **Should CLOSE be refused while a full sample is still waiting?** It isn't, and that experiment never gets a verdict. That can happen just after a verdict was read, if one late exposure joins the sample or the server's clock is set back. The alternative is to refuse, and have another command that abandons an experiment.
 - **Does seeing the other design exclude a shopper even after their window has ended?** Yes, at any time. So close an experiment before the winner is rolled out to everyone, or the rollout will exclude the other group.
 - **Do excluded shoppers count toward the planned sample?** No. The next shopper to have been exposed takes the place.
-- **Should many exclusions withhold the verdict by themselves?** They don't. They're tallied, and they withhold it only if they unbalance the groups.
+- **Should many exclusions withhold the verdict by themselves?** They don't, even if nine shoppers in ten saw both designs. They're tallied, and they withhold it only if they unbalance the groups. Nor do many orders without an exposure.
 - **Can a verdict change?** Until the experiment is closed, yes. An event that arrives after the grace period still counts by its own time. The server can't tell that a shop is holding events back, so check that they've all caught up before you close.
-- **Should a withheld reply show the total of conversions?** It does, so that missing orders are noticed. But it gives a design's conversion away if the other group is empty, or if nobody or everybody converted. An analyst who keeps asking while traffic is light may also match a new conversion to the group that just grew.
+- **Should a withheld reply show the total of conversions?** It does, so that missing orders are noticed. But it gives a design's conversion away if the other group is empty, or if nobody or everybody converted. An analyst who keeps asking while traffic is light can also match each new conversion to the group that just grew. The alternative is to show the total only once the sample is complete.
 - **When should an experiment's data be removed?** It never is. Every experiment stays in memory and on disk, and if either fills up, events get `ERR try_again`.
 - **How strict are the statistics?** The groups fail the balance check at p < 0.001, and the range has 95% confidence. A plan can't change either.
 
@@ -18,22 +20,23 @@ SPEC.md leaves these open. Each has the answer that the program gives today.
 4. No winner is named before the planned sample is complete.
 5. No winner is named while the groups fail the balance check.
 6. The design that converted a smaller share of its shoppers is never named the winner.
-7. An event that was answered `OK` is never lost, and the order in which events arrive doesn't change the result.
+7. An event that was answered `OK` is never lost, and the order in which such events arrived can only change when the verdict is given.
 8. An event that's refused for what it says changes nothing, and one that's taken changes only its own shopper.
 9. A plan never changes, and neither does a closed experiment's result.
 10. A withheld reply depends on the orders of exposed shoppers only through the sample's total of conversions.
+11. A result counts every event that was taken before the time that it's scored at.
 
 ## Other rules
 - Shoppers whose exposure ties with the one that fills the sample, to the microsecond, are all in it, so it can be larger than planned.
 - If an exposure arrives after its window has ended, the grace period runs from its arrival.
 - An event more than 5 minutes ahead of the server's clock is refused with `ERR future_time`. An old one is taken, even from before the plan, so that a backlog can be replayed.
 - An event's time is kept to the nanosecond. Further digits are dropped, and a leap second is read as the second after it.
-- RESULT and CLOSE score as of the server's clock, to the millisecond. If that clock has been set back since a verdict was read, the windows may be open again, and then they stay open.
+- RESULT and CLOSE score as of the server's clock, to the millisecond.
 - RESULT waits for the events that are being saved. It works on a full disk, but gets `ERR try_again` while the disk's syncs are failing.
 - Scoring needs about 30 bytes of spare memory for each of the experiment's shoppers. Without that, RESULT gets `ERR low_memory`, and nothing is lost.
-- The balance check looks at the sample so far, including shoppers whose windows are open. It's made afresh at each reading, so a failure can clear.
+- The balance check looks at the sample so far, including shoppers whose windows are open. It's made afresh at each reading, so a failure can clear. It's too quick to fail while a group expects fewer than about 5 shoppers, as with groups of 1 and 6 in a 1/99 split.
 - `ordered_without_exposure` counts shoppers who have orders and no exposure at all. One who only ordered before their exposure is in their group, unconverted.
 - The range is rounded to a hundredth of a point before it's judged, so one that's shown as reaching 0.00 is inconclusive.
 - Each side of a split is 1 to 1,000, and a sample is 1 to 1,000,000.
-- The quotas are 1,000 experiments, 3,000,000 shoppers in each, and 1,000 different order times for each shopper.
+- The quotas are 1,000 experiments, 3,000,000 shoppers in each, and 1,000 different order times for each shopper. Shoppers who only ordered count toward the 3,000,000. A result doesn't show that events were refused.
 - A connection is closed after a failed sign-in, after a line of over 1,024 bytes (`ERR too_long`), or after 10 minutes of silence. Any other refusal leaves it open.

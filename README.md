@@ -59,7 +59,7 @@ A shop needn't wait for one reply before it sends the next event, but it has to 
 ## How it scores
 - **The window** starts at a shopper's earliest exposure. They convert if they have an order in it, and both ends count.
 - **The sample** is the first `sample` shoppers by time of exposure, leaving out those who saw both designs. Later ones are only tallied, so waiting longer doesn't give chance another try.
-- **The grace period** is how long to wait after a window for events that are still on their way. Make it longer than your servers' worst delay.
+- **The grace period** is how long to wait after a window for events that are still on their way. Make it longer than your servers' worst delay. It runs on while this server is down, so after an outage, let the shops catch up before you trust a verdict or close.
 - **The verdict** is `winner A` or `winner B` if the whole range is on that side of zero, and otherwise `inconclusive`. The range is Newcombe's interval for a difference of proportions.
 
 Until it can be trusted, the verdict is `withheld`, and the reply gives only the total of conversions, and not each design's. It has a `reason` line for each of these that applies:
@@ -68,7 +68,7 @@ Until it can be trusted, the verdict is `withheld`, and the reply gives only the
 |-|-|
 | `unbalanced` | The groups don't fit the planned split (chi-square, p < 0.001). Look for a fault in assignment or logging. |
 | `sample_incomplete` | There are fewer shoppers than planned. |
-| `windows_open` | Some of the sample are still in their window or grace period. |
+| `windows_open` | Some of the sample are still in their window or grace period, or were when it was closed. |
 | `too_few_outcomes` | The sample is complete, but at the overall rate a group expects fewer than 5 shoppers who order, or 5 who don't. Check that orders are being sent. |
 
 ## What's proved and what's tested
@@ -77,12 +77,12 @@ The proofs cover every input, for calls that return. They take the store's word 
 **Proved about events**
 - An event that parses is taken exactly when its experiment is open, it isn't from the future and the quotas allow it. It's then added to its own shopper's record, and nothing else changes. One that's refused changes nothing.
 - `OK` is only given once the store has saved the change that records the event. That it's given whenever the save succeeds is only tested.
-- Seeing the other design excludes a shopper. Otherwise they convert exactly when they have an order between their earliest exposure and the end of their window.
+- Seeing the other design excludes a shopper. Otherwise they convert exactly when they have an order between their earliest exposure and the end of their window. That goes by the times that the shops wrote, to the nanosecond.
 - The order in which a shopper's events are taken, and repeats of them, make no difference to the shopper's design, window or conversion. They can affect when the grace period ends.
 
 **Proved about results**
-- A score is made from all of its experiment's shoppers and no others, by its own plan.
-- A shopper who saw one design is in the sample unless the planned number were exposed before them. Each group's size and conversions are exact, and so is every other tally.
+- A score is made from all of its experiment's shoppers and no others, by its own plan. An open experiment's is as of a time that the store gave to that request, and its rows are read after that. That this waits for events that are still being saved is only tested.
+- A shopper who saw one design is in the sample unless the planned number were exposed in an earlier microsecond. Each group's size and conversions are exact, and so is every other tally.
 - A verdict is given exactly when the sample is full, all of it has had its window and grace period, the groups pass the balance check and there are enough outcomes. Otherwise the reasons are just those that apply.
 - For any plan, the groups pass the balance check exactly when Pearson's chi-square is at most 10.828. So among 10,000 shoppers or more, a group that's 2 points off its planned share fails.
 - A winner converted a larger share of its group than the other design, and the whole range is on its side. The rates and their difference are right to the nearest hundredth of a point.
@@ -97,6 +97,7 @@ It's also proved that only a connection that signed in as a shop records events,
 **Only tested**
 - The ends of the range are compared with Newcombe's published table, and with a slow search for groups of any size. That 10.828 means p < 0.001 is compared with the textbook p-value.
 - Parsing, the wording of replies, and that each request is run on the right experiment at the right time. For the last two, every reply of the whole server is compared with a plain model, over two experiments with closings, restarts, and events that are late, repeated or refused. The model takes the range from the real code.
-- Sign-in, the limits on a connection, clients acting at once, and that confirmed events, plans and closings survive crashes, are tested on the whole server. So are disk faults.
+- Sign-in, the limits on a connection, clients acting at once, and that confirmed events, plans and closings survive crashes, are tested on the whole server. So are disk faults, and a RESULT that runs out of memory.
+- Upgrading the shoppers that an earlier release saved.
 
 slow/largest.sh runs the largest experiment, with 3 million shoppers. At that size, one machine took about 60,000 events a second, kept them in about 300 MB of memory, answered RESULT in 0.4 s and restarted in 3 s.

@@ -20,7 +20,7 @@ SPEC.md leaves these open. Each has the answer that the program gives today.
 4. No winner is named before the planned sample is complete.
 5. No winner is named while the groups fail the balance check.
 6. The design that converted a smaller share of its shoppers is never named the winner.
-7. An event that was answered `OK` is never lost, and the order in which such events arrived can only change when the verdict is given.
+7. An event that was answered `OK` is never lost, and the order in which such events arrived affects nothing but when the grace period ends.
 8. An event that's refused for what it says changes nothing, and one that's taken changes only its own shopper.
 9. A plan never changes, and neither does a closed experiment's result.
 10. A withheld reply depends on the orders of exposed shoppers only through the sample's total of conversions.

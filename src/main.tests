@@ -13,6 +13,7 @@ with scenarios
 const shop_token = "shop-0123456789abcdef"
 const analyst_token = "analyst-0123456789abcdef"
 const plan_line = "PLAN pickup split=50/50 sample=200 window=1h grace=10m"
+const month_ago = Moment.from_seconds(1_801_472_400)  // A scene begins on 2027-03-01.
 
 fn with_server(scenario: fn()) {
   scenarios.run(
@@ -42,13 +43,28 @@ fn sign_in_shop(connection: Str = "shop") {
 }
 
 // Runs `scenario` once the pickup experiment is planned, with "shop" and "analyst" signed in.
-fn with_experiment(scenario: fn()) {
+fn with_experiment(scenario: fn()) { with_timing("window=1h grace=10m", scenario) }
+
+// The same, for a plan with another window and grace period.
+fn with_timing(timing: Str, scenario: fn()) {
   with_server(() => {
     sign_in_shop()
     sign_in_analyst()
-    expect send("analyst", plan_line) == "OK"
+    expect send("analyst", "PLAN pickup split=50/50 sample=200 {timing}") == "OK"
     scenario()
   })
+}
+
+fn sign_in_again() {
+  for connection in ["shop", "analyst"] { scenarios.close(connection) }
+  sign_in_shop()
+  sign_in_analyst()
+}
+
+fn restart() {
+  power_loss()
+  start([])
+  sign_in_again()
 }
 
 fn exposure(shopper: Str, design: Str, at: Moment) -> Text {
@@ -64,11 +80,18 @@ fn result_lines(word: Str, connection: Str = "analyst") -> List<Text> {
     .filter_map(line => line.strip_prefix("{word} ").map(rest => Text(rest)))
 }
 
-// Exposes a group of shoppers to a design now, and has the first `orders` of them order.
+// Exposes a group of shoppers to a design, and has the first `orders` of them order.
+fn group_events(design: Str, shoppers: Size, orders: Size, at: Moment) -> List<Text> {
+  List.filled_by(shoppers, i => exposure("{design}-{i}", design, at))
+    + List.filled_by(orders, i => order("{design}-{i}", at))
+}
+
 fn send_group(design: Str, shoppers: Size, orders: Size) {
-  now = Clock.now()
-  events = List.filled_by(shoppers, i => exposure("{design}-{i}", design, now))
-    + List.filled_by(orders, i => order("{design}-{i}", now))
+  send_events(group_events(design, shoppers, orders, Clock.now()))
+}
+
+// Expects each of them to be confirmed.
+fn send_events(events: [Text]) {
   confirmations = "OK\n".repeat(events.size)
   reply = scenarios.write_bytes_until(
     "shop",
@@ -83,10 +106,26 @@ fn send_group(design: Str, shoppers: Size, orders: Size) {
 // connections are closed meanwhile.
 fn wait_until_settled() {
   wait(71m, jumps: 5)
-  for connection in ["shop", "analyst"] { scenarios.close(connection) }
-  sign_in_shop()
-  sign_in_analyst()
+  sign_in_again()
 }
+
+// These fill the sample at `month_ago`, and B wins.
+fn usual_events() -> List<Text> {
+  group_events("A", 100, 40, month_ago) + group_events("B", 100, 60, month_ago)
+}
+
+fn has_usual_verdict(name: Str = "pickup") -> Bool {
+  send("analyst", "RESULT {name}")
+    .contains("\nverdict winner B\ndifference B-A=20.00 points, 95% range 6.14 to 32.81\n")
+}
+
+fn reach_usual_verdict() {
+  send_events(usual_events())
+  expect scenarios.becomes_true(10s, () => has_usual_verdict())
+}
+
+// Returns the reasons that the verdict is withheld, without their explanations.
+fn reasons() -> List<Text> { result_lines("reason").map(line => Text(line.cut(':').0)) }
 
 // ## Plans
 
@@ -394,6 +433,25 @@ test "closing fixes the result, so rolling out the winner doesn't exclude the ot
   })
 }
 
+test "closing is refused while a late exposure has taken the verdict away" {
+  with_timing("window=1h grace=2s", () => {
+    reach_usual_verdict()
+    expect send("shop", exposure("late", "A", month_ago)) == "OK"
+    expect send("analyst", "CLOSE pickup") == "ERR withheld"
+    expect reasons() == ["windows_open"]
+    expect result_lines("closed").is_empty()
+
+    wait(2s)
+    expect send("analyst", "CLOSE pickup") == "OK"
+    expect result_lines("verdict") == ["winner B"]
+    expect result_lines("conversion") == ["A=39.60% (40/101) B=60.00% (60/100)"]
+
+    final = send("analyst", "RESULT pickup")
+    restart()
+    expect send("analyst", "RESULT pickup") == final
+  })
+}
+
 test "closing keeps a verdict that was read in the millisecond in which it appeared" {
   early = each(0..4) * 1ms  // A request takes about a millisecond to arrive.
   with_experiment(() => {
@@ -502,13 +560,7 @@ fn follow(steps: [Step]) -> Text {
           move_clock(minutes * 1m)
           model.wait(minutes)
         }
-        :restart => {
-          power_loss()
-          start([])
-          for connection in ["shop", "analyst"] { scenarios.close(connection) }
-          sign_in_shop()
-          sign_in_analyst()
-        }
+        :restart => restart()
       }
 
       for name in stories.trial_names {

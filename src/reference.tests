@@ -34,7 +34,9 @@ pub fn Reference.plan(edit self, trial: Trial) -> Text {
 
 pub fn Reference.close(edit self, name: Str) -> Text {
   if not @trials.has(name) { return "ERR no_such_experiment" }
-  if not @closings.has(name) { @closings[name] = @now }
+  if @closings.has(name) { return "OK" }
+  if @result(name).contains("verdict withheld") { return "ERR withheld" }
+  @closings[name] = @now
   "OK"
 }
 

@@ -112,6 +112,11 @@ pub fn State.close(edit self, name: Name, now: Moment) {
     identical(self, old self)
   }
 
+  // An experiment that this closes is left with a verdict.
+  claim if not identical(self, old self) and @score(name, now) returns kept {
+    kept.verdict is not :withheld(_)
+  }
+
   experiment = @experiment(name)
   if experiment.closed_at is none {
     @experiments.put(name, Experiment { ..experiment, closed_at: now })

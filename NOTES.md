@@ -4,7 +4,6 @@
 SPEC.md leaves these open. Each has the answer that the program gives today.
 
 - **Should the grace period run while the server is down, or can't save events?** It does. So after an outage that outlasts it, RESULT can name a winner without the orders that the shops have yet to send again, and CLOSE would make that final. The alternative is to withhold open experiments' verdicts, and refuse CLOSE, for a grace period after every start or failed save.
-- **Should CLOSE be refused while a full sample is still waiting?** It isn't, and that experiment never gets a verdict. That can happen just after a verdict was read, if one late exposure joins the sample or the server's clock is set back. The alternative is to refuse, and have another command that abandons an experiment.
 - **Does seeing the other design exclude a shopper even after their window has ended?** Yes, at any time. So close an experiment before the winner is rolled out to everyone, or the rollout will exclude the other group.
 - **Do excluded shoppers count toward the planned sample?** No. The next shopper to have been exposed takes the place.
 - **Should many exclusions withhold the verdict by themselves?** They don't, even if nine shoppers in ten saw both designs. They're tallied, and they withhold it only if they unbalance the groups. Nor do many orders without an exposure.
@@ -25,6 +24,7 @@ SPEC.md leaves these open. Each has the answer that the program gives today.
 9. A plan never changes, and neither does a closed experiment's result.
 10. A withheld reply depends on the orders of exposed shoppers only through the sample's total of conversions.
 11. A result counts every event that was taken before the time that it's scored at.
+12. A plain CLOSE that closes an experiment always leaves it with a verdict.
 
 ## Other rules
 - Shoppers whose exposure ties with the one that fills the sample, to the microsecond, are all in it, so it can be larger than planned.
@@ -33,7 +33,9 @@ SPEC.md leaves these open. Each has the answer that the program gives today.
 - An event's time is kept to the nanosecond. Further digits are dropped, and a leap second is read as the second after it.
 - RESULT and CLOSE score as of the server's clock, to the millisecond.
 - RESULT waits for the events that are being saved. It works on a full disk, but gets `ERR try_again` while the disk's syncs are failing.
-- Scoring needs about 30 bytes of spare memory for each of the experiment's shoppers. Without that, RESULT gets `ERR low_memory`, and nothing is lost.
+- Scoring needs about 30 bytes of spare memory for each of the experiment's shoppers. Without that, RESULT and a plain CLOSE get `ERR low_memory`, and nothing changes. `CLOSE name force` doesn't score.
+- A plain CLOSE that closes an experiment holds up all events for about as long as RESULT takes. One that's refused doesn't.
+- Either form of CLOSE replies `OK` for an experiment that's already closed, and changes nothing. Any word but `force` after the name gets `ERR bad_arguments`.
 - The balance check looks at the sample so far, including shoppers whose windows are open. It's made afresh at each reading, so a failure can clear. It's too quick to fail while a group expects fewer than about 5 shoppers, as with groups of 1 and 6 in a 1/99 split.
 - `ordered_without_exposure` counts shoppers who have orders and no exposure at all. One who only ordered before their exposure is in their group, unconverted.
 - The range is rounded to a hundredth of a point before it's judged, so one that's shown as reaching 0.00 is inconclusive.

@@ -48,7 +48,8 @@ A request is one line. Its reply is `OK`, or `ERR` and a word from [src/rejectio
 | anyone | `AUTH token` | This has to come first. The reply is `OK shop` or `OK analyst`. |
 | analyst | `PLAN name split=50/50 sample=20000 window=24h grace=10m` | Starts an experiment, whose plan can never change. |
 | analyst | `RESULT name` | Reads the verdict and the tallies. |
-| analyst | `CLOSE name` | Fixes the result for good, and refuses further events. If it's closed before the sample is complete, it never gets a verdict. |
+| analyst | `CLOSE name` | Fixes the verdict for good, and refuses further events. If the verdict would be withheld, the reply is `ERR withheld`, and nothing changes. |
+| analyst | `CLOSE name force` | Closes it regardless, which is how to abandon an experiment. A verdict that's withheld then stays so for good, with the reasons that applied at that moment. |
 | shop | `EXPOSURE name shopper A time` | The shopper saw design `A`, or `B`. |
 | shop | `ORDER name shopper time` | The shopper placed an order. |
 
@@ -86,6 +87,7 @@ The proofs cover every input, for calls that return. They take the store's word 
 - A verdict is given exactly when the sample is full, all of it has had its window and grace period, the groups pass the balance check and there are enough outcomes. Otherwise the reasons are just those that apply.
 - For any plan, the groups pass the balance check exactly when Pearson's chi-square is at most 10.828. So among 10,000 shoppers or more, a group that's 2 points off its planned share fails.
 - A winner converted a larger share of its group than the other design, and the whole range is on its side. The rates and their difference are right to the nearest hundredth of a point.
+- A plain CLOSE closes an open experiment exactly when that leaves it with a verdict, unless memory or the disk fails it. It's only closed by force if the request said `force`.
 - A closed experiment's score stays the same as the clock moves and other experiments change.
 - A withheld reply is the same, byte for byte, whichever shoppers placed the orders, so long as the same number of the sample converted. That's about one reply, and the total can still tell something (see NOTES.md).
 
@@ -97,7 +99,7 @@ It's also proved that only a connection that signed in as a shop records events,
 **Only tested**
 - The ends of the range are compared with Newcombe's published table, and with a slow search for groups of any size. That 10.828 means p < 0.001 is compared with the textbook p-value.
 - Parsing, the wording of replies, and that each request is run on the right experiment at the right time. For the last two, every reply of the whole server is compared with a plain model, over two experiments with closings, restarts, and events that are late, repeated or refused. The model takes the range from the real code.
-- Sign-in, the limits on a connection, clients acting at once, and that confirmed events, plans and closings survive crashes, are tested on the whole server. So are disk faults, and a RESULT that runs out of memory.
+- Sign-in, the limits on a connection, clients acting at once, and that confirmed events, plans and closings survive crashes, are tested on the whole server. So are disk faults, and a RESULT or a CLOSE that runs out of memory.
 - Upgrading the shoppers that an earlier release saved.
 
 slow/largest.sh runs the largest experiment, with 3 million shoppers. At that size, one machine took about 60,000 events a second, kept them in about 300 MB of memory, answered RESULT in 0.4 s and restarted in 3 s.

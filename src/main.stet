@@ -9,17 +9,24 @@ import tasks
 import server/listener
 import server/saved_state
 import ./access { Access }
+import ./protocol
 import ./state { database, State }
 import ./talk
 
-// A score is as of a time that the store gave to the same request. The state is read after that, so
-// it has every change from before that time.
-claim before State.score(_, _, now) inside talk.run_command {
-  any saved_state.Database<State>.change<saved_state.ChangeTime>(_, _) returned time { time == now }
-}
+// An experiment is only scored to read or close it. `result_of` and `State.close` each claim that
+// they go by the store's time.
+claim never uses State.score except [talk.result_of, State.check_closing]
 
+// The state is read after the store has given that time, so it has every change from before then.
 claim before saved_state.Database.state(_) inside talk.run_command {
   saved_state.Database.change returned _
+}
+
+// An experiment is only closed by force if the request asked for that.
+claim before State.close(_, name, _, is_forced) inside talk.run_command {
+  if is_forced {
+    any protocol.parse_command(_) returned command { command == :force_close(name) }
+  }
 }
 
 data Options is cli.Cli {

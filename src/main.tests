@@ -154,10 +154,12 @@ test "when two analysts plan the same experiment at once, only one plan is taken
 }
 
 test "a plan or a closing that can't be saved is told to try again, and doesn't take effect" {
-  with_experiment(() => {
+  with_timing("window=1h grace=2s", () => {
+    reach_usual_verdict()
     set_disk_fault(:full)
     expect send("analyst", plan_line.replace("pickup", "delivery")) == "ERR try_again"
     expect send("analyst", "CLOSE pickup") == "ERR try_again"
+    expect send("analyst", "CLOSE pickup force") == "ERR try_again"
 
     set_disk_fault(:ok)
     expect send("analyst", "RESULT delivery") == "ERR no_such_experiment"
@@ -462,13 +464,15 @@ test "closing keeps a verdict that was read in the millisecond in which it appea
 
     move_clock(filled_at + 70m - early - Moment.from_ms(Clock.now().ms()))
     replies = send("analyst", "RESULT pickup\nCLOSE pickup").lines()
-    expect replies.last() == "OK"
-    expect "verdict {result_lines("verdict")[0]}" == replies[1]
+    is_refused = replies[1] == "verdict withheld"
+    expect replies.last() == if is_refused { "ERR withheld" } else { "OK" }
+    expect result_lines("closed").is_empty() == is_refused
+    if not is_refused { expect "verdict {result_lines("verdict")[0]}" == replies[1] }
   })
 }
 
-// The clock may have been fast, so the earlier verdict can't be trusted. See NOTES.md.
-test "closing after the clock was set back withholds a verdict whose windows have reopened" {
+// The clock may have been fast, so the earlier verdict can't be trusted.
+test "closing after the clock was set back waits for the windows that have reopened" {
   with_experiment(() => {
     send_group("A", 100, 40)
     send_group("B", 100, 60)
@@ -476,8 +480,46 @@ test "closing after the clock was set back withholds a verdict whose windows hav
     expect result_lines("verdict") == ["winner B"]
 
     move_clock(-30s)
-    expect send("analyst", "CLOSE pickup") == "OK"
+    expect send("analyst", "CLOSE pickup") == "ERR withheld"
     expect result_lines("verdict") == ["withheld"]
+
+    wait(30s)
+    expect send("analyst", "CLOSE pickup") == "OK"
+    expect result_lines("verdict") == ["winner B"]
+  })
+}
+
+test "an experiment with no verdict is only closed by force" {
+  with_timing("window=1h grace=0s", () => {
+    expect send("shop", exposure("s-1", "A", month_ago)) == "OK"
+    expect send("analyst", "CLOSE pickup") == "ERR withheld"
+    expect send("shop", exposure("s-2", "A", month_ago)) == "OK"
+    expect send("analyst", "CLOSE pickup now") == "ERR bad_arguments"
+    expect send("analyst", "CLOSE pickup force") == "OK"
+    expect send("shop", exposure("s-3", "A", month_ago)) == "ERR closed"
+    expect reasons() == ["sample_incomplete"]
+    expect result_lines("closed").size == 1
+
+    final = send("analyst", "RESULT pickup")
+    for request in ["CLOSE pickup", "CLOSE pickup force"] {
+      expect send("analyst", request) == "OK"
+      expect send("analyst", "RESULT pickup") == final
+    }
+  })
+}
+
+test "a late exposure that races with closing never leaves it closed with no verdict" {
+  with_timing("window=1h grace=2s", () => {
+    reach_usual_verdict()
+    (exposed, closed) = simulate(
+      only: [],
+      () => tasks.all(
+        () => send("shop", exposure("late", "A", month_ago)),
+        () => send("analyst", "CLOSE pickup"),
+      ),
+    )
+    expect (exposed[..], closed[..], has_usual_verdict()) is ("OK", "ERR withheld", false)
+      | ("ERR closed", "OK", true)
   })
 }
 
@@ -485,7 +527,7 @@ test "an experiment that's closed early never gets a verdict" {
   with_experiment(() => {
     send_group("A", 100, 40)
     send_group("B", 100, 60)
-    expect send("analyst", "CLOSE pickup") == "OK"
+    expect send("analyst", "CLOSE pickup force") == "OK"
     wait_until_settled()
     expect result_lines("verdict") == ["withheld"]
     expect result_lines("reason") == [
@@ -497,7 +539,7 @@ test "an experiment that's closed early never gets a verdict" {
 test "whatever fails, a confirmed closing is kept, and the result is as it was" {
   with_experiment(() => {
     expect send("shop", exposure("s-1", "A", Clock.now())) == "OK"
-    reply = simulate(() => send("analyst", "CLOSE pickup"))
+    reply = simulate(() => send("analyst", "CLOSE pickup force"))
 
     power_loss()
     start([])
@@ -510,13 +552,25 @@ test "whatever fails, a confirmed closing is kept, and the result is as it was" 
   })
 }
 
+test "whatever fails, a plain closing keeps the verdict" {
+  with_timing("window=1h grace=2s", () => {
+    reach_usual_verdict()
+    reply = simulate(() => send("analyst", "CLOSE pickup"))
+
+    restart()
+    is_closed = not result_lines("closed").is_empty()
+    if reply == "OK" { expect is_closed }
+    if is_closed { expect has_usual_verdict() }
+  })
+}
+
 test "an event that races with closing is counted exactly if it was confirmed" {
   with_experiment(() => {
     (reply, _) = simulate(
       only: [],
       () => tasks.all(
         () => send("shop", exposure("s-1", "A", Clock.now())),
-        () => send("analyst", "CLOSE pickup"),
+        () => send("analyst", "CLOSE pickup force"),
       ),
     )
     expect (reply, result_lines("shoppers")[0][..]) is ("OK", "A=1 B=0") | ("ERR closed", "A=0 B=0")
@@ -551,7 +605,10 @@ fn follow(steps: [Step]) -> Text {
       match step {
         :plan(trial) =>
           expect send("analyst", "PLAN {trial.name} {trial.settings()}") == model.plan(trial)
-        :close(name) => expect send("analyst", "CLOSE {name}") == model.close(name)
+        :close(name) =>
+          expect send("analyst", "CLOSE {name}") == model.close(name, is_forced: false)
+        :force_close(name) =>
+          expect send("analyst", "CLOSE {name} force") == model.close(name, is_forced: true)
         :report(reports) => if not reports.is_empty() {
           replies = send("shop", reports.map(report => report_line(report, began)).join("\n"))
           expect replies == reports.map(report => model.report(report)).join("\n")
@@ -628,7 +685,7 @@ test "a client that doesn't sign in is disconnected, and its later lines aren't 
 test "an analyst's reply doesn't wait for their next request to finish" {
   with_experiment(() => {
     set_disk_fault(:slow(5s))
-    reply = write_bytes("analyst", "RESULT delivery\nCLOSE pickup\n", 1s)
+    reply = write_bytes("analyst", "RESULT delivery\nCLOSE pickup force\n", 1s)
     expect reply.bytes() == "ERR no_such_experiment\n"
   })
 }

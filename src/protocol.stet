@@ -4,7 +4,7 @@ import ./event { Action, Event, ShopperId }
 import ./plan { Design, Grace, Name, Plan, SampleSize, Split, Weight, Window }
 import ./rejection { Rejection }
 
-pub type Command = plan(Name, Plan) | result(Name) | close(Name)
+pub type Command = plan(Name, Plan) | result(Name) | close(Name) | force_close(Name)
 
 // Returns the token.
 pub fn parse_sign_in(line: [u8]) -> Str {
@@ -23,6 +23,7 @@ pub fn parse_command(line: [u8]) -> Command {
     })
     ["RESULT", name] => :result(parse_name(name))
     ["CLOSE", name] => :close(parse_name(name))
+    ["CLOSE", name, "force"] => :force_close(parse_name(name))
     ["PLAN" | "RESULT" | "CLOSE", ..] => fail Rejection.bad_arguments
     else => fail Rejection.unknown_command
   }

@@ -31,6 +31,12 @@ test "a bad plan is refused for the part that's wrong" {
   panic("{line} was accepted")
 }
 
+test "the only word that can follow CLOSE's name is force" {
+  expect parse_command("CLOSE pickup force") == :force_close("pickup")
+  expect parse_command("CLOSE force") == :close("force")
+  expect parse_command("CLOSE pickup {each("now", "FORCE", "force force")}") fails :bad_arguments
+}
+
 test "an event's time is read with its offset from UTC" {
   noon = Moment.from_seconds(1_799_344_800)
   (at, later) = (time.Timestamp.of(noon), time.Timestamp.of(noon + 250ms))

@@ -32,10 +32,10 @@ pub fn Reference.plan(edit self, trial: Trial) -> Text {
   if @trials.get_or_insert(trial.name, trial) == trial { "OK" } else { "ERR plan_is_fixed" }
 }
 
-pub fn Reference.close(edit self, name: Str) -> Text {
+pub fn Reference.close(edit self, name: Str, is_forced: Bool) -> Text {
   if not @trials.has(name) { return "ERR no_such_experiment" }
   if @closings.has(name) { return "OK" }
-  if @result(name).contains("verdict withheld") { return "ERR withheld" }
+  if not is_forced and @result(name).contains("verdict withheld") { return "ERR withheld" }
   @closings[name] = @now
   "OK"
 }

@@ -16,6 +16,7 @@ pub type Rejection =
   | no_such_experiment
   | closed           // The experiment takes no more events.
   | plan_is_fixed    // The experiment already has a different plan.
+  | withheld         // Closing the experiment would leave it with no verdict.
   | too_many_orders  // The shopper has reached their quota.
   | full             // Another quota has been reached.
   | low_memory       // There isn't enough memory to score the experiment.

@@ -102,25 +102,45 @@ pub fn State.experiment(self, name: Name) -> Experiment {
 }
 
 // Fixes the result as it stands. Closing an experiment again does nothing.
-pub fn State.close(edit self, name: Name, now: Moment) {
-  claim succeeds == ((old @experiments).row(name) is not none)
-  claim if (old @experiments).row(name) is some(was) and was.closed_at is none {
-    @experiments.row(name) == Experiment { plan: was.plan, closed_at: now }
+pub fn State.close(edit self, name: Name, tx: saved_state.Tx, is_forced: Bool) {
+  spec existing_row = (old @experiments).row(name)
+
+  // It's only refused for want of an experiment, or of a verdict.
+  claim if existing_row is none {
+    fails Rejection.no_such_experiment
+  } else if is_forced or existing_row?.closed_at is not none {
+    succeeds
+  } else if (old self).score(name, tx.now) returns score {
+    if score.verdict is :withheld(_) { fails Rejection.withheld } else { succeeds }
+  }
+
+  claim if succeeds and existing_row is some(was) and was.closed_at is none {
+    @experiments.row(name) == Experiment { plan: was.plan, closed_at: tx.now }
       and @experiments.differs_only_at(old @experiments, name)
       and identical(@shoppers, old @shoppers)
   } else {
     identical(self, old self)
   }
 
-  // An experiment that this closes is left with a verdict.
-  claim if not identical(self, old self) and @score(name, now) returns kept {
+  // Unless it's forced, an experiment that this closes is left with a verdict.
+  claim if not is_forced and not identical(self, old self) and @score(name, tx.now) returns kept {
     kept.verdict is not :withheld(_)
   }
 
+  // It's scored as of this very change.
+  claim before State.score(_, _, now) { now == tx.now }
+
+  if not is_forced { @check_closing(name, tx.now) }
   experiment = @experiment(name)
   if experiment.closed_at is none {
-    @experiments.put(name, Experiment { ..experiment, closed_at: now })
+    @experiments.put(name, Experiment { ..experiment, closed_at: tx.now })
   }
+}
+
+// Fails if closing the experiment now would withhold its verdict for good.
+pub fn State.check_closing(self, name: Name, now: Moment) {
+  is_open = @experiment(name).closed_at is none
+  if is_open and @score(name, now).verdict is :withheld(_) { fail Rejection.withheld }
 }
 
 // An event that's refused changes nothing, and neither does one that was already recorded.

@@ -15,9 +15,11 @@ fn event_at(at: Moment, action: Action, shopper: ShopperId = "s-1") -> Event {
   Event { experiment: "pickup", shopper, action, at: Timestamp.of(at) }
 }
 
+fn tx_at(now: Moment) -> saved_state.Tx { saved_state.fake_tx("", now) }
+
 // Returns whether `State.rules` allows this edit.
 fn is_allowed(before: State, make_edit: fn(edit State) fails Rejection) -> Bool {
-  var after = copy before, tx = saved_state.fake_tx("", Moment.epoch())
+  var after = copy before, tx = tx_at(Moment.epoch())
   make_edit(edit after)
   saved_state.run_rules(before, after, edit tx)
   tx.broken_rule is none
@@ -87,10 +89,10 @@ test "an event may be up to five minutes ahead of our clock" {
 
 test "the store refuses to reopen a closed experiment or change its shoppers" {
   var before = with_pickup()
-  expect is_allowed(before, state => state.close("pickup", noon))
+  expect is_allowed(before, state => state.close("pickup", tx_at(noon), is_forced: true))
 
-  before.close("pickup", noon)
-  expect is_allowed(before, state => state.close("pickup", noon + 1h))
+  before.close("pickup", tx_at(noon), is_forced: true)
+  expect is_allowed(before, state => state.close("pickup", tx_at(noon + 1h), is_forced: true))
   expect not is_allowed(before, state => state.experiments.put("pickup", Experiment {
     plan: even_plan,
   }))

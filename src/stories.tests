@@ -6,7 +6,13 @@ import ./reference { Report, Trial }
 // One name begins with the other, and they share their shoppers' IDs.
 pub const trial_names: List<Text> = ["pickup", "pickup-2"]
 
-pub type Step = plan(Trial) | report(List<Report>) | close(Text) | wait(Int) | restart
+pub type Step =
+  | plan(Trial)
+  | report(List<Report>)
+  | close(Text)
+  | force_close(Text)
+  | wait(Int)
+  | restart
 
 // How the shoppers of one experiment behave. Each chance is a percentage.
 data Habits { name: Text, sees_a: Int, orders_a: Int, orders_b: Int }
@@ -28,7 +34,8 @@ pub fn story(seed: u64) -> List<Step> {
     match rng.below(20) {
       0 => steps.push(:plan(any_trial(edit rng, trial.name)))
       1 => steps.push(:restart)
-      2 | 3 if turn > 10 => steps.push(:close(trial.name))
+      2 if turn > 10 => steps.push(:close(trial.name))
+      3 if turn > 10 => steps.push(:force_close(trial.name))
       4 => steps.push(:report(sent.filter(_ => rng.below(4) == 0)))
       5..=9 => {
         minutes = 1 + rng.below(4)
@@ -46,7 +53,8 @@ pub fn story(seed: u64) -> List<Step> {
     if turn < trial_names.size { steps.push(:plan(any_trial(edit rng, trial_names[turn]))) }
   }
 
-  steps + [Step.wait(2), Step.wait(10), Step.close("pickup"), Step.wait(10)]
+  steps
+    + [Step.wait(2), Step.wait(10), Step.close("pickup"), Step.force_close("pickup"), Step.wait(10)]
 }
 
 fn pick(edit rng: random.Rng, choices: [Int]) -> Int { choices[rng.below(choices.size)] }

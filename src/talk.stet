@@ -28,7 +28,7 @@ pub fn handle_connection(edit connection: listener.Connection, access: Access) {
   // Only a shop sends events, and only an analyst plans, closes or reads an experiment.
   claim before State.record(_, _, _) { Access.sign_in returned :shop }
   claim before State.add_experiment(_, _, _) { Access.sign_in returned :analyst }
-  claim before State.close(_, _, _) { Access.sign_in returned :analyst }
+  claim before State.close(_, _, _, _) { Access.sign_in returned :analyst }
   claim before State.score(_, _, _) { Access.sign_in returned :analyst }
 
   connection.mark_idle()
@@ -147,7 +147,11 @@ fn run_command(line: [u8]) -> Text {
       "OK"
     }
     :close(name) => {
-      database.change(rules.no_caller(), (state, tx) => state.close(name, tx.now))
+      close_with_verdict(name)
+      "OK"
+    }
+    :force_close(name) => {
+      database.change(rules.no_caller(), (state, tx) => state.close(name, tx, is_forced: true))
       "OK"
     }
     :result(name) => result_of(name)
@@ -155,14 +159,39 @@ fn run_command(line: [u8]) -> Text {
 }
 
 fn result_of(name: Name) -> Text {
+  claim before State.score(_, _, now) {
+    any saved_state.Database<State>.change<saved_state.ChangeTime>(_, _) returned time {
+      time == now
+    }
+  }
+
+  examine((state, now) => report.reply(state.experiment(name), state.score(name, now)))
+}
+
+// The change scores the experiment itself, so that no event can slip in before it's closed. Every
+// other change waits meanwhile, so this first looks for a refusal without holding them up.
+fn close_with_verdict(name: Name) {
+  examine((state, now) => state.check_closing(name, now))
+  tasks.isolated(() => {
+    database.change(rules.no_caller(), (state, tx) => state.close(name, tx, is_forced: false))
+  }) catch tasks.StopReport(stop) {
+    match stop.reason {
+      :memory | :canceled | :shutdown => fail Rejection.try_again  // It may have been saved.
+      :panic | :cpu => panic("closing should finish")
+    }
+  }
+}
+
+// Runs `read`, which may score an experiment, on the state as of now.
+fn examine<T: Copy + Owned>(read: pure fn(State, Moment) -> T fails Rejection) -> T {
   // An empty change waits for the events that are being saved, and gives the time by the clock that
   // CLOSE uses.
   now = database.change(rules.no_caller(), (_, tx) => tx.now)
   state = database.state()
 
   // A large experiment takes a while to count, so events go on being served meanwhile.
-  score = tasks.isolated(() => {
-    cores.compute(() => state.score(name, now)) else fail Rejection.try_again
+  tasks.isolated(() => {
+    cores.compute(() => read(state, now)) else fail Rejection.try_again
   }) catch tasks.StopReport(stop) {
     match stop.reason {
       :memory => fail Rejection.low_memory
@@ -170,8 +199,6 @@ fn result_of(name: Name) -> Text {
       :panic | :cpu => panic("scoring should finish")
     }
   }
-
-  report.reply(state.experiment(name), score)
 }
 
 fn reply_to_failed_save(failure: error.Error) -> Text {

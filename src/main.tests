@@ -414,6 +414,48 @@ test "a result counts only its own experiment's shoppers" {
   })
 }
 
+// ## Outages
+
+test "after an outage, the verdict waits for the orders that a shop was holding" {
+  with_timing("window=2s grace=3s", () => {
+    at = Clock.now()
+    send_events(group_events("A", 100, 10, at) + group_events("B", 100, 30, at))
+    scenarios.kill()
+    wait(6s)
+    start([])
+    started = Clock.now()
+    sign_in_again()
+    expect reasons() == ["catching_up"]
+    expect send("analyst", "CLOSE pickup") == "ERR withheld"
+
+    send_events(List.filled_by(50, i => order("A-{10 + i}", at + 1s)))
+    wait(started + 3s - Clock.now())
+    expect result_lines("verdict") == ["winner A"]
+    expect result_lines("difference") == ["B-A=-30.00 points, 95% range -42.16 to -16.29"]
+  })
+}
+
+test "after any event is told to try again, each experiment waits for its own grace period" {
+  with_timing("window=1h grace=3s", () => {
+    for name in ["delivery", "instant"] {
+      expect send("analyst", "PLAN {name} split=50/50 sample=200 window=1h grace=0s") == "OK"
+    }
+
+    send_events(usual_events().map(event => event.replace("pickup", "instant")))
+    reach_usual_verdict()
+    set_disk_fault(:full)
+    failed_at = Clock.now()
+    expect send("shop", "ORDER delivery s-1 {month_ago}") == "ERR try_again"
+    while Clock.now() < failed_at + 2.9s {
+      expect reasons() == ["catching_up"]
+      expect has_usual_verdict("instant")
+    }
+
+    wait(100ms)
+    expect has_usual_verdict() and has_usual_verdict("instant")
+  })
+}
+
 // ## Closing
 
 test "closing fixes the result, so rolling out the winner doesn't exclude the other group" {

@@ -627,11 +627,19 @@ fn report_line(report: Report, began: Moment) -> Text {
   "EXPOSURE {report.trial} s-{report.shopper} {design} {at}"
 }
 
+fn send_reports(reports: [Report], began: Moment) -> Text {
+  send("shop", reports.map(report => report_line(report, began)).join("\n"))
+}
+
+// A time is always the last word of its line.
 fn result_in_minutes(name: Str, began: Moment) -> Text {
-  reply = send("analyst", "RESULT {name}")
-  (start, closed) = reply.cut_text("\nclosed ")
-  closed_at = time.parse(closed else return reply) else panic("it should be a time")
-  "{start}\nclosed {(closed_at - began) / 1m}"
+  lines = send("analyst", "RESULT {name}").lines().map(line => {
+    (start, last_word) = line.cut_last(' ')
+    at = time.parse(last_word else "") else return Text(line)
+    "{start} {(at - began) / 1m}"
+  })
+
+  lines.join("\n")
 }
 
 // Expects the model's reply to each step, and its result for each experiment after each step.
@@ -652,14 +660,22 @@ fn follow(steps: [Step]) -> Text {
         :force_close(name) =>
           expect send("analyst", "CLOSE {name} force") == model.close(name, is_forced: true)
         :report(reports) => if not reports.is_empty() {
-          replies = send("shop", reports.map(report => report_line(report, began)).join("\n"))
+          replies = send_reports(reports, began)
           expect replies == reports.map(report => model.report(report)).join("\n")
+        }
+        :report_to_full_disk(reports) => {
+          set_disk_fault(:full)
+          expect send_reports(reports, began) == model.report_to_full_disk(reports).join("\n")
+          set_disk_fault(:ok)
         }
         :wait(minutes) => {
           move_clock(minutes * 1m)
           model.wait(minutes)
         }
-        :restart => restart()
+        :restart => {
+          restart()
+          model.restart()
+        }
       }
 
       for name in stories.trial_names {

@@ -11,11 +11,13 @@ pub data Trial { name: Text, split: (Int, Int), sample: Int, window: Int, grace:
 pub data Report { trial: Text, shopper: Int, saw: Text?, minute: Int }
 
 data Logged { report: Report, arrived: Int }
+data Closing { minute: Int, last_outage: Int }
 
 pub type Reference {
   pub readonly now: Int = 0,
   trials: Map<Text, Trial> = Map(),
-  closings: Map<Text, Int> = Map(),
+  closings: Map<Text, Closing> = Map(),
+  last_outage: Int = 0,  // The minute of the latest start, or of an event that wasn't saved.
   log: List<Logged> = [],
 }
 
@@ -28,6 +30,8 @@ pub fn Trial.settings(self) -> Text {
 
 pub fn Reference.wait(edit self, minutes: Int) { @now += minutes }
 
+pub fn Reference.restart(edit self) { @last_outage = @now }
+
 pub fn Reference.plan(edit self, trial: Trial) -> Text {
   if @trials.get_or_insert(trial.name, trial) == trial { "OK" } else { "ERR plan_is_fixed" }
 }
@@ -36,7 +40,7 @@ pub fn Reference.close(edit self, name: Str, is_forced: Bool) -> Text {
   if not @trials.has(name) { return "ERR no_such_experiment" }
   if @closings.has(name) { return "OK" }
   if not is_forced and @result(name).contains("verdict withheld") { return "ERR withheld" }
-  @closings[name] = @now
+  @closings[name] = Closing { minute: @now, last_outage: @last_outage }
   "OK"
 }
 
@@ -48,12 +52,22 @@ pub fn Reference.report(edit self, report: Report) -> Text {
   "OK"
 }
 
+// The reports are saved together, so none is taken unless all of them are refused anyway.
+pub fn Reference.report_to_full_disk(edit self, reports: [Report]) -> List<Text> {
+  var with_room = copy self
+  replies = reports.map(report => with_room.report(report))
+  if not replies.has("OK") { return replies }
+  @last_outage = @now
+  List.filled(reports.size, "ERR try_again")
+}
+
 data Visitor { design: Text, minute: Int, has_ordered: Bool, is_waiting: Bool }
 
-// Where the server gives the time of closing, this gives the minute.
+// Where the server gives a time, this gives the minute.
 pub fn Reference.result(self, name: Str) -> Text {
   trial = @trials.get(name) else return "ERR no_such_experiment"
-  as_of = @closings.get(name) else @now
+  as_of = @closings.get(name)?.minute else @now
+  wait_end = (@closings.get(name)?.last_outage else @last_outage) + trial.grace
   var visitors = List<Visitor>(), excluded = 0, unexposed = 0
   log = @log.filter(entry => entry.report.trial == name)
   for _, entries in log.group_by(entry => entry.report.shopper) {
@@ -66,7 +80,9 @@ pub fn Reference.result(self, name: Str) -> Text {
 
   sample = visitors.filter(one => visitors.count(other => other.minute < one.minute) < trial.sample)
   (a, b) = (group(sample, "A"), group(sample, "B"))
-  reasons = reason_lines(trial, a, b, sample.count(one => one.is_waiting), @closings.has(name))
+  waiting = sample.count(one => one.is_waiting)
+  wait_until = if as_of < wait_end { some(wait_end) } else { none }
+  reasons = reason_lines(trial, a, b, waiting, wait_until, @closings.has(name))
   var lines = if reasons.is_empty() { verdict_lines(a, b) } else { ["verdict withheld"] + reasons }
   lines.append([
     "plan {trial.settings()}",
@@ -99,7 +115,14 @@ fn group(sample: [Visitor], design: Str) -> Group {
   Group { shoppers: members.size, converted: members.count(one => one.has_ordered) }
 }
 
-fn reason_lines(trial: Trial, a: Group, b: Group, waiting: Int, is_closed: Bool) -> List<Text> {
+fn reason_lines(
+  trial: Trial,
+  a: Group,
+  b: Group,
+  waiting: Int,
+  wait_until: Int?,
+  is_closed: Bool,
+) -> List<Text> {
   (size, converted) = (a.shoppers + b.shoppers, a.converted + b.converted)
   var lines = List<Text>()
   share = F64(trial.split.0) / F64(trial.split.0 + trial.split.1)
@@ -118,6 +141,16 @@ fn reason_lines(trial: Trial, a: Group, b: Group, waiting: Int, is_closed: Bool)
   if waiting > 0 {
     cause = if is_closed { "it was closed while orders could" } else { "orders may" }
     lines.push("reason windows_open: {cause} still arrive for {waiting} of the sample's shoppers")
+  }
+
+  if size >= trial.sample and waiting == 0 and wait_until is some(end) {
+    lines.push(
+      if is_closed {
+        "reason catching_up: it was closed during the wait for shops to catch up after an outage"
+      } else {
+        "reason catching_up: shops may be catching up after an outage, so the wait ends at {end}"
+      }
+    )
   }
 
   expects_too_few =

@@ -9,6 +9,7 @@ pub const trial_names: List<Text> = ["pickup", "pickup-2"]
 pub type Step =
   | plan(Trial)
   | report(List<Report>)
+  | report_to_full_disk(List<Report>)
   | close(Text)
   | force_close(Text)
   | wait(Int)
@@ -33,7 +34,7 @@ pub fn story(seed: u64) -> List<Step> {
     trial = habits[rng.below(habits.size)]
     match rng.below(20) {
       0 => steps.push(:plan(any_trial(edit rng, trial.name)))
-      1 => steps.push(:restart)
+      1 => steps.push(outage(edit rng, trial, turn, now))
       2 if turn > 10 => steps.push(:close(trial.name))
       3 if turn > 10 => steps.push(:force_close(trial.name))
       4 => steps.push(:report(sent.filter(_ => rng.below(4) == 0)))
@@ -53,8 +54,25 @@ pub fn story(seed: u64) -> List<Step> {
     if turn < trial_names.size { steps.push(:plan(any_trial(edit rng, trial_names[turn]))) }
   }
 
-  steps
-    + [Step.wait(2), Step.wait(10), Step.close("pickup"), Step.force_close("pickup"), Step.wait(10)]
+  // Once every window has ended, the first is closed during or after the wait for one more outage.
+  steps + [
+    Step.wait(2),
+    Step.wait(10),
+    outage(edit rng, habits[1], 20, now),
+    Step.wait(rng.below(4)),
+    Step.close("pickup"),
+    Step.force_close("pickup"),
+    Step.wait(10),
+    outage(edit rng, habits[1], 20, now),
+  ]
+}
+
+fn outage(edit rng: random.Rng, habits: Habits, turn: Int, now: Int) -> Step {
+  if rng.below(2) == 0 {
+    :restart
+  } else {
+    :report_to_full_disk(crowd(edit rng, habits, turn, now))
+  }
 }
 
 fn pick(edit rng: random.Rng, choices: [Int]) -> Int { choices[rng.below(choices.size)] }

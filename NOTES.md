@@ -3,7 +3,6 @@
 ## Open questions
 SPEC.md leaves these open. Each has the answer that the program gives today.
 
-- **Should the grace period run while the server is down, or can't save events?** It does. So after an outage that outlasts it, RESULT can name a winner without the orders that the shops have yet to send again, and CLOSE would make that final. The alternative is to withhold open experiments' verdicts, and refuse CLOSE, for a grace period after every start or failed save.
 - **Does seeing the other design exclude a shopper even after their window has ended?** Yes, at any time. So close an experiment before the winner is rolled out to everyone, or the rollout will exclude the other group.
 - **Do excluded shoppers count toward the planned sample?** No. The next shopper to have been exposed takes the place.
 - **Should many exclusions withhold the verdict by themselves?** They don't, even if nine shoppers in ten saw both designs. They're tallied, and they withhold it only if they unbalance the groups. Nor do many orders without an exposure.
@@ -25,6 +24,7 @@ SPEC.md leaves these open. Each has the answer that the program gives today.
 10. A withheld reply depends on the orders of exposed shoppers only through the sample's total of conversions.
 11. A result counts every event that was taken before the time that it's scored at.
 12. A plain CLOSE that closes an experiment always leaves it with a verdict.
+13. No open experiment gives a verdict during its wait after an outage.
 
 ## Other rules
 - Shoppers whose exposure ties with the one that fills the sample, to the microsecond, are all in it, so it can be larger than planned.
@@ -32,6 +32,9 @@ SPEC.md leaves these open. Each has the answer that the program gives today.
 - An event more than 5 minutes ahead of the server's clock is refused with `ERR future_time`. An old one is taken, even from before the plan, so that a backlog can be replayed.
 - An event's time is kept to the nanosecond. Further digits are dropped, and a leap second is read as the second after it.
 - RESULT and CLOSE score as of the server's clock, to the millisecond.
+- The wait after an outage goes by the server's clock too, so setting that forward shortens it, and setting it back prolongs it.
+- Only an event's `ERR try_again` begins a wait. One for a sign-in, a connection that's turned away or an analyst's command doesn't.
+- RESULT and CLOSE count the failed saves of events that came before them. One that comes while they're being scored counts as coming after.
 - RESULT waits for the events that are being saved. It works on a full disk, but gets `ERR try_again` while the disk's syncs are failing.
 - Scoring needs about 30 bytes of spare memory for each of the experiment's shoppers. Without that, RESULT and a plain CLOSE get `ERR low_memory`, and nothing changes. `CLOSE name force` doesn't score.
 - A plain CLOSE that closes an experiment holds up all events for about as long as RESULT takes. One that's refused doesn't.

@@ -60,7 +60,8 @@ A shop needn't wait for one reply before it sends the next event, but it has to 
 ## How it scores
 - **The window** starts at a shopper's earliest exposure. They convert if they have an order in it, and both ends count.
 - **The sample** is the first `sample` shoppers by time of exposure, leaving out those who saw both designs. Later ones are only tallied, so waiting longer doesn't give chance another try.
-- **The grace period** is how long to wait after a window for events that are still on their way. Make it longer than your servers' worst delay. It runs on while this server is down, so after an outage, let the shops catch up before you trust a verdict or close.
+- **The grace period** is how long to wait after a window for events that are still on their way. Make it longer than your servers' worst delay.
+- **After an outage,** shops need time to catch up. So an open experiment waits one whole grace period from the server's start, and from the last time that any event got `ERR try_again`. Every restart costs this wait, unless the plan has `grace=0s`. A shop that's slower still can change a verdict, so check that they've all caught up before you close.
 - **The verdict** is `winner A` or `winner B` if the whole range is on that side of zero, and otherwise `inconclusive`. The range is Newcombe's interval for a difference of proportions.
 
 Until it can be trusted, the verdict is `withheld`, and the reply gives only the total of conversions, and not each design's. It has a `reason` line for each of these that applies:
@@ -70,6 +71,7 @@ Until it can be trusted, the verdict is `withheld`, and the reply gives only the
 | `unbalanced` | The groups don't fit the planned split (chi-square, p < 0.001). Look for a fault in assignment or logging. |
 | `sample_incomplete` | There are fewer shoppers than planned. |
 | `windows_open` | Some of the sample are still in their window or grace period, or were when it was closed. |
+| `catching_up` | The sample is complete, but the wait after an outage isn't over, or wasn't when it was closed. While it's open, the line says when the wait ends. |
 | `too_few_outcomes` | The sample is complete, but at the overall rate a group expects fewer than 5 shoppers who order, or 5 who don't. Check that orders are being sent. |
 
 ## What's proved and what's tested
@@ -84,11 +86,12 @@ The proofs cover every input, for calls that return. They take the store's word 
 **Proved about results**
 - A score is made from all of its experiment's shoppers and no others, by its own plan. An open experiment's is as of a time that the store gave to that request, and its rows are read after that. That this waits for events that are still being saved is only tested.
 - A shopper who saw one design is in the sample unless the planned number were exposed in an earlier microsecond. Each group's size and conversions are exact, and so is every other tally.
-- A verdict is given exactly when the sample is full, all of it has had its window and grace period, the groups pass the balance check and there are enough outcomes. Otherwise the reasons are just those that apply.
+- A verdict is given exactly when the sample is full, all of it has had its window and grace period, the groups pass the balance check, no wait after an outage is running and there are enough outcomes. Otherwise the reasons are just those that apply.
+- An open experiment has no verdict until a whole grace period after the latest outage that the server has noted, and it notes one whenever a batch of events can't be saved. That it notes its own start, and the times that it gives them, are only tested.
 - For any plan, the groups pass the balance check exactly when Pearson's chi-square is at most 10.828. So among 10,000 shoppers or more, a group that's 2 points off its planned share fails.
 - A winner converted a larger share of its group than the other design, and the whole range is on its side. The rates and their difference are right to the nearest hundredth of a point.
 - A plain CLOSE closes an open experiment exactly when that leaves it with a verdict, unless memory or the disk fails it. It's only closed by force if the request said `force`.
-- A closed experiment's score stays the same as the clock moves and other experiments change.
+- Closing, by force or not, keeps the score that the experiment had at that moment. It stays the same as the clock moves, outages happen and other experiments change.
 - A withheld reply is the same, byte for byte, whichever shoppers placed the orders, so long as the same number of the sample converted. That's about one reply, and the total can still tell something (see NOTES.md).
 
 **Proved of every request, and checked again on each write**
@@ -98,7 +101,7 @@ It's also proved that only a connection that signed in as a shop records events,
 
 **Only tested**
 - The ends of the range are compared with Newcombe's published table, and with a slow search for groups of any size. That 10.828 means p < 0.001 is compared with the textbook p-value.
-- Parsing, the wording of replies, and that each request is run on the right experiment at the right time. For the last two, every reply of the whole server is compared with a plain model, over two experiments with closings, restarts, and events that are late, repeated or refused. The model takes the range from the real code.
+- Parsing, the wording of replies, and that each request is run on the right experiment at the right time. For the last two, every reply of the whole server is compared with a plain model, over two experiments with closings, restarts, a full disk, and events that are late, repeated or refused. The model takes the range from the real code.
 - Sign-in, the limits on a connection, clients acting at once, and that confirmed events, plans and closings survive crashes, are tested on the whole server. So are disk faults, and a RESULT or a CLOSE that runs out of memory.
 - Upgrading the shoppers that an earlier release saved.
 

@@ -9,6 +9,7 @@ import tasks
 import server/listener
 import server/saved_state
 import ./access { Access }
+import ./outage { OutageLog, Outages }
 import ./protocol
 import ./state { database, State }
 import ./talk
@@ -22,8 +23,13 @@ claim before saved_state.Database.state(_) inside talk.run_command {
   saved_state.Database.change returned _
 }
 
+// RESULT and CLOSE go by the latest outage, as it was during that request.
+claim before State.score(_, _, _, outage) inside talk.run_command {
+  any OutageLog.latest(_) returned latest { latest == outage }
+}
+
 // An experiment is only closed by force if the request asked for that.
-claim before State.close(_, name, _, is_forced) inside talk.run_command {
+claim before State.close(_, name, _, _, is_forced) inside talk.run_command {
   if is_forced {
     any protocol.parse_command(_) returned command { command == :force_close(name) }
   }
@@ -54,6 +60,8 @@ fn main() {
   tokens = access.from_env()
   data: Path = options.data?.path() else "data"
   with saved_state.Store = database.open_in(data, saved_state.Options {}) {
-    database.upkeep().run(() => run_listener(options.listen, tokens))
+    with Outages = OutageLog() {
+      database.upkeep().run(() => run_listener(options.listen, tokens))
+    }
   }
 }

@@ -456,6 +456,84 @@ test "after any event is told to try again, each experiment waits for its own gr
   })
 }
 
+test "the wait is a whole grace period from the last failed save, and says when it ends" {
+  with_timing("window=1h grace=3s", () => {
+    reach_usual_verdict()
+    expect send("shop", order("early", month_ago)) == "OK"
+    move_clock(each(0s, -30s))  // After a step back, the store's clock stays at that last save.
+    set_disk_fault(:full)
+    expect send("shop", order("stray", month_ago)) == "ERR try_again"
+    wait(2s)
+    failed_at = Clock.now()
+    expect send("shop", order("stray", month_ago)) == "ERR try_again"
+    set_disk_fault(:ok)
+
+    end = time.parse(result_lines("reason")[0].cut_last(' ').1 else "") else panic("it's a time")
+    expect failed_at + 3s <= end < failed_at + 3.01s
+    wait(end - 10ms - Clock.now())
+    expect send("analyst", "CLOSE pickup") == "ERR withheld"
+  })
+}
+
+test "with no grace period there's no wait, even after the clock is set back" {
+  with_timing("window=1h grace=0s", () => {
+    send_events(usual_events())
+    restart()
+    expect send("shop", order("A-0", month_ago + 1s)) == "OK"
+    move_clock(-30s)
+    expect has_usual_verdict()
+  })
+}
+
+test "a refused event, or a command that can't be saved, begins no wait" {
+  with_timing("window=1h grace=3s", () => {
+    reach_usual_verdict()
+    expect send("shop", exposure("s-1", "C", month_ago)) == "ERR bad_design"
+    set_disk_fault(:full)
+    expect send("analyst", "CLOSE pickup") == "ERR try_again"
+    expect has_usual_verdict()
+  })
+}
+
+test "no verdict is given or fixed just behind an order whose save is about to fail" {
+  (request, refusal) = each(("RESULT", "\nreason catching_up: "), ("CLOSE", "ERR withheld"))
+  with_timing("window=1h grace=3s", () => {
+    reach_usual_verdict()
+    sign_in_shop("ahead")
+    set_disk_fault(:slow(2s))
+    _ = write_bytes("ahead", "{order("stray", month_ago)}\n", 100ms)
+    set_disk_fault(:full)
+    (saved, reply) = simulate(
+      only: [],
+      () => tasks.all(
+        () => send("shop", order("A-99", month_ago)),
+        () => {
+          wait(1s)
+          send("analyst", "{request} pickup")
+        },
+      ),
+    )
+    expect saved == "ERR try_again"
+    expect reply.contains(refusal)
+  })
+}
+
+test "an experiment that's closed by force during the wait stays withheld" {
+  with_timing("window=1h grace=3s", () => {
+    reach_usual_verdict()
+    restart()
+    expect send("analyst", "CLOSE pickup force") == "OK"
+    expect result_lines("reason")
+      == ["catching_up: it was closed during the wait for shops to catch up after an outage"]
+
+    final = send("analyst", "RESULT pickup")
+    wait(1m)
+    expect send("analyst", "RESULT pickup") == final
+    restart()
+    expect send("analyst", "RESULT pickup") == final
+  })
+}
+
 // ## Closing
 
 test "closing fixes the result, so rolling out the winner doesn't exclude the other group" {
@@ -664,7 +742,7 @@ fn follow(steps: [Step]) -> Text {
           expect replies == reports.map(report => model.report(report)).join("\n")
         }
         :report_to_full_disk(reports) => {
-          set_disk_fault(:full)
+          set_disk_fault(:full, optional: true)  // Nothing is written if they're all refused.
           expect send_reports(reports, began) == model.report_to_full_disk(reports).join("\n")
           set_disk_fault(:ok)
         }

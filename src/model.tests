@@ -2,6 +2,7 @@
 import random
 import time { Timestamp }
 import ./event { Event }
+import ./outage { Outage }
 import ./plan { Design, Plan, Split }
 import ./protocol
 import ./state { State }
@@ -15,6 +16,7 @@ data Logged { person: Person, saw: Design?, minute: Minute }  // It's an order i
 
 const window_minutes = 2
 const grace_minutes = 1
+const no_outage = Outage { at: Moment.epoch(), ago: forever }
 
 fn model(log: [Logged], planned: Planned, now: Int) -> Tally {
   var expected = Tally {}, eligible = List<(Person, Design, Minute)>()
@@ -75,7 +77,7 @@ fn actual(log: [Logged], planned: Planned, now: Int) -> Tally {
     )
   }
 
-  state.score("pickup", at_minute(now)).counts
+  state.score("pickup", at_minute(now), no_outage).counts
 }
 
 test "the tally matches the model, in any order of arrival and with events sent twice" (
@@ -111,6 +113,6 @@ test "an order counts exactly if the time that the shop wrote is in the window" 
     state.record(protocol.parse_event(line), now)
   }
 
-  expect state.score("pickup", now).counts.a.converted
+  expect state.score("pickup", now, no_outage).counts.a.converted
     == Int(exposed <= ordered <= exposed + window)
 }

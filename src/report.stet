@@ -1,22 +1,23 @@
 // Words the reply to RESULT.
 import ./difference { Difference }
+import ./outage { Outage }
 import ./plan { Plan }
 import ./shopper { Standing }
 import ./state { Experiment }
 import ./tally { Group, Tally }
-import ./verdict { Concern, Score }
+import ./verdict { Concern, Conditions, Score }
 
 // The reply is "OK n", followed by n lines.
-pub fn reply(experiment: Experiment, score: Score) -> Text {
-  var lines = verdict_lines(experiment, score) + count_lines(experiment.plan, score.counts)
+pub fn reply(experiment: Experiment, score: Score, outage: Outage) -> Text {
+  var lines = verdict_lines(experiment, score, outage) + count_lines(experiment.plan, score.counts)
   if experiment.closed_at is some(time) { lines.push("closed {time}") }
   "OK {lines.size}\n{lines.join("\n")}"
 }
 
-fn verdict_lines(experiment: Experiment, score: Score) -> List<Text> {
+fn verdict_lines(experiment: Experiment, score: Score, outage: Outage) -> List<Text> {
   match score.verdict {
-    :withheld(concerns) =>
-      ["verdict withheld"] + concerns.map(concern => reason_line(concern, experiment, score.counts))
+    :withheld(concerns) => ["verdict withheld"]
+      + concerns.map(concern => reason_line(concern, experiment, score.counts, outage))
     :inconclusive(gap) => ["verdict inconclusive"] + comparison_lines(score.counts, gap)
     :winner(design, gap) => ["verdict winner {design.letter}"] + comparison_lines(score.counts, gap)
   }
@@ -45,7 +46,7 @@ fn count_lines(plan: Plan, counts: Tally) -> List<Text> {
   ]
 }
 
-fn reason_line(concern: Concern, experiment: Experiment, counts: Tally) -> Text {
+fn reason_line(concern: Concern, experiment: Experiment, counts: Tally, outage: Outage) -> Text {
   plan = experiment.plan
   explanation = match concern {
     :unbalanced => "groups of {counts.a.shoppers} and {counts.b.shoppers} don't fit the planned"
@@ -54,6 +55,10 @@ fn reason_line(concern: Concern, experiment: Experiment, counts: Tally) -> Text 
     :windows_open if experiment.closed_at is not none => "it was closed while orders could still"
       + " arrive for {counts.waiting} of the sample's shoppers"
     :windows_open => "orders may still arrive for {counts.waiting} of the sample's shoppers"
+    :catching_up if experiment.closed_at is not none =>
+      "it was closed during the wait for shops to catch up after an outage"
+    :catching_up =>
+      "shops may be catching up after an outage, so the wait ends at {outage.at + plan.grace}"
     :too_few_outcomes => "at this conversion rate, a group expects fewer than"
       + " {verdict.min_expected_outcomes} shoppers who order, or who don't"
   }
@@ -65,19 +70,35 @@ fn reason_line(concern: Concern, experiment: Experiment, counts: Tally) -> Text 
 // shows of them is how many of the whole sample converted.
 pub proof fn withheld_reply_hides_who_converted(
   experiment: Experiment,
+  conditions: Conditions,
+  outage: Outage,
   first: [Standing],
   second: [Standing],
 ) {
   require tally.differ_only_in_orders(first, second)
-  claim if verdict.score(experiment.plan, first) returns one
-      and verdict.score(experiment.plan, second) returns other
+  claim if verdict.score(experiment.plan, first, conditions) returns one
+      and verdict.score(experiment.plan, second, conditions) returns other
       and one.verdict is :withheld(_)
       and one.counts.a.converted + one.counts.b.converted
         == other.counts.a.converted + other.counts.b.converted
-      and reply(experiment, one) returns text
-      and reply(experiment, other) returns other_text {
+      and reply(experiment, one, outage) returns text
+      and reply(experiment, other, outage) returns other_text {
     text == other_text
   }
 
   tally.orders_only_move_conversions(first, second, experiment.plan.sample)
+  one = verdict.score(experiment.plan, first, conditions)
+  other = verdict.score(experiment.plan, second, conditions)
+  if one.verdict is :withheld(_)
+      and one.counts.a.converted + one.counts.b.converted
+        == other.counts.a.converted + other.counts.b.converted {
+    prove one.verdict == other.verdict
+    prove every concern: Concern {
+      reason_line(concern, experiment, one.counts, outage)
+        == reason_line(concern, experiment, other.counts, outage)
+    }
+
+    prove verdict_lines(experiment, one, outage) == verdict_lines(experiment, other, outage)
+    prove count_lines(experiment.plan, one.counts) == count_lines(experiment.plan, other.counts)
+  }
 }

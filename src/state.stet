@@ -4,10 +4,11 @@ part proofs/state
 import server/saved_state
 import server/store
 import ./event { Event, ShopperId }
+import ./outage { Outage }
 import ./plan { Name, Plan }
 import ./rejection { Rejection }
 import ./shopper { Shopper, Standing }
-import ./verdict { Score }
+import ./verdict { Conditions, Score }
 
 const max_experiments = 1_000
 const max_shoppers_per_experiment = 3 * plan.max_sample
@@ -15,7 +16,17 @@ const max_shoppers_per_experiment = 3 * plan.max_sample
 // How far a shop's clock may run ahead of ours.
 const max_clock_skew = 5m
 
-pub data Experiment { plan: Plan, closed_at: Moment? = none }
+pub data Experiment {
+  plan: Plan,
+  closed_at: Moment? = none,
+  closed_under: Conditions = Conditions {},  // This only has a meaning once it's closed.
+}
+
+// A closed experiment keeps the conditions that it was closed under.
+fn Experiment.conditions(self, outage: Outage) -> Conditions {
+  if @closed_at is not none { return @closed_under }
+  Conditions { is_catching_up: outage.is_within(@plan.grace) }
+}
 
 type ShopperKey = (Name, ShopperId)
 
@@ -102,7 +113,7 @@ pub fn State.experiment(self, name: Name) -> Experiment {
 }
 
 // Fixes the result as it stands. Closing an experiment again does nothing.
-pub fn State.close(edit self, name: Name, tx: saved_state.Tx, is_forced: Bool) {
+pub fn State.close(edit self, name: Name, tx: saved_state.Tx, outage: Outage, is_forced: Bool) {
   spec existing_row = (old @experiments).row(name)
 
   // It's only refused for want of an experiment, or of a verdict.
@@ -110,12 +121,13 @@ pub fn State.close(edit self, name: Name, tx: saved_state.Tx, is_forced: Bool) {
     fails Rejection.no_such_experiment
   } else if is_forced or existing_row?.closed_at is not none {
     succeeds
-  } else if (old self).score(name, tx.now) returns score {
+  } else if (old self).score(name, tx.now, outage) returns score {
     if score.verdict is :withheld(_) { fails Rejection.withheld } else { succeeds }
   }
 
   claim if succeeds and existing_row is some(was) and was.closed_at is none {
-    @experiments.row(name) == Experiment { plan: was.plan, closed_at: tx.now }
+    @experiments.row(name)
+        == Experiment { plan: was.plan, closed_at: tx.now, closed_under: was.conditions(outage) }
       and @experiments.differs_only_at(old @experiments, name)
       and identical(@shoppers, old @shoppers)
   } else {
@@ -123,24 +135,33 @@ pub fn State.close(edit self, name: Name, tx: saved_state.Tx, is_forced: Bool) {
   }
 
   // Unless it's forced, an experiment that this closes is left with a verdict.
-  claim if not is_forced and not identical(self, old self) and @score(name, tx.now) returns kept {
+  claim if not is_forced
+      and not identical(self, old self)
+      and @score(name, tx.now, outage) returns kept {
     kept.verdict is not :withheld(_)
   }
 
-  // It's scored as of this very change.
-  claim before State.score(_, _, now) { now == tx.now }
+  // Forced or not, the verdict and the reasons are those that applied at this moment.
+  claim if (old self).score(name, tx.now, outage) returns was
+      and @score(name, tx.now, outage) returns kept {
+    kept == was
+  }
 
-  if not is_forced { @check_closing(name, tx.now) }
+  // It's scored as of this very change.
+  claim before State.score(_, _, now, _) { now == tx.now }
+
+  if not is_forced { @check_closing(name, tx.now, outage) }
   experiment = @experiment(name)
   if experiment.closed_at is none {
-    @experiments.put(name, Experiment { ..experiment, closed_at: tx.now })
+    closed_under = experiment.conditions(outage)
+    @experiments.put(name, Experiment { ..experiment, closed_at: tx.now, closed_under })
   }
 }
 
 // Fails if closing the experiment now would withhold its verdict for good.
-pub fn State.check_closing(self, name: Name, now: Moment) {
+pub fn State.check_closing(self, name: Name, now: Moment, outage: Outage) {
   is_open = @experiment(name).closed_at is none
-  if is_open and @score(name, now).verdict is :withheld(_) { fail Rejection.withheld }
+  if is_open and @score(name, now, outage).verdict is :withheld(_) { fail Rejection.withheld }
 }
 
 // An event that's refused changes nothing, and neither does one that was already recorded.
@@ -210,21 +231,35 @@ fn State.new_shopper(self, name: Name) -> Shopper {
   Shopper()
 }
 
-pub fn State.score(self, name: Name, now: Moment) -> Score {
+pub fn State.score(self, name: Name, now: Moment, outage: Outage) -> Score {
   claim succeeds == (@experiments.row(name) is not none)
 
   // It's the score of this experiment's shoppers, all of them and no others, by its own plan.
   claim if @experiments.row(name) is some(found) {
     succeeds
-      and result
-        == verdict.score(found.plan, @standings_of(name, found.plan, found.closed_at else now))
+      and result == verdict.score(
+        found.plan,
+        @standings_of(name, found.plan, found.closed_at else now),
+        found.conditions(outage),
+      )
+  }
+
+  // An open experiment has no verdict for one grace period after an outage, and is only said to be
+  // catching up then.
+  claim if @experiments.row(name) is some(found) and found.closed_at is none and succeeds {
+    if max(outage.ago, 0s) < found.plan.grace {
+      result.verdict is :withheld(_)
+    } else {
+      not (result.verdict is :withheld(reasons) and reasons.has(:catching_up))
+    }
   }
 
   experiment = @experiment(name)
 
   // A window that was cut short by closing never settles, since its later orders were refused.
   as_of = experiment.closed_at else now
-  verdict.score(experiment.plan, @standings(name, experiment.plan, as_of))
+  standings = @standings(name, experiment.plan, as_of)
+  verdict.score(experiment.plan, standings, experiment.conditions(outage))
 }
 
 // This visits each of the experiment's shoppers.
@@ -253,14 +288,16 @@ spec fn State.entries_of(self, name: Name) -> List<Entry> {
   @shoppers.entries().filter(entry => entry.0.0 == name)
 }
 
-// Once an experiment is closed, neither the clock nor any other experiment changes its score. The
-// store's rules keep its own rows as they are.
+// Once an experiment is closed, neither the clock, an outage nor any other experiment changes its
+// score. The store's rules keep its own rows as they are.
 pub proof fn closed_score_is_fixed(
   before: State,
   after: State,
   name: Name,
   now: Moment,
   later: Moment,
+  outage: Outage,
+  later_outage: Outage,
 ) {
   require before.experiments.row(name)?.closed_at is not none
   require after.experiments.row(name) == before.experiments.row(name)
@@ -268,7 +305,8 @@ pub proof fn closed_score_is_fixed(
     if key.0 == name { identical(after.shoppers.row(key), before.shoppers.row(key)) }
   }
 
-  claim if before.score(name, now) returns first and after.score(name, later) returns second {
+  claim if before.score(name, now, outage) returns first
+      and after.score(name, later, later_outage) returns second {
     first == second
   }
 

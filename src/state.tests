@@ -4,6 +4,7 @@ import ./plan { Split }
 
 const noon = Moment.from_seconds(1_800_014_400)
 const even_plan = Plan { split: Split { a: 1, b: 1 }, sample: 100, window: 1h, grace: 0s }
+const no_outage = Outage { at: Moment.epoch(), ago: forever }
 
 fn with_pickup() -> State {
   var state = State {}
@@ -89,10 +90,13 @@ test "an event may be up to five minutes ahead of our clock" {
 
 test "the store refuses to reopen a closed experiment or change its shoppers" {
   var before = with_pickup()
-  expect is_allowed(before, state => state.close("pickup", tx_at(noon), is_forced: true))
+  expect is_allowed(before, state => state.close("pickup", tx_at(noon), no_outage, is_forced: true))
 
-  before.close("pickup", tx_at(noon), is_forced: true)
-  expect is_allowed(before, state => state.close("pickup", tx_at(noon + 1h), is_forced: true))
+  before.close("pickup", tx_at(noon), no_outage, is_forced: true)
+  expect is_allowed(
+    before,
+    state => state.close("pickup", tx_at(noon + 1h), no_outage, is_forced: true),
+  )
   expect not is_allowed(before, state => state.experiments.put("pickup", Experiment {
     plan: even_plan,
   }))

@@ -8,6 +8,7 @@ import server/listener
 import server/rules
 import server/saved_state
 import ./access { Access }
+import ./outage { Outage, Outages }
 import ./plan { Name }
 import ./protocol
 import ./rejection { Rejection }
@@ -28,8 +29,8 @@ pub fn handle_connection(edit connection: listener.Connection, access: Access) {
   // Only a shop sends events, and only an analyst plans, closes or reads an experiment.
   claim before State.record(_, _, _) { Access.sign_in returned :shop }
   claim before State.add_experiment(_, _, _) { Access.sign_in returned :analyst }
-  claim before State.close(_, _, _, _) { Access.sign_in returned :analyst }
-  claim before State.score(_, _, _) { Access.sign_in returned :analyst }
+  claim before State.close(_, _, _, _, _) { Access.sign_in returned :analyst }
+  claim before State.score(_, _, _, _) { Access.sign_in returned :analyst }
 
   connection.mark_idle()
   line = connection.read_line(max_line_size)
@@ -81,7 +82,11 @@ fn save_events(lines: [List<u8>]) -> List<Text> {
     any record_all(_, given, _) returned replies { given == lines and replies == result }
   }
 
+  // A save that fails begins a wait for shops to catch up, and no other does.
+  claim Outages.note called == saved_state.Database.change failed
+
   database.change(rules.no_caller(), (state, tx) => record_all(edit state, lines, tx.now)) catch e {
+    Outages.note()
     List.filled(lines.size, reply_to_failed_save(e))
   }
 }
@@ -151,7 +156,7 @@ fn run_command(line: [u8]) -> Text {
       "OK"
     }
     :force_close(name) => {
-      database.change(rules.no_caller(), (state, tx) => state.close(name, tx, is_forced: true))
+      close(name, is_forced: true)
       "OK"
     }
     :result(name) => result_of(name)
@@ -159,22 +164,22 @@ fn run_command(line: [u8]) -> Text {
 }
 
 fn result_of(name: Name) -> Text {
-  claim before State.score(_, _, now) {
+  claim before State.score(_, _, now, _) {
     any saved_state.Database<State>.change<saved_state.ChangeTime>(_, _) returned time {
       time == now
     }
   }
 
-  examine((state, now) => report.reply(state.experiment(name), state.score(name, now)))
+  examine((state, now, outage) => {
+    report.reply(state.experiment(name), state.score(name, now, outage), outage)
+  })
 }
 
 // The change scores the experiment itself, so that no event can slip in before it's closed. Every
 // other change waits meanwhile, so this first looks for a refusal without holding them up.
 fn close_with_verdict(name: Name) {
-  examine((state, now) => state.check_closing(name, now))
-  tasks.isolated(() => {
-    database.change(rules.no_caller(), (state, tx) => state.close(name, tx, is_forced: false))
-  }) catch tasks.StopReport(stop) {
+  examine((state, now, outage) => state.check_closing(name, now, outage))
+  tasks.isolated(() => close(name, is_forced: false)) catch tasks.StopReport(stop) {
     match stop.reason {
       :memory | :canceled | :shutdown => fail Rejection.try_again  // It may have been saved.
       :panic | :cpu => panic("closing should finish")
@@ -182,16 +187,22 @@ fn close_with_verdict(name: Name) {
   }
 }
 
+fn close(name: Name, is_forced: Bool) {
+  outage = Outages.latest()
+  database.change(rules.no_caller(), (state, tx) => state.close(name, tx, outage, is_forced))
+}
+
 // Runs `read`, which may score an experiment, on the state as of now.
-fn examine<T: Copy + Owned>(read: pure fn(State, Moment) -> T fails Rejection) -> T {
+fn examine<T: Copy + Owned>(read: pure fn(State, Moment, Outage) -> T fails Rejection) -> T {
   // An empty change waits for the events that are being saved, and gives the time by the clock that
   // CLOSE uses.
   now = database.change(rules.no_caller(), (_, tx) => tx.now)
   state = database.state()
+  outage = Outages.latest()
 
   // A large experiment takes a while to count, so events go on being served meanwhile.
   tasks.isolated(() => {
-    cores.compute(() => read(state, now)) else fail Rejection.try_again
+    cores.compute(() => read(state, now, outage)) else fail Rejection.try_again
   }) catch tasks.StopReport(stop) {
     match stop.reason {
       :memory => fail Rejection.low_memory

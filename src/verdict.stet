@@ -9,14 +9,19 @@ import ./tally { Group, Tally }
 pub const min_expected_outcomes = 5
 
 // A reason to withhold the verdict.
-pub type Concern = unbalanced | sample_incomplete | windows_open | too_few_outcomes
+pub type Concern = unbalanced | sample_incomplete | windows_open | catching_up | too_few_outcomes
+
+// What a verdict depends on, besides the plan and the shoppers.
+pub data Conditions {
+  is_catching_up: Bool = false,  // Shops may still be sending what they held back in an outage.
+}
 
 pub type Verdict = withheld(List<Concern>) | inconclusive(Difference) | winner(Design, Difference)
 
 // Only `score` can make one, so every verdict that's reported has been through it.
 pub type Score { pub readonly counts: Tally, pub readonly verdict: Verdict }
 
-pub fn score(plan: Plan, standings: [Standing]) -> Score {
+pub fn score(plan: Plan, standings: [Standing], conditions: Conditions) -> Score {
   // Nothing is decided until the planned number of shoppers have had their whole window.
   claim if result.verdict is not :withheld(_) { tally.settled_count(standings) >= plan.sample }
 
@@ -25,13 +30,13 @@ pub fn score(plan: Plan, standings: [Standing]) -> Score {
 
   // The verdict is about the counts that are reported with it, and those are exact.
   claim result.counts.is_exact(standings, plan.sample)
-  claim result.verdict == judge(plan, result.counts)
+  claim result.verdict == judge(plan, result.counts, conditions)
 
   counts = tally.tally(standings, plan.sample)
-  Score { counts, verdict: judge(plan, counts) }
+  Score { counts, verdict: judge(plan, counts, conditions) }
 }
 
-fn judge(plan: Plan, counts: Tally) -> Verdict {
+fn judge(plan: Plan, counts: Tally, conditions: Conditions) -> Verdict {
   spec a = counts.a
   spec b = counts.b
   spec is_complete = a.shoppers + b.shoppers >= plan.sample and counts.waiting == 0
@@ -39,7 +44,8 @@ fn judge(plan: Plan, counts: Tally) -> Verdict {
   spec has_enough = expects_enough(a, counts) and expects_enough(b, counts)
 
   // The verdict is withheld exactly when something is wrong, and never without a reason.
-  claim (result is :withheld(_)) == not (is_complete and is_balanced and has_enough)
+  claim (result is :withheld(_))
+    == not (is_complete and is_balanced and has_enough and not conditions.is_catching_up)
   claim if result is :withheld(reasons) { not reasons.is_empty() }
 
   // Each reason is given exactly when it applies.
@@ -47,6 +53,7 @@ fn judge(plan: Plan, counts: Tally) -> Verdict {
     reasons.has(:unbalanced) == not is_balanced
       and reasons.has(:sample_incomplete) == (a.shoppers + b.shoppers < plan.sample)
       and reasons.has(:windows_open) == (counts.waiting > 0)
+      and reasons.has(:catching_up) == (is_complete and conditions.is_catching_up)
       and reasons.has(:too_few_outcomes) == (is_complete and not has_enough)
   }
 
@@ -64,7 +71,7 @@ fn judge(plan: Plan, counts: Tally) -> Verdict {
   // The range that's reported is the one for these two groups.
   claim if result is :winner(_, gap) | :inconclusive(gap) { gap == difference.between(a, b) }
 
-  reasons = concerns(plan, counts)
+  reasons = concerns(plan, counts, conditions)
   if not reasons.is_empty() { return :withheld(reasons) }
 
   gap = difference.between(counts.a, counts.b)
@@ -73,19 +80,21 @@ fn judge(plan: Plan, counts: Tally) -> Verdict {
   :inconclusive(gap)
 }
 
-fn concerns(plan: Plan, counts: Tally) -> List<Concern> {
-  Concern.all.filter(concern => concern.applies_to(plan, counts))
+fn concerns(plan: Plan, counts: Tally, conditions: Conditions) -> List<Concern> {
+  Concern.all.filter(concern => concern.applies_to(plan, counts, conditions))
 }
 
-fn Concern.applies_to(self, plan: Plan, counts: Tally) -> Bool {
+fn Concern.applies_to(self, plan: Plan, counts: Tally, conditions: Conditions) -> Bool {
   is_filled = counts.sample_size() >= plan.sample
+  is_complete = is_filled and counts.waiting == 0
   match self {
     :unbalanced => not balance.is_balanced(plan.split, counts.a.shoppers, counts.b.shoppers)
     :sample_incomplete => not is_filled
     :windows_open => counts.waiting > 0
+    :catching_up => is_complete and conditions.is_catching_up
 
     // Every experiment begins with too few, so it's only news at the end.
-    :too_few_outcomes => is_filled and counts.waiting == 0 and not has_enough_outcomes(counts)
+    :too_few_outcomes => is_complete and not has_enough_outcomes(counts)
   }
 }
 

@@ -495,26 +495,25 @@ test "a refused event, or a command that can't be saved, begins no wait" {
   })
 }
 
-test "no verdict is given or fixed just behind an order whose save is about to fail" {
-  (request, refusal) = each(("RESULT", "\nreason catching_up: "), ("CLOSE", "ERR withheld"))
-  with_timing("window=1h grace=3s", () => {
-    reach_usual_verdict()
-    sign_in_shop("ahead")
+test "no verdict is given or fixed just behind an order whose save then fails" {
+  request = each("RESULT pickup", "CLOSE pickup", "CLOSE pickup force")
+  with_timing("window=1h grace=1m", () => {
+    send_events(usual_events())
+    move_clock(1m)
+    expect has_usual_verdict()
+
     set_disk_fault(:slow(2s))
-    _ = write_bytes("ahead", "{order("stray", month_ago)}\n", 100ms)
-    set_disk_fault(:full)
-    (saved, reply) = simulate(
-      only: [],
-      () => tasks.all(
-        () => send("shop", order("A-99", month_ago)),
-        () => {
-          wait(1s)
-          send("analyst", "{request} pickup")
-        },
-      ),
-    )
-    expect saved == "ERR try_again"
-    expect reply.contains(refusal)
+    expect write_bytes("shop", "{order("A-99", month_ago)}\n", 200ms).bytes().is_empty()
+    expect write_bytes("analyst", "{request}\n", 200ms).bytes().is_empty()
+    set_disk_fault(:error)
+    for connection in ["shop", "analyst"] {
+      expect write_bytes(connection, "", 5s).bytes() == "ERR try_again\n"
+    }
+
+    set_disk_fault(:ok)
+    wait(5s)
+    expect reasons() == ["catching_up"]
+    expect result_lines("closed").is_empty()
   })
 }
 

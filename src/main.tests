@@ -380,6 +380,34 @@ test "an analyst is told each reason that the result can't be trusted" {
   })
 }
 
+fn show_both_designs(first: Int, count: Size) {
+  for design in ["A", "B"] {
+    send_events(List.filled_by(count, i => exposure("both-{first + i}", design, month_ago)))
+  }
+}
+
+test "the verdict is withheld while more than a tenth of the exposed saw both designs" {
+  with_timing("window=1h grace=0s", () => {
+    send_events(usual_events())
+    show_both_designs(0, 22)
+    expect has_usual_verdict()
+
+    show_both_designs(22, 1)
+    expect result_lines("reason")
+      == ["too_many_excluded: 23 of the 223 exposed shoppers saw both designs"]
+    expect send("analyst", "CLOSE pickup") == "ERR withheld"
+
+    send_events(List.filled_by(6, i => exposure("later-{i}", "A", month_ago + 1s)))
+    expect send("shop", order("never-exposed", month_ago)) == "OK"
+    expect result_lines("reason")
+      == ["too_many_excluded: 23 of the 229 exposed shoppers saw both designs"]
+
+    expect send("shop", exposure("later-6", "A", month_ago + 1s)) == "OK"
+    expect has_usual_verdict()
+    expect result_lines("exposed_after_sample") == ["7"]
+  })
+}
+
 test "a verdict counts an order that arrived in time and is still being saved" {
   with_experiment(() => {
     send_group("A", 100, 40)

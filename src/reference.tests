@@ -82,7 +82,15 @@ pub fn Reference.result(self, name: Str) -> Text {
   (a, b) = (group(sample, "A"), group(sample, "B"))
   waiting = sample.count(one => one.is_waiting)
   wait_until = if as_of < wait_end { some(wait_end) } else { none }
-  reasons = reason_lines(trial, a, b, waiting, wait_until, @closings.has(name))
+  reasons = reason_lines(
+    trial,
+    a,
+    b,
+    (excluded, excluded + visitors.size),
+    waiting,
+    wait_until,
+    @closings.has(name),
+  )
   var lines = if reasons.is_empty() { verdict_lines(a, b) } else { ["verdict withheld"] + reasons }
   lines.append([
     "plan {trial.settings()}",
@@ -119,6 +127,7 @@ fn reason_lines(
   trial: Trial,
   a: Group,
   b: Group,
+  saw_both: (Int, Int),  // How many did, and out of how many.
   waiting: Int,
   wait_until: Int?,
   is_closed: Bool,
@@ -131,6 +140,13 @@ fn reason_lines(
     lines.push(
       "reason unbalanced: groups of {a.shoppers} and {b.shoppers} don't fit the planned"
         + " {trial.split.0}/{trial.split.1} split (p < 0.001)"
+    )
+  }
+
+  (excluded, exposed) = saw_both
+  if excluded > exposed / 10 {
+    lines.push(
+      "reason too_many_excluded: {excluded} of the {exposed} exposed shoppers saw both designs"
     )
   }
 

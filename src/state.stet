@@ -254,6 +254,15 @@ pub fn State.score(self, name: Name, now: Moment, outage: Outage) -> Score {
     }
   }
 
+  // Nor has it one while more than a tenth of its exposed shoppers saw both designs.
+  claim if @experiments.row(name) is some(found) and found.closed_at is none and succeeds {
+    all = @standings_of(name, found.plan, now)
+    if 10 * all.count(each => each is :excluded)
+        > all.size - all.count(each => each is :unexposed) {
+      result.verdict is :withheld(_)
+    }
+  }
+
   experiment = @experiment(name)
 
   // A window that was cut short by closing never settles, since its later orders were refused.

@@ -16,7 +16,7 @@ pub type Step =
   | restart
 
 // How the shoppers of one experiment behave. Each chance is a percentage.
-data Habits { name: Text, sees_a: Int, orders_a: Int, orders_b: Int }
+data Habits { name: Text, sees_a: Int, sees_both: Int, orders_a: Int, orders_b: Int }
 
 pub fn story(seed: u64) -> List<Step> {
   var rng = random.new(seed), steps = List<Step>(), sent = List<Report>(), now = 0
@@ -25,6 +25,7 @@ pub fn story(seed: u64) -> List<Step> {
     Habits {
       name,
       sees_a: pick(edit rng, [50, 55, 60, 67, 95]),
+      sees_both: pick(edit rng, [0, 0, 0, 8, 20]),
       orders_a,
       orders_b: 110 - orders_a,
     }
@@ -97,6 +98,10 @@ fn crowd(edit rng: random.Rng, habits: Habits, turn: Int, now: Int) -> List<Repo
     sees_a = rng.below(100) < habits.sees_a
     exposure = Report { trial: habits.name, shopper, saw: if sees_a { "A" } else { "B" }, minute }
     if rng.below(20) > 0 { reports.push(exposure) }
+    if rng.below(100) < habits.sees_both {
+      reports.push(Report { ..exposure, saw: if sees_a { "B" } else { "A" } })
+    }
+
     if rng.below(100) < if sees_a { habits.orders_a } else { habits.orders_b } {
       delay = pick(edit rng, [-1, 0, 0, 0, 1, 1, 1, 2, 3, 4])
       reports.push(Report { ..exposure, saw: none, minute: minute + delay })

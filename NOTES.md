@@ -5,7 +5,6 @@ SPEC.md leaves these open. Each has the answer that the program gives today.
 
 - **Does seeing the other design exclude a shopper even after their window has ended?** Yes, at any time. So close an experiment before the winner is rolled out to everyone, or the rollout will exclude the other group.
 - **Do excluded shoppers count toward the planned sample?** No. The next shopper to have been exposed takes the place.
-- **Should many exclusions withhold the verdict by themselves?** They don't, even if nine shoppers in ten saw both designs. They're tallied, and they withhold it only if they unbalance the groups. Nor do many orders without an exposure.
 - **Can a verdict change?** Until the experiment is closed, yes. An event that arrives after the grace period still counts by its own time. The server can't tell that a shop is holding events back, so check that they've all caught up before you close.
 - **Should a withheld reply show the total of conversions?** It does, so that missing orders are noticed. But it gives a design's conversion away if the other group is empty, or if nobody or everybody converted. An analyst who keeps asking while traffic is light can also match each new conversion to the group that just grew. The alternative is to show the total only once the sample is complete.
 - **When should an experiment's data be removed?** It never is. Every experiment stays in memory and on disk, and if either fills up, events get `ERR try_again`.
@@ -20,11 +19,11 @@ SPEC.md leaves these open. Each has the answer that the program gives today.
 6. The design that converted a smaller share of its shoppers is never named the winner.
 7. An event that was answered `OK` is never lost, and the order in which such events arrived affects nothing but when the grace period ends.
 8. An event that's refused for what it says changes nothing, and one that's taken changes only its own shopper.
-9. A plan never changes, and neither does a closed experiment's result.
+9. A plan never changes, and neither does a closed experiment's reply, whether by a restart, a failed save or an upgrade.
 10. A withheld reply depends on the orders of exposed shoppers only through the sample's total of conversions.
 11. A result counts every event that was taken before the time that it's scored at.
 12. A plain CLOSE that closes an experiment always leaves it with a verdict.
-13. No open experiment gives a verdict during its wait after an outage.
+13. No open experiment gives a verdict during its wait after an outage, or while more than a tenth of its exposed shoppers are excluded.
 
 ## Other rules
 - Shoppers whose exposure ties with the one that fills the sample, to the microsecond, are all in it, so it can be larger than planned.
@@ -40,6 +39,7 @@ SPEC.md leaves these open. Each has the answer that the program gives today.
 - A plain CLOSE that closes an experiment holds up all events for about as long as RESULT takes. One that's refused doesn't.
 - Either form of CLOSE replies `OK` for an experiment that's already closed, and changes nothing. Any word but `force` after the name gets `ERR bad_arguments`.
 - The balance check looks at the sample so far, including shoppers whose windows are open. It's made afresh at each reading, so a failure can clear. It's too quick to fail while a group expects fewer than about 5 shoppers, as with groups of 1 and 6 in a 1/99 split.
+- The limit on exclusions is also judged afresh at each reading, even before the sample is full. It doesn't apply to an experiment that was closed by a release that had no such limit.
 - `ordered_without_exposure` counts shoppers who have orders and no exposure at all. One who only ordered before their exposure is in their group, unconverted.
 - The range is rounded to a hundredth of a point before it's judged, so one that's shown as reaching 0.00 is inconclusive.
 - Each side of a split is 1 to 1,000, and a sample is 1 to 1,000,000.

@@ -64,11 +64,12 @@ A shop needn't wait for one reply before it sends the next event, but it has to 
 - **After an outage,** shops need time to catch up. So an open experiment waits one whole grace period from the server's start, and from the last time that any event got `ERR try_again`. Every restart costs this wait, unless the plan has `grace=0s`. A shop that's slower still can change a verdict, so check that they've all caught up before you close.
 - **The verdict** is `winner A` or `winner B` if the whole range is on that side of zero, and otherwise `inconclusive`. The range is Newcombe's interval for a difference of proportions.
 
-Until it can be trusted, the verdict is `withheld`, and the reply gives only the total of conversions, and not each design's. It has a `reason` line for each of these that applies:
+Until it can be trusted, the verdict is `withheld`, and the reply gives only the total of conversions, and not each design's. It has a `reason` line for each of these that applies, in this order:
 
 | Reason | Meaning |
 |-|-|
 | `unbalanced` | The groups don't fit the planned split (chi-square, p < 0.001). Look for a fault in assignment or logging. |
+| `too_many_excluded` | More than a tenth of all exposed shoppers saw both designs. The exposed are the sample, the excluded, and those exposed after the sample. Look for a fault in assignment. |
 | `sample_incomplete` | There are fewer shoppers than planned. |
 | `windows_open` | Some of the sample are still in their window or grace period, or were when it was closed. |
 | `catching_up` | The sample is complete, but the wait after an outage isn't over, or wasn't when it was closed. While it's open, the line says when the wait ends. |
@@ -86,7 +87,7 @@ The proofs cover every input, for calls that return. They take the store's word 
 **Proved about results**
 - A score is made from all of its experiment's shoppers and no others, by its own plan. An open experiment's is as of a time that the store gave to that request, and its rows are read after that. That this waits for events that are still being saved is only tested.
 - A shopper who saw one design is in the sample unless the planned number were exposed in an earlier microsecond. Each group's size and conversions are exact, and so is every other tally.
-- A verdict is given exactly when the sample is full, all of it has had its window and grace period, the groups pass the balance check, no wait after an outage is running and there are enough outcomes. Otherwise the reasons are just those that apply.
+- A verdict is given exactly when the sample is full, all of it has had its window and grace period, the groups pass the balance check, at most a tenth of the exposed shoppers are excluded, no wait after an outage is running and there are enough outcomes. Otherwise the reasons are just those that apply. An experiment that an earlier release closed has no limit on exclusions, and no wait.
 - An open experiment has no verdict until a whole grace period after the latest outage that the server has noted, and it notes one whenever a batch of events can't be saved. That it notes its own start, and the times that it gives them, are only tested.
 - For any plan, the groups pass the balance check exactly when Pearson's chi-square is at most 10.828. So among 10,000 shoppers or more, a group that's 2 points off its planned share fails.
 - A winner converted a larger share of its group than the other design, and the whole range is on its side. The rates and their difference are right to the nearest hundredth of a point.
@@ -103,6 +104,6 @@ It's also proved that only a connection that signed in as a shop records events,
 - The ends of the range are compared with Newcombe's published table, and with a slow search for groups of any size. That 10.828 means p < 0.001 is compared with the textbook p-value.
 - Parsing, the wording of replies, and that each request is run on the right experiment at the right time. For the last two, every reply of the whole server is compared with a plain model, over two experiments with closings, restarts, a full disk, and events that are late, repeated or refused. The model takes the range from the real code.
 - Sign-in, the limits on a connection, clients acting at once, and that confirmed events, plans and closings survive crashes, are tested on the whole server. So are disk faults, and a RESULT or a CLOSE that runs out of memory.
-- Upgrading the shoppers that an earlier release saved.
+- Upgrading the shoppers that an earlier release saved, and that an experiment that it closed keeps its reply.
 
 slow/largest.sh runs the largest experiment, with 3 million shoppers. At that size, one machine took about 60,000 events a second, kept them in about 300 MB of memory, answered RESULT in 0.4 s and restarted in 3 s.

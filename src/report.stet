@@ -51,6 +51,8 @@ fn reason_line(concern: Concern, experiment: Experiment, counts: Tally, outage: 
   explanation = match concern {
     :unbalanced => "groups of {counts.a.shoppers} and {counts.b.shoppers} don't fit the planned"
       + " {plan.split.a}/{plan.split.b} split (p < 0.001)"
+    :too_many_excluded =>
+      "{counts.excluded} of the {counts.exposed()} exposed shoppers saw both designs"
     :sample_incomplete => "it has {counts.sample_size()} of the {plan.sample} planned shoppers"
     :windows_open if experiment.closed_at is not none => "it was closed while orders could still"
       + " arrive for {counts.waiting} of the sample's shoppers"

@@ -19,13 +19,15 @@ const max_clock_skew = 5m
 pub data Experiment {
   plan: Plan,
   closed_at: Moment? = none,
-  closed_under: Conditions = Conditions {},  // This only has a meaning once it's closed.
+
+  // Closing sets this. The default is for one that was closed before these rules existed.
+  closed_under: Conditions = Conditions { is_catching_up: false, limits_exclusions: false },
 }
 
 // A closed experiment keeps the conditions that it was closed under.
 fn Experiment.conditions(self, outage: Outage) -> Conditions {
   if @closed_at is not none { return @closed_under }
-  Conditions { is_catching_up: outage.is_within(@plan.grace) }
+  Conditions { is_catching_up: outage.is_within(@plan.grace), limits_exclusions: true }
 }
 
 type ShopperKey = (Name, ShopperId)

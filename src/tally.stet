@@ -19,6 +19,8 @@ pub data Tally {
 
 pub fn Tally.sample_size(self) -> Int { @a.shoppers + @b.shoppers }
 
+pub fn Tally.exposed(self) -> Int { @sample_size() + @excluded + @after_sample }
+
 pub fn tally(standings: [Standing], planned: SampleSize) -> Tally {
   // The sample is the shoppers who were exposed first, and every count is exact.
   claim result.is_exact(standings, planned)

@@ -9,11 +9,18 @@ import ./tally { Group, Tally }
 pub const min_expected_outcomes = 5
 
 // A reason to withhold the verdict.
-pub type Concern = unbalanced | sample_incomplete | windows_open | catching_up | too_few_outcomes
+pub type Concern =
+  | unbalanced
+  | too_many_excluded
+  | sample_incomplete
+  | windows_open
+  | catching_up
+  | too_few_outcomes
 
 // What a verdict depends on, besides the plan and the shoppers.
 pub data Conditions {
-  is_catching_up: Bool = false,  // Shops may still be sending what they held back in an outage.
+  is_catching_up: Bool,     // Shops may still be sending what they held back in an outage.
+  limits_exclusions: Bool,  // Too many shoppers who saw both designs withhold the verdict.
 }
 
 pub type Verdict = withheld(List<Concern>) | inconclusive(Difference) | winner(Design, Difference)
@@ -41,16 +48,23 @@ fn judge(plan: Plan, counts: Tally, conditions: Conditions) -> Verdict {
   spec b = counts.b
   spec is_complete = a.shoppers + b.shoppers >= plan.sample and counts.waiting == 0
   spec is_balanced = balance.fits(plan.split, a.shoppers, b.shoppers)
+  spec is_mixed_up = conditions.limits_exclusions
+    and counts.excluded > (a.shoppers + b.shoppers + counts.excluded + counts.after_sample) / 10
   spec has_enough = expects_enough(a, counts) and expects_enough(b, counts)
 
   // The verdict is withheld exactly when something is wrong, and never without a reason.
   claim (result is :withheld(_))
-    == not (is_complete and is_balanced and has_enough and not conditions.is_catching_up)
+    == not (is_complete
+      and is_balanced
+      and not is_mixed_up
+      and has_enough
+      and not conditions.is_catching_up)
   claim if result is :withheld(reasons) { not reasons.is_empty() }
 
   // Each reason is given exactly when it applies.
   claim if result is :withheld(reasons) {
     reasons.has(:unbalanced) == not is_balanced
+      and reasons.has(:too_many_excluded) == is_mixed_up
       and reasons.has(:sample_incomplete) == (a.shoppers + b.shoppers < plan.sample)
       and reasons.has(:windows_open) == (counts.waiting > 0)
       and reasons.has(:catching_up) == (is_complete and conditions.is_catching_up)
@@ -89,6 +103,7 @@ fn Concern.applies_to(self, plan: Plan, counts: Tally, conditions: Conditions) -
   is_complete = is_filled and counts.waiting == 0
   match self {
     :unbalanced => not balance.is_balanced(plan.split, counts.a.shoppers, counts.b.shoppers)
+    :too_many_excluded => conditions.limits_exclusions and 10 * counts.excluded > counts.exposed()
     :sample_incomplete => not is_filled
     :windows_open => counts.waiting > 0
     :catching_up => is_complete and conditions.is_catching_up

@@ -2,7 +2,7 @@ import ./plan { Split }
 import ./tally { Group }
 
 const even_plan = Plan { split: Split { a: 1, b: 1 }, sample: 200, window: 1h, grace: 0s }
-const usual = Conditions {}
+const usual = Conditions { is_catching_up: false, limits_exclusions: true }
 
 // Each pair is a group's conversions and its size.
 fn tally_of(a: (Size, Size), b: (Size, Size), waiting: Size = 0) -> Tally {
@@ -33,6 +33,14 @@ test "a finished sample needs enough shoppers who ordered, and enough who didn't
   expect concerns(even_plan, tally_of((0, 100), (9, 100)), usual) == [:too_few_outcomes]
   expect concerns(even_plan, tally_of((0, 100), (10, 100)), usual).is_empty()
   expect concerns(even_plan, tally_of((91, 100), (100, 100)), usual) == [:too_few_outcomes]
+}
+
+test "too many exclusions are reported as soon as they show, and exactly a tenth isn't" {
+  expect concerns(even_plan, Tally {}, usual) == [:sample_incomplete]
+  expect concerns(even_plan, Tally { ..tally_of((0, 5), (0, 4)), excluded: 1 }, usual)
+    == [:sample_incomplete]
+  expect concerns(even_plan, Tally { ..tally_of((0, 30), (0, 2), waiting: 32), excluded: 4 }, usual)
+    == [:unbalanced, :too_many_excluded, :sample_incomplete, :windows_open]
 }
 
 test "catching up is only a concern for a sample that's complete, and hides no other" {

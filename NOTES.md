@@ -1,14 +1,7 @@
 # Notes
 
 ## Open questions
-SPEC.md leaves these open. Each has the answer that the program gives today.
-
-- **Does seeing the other design exclude a shopper even after their window has ended?** Yes, at any time. So close an experiment before the winner is rolled out to everyone, or the rollout will exclude the other group.
-- **Do excluded shoppers count toward the planned sample?** No. The next shopper to have been exposed takes the place.
-- **Can a verdict change?** Until the experiment is closed, yes. An event that arrives after the grace period still counts by its own time. The server can't tell that a shop is holding events back, so check that they've all caught up before you close.
-- **Should a withheld reply show the total of conversions?** It does, so that missing orders are noticed. But it gives a design's conversion away if the other group is empty, or if nobody or everybody converted. An analyst who keeps asking while traffic is light can also match each new conversion to the group that just grew. The alternative is to show the total only once the sample is complete.
-- **When should an experiment's data be removed?** It never is. Every experiment stays in memory and on disk, and if either fills up, events get `ERR try_again`.
-- **How strict are the statistics?** The groups fail the balance check at p < 0.001, and the range has 95% confidence. A plan can't change either.
+There are none.
 
 ## Rules that must always hold
 1. An order placed before the shopper's exposure, or after their window, never counts.
@@ -26,6 +19,12 @@ SPEC.md leaves these open. Each has the answer that the program gives today.
 13. No open experiment gives a verdict during its wait after an outage, or while more than a tenth of its exposed shoppers are excluded.
 
 ## Other rules
+- Seeing the other design excludes a shopper at any time, even after their window, and the next shopper to have been exposed takes the place. So close an experiment before the winner is rolled out to everyone, or the rollout will exclude the other group.
+- Orders without an exposure are only tallied, however many there are.
+- A verdict can change until the experiment is closed. An event that arrives after the grace period still counts by its own time.
+- A withheld reply shows the total of conversions, since noticing missing orders matters more than stopping a determined analyst. It gives a design's conversion away if the other group is empty, or if nobody or everybody converted. An analyst who keeps asking while traffic is light can also match each new conversion to the group that just grew.
+- Data is never removed. Every experiment stays in memory and on disk, and if either fills up, events get `ERR try_again`.
+- The two statistical levels are fixed, at p < 0.001 for the balance check and 95% for the range. A plan can't change either.
 - Shoppers whose exposure ties with the one that fills the sample, to the microsecond, are all in it, so it can be larger than planned.
 - If an exposure arrives after its window has ended, the grace period runs from its arrival.
 - An event more than 5 minutes ahead of the server's clock is refused with `ERR future_time`. An old one is taken, even from before the plan, so that a backlog can be replayed.
@@ -36,7 +35,7 @@ SPEC.md leaves these open. Each has the answer that the program gives today.
 - RESULT and CLOSE count the failed saves of events that came before them. One that comes while they're being scored counts as coming after.
 - RESULT waits for the events that are being saved. It works on a full disk, but gets `ERR try_again` while the disk's syncs are failing.
 - Scoring needs about 30 bytes of spare memory for each of the experiment's shoppers. Without that, RESULT and a plain CLOSE get `ERR low_memory`, and nothing changes. `CLOSE name force` doesn't score.
-- A plain CLOSE that closes an experiment holds up all events for about as long as RESULT takes. One that's refused doesn't.
+- A plain CLOSE that closes an experiment holds up all events while it scores, which takes a fraction of a second at the largest size. If it's stopped partway, it gets `ERR try_again`.
 - Either form of CLOSE replies `OK` for an experiment that's already closed, and changes nothing. Any word but `force` after the name gets `ERR bad_arguments`.
 - The balance check looks at the sample so far, including shoppers whose windows are open. It's made afresh at each reading, so a failure can clear. It's too quick to fail while a group expects fewer than about 5 shoppers, as with groups of 1 and 6 in a 1/99 split.
 - The limit on exclusions is also judged afresh at each reading, even before the sample is full. It doesn't apply to an experiment that was closed by a release that had no such limit.

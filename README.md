@@ -85,13 +85,13 @@ The proofs cover every input, for calls that return. They take the store's word 
 - The order in which a shopper's events are taken, and repeats of them, make no difference to the shopper's design, window or conversion. They can affect when the grace period ends.
 
 **Proved about results**
-- A score is made from all of its experiment's shoppers and no others, by its own plan. An open experiment's is as of a time that the store gave to that request, and its rows are read after that. That this waits for events that are still being saved is only tested.
+- A score is made from all of its experiment's shoppers and no others, by its own plan. An open experiment's is as of a time that the store gave to that request, and its rows are read at that time or after it. That this waits for events that are still being saved is only tested.
 - A shopper who saw one design is in the sample unless the planned number were exposed in an earlier microsecond. Each group's size and conversions are exact, and so is every other tally.
 - A verdict is given exactly when the sample is full, all of it has had its window and grace period, the groups pass the balance check, at most a tenth of the exposed shoppers are excluded, no wait after an outage is running and there are enough outcomes. Otherwise the reasons are just those that apply. An experiment that an earlier release closed has no limit on exclusions, and no wait.
 - An open experiment has no verdict until a whole grace period after the latest outage that the server has noted, and it notes one whenever a batch of events can't be saved. That it notes its own start, and the times that it gives them, are only tested.
 - For any plan, the groups pass the balance check exactly when Pearson's chi-square is at most 10.828. So among 10,000 shoppers or more, a group that's 2 points off its planned share fails.
 - A winner converted a larger share of its group than the other design, and the whole range is on its side. The rates and their difference are right to the nearest hundredth of a point.
-- A plain CLOSE closes an open experiment exactly when that leaves it with a verdict, unless memory or the disk fails it. It's only closed by force if the request said `force`.
+- A plain CLOSE that closes an experiment leaves it with a verdict, and one is only closed by force if the request said `force`. That a plain CLOSE gets `OK` whenever there's a verdict is only tested.
 - Closing, by force or not, keeps the score that the experiment had at that moment. It stays the same as the clock moves, outages happen and other experiments change.
 - A withheld reply is the same, byte for byte, whichever shoppers placed the orders, so long as the same number of the sample converted. That's about one reply, and the total can still tell something (see NOTES.md).
 
@@ -102,7 +102,7 @@ It's also proved that only a connection that signed in as a shop records events,
 
 **Only tested**
 - The ends of the range are compared with Newcombe's published table, and with a slow search for groups of any size. That 10.828 means p < 0.001 is compared with the textbook p-value.
-- Parsing, the wording of replies, and that each request is run on the right experiment at the right time. For the last two, every reply of the whole server is compared with a plain model, over two experiments with closings, restarts, a full disk, and events that are late, repeated or refused. The model takes the range from the real code.
+- Parsing, the wording and order of a reply's lines, and that each request is run on the right experiment at the right time. For the last two, every reply of the whole server is compared with a plain model, over two experiments with closings, restarts, a full disk, and events that are late, repeated or refused. The model takes the range from the real code.
 - Sign-in, the limits on a connection, clients acting at once, and that confirmed events, plans and closings survive crashes, are tested on the whole server. So are disk faults, and a RESULT or a CLOSE that runs out of memory.
 - Upgrading the shoppers that an earlier release saved, and that an experiment that it closed keeps its reply.
 

@@ -91,7 +91,7 @@ The proofs cover every input, for calls that return. They take the store's word 
 - An open experiment has no verdict until a whole grace period after the latest outage that the server has noted, and it notes one whenever a batch of events can't be saved. That it notes its own start, and the times that it gives them, are only tested.
 - For any plan, the groups pass the balance check exactly when Pearson's chi-square is at most 10.828. So among 10,000 shoppers or more, a group that's 2 points off its planned share fails.
 - A winner converted a larger share of its group than the other design, and the whole range is on its side. The rates and their difference are right to the nearest hundredth of a point.
-- A plain CLOSE that closes an experiment leaves it with a verdict, and one is only closed by force if the request said `force`. That a plain CLOSE gets `OK` whenever there's a verdict is only tested.
+- A plain CLOSE that closes an experiment leaves it with a verdict. An experiment is only closed by force if the request said `force`. That a plain CLOSE gets `OK` whenever there's a verdict is only tested.
 - Closing, by force or not, keeps the score that the experiment had at that moment. It stays the same as the clock moves, outages happen and other experiments change.
 - A withheld reply is the same, byte for byte, whichever shoppers placed the orders, so long as the same number of the sample converted. That's about one reply, and the total can still tell something (see NOTES.md).
 

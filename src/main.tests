@@ -799,6 +799,11 @@ test "every reply matches the model's" (seed: u64) {
   _ = follow(stories.story(seed))
 }
 
+test "the model agrees when a new store's disk is already full" {
+  stray = Report { trial: "pickup", shopper: 1, saw: none, minute: 0 }
+  _ = follow([:report_to_full_disk([stray])])
+}
+
 // This would fail if the stories became too tame to tell anything.
 test "the stories reach each verdict and each reason" {
   results = List.filled_by(12, seed => follow(stories.story(u64(seed)))).join("")

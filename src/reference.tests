@@ -52,11 +52,12 @@ pub fn Reference.report(edit self, report: Report) -> Text {
   "OK"
 }
 
-// The reports are saved together, so none is taken unless all of them are refused anyway.
+// The reports are saved together, so they're all told to try again unless there's nothing to write.
+// A new store's first change always writes its ID.
 pub fn Reference.report_to_full_disk(edit self, reports: [Report]) -> List<Text> {
   var with_room = copy self
   replies = reports.map(report => with_room.report(report))
-  if not replies.has("OK") { return replies }
+  if not replies.has("OK") and not @trials.is_empty() { return replies }
   @last_outage = @now
   List.filled(reports.size, "ERR try_again")
 }

@@ -1,7 +1,8 @@
 # Notes
 
 ## Open questions
-There are none.
+1. Should a shop's report be refused if it's ahead of the server's clock at all? It has an event's refusals, so one that's up to 5 minutes ahead is taken, and a shop can vouch for time that hasn't passed yet.
+2. Should an event that's refused for a quota (`ERR full` or `ERR too_many_orders`) hold back later reports, as one that gets `ERR try_again` does? It doesn't, since sending it again can't help.
 
 ## Rules that must always hold
 1. An order placed before the shopper's exposure, or after their window, never counts.
@@ -11,12 +12,16 @@ There are none.
 5. No winner is named while the groups fail the balance check.
 6. The design that converted a smaller share of its shoppers is never named the winner.
 7. An event that was answered `OK` is never lost, and the order in which such events arrived affects nothing but when the grace period ends.
-8. An event that's refused for what it says changes nothing, and one that's taken changes only its own shopper.
+8. An event that's refused for what it says changes nothing, and one that's taken changes only its own shopper. The same goes for a shop's report and its own mark.
 9. A plan never changes, and neither does a closed experiment's reply, whether by a restart, a failed save or an upgrade.
 10. A withheld reply depends on the orders of exposed shoppers only through the sample's total of conversions.
 11. A result counts every event that was taken before the time that it's scored at.
 12. A plain CLOSE that closes an experiment always leaves it with a verdict.
 13. No open experiment gives a verdict during its wait after an outage, or while more than a tenth of its exposed shoppers are excluded.
+14. No verdict is given until every shop that the plan names has reported through the end of every window in the sample.
+15. A mark never goes back, and a confirmed one is never lost.
+16. The shops' counts add up to the groups' sizes, and don't depend on the order in which events arrived.
+17. No report moves a mark once anything on its connection has had `ERR try_again`.
 
 ## Other rules
 - Seeing the other design excludes a shopper at any time, even after their window, and the next shopper to have been exposed takes the place. So close an experiment before the winner is rolled out to everyone, or the rollout will exclude the other group.
@@ -27,11 +32,11 @@ There are none.
 - The two statistical levels are fixed, at p < 0.001 for the balance check and 95% for the range. A plan can't change either.
 - Shoppers whose exposure ties with the one that fills the sample, to the microsecond, are all in it, so it can be larger than planned.
 - If an exposure arrives after its window has ended, the grace period runs from its arrival.
-- An event more than 5 minutes ahead of the server's clock is refused with `ERR future_time`. An old one is taken, even from before the plan, so that a backlog can be replayed.
+- An event or a report more than 5 minutes ahead of the server's clock is refused with `ERR future_time`. An old one is taken, even from before the plan, so that a backlog can be replayed.
 - An event's time is kept to the nanosecond. Further digits are dropped, and a leap second is read as the second after it.
 - RESULT and CLOSE score as of the server's clock, to the millisecond.
 - The wait after an outage goes by the server's clock too, so setting that forward shortens it, and setting it back prolongs it.
-- Only an event's `ERR try_again` begins a wait. One for a sign-in, a connection that's turned away or an analyst's command doesn't.
+- Only an event's or a report's `ERR try_again` begins a wait. One for a sign-in, a connection that's turned away or an analyst's command doesn't.
 - RESULT and CLOSE count the failed saves of events that came before them. One that comes while they're being scored counts as coming after.
 - RESULT waits for the events that are being saved. It works on a full disk, but gets `ERR try_again` while the disk's syncs are failing.
 - Scoring needs about 30 bytes of spare memory for each of the experiment's shoppers. Without that, RESULT and a plain CLOSE get `ERR low_memory`, and nothing changes. `CLOSE name force` doesn't score.
@@ -42,5 +47,9 @@ There are none.
 - `ordered_without_exposure` counts shoppers who have orders and no exposure at all. One who only ordered before their exposure is in their group, unconverted.
 - The range is rounded to a hundredth of a point before it's judged, so one that's shown as reaching 0.00 is inconclusive.
 - Each side of a split is 1 to 1,000, and a sample is 1 to 1,000,000.
+- A plan that names a shop with no token gets `ERR bad_shops`, and not `ERR plan_is_fixed`, unless it's an exact repeat. A word after `grace=` that doesn't begin with `shops=` gets `ERR bad_arguments`.
+- A shop that has lost its token is still waited for, until it gets one again or the experiment is closed by force.
+- Exposures tie for a shopper's shop only if they're in the same nanosecond. A tie that moves the shopper to another shop doesn't restart their grace period.
+- A shop whose name in SHOP_TOKENS breaks the rule for names can't be in a plan, but can send events for a plan that names no shops.
 - The quotas are 1,000 experiments, 3,000,000 shoppers in each, and 1,000 different order times for each shopper. Shoppers who only ordered count toward the 3,000,000. A result doesn't show that events were refused.
-- A connection is closed after a failed sign-in, after a line of over 1,024 bytes (`ERR too_long`), or after 10 minutes of silence. Any other refusal leaves it open.
+- A connection is closed after a failed sign-in, after a line of over 1,024 bytes (`ERR too_long`), or after 10 minutes of silence. Any other refusal leaves it open. A PLAN whose `shops=` is within those 1,024 bytes may run to 4,274, so that 50 of the longest names fit.

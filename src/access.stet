@@ -19,6 +19,8 @@ pub fn from_env() -> Access {
   Access { shops, analysts }
 }
 
+pub fn Access.shop_names(self) -> List<Text> { @shops.names() }
+
 pub fn Access.sign_in(self, socket: net.Conn, token: Str) -> Role {
   if is_among(@shops, socket, token) { return :shop }
   if is_among(@analysts, socket, token) { return :analyst }

@@ -3,6 +3,7 @@
 import time
 
 pub const max_sample = 1_000_000
+pub const max_shops = 50
 
 pub table Design | letter: Str {
   a              | "A"
@@ -15,6 +16,10 @@ pub type SampleSize = Int where 1 <= it <= max_sample
 pub type Window = Duration where it > 0s
 pub type Grace = Duration where it >= 0s
 
+// They're in byte order, and none is there twice.
+pub type Shops = List<Name>
+  where it.size <= max_shops and every i in 1..it.size { it[i - 1] < it[i] }
+
 // The planned proportions of the two groups, such as 50 to 50 or 2 to 1.
 pub data Split { a: Weight, b: Weight }
 
@@ -23,13 +28,15 @@ pub data Plan {
   sample: SampleSize,  // The number of shoppers in both groups together.
   window: Window,      // How long after exposure an order still counts.
   grace: Grace,        // How long to wait for events that are still on their way.
+  shops: Shops = [],   // If there are none, any shop may send events, and none is waited for.
 }
 
 // Writes the plan as the PLAN command takes it.
 pub fn Plan.settings(self) -> Text {
   window = time.format_duration(@window)
   grace = time.format_duration(@grace)
-  "split={@split.a}/{@split.b} sample={@sample} window={window} grace={grace}"
+  shops = if @shops.is_empty() { "" } else { " shops={@shops.join(",")}" }
+  "split={@split.a}/{@split.b} sample={@sample} window={window} grace={grace}{shops}"
 }
 
 pub fn is_identifier(text: Str) -> Bool {

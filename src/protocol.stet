@@ -1,7 +1,7 @@
 // Parses a line into a request. README.md lists the commands.
 import time
 import ./event { Action, Event, ShopperId }
-import ./plan { Design, Grace, Name, Plan, SampleSize, Split, Weight, Window }
+import ./plan { Design, Grace, Name, Plan, SampleSize, Shops, Split, Weight, Window }
 import ./rejection { Rejection }
 
 pub type Command = plan(Name, Plan) | result(Name) | close(Name) | force_close(Name)
@@ -15,18 +15,35 @@ pub fn parse_sign_in(line: [u8]) -> Str {
 pub fn parse_command(line: [u8]) -> Command {
   text = line.utf8() else fail Rejection.unknown_command
   match text.words().list()[..] {
-    ["PLAN", name, split, sample, window, grace] => :plan(parse_name(name), Plan {
-      split: parse_split(split) else fail Rejection.bad_split,
-      sample: parse_sample(sample) else fail Rejection.bad_sample,
-      window: parse_window(window) else fail Rejection.bad_window,
-      grace: parse_grace(grace) else fail Rejection.bad_grace,
-    })
+    ["PLAN", name, split, sample, window, grace] =>
+      :plan(parse_name(name), plan_of(split, sample, window, grace))
+    ["PLAN", name, split, sample, window, grace, shops] if shops.starts_with("shops=") => :plan(
+      parse_name(name),
+      Plan {
+        ..plan_of(split, sample, window, grace),
+        shops: parse_shops(shops) else fail Rejection.bad_shops,
+      },
+    )
     ["RESULT", name] => :result(parse_name(name))
     ["CLOSE", name] => :close(parse_name(name))
     ["CLOSE", name, "force"] => :force_close(parse_name(name))
     ["PLAN" | "RESULT" | "CLOSE", ..] => fail Rejection.bad_arguments
     else => fail Rejection.unknown_command
   }
+}
+
+fn plan_of(split: Str, sample: Str, window: Str, grace: Str) -> Plan {
+  Plan {
+    split: parse_split(split) else fail Rejection.bad_split,
+    sample: parse_sample(sample) else fail Rejection.bad_sample,
+    window: parse_window(window) else fail Rejection.bad_window,
+    grace: parse_grace(grace) else fail Rejection.bad_grace,
+  }
+}
+
+// Whether a line that begins like this is a plan that names shops.
+pub fn names_shops(start: [u8]) -> Bool {
+  start.words().list()[..] is ["PLAN", _, _, _, _, _, last] and last.starts_with("shops=")
 }
 
 pub fn parse_event(line: [u8]) -> Event {
@@ -78,4 +95,10 @@ fn parse_window(word: Str) -> Window? {
 
 fn parse_grace(word: Str) -> Grace? {
   Grace.of(try time.parse_duration(try word.strip_prefix("grace=")))
+}
+
+fn parse_shops(word: Str) -> Shops? {
+  var names = List<Name>()
+  for name in (try word.strip_prefix("shops=")).split(',') { names.push(try Name.of(name)) }
+  Shops.of(names.sorted())
 }

@@ -31,6 +31,34 @@ test "a bad plan is refused for the part that's wrong" {
   panic("{line} was accepted")
 }
 
+const short_plan = "PLAN pickup split=50/50 sample=10 window=1h grace=0s"
+
+test "a plan's shops are put in byte order" {
+  expect parse_command("{short_plan} shops=sur,norte-2,Zona,norte,10,9") is :plan(_, read)
+    and read.settings().ends_with(" grace=0s shops=10,9,Zona,norte,norte-2,sur")
+}
+
+test "a plan names 1 to 50 different shops, in one last word" {
+  fifty = List.filled_by(50, i => "shop-{i}").join(",")
+  expect parse_command("{short_plan} shops={fifty}") is :plan(_, read) and read.shops.size == 50
+  for list in [
+    "",
+    ",",
+    "norte,",
+    ",norte",
+    "norte,sur,norte",
+    "no/rte",
+    "n".repeat(65),
+    "{fifty},x",
+  ] {
+    expect parse_command("{short_plan} shops={list}") fails :bad_shops
+  }
+
+  for ending in ["norte", "SHOPS=norte", "shops=norte sur", "shops=norte shops=sur"] {
+    expect parse_command("{short_plan} {ending}") fails :bad_arguments
+  }
+}
+
 test "the only word that can follow CLOSE's name is force" {
   expect parse_command("CLOSE pickup force") == :force_close("pickup")
   expect parse_command("CLOSE force") == :close("force")

@@ -9,6 +9,7 @@ pub type Rejection =
   | bad_sample
   | bad_window
   | bad_grace
+  | bad_shops  // The list is malformed, or names a shop that has no token.
   | bad_shopper
   | bad_design
   | bad_time

@@ -83,14 +83,15 @@ pub State is saved_state.Stored {
   }
 }
 
-// Repeating the same plan does nothing, so it's safe to retry.
-pub fn State.add_experiment(edit self, name: Name, plan: Plan) {
+// Repeating the same plan does nothing, so it's safe to retry, even if one of its shops is no
+// longer among the `known_shops`.
+pub fn State.add_experiment(edit self, name: Name, plan: Plan, known_shops: [Text] = []) {
   spec existing_row = (old @experiments).row(name)
   claim succeeds
     == if existing_row is some(was) {
       was.plan == plan
     } else {
-      (old @experiments).count_in(:all) < 1_000
+      (old @experiments).count_in(:all) < 1_000 and plan.shops.all(shop => known_shops.has(shop))
     }
 
   claim if fails or existing_row is not none {
@@ -101,11 +102,10 @@ pub fn State.add_experiment(edit self, name: Name, plan: Plan) {
       and identical(@shoppers, old @shoppers)
   }
 
-  if @experiments.get(name) is some(existing) {
-    if existing.plan != plan { fail Rejection.plan_is_fixed }
-    return
-  }
-
+  existing = @experiments.get(name)
+  if existing?.plan == plan { return }
+  if not plan.shops.all(shop => known_shops.has(shop)) { fail Rejection.bad_shops }
+  if existing is not none { fail Rejection.plan_is_fixed }
   if @experiments.size() >= max_experiments { fail Rejection.full }
   @experiments.insert(name, Experiment { plan })
 }

@@ -16,6 +16,7 @@ import ./report
 import ./state { database, State }
 
 const max_line_size = 1_024
+const max_plan_size = max_line_size + plan.max_shops * 65  // Each shop takes a name and a comma.
 const max_batch_size = 1_000
 
 pub const options: listener.Options = listener.Options {
@@ -28,7 +29,7 @@ pub const options: listener.Options = listener.Options {
 pub fn handle_connection(edit connection: listener.Connection, access: Access) {
   // Only a shop sends events, and only an analyst plans, closes or reads an experiment.
   claim before State.record(_, _, _) { Access.sign_in returned :shop }
-  claim before State.add_experiment(_, _, _) { Access.sign_in returned :analyst }
+  claim before State.add_experiment(_, _, _, _) { Access.sign_in returned :analyst }
   claim before State.close(_, _, _, _, _) { Access.sign_in returned :analyst }
   claim before State.score(_, _, _, _) { Access.sign_in returned :analyst }
 
@@ -43,7 +44,7 @@ pub fn handle_connection(edit connection: listener.Connection, access: Access) {
   connection.send("OK {role.name}\n")
   match role {
     :shop => serve_shop(edit connection)
-    :analyst => serve_analyst(edit connection)
+    :analyst => serve_analyst(edit connection, access.shop_names())
   }
 }
 
@@ -129,11 +130,11 @@ spec fn is_recorded(state: State, line: [u8]) -> Bool {
   protocol.parse_event(line) returns event and state.has_recorded(event)
 }
 
-fn serve_analyst(edit connection: listener.Connection) {
+fn serve_analyst(edit connection: listener.Connection, known_shops: [Text]) {
   loop {
     connection.mark_idle()  // A shutdown doesn't wait for a connection that is between requests.
-    line = connection.read_line(max_line_size)
-    reply = run_command(line) catch e {
+    line = read_command(edit connection)
+    reply = run_command(line, known_shops) catch e {
       match e {
         Rejection(reason) => reason.reply()
         error.Error(failure) => reply_to_failed_save(failure)
@@ -145,10 +146,22 @@ fn serve_analyst(edit connection: listener.Connection) {
   }
 }
 
-fn run_command(line: [u8]) -> Text {
+// Only a plan's list of shops may run past the usual limit on a line.
+fn read_command(edit connection: listener.Connection) -> List<u8> {
+  connection.read_line(max_line_size) catch :too_long {
+    start = connection.buffered().first_items(max_line_size)
+    if not protocol.names_shops(start) { fail listener.EndReason.too_long }
+    connection.read_line(max_plan_size)
+  }
+}
+
+fn run_command(line: [u8], known_shops: [Text]) -> Text {
   match protocol.parse_command(line) {
     :plan(name, plan) => {
-      database.change(rules.no_caller(), (state, _) => state.add_experiment(name, plan))
+      database.change(
+        rules.no_caller(),
+        (state, _) => state.add_experiment(name, plan, known_shops),
+      )
       "OK"
     }
     :close(name) => {

@@ -1,0 +1,108 @@
+// Runs the real main with plans that name their shops. The numbered cases are those of the ticket
+// that added them.
+import server/scenarios { power_loss, start, write_bytes }
+import ./main
+
+with scenarios
+
+const shops: List<Text> = ["centro", "norte", "sur"]
+const settings = "split=50/50 sample=200 window=1h grace=0s"
+
+fn token(client: Str) -> Text { "{client}-0123456789abcdef" }
+
+fn shop_tokens(names: [Text]) -> Text {
+  "SHOP_TOKENS={names.map(name => "{name}:{token(name)}").join(",")}"
+}
+
+fn send(connection: Str, request: Str) -> Text {
+  write_bytes(connection, "{request}\n", 10s).bytes().utf8_lossy().trim_end()
+}
+
+// Opens a connection, which has the client's name.
+fn sign_in(client: Str) {
+  expect send(client, "AUTH {token(client)}")
+    == if client == "ana" { "OK analyst" } else { "OK shop" }
+}
+
+fn reconnect(client: Str) {
+  scenarios.close(client)
+  sign_in(client)
+}
+
+// Runs `scenario` once pickup is planned for norte and sur, with ana and each shop signed in.
+fn with_pickup(scenario: fn()) {
+  arguments: List<Text> = [
+    "--listen",
+    "127.0.0.1:8090",
+    shop_tokens(shops),
+    "ANALYST_TOKENS=ana:{token("ana")}",
+  ]
+  scenarios.run(main.main, settings: arguments, () => {
+    for client in shops + ["ana"] { sign_in(client) }
+    expect plan("pickup", "shops=sur,norte") == "OK"
+    scenario()
+  })
+}
+
+fn restart(with_shops: [Text] = shops) {
+  power_loss()
+  start([shop_tokens(with_shops)])
+  reconnect("ana")
+}
+
+fn plan(name: Str, ending: Str) -> Text { send("ana", "PLAN {name} {settings} {ending}") }
+
+// Returns the rest of each line of the result that begins with this word.
+fn result_lines(word: Str, name: Str = "pickup") -> List<Text> {
+  send("ana", "RESULT {name}")
+    .lines()
+    .filter_map(line => line.strip_prefix("{word} ").map(rest => Text(rest)))
+}
+
+// ## Plans
+
+test "a plan's shops are fixed, in any order, and have to have tokens (case 5)" {
+  with_pickup(() => {
+    expect plan("pickup", "shops=norte,sur") == "OK"
+    for ending in ["shops=norte", ""] { expect plan("pickup", ending) == "ERR plan_is_fixed" }
+    for list in ["", "norte,", "norte,norte", "oeste", "ana"] {
+      for name in ["pickup", "delivery"] { expect plan(name, "shops={list}") == "ERR bad_shops" }
+    }
+
+    expect result_lines("plan") == ["split=50/50 sample=200 window=1h0m0s grace=0s shops=norte,sur"]
+    expect send("ana", "RESULT delivery") == "ERR no_such_experiment"
+  })
+}
+
+test "a plan can be repeated after one of its shops has lost its token (case 5)" {
+  with_pickup(() => {
+    before = send("ana", "RESULT pickup")
+    restart(["centro", "norte"])
+    expect plan("pickup", "shops=norte,sur") == "OK"
+    expect send("ana", "RESULT pickup") == before
+    expect plan("delivery", "shops=norte,sur") == "ERR bad_shops"
+  })
+}
+
+test "a plan has room for 50 of the longest names" {
+  names = List.filled_by(51, i => i.zero_pad(64))
+  with_pickup(() => {
+    restart(names)
+    expect plan("p".repeat(64), "shops={names.join(",")}") == "ERR bad_shops"
+    expect plan("p".repeat(64), "shops={names[..50].join(",")}") == "OK"
+    expect result_lines("plan", "p".repeat(64))[0].ends_with(" shops={names[..50].join(",")}")
+  })
+}
+
+test "only a plan that names shops may be longer than other lines, and it has a limit too" {
+  (request, limit) = each(
+    ("PLAN delivery {settings} shops=norte", 4_274),
+    ("PLAN delivery {settings}", 1_024),
+    ("CLOSE pickup force", 1_024),
+  )
+  with_pickup(() => {
+    expect send("ana", request.pad_end(limit)) == "OK"
+    reply = write_bytes("ana", "{request.pad_end(limit + 1)}\n", 1s)
+    expect reply.bytes() == "ERR too_long\n" and reply.is_closed()
+  })
+}

@@ -5,7 +5,8 @@ import server/config
 import ./rejection { Rejection }
 
 // A shop's server only sends events, and an analyst only plans experiments and reads results.
-pub type Role = shop | analyst
+// A shop has the name that its token was given.
+pub type Role = shop(Text) | analyst
 
 pub type Access { shops: config.Tokens, analysts: config.Tokens }
 
@@ -22,15 +23,15 @@ pub fn from_env() -> Access {
 pub fn Access.shop_names(self) -> List<Text> { @shops.names() }
 
 pub fn Access.sign_in(self, socket: net.Conn, token: Str) -> Role {
-  if is_among(@shops, socket, token) { return :shop }
-  if is_among(@analysts, socket, token) { return :analyst }
+  if owner_among(@shops, socket, token) is some(name) { return :shop(name) }
+  if owner_among(@analysts, socket, token) is not none { return :analyst }
   fail Rejection.bad_token
 }
 
-fn is_among(tokens: config.Tokens, socket: net.Conn, token: Str) -> Bool {
+fn owner_among(tokens: config.Tokens, socket: net.Conn, token: Str) -> Text? {
   match auth_throttle.verify_token_text(socket, token, tokens) {
-    :valid(_) => true
-    :invalid => false
+    :valid(name) => name
+    :invalid => none
     :try_later => fail Rejection.try_again
   }
 }

@@ -73,6 +73,7 @@ fn actual(log: [Logged], planned: Planned, now: Int) -> Tally {
     action: event.Action = if entry.saw is some(design) { :saw(design) } else { :ordered }
     state.record(
       Event { experiment: "pickup", shopper: "s-{entry.person}", action, at },
+      "norte",
       at.moment(),
     )
   }
@@ -110,7 +111,7 @@ test "an order counts exactly if the time that the shop wrote is in the window" 
     "EXPOSURE pickup s-1 A {Timestamp.from_nanos(exposed)}",
     "ORDER pickup s-1 {Timestamp.from_nanos(ordered)}",
   ] {
-    state.record(protocol.parse_event(line), now)
+    state.record(protocol.parse_event(line), "norte", now)
   }
 
   expect state.score("pickup", now, no_outage).counts.a.converted

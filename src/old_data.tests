@@ -27,7 +27,7 @@ const exposed_at = Moment.from_seconds(1_801_472_400)
 fn OldState.record(edit self, experiment: Name, shopper: Str, action: event.Action) {
   id = ShopperId.of(shopper) else panic("it's a valid ID")
   var row = @shoppers.get((experiment, id)) else Shopper()
-  row.record(Event { experiment, shopper: id, action, at: Timestamp.of(exposed_at) }, exposed_at)
+  row.record(Event { experiment, shopper: id, action, at: Timestamp.of(exposed_at) }, 0, exposed_at)
   @shoppers.put((experiment, id), row)
 }
 

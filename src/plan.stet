@@ -20,6 +20,9 @@ pub type Grace = Duration where it >= 0s
 pub type Shops = List<Name>
   where it.size <= max_shops and every i in 1..it.size { it[i - 1] < it[i] }
 
+// A shop's position among its plan's shops. If the plan names none, every shop is number 0.
+pub type ShopNumber = u8 where it < max_shops
+
 // The planned proportions of the two groups, such as 50 to 50 or 2 to 1.
 pub data Split { a: Weight, b: Weight }
 
@@ -37,6 +40,13 @@ pub fn Plan.settings(self) -> Text {
   grace = time.format_duration(@grace)
   shops = if @shops.is_empty() { "" } else { " shops={@shops.join(",")}" }
   "split={@split.a}/{@split.b} sample={@sample} window={window} grace={grace}{shops}"
+}
+
+pub fn Plan.number_of(self, shop: Str) -> ShopNumber? {
+  claim (result is not none) == @shops.any(name => name == shop)
+  claim if result is some(number) { number < @shops.size and @shops[number] == shop }
+
+  u8(try @shops.find_where(name => name == shop))
 }
 
 pub fn is_identifier(text: Str) -> Bool {

@@ -16,6 +16,7 @@ pub type Rejection =
   | future_time  // The event's time is too far ahead of our clock.
   | no_such_experiment
   | closed           // The experiment takes no more events.
+  | not_in_plan      // The experiment's plan doesn't name this shop.
   | plan_is_fixed    // The experiment already has a different plan.
   | withheld         // Closing the experiment would leave it with no verdict.
   | too_many_orders  // The shopper has reached their quota.

@@ -5,13 +5,18 @@ part history, upgrade
 import time { Timestamp }
 import server/store
 import ./event { Event }
-import ./plan { Design, Plan }
+import ./plan { Design, Plan, ShopNumber }
 import ./rejection { Rejection }
 
 pub const max_orders = 1_000
 
 // A shopper's earliest exposure. `at` is by the shop's clock, and `arrived` is by ours.
-pub data FirstExposure { design: Design, at: Timestamp, arrived: Moment }
+pub data FirstExposure { design: Design, at: Timestamp, arrived: Moment, shop: ShopNumber = 0 }
+
+// Of two exposures at the same time, the one from the first shop in byte order is the earlier.
+fn FirstExposure.is_no_later_than(self, at: Timestamp, shop: ShopNumber) -> Bool {
+  @at < at or (@at == at and @shop <= shop)
+}
 
 pub type Exposure = unexposed | saw_one(FirstExposure) | saw_both
 
@@ -29,16 +34,16 @@ pub Shopper is store.Row {
 
 pub fn Shopper.new() -> Shopper { Shopper {} }
 
-pub fn Shopper.record(edit self, event: Event, now: Moment) {
+pub fn Shopper.record(edit self, event: Event, shop: ShopNumber, now: Moment) {
   claim succeeds == (old self).has_room_for(event)
   claim if fails {
     fails Rejection.too_many_orders and identical(self, old self)
   }
 
-  claim if succeeds { @follows(old self, event, now) }
+  claim if succeeds { @follows(old self, event, shop, now) }
 
   match event.action {
-    :saw(design) => @record_exposure(FirstExposure { design, at: event.at, arrived: now })
+    :saw(design) => @record_exposure(FirstExposure { design, at: event.at, arrived: now, shop })
     :ordered => @record_order(event.at)
   }
 }
@@ -69,8 +74,10 @@ fn Shopper.record_exposure(edit self, seen: FirstExposure) {
   match @exposure {
     :unexposed => @exposure = :saw_one(seen)
     :saw_one(first) if first.design != seen.design => @exposure = :saw_both
-    :saw_one(first) => if seen.at < first.at { @exposure = :saw_one(seen) }
-    :saw_both => {}
+    :saw_one(first) if seen.at < first.at => @exposure = :saw_one(seen)
+    :saw_one(first) if seen.at == first.at and seen.shop < first.shop =>
+      @exposure = :saw_one(FirstExposure { ..first, shop: seen.shop })
+    :saw_one(_) | :saw_both => {}
   }
 }
 
@@ -88,7 +95,8 @@ fn Shopper.record_order(edit self, at: Timestamp) {
 pub fn Shopper.remembers(self, earlier: Shopper) -> Bool {
   has_exposures = match (earlier.exposure, @exposure) {
     (:unexposed, _) | (_, :saw_both) => true
-    (:saw_one(was), :saw_one(now)) => now.design == was.design and now.at <= was.at
+    (:saw_one(was), :saw_one(now)) =>
+      now.design == was.design and now.is_no_later_than(was.at, was.shop)
     else => false
   }
 

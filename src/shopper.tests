@@ -69,6 +69,21 @@ test "an exposure that arrives late gets a whole grace period, which a repeat do
   expect is_settled(shopper, noon + 10m)
 }
 
+test "a shopper belongs to the shop of their earliest exposure, and on a tie to the first" {
+  var shopper = Shopper()
+  (first, earlier) = (Timestamp.of(noon), Timestamp.of(noon - 1us))
+  shopper.record_exposure(FirstExposure { design: :a, at: first, arrived: noon, shop: 2 })
+  for shop in [u8(1), 3] {
+    shopper.record_exposure(FirstExposure { design: :a, at: first, arrived: noon + 1m, shop })
+  }
+
+  // The tie doesn't restart the grace period.
+  expect shopper.exposure
+    == :saw_one(FirstExposure { design: :a, at: first, arrived: noon, shop: 1 })
+  shopper.record_exposure(FirstExposure { design: :a, at: earlier, arrived: noon, shop: 3 })
+  expect shopper.exposure is :saw_one(FirstExposure { shop: 3, .. })
+}
+
 test "an order past the quota is refused, but a repeated one isn't" {
   var shopper = after_steps(List.filled_by(max_orders, i => Step.ordered(i * 1s)))
   expect shopper.record_order(Timestamp.of(noon - 1s)) fails :too_many_orders

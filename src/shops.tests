@@ -8,6 +8,8 @@ with scenarios
 const shops: List<Text> = ["centro", "norte", "sur"]
 const settings = "split=50/50 sample=200 window=1h grace=0s"
 
+fn at(time: Str) -> Text { "2026-11-02T{time}Z" }
+
 fn token(client: Str) -> Text { "{client}-0123456789abcdef" }
 
 fn shop_tokens(names: [Text]) -> Text {
@@ -59,6 +61,12 @@ fn result_lines(word: Str, name: Str = "pickup") -> List<Text> {
     .filter_map(line => line.strip_prefix("{word} ").map(rest => Text(rest)))
 }
 
+fn exposure(shopper: Str, design: Str, time: Str = "18:00:00") -> Text {
+  "EXPOSURE pickup {shopper} {design} {at(time)}"
+}
+
+fn order(shopper: Str) -> Text { "ORDER pickup {shopper} {at("18:00:00")}" }
+
 // ## Plans
 
 test "a plan's shops are fixed, in any order, and have to have tokens (case 5)" {
@@ -104,5 +112,38 @@ test "only a plan that names shops may be longer than other lines, and it has a 
     expect send("ana", request.pad_end(limit)) == "OK"
     reply = write_bytes("ana", "{request.pad_end(limit + 1)}\n", 1s)
     expect reply.bytes() == "ERR too_long\n" and reply.is_closed()
+  })
+}
+
+// ## Events
+
+test "a shop that the plan doesn't name is refused, and changes nothing (case 5)" {
+  with_pickup(() => {
+    before = send("ana", "RESULT pickup")
+    for request in [exposure("s-1", "A"), order("s-1")] {
+      expect send("centro", request) == "ERR not_in_plan"
+    }
+
+    expect send("ana", "RESULT pickup") == before
+  })
+}
+
+test "closed comes before not_in_plan, and that before future_time" {
+  with_pickup(() => {
+    request = "{each("EXPOSURE pickup s-1 A", "ORDER pickup s-1")} {Clock.now() + 1h}"
+    expect send("norte", request) == "ERR future_time"
+    expect send("centro", request) == "ERR not_in_plan"
+    expect send("ana", "CLOSE pickup force") == "OK"
+    for shop in shops { expect send(shop, request) == "ERR closed" }
+  })
+}
+
+test "a plan that names no shops takes events from any, even one that no plan could name" {
+  with_pickup(() => {
+    restart(["norte/2"])
+    sign_in("norte/2")
+    expect plan("delivery", "shops=norte/2") == "ERR bad_shops"
+    expect plan("delivery", "") == "OK"
+    expect send("norte/2", order("s-1").replace("pickup", "delivery")) == "OK"
   })
 }

@@ -1,11 +1,12 @@
 // The stored data, and the rules that every change to it has to follow.
 part proofs/state
 
+import time { Timestamp }
 import server/saved_state
 import server/store
 import ./event { Event, ShopperId }
 import ./outage { Outage }
-import ./plan { Name, Plan }
+import ./plan { Name, Plan, ShopNumber }
 import ./rejection { Rejection }
 import ./shopper { Shopper, Standing }
 import ./verdict { Conditions, Score }
@@ -28,6 +29,14 @@ pub data Experiment {
 fn Experiment.conditions(self, outage: Outage) -> Conditions {
   if @closed_at is not none { return @closed_under }
   Conditions { is_catching_up: outage.is_within(@plan.grace), limits_exclusions: true }
+}
+
+// Fails unless the experiment can take something that's dated `at`, from the shop with this number.
+fn Experiment.admit(self, number: ShopNumber?, at: Timestamp, now: Moment) -> ShopNumber {
+  if @closed_at is not none { fail Rejection.closed }
+  named = number else fail Rejection.not_in_plan
+  if at.moment() - now > max_clock_skew { fail Rejection.future_time }
+  named
 }
 
 type ShopperKey = (Name, ShopperId)
@@ -167,11 +176,11 @@ pub fn State.check_closing(self, name: Name, now: Moment, outage: Outage) {
 }
 
 // An event that's refused changes nothing, and neither does one that was already recorded.
-pub fn State.record(edit self, event: Event, now: Moment) {
+pub fn State.record(edit self, event: Event, shop: Str, now: Moment) {
   spec row_key = (event.experiment, event.shopper)
 
   // Every valid event is taken, and any other is refused for the right reason.
-  claim if (old self).refusal(event, now) is some(reason) {
+  claim if (old self).refusal(event, shop, now) is some(reason) {
     fails problem and problem == reason
   } else {
     succeeds
@@ -182,7 +191,12 @@ pub fn State.record(edit self, event: Event, now: Moment) {
   // An event that's taken is added to its own shopper's record, and nothing else changes.
   claim if succeeds {
     @shoppers.row(row_key) is some(saved)
-      and saved.follows((old @shoppers).row(row_key) else Shopper(), event, now)
+      and saved.follows(
+        (old @shoppers).row(row_key) else Shopper(),
+        event,
+        @sender_of(event, shop),
+        now,
+      )
   }
 
   claim if succeeds {
@@ -191,21 +205,31 @@ pub fn State.record(edit self, event: Event, now: Moment) {
 
   // A batch relies on these two, to show that it keeps the store's rules and its own replies.
   claim @grew_from(old self)
-  claim if succeeds { @has_recorded(event) }
+  claim if succeeds { @has_recorded(event, shop) }
 
-  if @experiment(event.experiment).closed_at is not none { fail Rejection.closed }
-  if event.at.moment() - now > max_clock_skew { fail Rejection.future_time }
+  // The experiment is read in place, since copying its shops' names would slow every event.
+  sender = @experiments.read(event.experiment, experiment => {
+    number = if experiment.plan.shops.is_empty() {
+      some(u8(0))
+    } else {
+      experiment.plan.number_of(shop)
+    }
+
+    experiment.admit(number, event.at, now)
+  }) else fail Rejection.no_such_experiment
 
   key = (event.experiment, event.shopper)
   var shopper = @shoppers.get(key) else @new_shopper(event.experiment)
-  shopper.record(event, now)
+  shopper.record(event, sender, now)
   @shoppers.put(key, shopper)
 }
 
 // Why an event has to be refused, if it does. The limits are those that NOTES.md gives.
-pub spec fn State.refusal(self, event: Event, now: Moment) -> Rejection? {
+pub spec fn State.refusal(self, event: Event, shop: Str, now: Moment) -> Rejection? {
   experiment = @experiments.row(event.experiment) else return :no_such_experiment
   if experiment.closed_at is not none { return :closed }
+  shops = experiment.plan.shops
+  if not shops.is_empty() and not shops.any(name => name == shop) { return :not_in_plan }
   if event.at.moment() - now > 5m { return :future_time }
   match @shoppers.row((event.experiment, event.shopper)) {
     some(known) if not known.has_room_for(event) => :too_many_orders
@@ -214,8 +238,14 @@ pub spec fn State.refusal(self, event: Event, now: Moment) -> Rejection? {
   }
 }
 
-pub spec fn State.has_recorded(self, event: Event) -> Bool {
-  @shoppers.row((event.experiment, event.shopper)) is some(known) and known.accounts_for(event)
+spec fn State.sender_of(self, event: Event, shop: Str) -> ShopNumber {
+  experiment = @experiments.row(event.experiment) else return 0
+  experiment.plan.number_of(shop) else 0
+}
+
+pub spec fn State.has_recorded(self, event: Event, shop: Str) -> Bool {
+  @shoppers.row((event.experiment, event.shopper)) is some(known)
+    and known.accounts_for(event, @sender_of(event, shop))
 }
 
 // Whether this state is `was` with at most some more events, none of them for a closed experiment.

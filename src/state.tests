@@ -44,25 +44,25 @@ test "an experiment past the quota is refused" {
 
 test "the store refuses to bring back an excluded shopper" {
   var before = with_pickup()
-  for design in plan.Design.all { before.record(event_at(noon, :saw(design)), noon) }
-  expect is_allowed(before, state => state.record(event_at(noon, :ordered), noon))
+  for design in plan.Design.all { before.record(event_at(noon, :saw(design)), "norte", noon) }
+  expect is_allowed(before, state => state.record(event_at(noon, :ordered), "norte", noon))
   expect not is_allowed(before, state => state.shoppers.put(("pickup", "s-1"), Shopper()))
   expect not is_allowed(before, state => state.shoppers.remove(("pickup", "s-1")))
 }
 
 fn shopper_after(events: [Event]) -> Shopper {
   var shopper = Shopper()
-  for event in events { shopper.record(event, noon) }
+  for event in events { shopper.record(event, 0, noon) }
   shopper
 }
 
 test "the store refuses to forget an order or an exposure" {
   (seen, order) = (event_at(noon, :saw(:a)), event_at(noon, :ordered))
   var before = with_pickup()
-  for event in [seen, order] { before.record(event, noon) }
-  expect is_allowed(before, state => state.record(event_at(noon - 1s, :saw(:a)), noon))
-  expect is_allowed(before, state => state.record(event_at(noon, :saw(:b)), noon))
-  expect is_allowed(before, state => state.record(event_at(noon - 1s, :ordered), noon))
+  for event in [seen, order] { before.record(event, "norte", noon) }
+  expect is_allowed(before, state => state.record(event_at(noon - 1s, :saw(:a)), "norte", noon))
+  expect is_allowed(before, state => state.record(event_at(noon, :saw(:b)), "norte", noon))
+  expect is_allowed(before, state => state.record(event_at(noon - 1s, :ordered), "norte", noon))
   expect not is_allowed(before, state => state.shoppers.remove(("pickup", "s-1")))
 
   rewritten: List<List<Event>> = [
@@ -82,9 +82,9 @@ test "the store refuses to forget an order or an exposure" {
 
 test "an event may be up to five minutes ahead of our clock" {
   var state = with_pickup()
-  expect state.record(event_at(noon + 5m + 1us, :ordered), noon) fails :future_time
+  expect state.record(event_at(noon + 5m + 1us, :ordered), "norte", noon) fails :future_time
   expect state.shoppers.size() == 0
-  state.record(event_at(noon + 5m, :ordered), noon)
+  state.record(event_at(noon + 5m, :ordered), "norte", noon)
   expect state.shoppers.size() == 1
 }
 

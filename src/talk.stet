@@ -27,8 +27,12 @@ pub const options: listener.Options = listener.Options {
 }
 
 pub fn handle_connection(edit connection: listener.Connection, access: Access) {
-  // Only a shop sends events, and only an analyst plans, closes or reads an experiment.
-  claim before State.record(_, _, _) { Access.sign_in returned :shop }
+  // Only a shop sends events, and only in its own name.
+  claim before State.record(_, _, shop, _) {
+    any Access.sign_in(_, _, _) returned role { role is :shop(name) and name == shop }
+  }
+
+  // Only an analyst plans, closes or reads an experiment.
   claim before State.add_experiment(_, _, _, _) { Access.sign_in returned :analyst }
   claim before State.close(_, _, _, _, _) { Access.sign_in returned :analyst }
   claim before State.score(_, _, _, _) { Access.sign_in returned :analyst }
@@ -41,19 +45,24 @@ pub fn handle_connection(edit connection: listener.Connection, access: Access) {
     return connection.send("{reason.reply()}\n")
   }
 
-  connection.send("OK {role.name}\n")
   match role {
-    :shop => serve_shop(edit connection)
-    :analyst => serve_analyst(edit connection, access.shop_names())
+    :shop(name) => {
+      connection.send("OK shop\n")
+      serve_shop(edit connection, name)
+    }
+    :analyst => {
+      connection.send("OK analyst\n")
+      serve_analyst(edit connection, access.shop_names())
+    }
   }
 }
 
 // Events that have arrived together are saved in one change, so a stream doesn't wait for the disk
 // once for each of them.
-fn serve_shop(edit connection: listener.Connection) {
+fn serve_shop(edit connection: listener.Connection, shop: Str) {
   // A shop is only told what its latest batch's save returned.
   claim before listener.Connection.send(_, sent) {
-    last save_events(_) returned replies and sent == "{replies.join("\n")}\n"
+    last save_events(_, _) returned replies and sent == "{replies.join("\n")}\n"
   }
 
   loop {
@@ -63,7 +72,7 @@ fn serve_shop(edit connection: listener.Connection) {
       lines.push(connection.read_line(max_line_size))
     }
 
-    connection.send("{save_events(lines).join("\n")}\n")
+    connection.send("{save_events(lines, shop).join("\n")}\n")
     connection.flush()
   }
 }
@@ -72,7 +81,7 @@ fn serve_shop(edit connection: listener.Connection) {
 fn has_whole_line(buffered: [u8]) -> Bool { buffered.first_items(max_line_size).has('\n') }
 
 // Returns a reply for each line.
-fn save_events(lines: [List<u8>]) -> List<Text> {
+fn save_events(lines: [List<u8>], shop: Str) -> List<Text> {
   // No event is confirmed unless the store has said that the change is on disk.
   claim if result.has("OK") {
     any saved_state.Database<State>.change<List<Text>>(_, _) returned saved { saved == result }
@@ -80,54 +89,57 @@ fn save_events(lines: [List<u8>]) -> List<Text> {
 
   // That change recorded these very lines.
   claim if result.has("OK") {
-    any record_all(_, given, _) returned replies { given == lines and replies == result }
+    any record_all(_, given, _, _) returned replies { given == lines and replies == result }
   }
 
   // A save that fails begins a wait for shops to catch up, and no other does.
   claim Outages.note called == saved_state.Database.change failed
 
-  database.change(rules.no_caller(), (state, tx) => record_all(edit state, lines, tx.now)) catch e {
+  database.change(
+    rules.no_caller(),
+    (state, tx) => record_all(edit state, lines, shop, tx.now),
+  ) catch e {
     Outages.note()
     List.filled(lines.size, reply_to_failed_save(e))
   }
 }
 
-fn record_all(edit state: State, lines: [List<u8>], now: Moment) -> List<Text> {
+fn record_all(edit state: State, lines: [List<u8>], shop: Str, now: Moment) -> List<Text> {
   claim state.grew_from(old state)
 
   // Each line gets its own reply, and one that gets OK is still recorded when the batch ends.
   claim result.size == lines.size
   claim every i, reply in result {
-    if reply == "OK" { is_recorded(state, lines[i]) }
+    if reply == "OK" { is_recorded(state, lines[i], shop) }
   }
 
   var replies = List<Text>()
   for at, line in lines {
     invariant state.grew_from(old state) and replies.size == at
     invariant every i, reply in replies {
-      if reply == "OK" { is_recorded(state, lines[i]) }
+      if reply == "OK" { is_recorded(state, lines[i], shop) }
     }
 
-    replies.push(record(edit state, line, now))
+    replies.push(record(edit state, line, shop, now))
   }
 
   replies
 }
 
-fn record(edit state: State, line: [u8], now: Moment) -> Text {
+fn record(edit state: State, line: [u8], shop: Str, now: Moment) -> Text {
   claim state.grew_from(old state)
 
   // The reply is OK exactly if the line is a valid event.
   claim (result == "OK")
-    == (protocol.parse_event(line) returns event and (old state).refusal(event, now) is none)
-  claim if result == "OK" { is_recorded(state, line) } else { identical(state, old state) }
+    == (protocol.parse_event(line) returns event and (old state).refusal(event, shop, now) is none)
+  claim if result == "OK" { is_recorded(state, line, shop) } else { identical(state, old state) }
 
-  state.record(protocol.parse_event(line), now) catch reason { return reason.reply() }
+  state.record(protocol.parse_event(line), shop, now) catch reason { return reason.reply() }
   "OK"
 }
 
-spec fn is_recorded(state: State, line: [u8]) -> Bool {
-  protocol.parse_event(line) returns event and state.has_recorded(event)
+spec fn is_recorded(state: State, line: [u8], shop: Str) -> Bool {
+  protocol.parse_event(line) returns event and state.has_recorded(event, shop)
 }
 
 fn serve_analyst(edit connection: listener.Connection, known_shops: [Text]) {

@@ -1,15 +1,18 @@
 // Words the reply to RESULT.
+import ./balance
 import ./difference { Difference }
 import ./outage { Outage }
 import ./plan { Plan }
 import ./shopper { Standing }
 import ./state { Experiment }
-import ./tally { Group, Tally }
+import ./tally { Group, Share, Tally }
 import ./verdict { Concern, Conditions, Score }
 
 // The reply is "OK n", followed by n lines.
 pub fn reply(experiment: Experiment, score: Score, outage: Outage) -> Text {
-  var lines = verdict_lines(experiment, score, outage) + count_lines(experiment.plan, score.counts)
+  var lines = verdict_lines(experiment, score, outage)
+    + count_lines(experiment.plan, score.counts)
+    + shop_lines(experiment, score.counts.shares)
   if experiment.closed_at is some(time) { lines.push("closed {time}") }
   "OK {lines.size}\n{lines.join("\n")}"
 }
@@ -44,6 +47,15 @@ fn count_lines(plan: Plan, counts: Tally) -> List<Text> {
     "ordered_without_exposure {counts.unexposed}",
     "exposed_after_sample {counts.after_sample}",
   ]
+}
+
+fn shop_lines(experiment: Experiment, shares: [Share]) -> List<Text> {
+  plan = experiment.plan
+  List.filled_by(plan.shops.size, number => {
+    share = shares[number]
+    hint = if balance.is_balanced(plan.split, share.a, share.b) { "" } else { " unbalanced" }
+    "shop {plan.shops[number]} A={share.a} B={share.b}{hint}"
+  })
 }
 
 fn reason_line(concern: Concern, experiment: Experiment, counts: Tally, outage: Outage) -> Text {

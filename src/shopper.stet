@@ -106,10 +106,14 @@ pub fn Shopper.remembers(self, earlier: Shopper) -> Bool {
 // A shopper who saw just one design.
 pub data Member {
   design: Design,
+  shop: ShopNumber = 0,
   exposed_at: Moment,
   has_converted: Bool,
   is_settled: Bool,  // Any order that could convert them should have arrived by now.
 }
+
+// Whether they were exposed after this time, if there is one.
+pub fn Member.is_after(self, time: Moment?) -> Bool { time is some(last) and @exposed_at > last }
 
 pub type Standing = unexposed | excluded | member(Member)
 
@@ -117,7 +121,9 @@ pub fn Shopper.standing(self, plan: Plan, now: Moment) -> Standing {
   claim (result is :excluded) == (@exposure is :saw_both)
   claim (result is :unexposed) == (@exposure is :unexposed)
   claim if @exposure is :saw_one(first) and result is :member(member) {
-    member.design == first.design and member.exposed_at == first.at.moment()
+    member.design == first.design
+      and member.shop == first.shop
+      and member.exposed_at == first.at.moment()
   }
 
   // A shopper converts exactly when they have an order in their window.
@@ -142,6 +148,7 @@ pub fn Shopper.standing(self, plan: Plan, now: Moment) -> Standing {
     :saw_both => :excluded
     :saw_one(first) => :member(Member {
       design: first.design,
+      shop: first.shop,
       exposed_at: first.at.moment(),
       has_converted: @orders.any(order => first.has_in_window(order, plan)),
       is_settled: first.is_settled(plan, now),

@@ -67,6 +67,37 @@ fn exposure(shopper: Str, design: Str, time: Str = "18:00:00") -> Text {
 
 fn order(shopper: Str) -> Text { "ORDER pickup {shopper} {at("18:00:00")}" }
 
+// The shoppers are named for their design, and numbered from `first`.
+fn exposures(design: Str, count: Size, first: Int = 0) -> List<Text> {
+  List.filled_by(count, i => exposure("{design}-{first + i}", design))
+}
+
+fn orders(design: Str, count: Size, first: Int = 0) -> List<Text> {
+  List.filled_by(count, i => order("{design}-{first + i}"))
+}
+
+// Expects each of them to be confirmed.
+fn send_all(shop: Str, requests: [Text]) {
+  confirmations = "OK\n".repeat(requests.size)
+  reply = scenarios.write_bytes_until(
+    shop,
+    "{requests.join("\n")}\n",
+    10s,
+    arrived => arrived.bytes().size >= confirmations.size,
+  )
+  expect reply.bytes() == confirmations
+}
+
+fn has_usual_verdict() -> Bool {
+  send("ana", "RESULT pickup")
+    .contains("\nverdict winner B\ndifference B-A=20.00 points, 95% range 6.14 to 32.81\n")
+}
+
+// Returns each shop's name and counts.
+fn shares() -> List<Text> {
+  result_lines("shop").map(line => line.words().list()[..3].join(" "))
+}
+
 // ## Plans
 
 test "a plan's shops are fixed, in any order, and have to have tokens (case 5)" {
@@ -145,5 +176,28 @@ test "a plan that names no shops takes events from any, even one that no plan co
     expect plan("delivery", "shops=norte/2") == "ERR bad_shops"
     expect plan("delivery", "") == "OK"
     expect send("norte/2", order("s-1").replace("pickup", "delivery")) == "OK"
+  })
+}
+
+// ## Each shop's counts
+
+test "a shop that's unbalanced is pointed out, and withholds nothing (case 4)" {
+  with_pickup(() => {
+    send_all("norte", exposures("A", 80) + exposures("B", 20) + orders("A", 40))
+    send_all("sur", exposures("A", 20, first: 80) + exposures("B", 80, first: 20) + orders("B", 60))
+    expect has_usual_verdict()
+    expect result_lines("shop") == ["norte A=80 B=20 unbalanced", "sur A=20 B=80 unbalanced"]
+  })
+}
+
+test "a shopper's shop doesn't depend on whose exposure arrived first (case 4)" {
+  with_pickup(() => {
+    for shop in each(["sur", "norte"], ["norte", "sur"]) { send_all(shop, [exposure("s-1", "A")]) }
+    expect shares() == ["norte A=1 B=0", "sur A=0 B=0"]
+
+    send_all("sur", [exposure("s-1", "A", each("17:59:59", "17:59:59.999999999"))])
+    expect shares() == ["norte A=0 B=0", "sur A=1 B=0"]
+    restart()
+    expect shares() == ["norte A=0 B=0", "sur A=1 B=0"]
   })
 }

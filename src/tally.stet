@@ -1,7 +1,7 @@
 // Picks the planned sample from an experiment's shoppers, and counts it. The sample is the shoppers
 // who were exposed first. If later ones could join, an analyst could keep asking until chance
 // produced a winner.
-part proofs/tally
+part shares, proofs/tally
 
 import ./plan { Design, SampleSize }
 import ./shopper { Member, Standing }
@@ -15,15 +15,18 @@ pub data Tally {
   after_sample: Size = 0,
   excluded: Size = 0,
   unexposed: Size = 0,
+  shares: List<Share> = [],  // One for each shop that the plan names.
 }
 
 pub fn Tally.sample_size(self) -> Int { @a.shoppers + @b.shoppers }
 
 pub fn Tally.exposed(self) -> Int { @sample_size() + @excluded + @after_sample }
 
-pub fn tally(standings: [Standing], planned: SampleSize) -> Tally {
+pub fn tally(standings: [Standing], planned: SampleSize, shop_count: Size = 0) -> Tally {
   // The sample is the shoppers who were exposed first, and every count is exact.
   claim result.is_exact(standings, planned)
+
+  claim result.has_exact_shares(standings, planned, shop_count)
 
   // Every shopper is counted in exactly one place.
   claim result.sample_size() + result.after_sample + result.excluded + result.unexposed
@@ -44,7 +47,7 @@ pub fn tally(standings: [Standing], planned: SampleSize) -> Tally {
   claim result.sample_size() >= planned or result.after_sample == 0
 
   filled_at = time_filled(standings, planned)
-  var counts = Tally {}
+  var counts = Tally { shares: shares_of(standings, filled_at, shop_count) }
   for at, standing in standings {
     invariant counts.is_exact_for(standings[..at], standings, planned)
     invariant counts.sample_size() + counts.after_sample + counts.excluded + counts.unexposed == at
@@ -65,8 +68,7 @@ pub fn tally(standings: [Standing], planned: SampleSize) -> Tally {
     match standing {
       :unexposed => counts.unexposed += 1
       :excluded => counts.excluded += 1
-      :member(member) if filled_at is some(last) and member.exposed_at > last =>
-        counts.after_sample += 1
+      :member(member) if member.is_after(filled_at) => counts.after_sample += 1
       :member(member) => counts.add_to_sample(member)
     }
   }
@@ -157,6 +159,15 @@ spec fn Tally.is_exact_for(self, counted: [Standing], all: [Standing], planned: 
     and @after_sample == members_of(counted).size - sample.size
     and @excluded == counted.count(standing => standing is :excluded)
     and @unexposed == counted.count(standing => standing is :unexposed)
+}
+
+pub spec fn Tally.has_exact_shares(
+  self,
+  standings: [Standing],
+  planned: Int,
+  shop_count: Int,
+) -> Bool {
+  are_shares_of(@shares, sample_of(standings, standings, planned), shop_count)
 }
 
 spec fn sample_of(counted: [Standing], all: [Standing], planned: Int) -> List<Member> {

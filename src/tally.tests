@@ -1,3 +1,5 @@
+import ./plan { ShopNumber }
+
 fn member(
   design: Design,
   second: Int,
@@ -26,6 +28,20 @@ test "the sample is the shoppers who were exposed first, and the excluded take n
     excluded: 1,
     unexposed: 1,
   }
+}
+
+test "a shop's share is its own shoppers in the sample" {
+  exposed: [(ShopNumber, Design, Int)] = [(2, :a, 10), (0, :b, 20), (2, :b, 20), (1, :a, 21)]
+  standings = exposed.map(((shop, design, second)) => Standing.member(Member {
+    design,
+    shop,
+    exposed_at: Moment.from_seconds(second),
+    has_converted: false,
+    is_settled: true,
+  }))
+
+  expect tally(standings + [Standing.excluded], 2, shop_count: 3).shares
+    == [Share { b: 1 }, Share {}, Share { a: 1, b: 1 }]
 }
 
 test "shoppers who tie for the last place are all in the sample" {

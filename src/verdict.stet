@@ -37,9 +37,16 @@ pub fn score(plan: Plan, standings: [Standing], conditions: Conditions) -> Score
 
   // The verdict is about the counts that are reported with it, and those are exact.
   claim result.counts.is_exact(standings, plan.sample)
+  claim result.counts.has_exact_shares(standings, plan.sample, plan.shops.size)
   claim result.verdict == judge(plan, result.counts, conditions)
 
-  counts = tally.tally(standings, plan.sample)
+  // The shops' counts add up to the groups' sizes.
+  claim if not plan.shops.is_empty() {
+    result.counts.shares.sum(share => share.a) == result.counts.a.shoppers
+      and result.counts.shares.sum(share => share.b) == result.counts.b.shoppers
+  }
+
+  counts = tally.tally(standings, plan.sample, plan.shops.size)
   Score { counts, verdict: judge(plan, counts, conditions) }
 }
 

@@ -1,0 +1,43 @@
+// Splits the sample among the shops that its shoppers belong to.
+part of tally
+
+// How many of each group are one shop's shoppers.
+pub data Share { a: Size = 0, b: Size = 0 }
+
+// Returns a share for each of the plan's shops, in their order.
+fn shares_of(standings: [Standing], filled_at: Moment?, shop_count: Size) -> List<Share> {
+  claim are_shares_of(result, members_until(standings, filled_at), shop_count)
+
+  var shares = List.filled(shop_count, Share {})
+  if shop_count == 0 { return shares }
+
+  for at, standing in standings {
+    invariant are_shares_of(shares, members_until(standings[..at], filled_at), shop_count)
+
+    :member(member) = standing else continue
+    if member.is_after(filled_at) { continue }
+    match member.design {
+      :a => shares[member.shop].a += 1
+      :b => shares[member.shop].b += 1
+    }
+  }
+
+  shares
+}
+
+// Whether each shop has just its own members, and between them the shops have them all.
+spec fn are_shares_of(shares: [Share], members: [Member], shop_count: Int) -> Bool {
+  shares.size == shop_count
+    and every shop, share in shares {
+      share.a == members.count(member => member.shop == shop and member.design is :a)
+        and share.b == members.count(member => member.shop == shop and member.design is :b)
+    }
+    and if shop_count > 0 {
+      shares.sum(share => share.a) == members.count(member => member.design is :a)
+        and shares.sum(share => share.b) == members.count(member => member.design is :b)
+    }
+}
+
+spec fn members_until(standings: [Standing], filled_at: Moment?) -> List<Member> {
+  members_of(standings).filter(member => not member.is_after(filled_at))
+}

@@ -111,7 +111,8 @@ test "an order counts exactly if the time that the shop wrote is in the window" 
     "EXPOSURE pickup s-1 A {Timestamp.from_nanos(exposed)}",
     "ORDER pickup s-1 {Timestamp.from_nanos(ordered)}",
   ] {
-    state.record(protocol.parse_event(line), "norte", now)
+    :event(parsed) = protocol.parse_message(line) else panic("it's an event")
+    state.record(parsed, "norte", now)
   }
 
   expect state.score("pickup", now, no_outage).counts.a.converted

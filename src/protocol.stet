@@ -1,6 +1,6 @@
 // Parses a line into a request. README.md lists the commands.
 import time
-import ./event { Action, Event, ShopperId }
+import ./event { Action, Event, Message, Report, ShopperId }
 import ./plan { Design, Grace, Name, Plan, SampleSize, Shops, Split, Weight, Window }
 import ./rejection { Rejection }
 
@@ -46,13 +46,14 @@ pub fn names_shops(start: [u8]) -> Bool {
   start.words().list()[..] is ["PLAN", _, _, _, _, _, last] and last.starts_with("shops=")
 }
 
-pub fn parse_event(line: [u8]) -> Event {
+pub fn parse_message(line: [u8]) -> Message {
   text = line.utf8() else fail Rejection.unknown_command
   match text.words().list()[..] {
     ["EXPOSURE", name, shopper, design, at] =>
-      event_of(name, shopper, :saw(parse_design(design)), at)
-    ["ORDER", name, shopper, at] => event_of(name, shopper, :ordered, at)
-    ["EXPOSURE" | "ORDER", ..] => fail Rejection.bad_arguments
+      :event(event_of(name, shopper, :saw(parse_design(design)), at))
+    ["ORDER", name, shopper, at] => :event(event_of(name, shopper, :ordered, at))
+    ["SENT", name, through] => :report(report_of(name, through))
+    ["EXPOSURE" | "ORDER" | "SENT", ..] => fail Rejection.bad_arguments
     else => fail Rejection.unknown_command
   }
 }
@@ -67,8 +68,20 @@ fn event_of(name: Str, shopper: Str, action: Action, at: Str) -> Event {
     experiment: parse_name(name),
     shopper: ShopperId.of(shopper) else fail Rejection.bad_shopper,
     action,
-    at: time.Timestamp.parse(at) catch _ { fail Rejection.bad_time },
+    at: parse_time(at),
   }
+}
+
+fn report_of(name: Str, through: Str) -> Report {
+  claim if succeeds {
+    time.Timestamp.parse(through) returns written and result.through == written
+  }
+
+  Report { experiment: parse_name(name), through: parse_time(through) }
+}
+
+fn parse_time(word: Str) -> time.Timestamp {
+  time.Timestamp.parse(word) catch _ { fail Rejection.bad_time }
 }
 
 fn parse_design(word: Str) -> Design {

@@ -68,29 +68,29 @@ test "the only word that can follow CLOSE's name is force" {
 test "an event's time is read with its offset from UTC" {
   noon = Moment.from_seconds(1_799_344_800)
   (at, later) = (time.Timestamp.of(noon), time.Timestamp.of(noon + 250ms))
-  expect parse_event("EXPOSURE pickup s-1 B 2027-01-07T12:00:00-06:00")
-    == Event { experiment: "pickup", shopper: "s-1", action: :saw(:b), at }
-  expect parse_event("ORDER pickup s-1 2027-01-07T18:00:00.250Z")
-    == Event { experiment: "pickup", shopper: "s-1", action: :ordered, at: later }
+  expect parse_message("EXPOSURE pickup s-1 B 2027-01-07T12:00:00-06:00")
+    == :event(Event { experiment: "pickup", shopper: "s-1", action: :saw(:b), at })
+  expect parse_message("ORDER pickup s-1 2027-01-07T18:00:00.250Z")
+    == :event(Event { experiment: "pickup", shopper: "s-1", action: :ordered, at: later })
 }
 
 test "a time is kept to the nanosecond" {
-  expect parse_event("ORDER pickup s-1 2027-01-07T18:00:00.000001999Z").at
-    == time.Timestamp.from_nanos(1_799_344_800_000_001_999)
+  expect parse_message("ORDER pickup s-1 2027-01-07T18:00:00.000001999Z") is :event(order)
+    and order.at == time.Timestamp.from_nanos(1_799_344_800_000_001_999)
 }
 
 test "a bad event is refused for the part that's wrong" {
-  expect parse_event("") fails :unknown_command
-  expect parse_event([0xff]) fails :unknown_command
-  expect parse_event("ORDER pickup s-1") fails :bad_arguments
-  expect parse_event("ORDER pickup ana@example.com 2027-01-07T18:00:00Z") fails :bad_shopper
-  expect parse_event("ORDER pickup {"s".repeat(65)} 2027-01-07T18:00:00Z") fails :bad_shopper
-  expect parse_event("ORDER pickup s-1 2027-01-07T18:00:00") fails :bad_time
-  expect parse_event("EXPOSURE pickup s-1 C 2027-01-07T18:00:00Z") fails :bad_design
+  expect parse_message("") fails :unknown_command
+  expect parse_message([0xff]) fails :unknown_command
+  expect parse_message("ORDER pickup s-1") fails :bad_arguments
+  expect parse_message("ORDER pickup ana@example.com 2027-01-07T18:00:00Z") fails :bad_shopper
+  expect parse_message("ORDER pickup {"s".repeat(65)} 2027-01-07T18:00:00Z") fails :bad_shopper
+  expect parse_message("ORDER pickup s-1 2027-01-07T18:00:00") fails :bad_time
+  expect parse_message("EXPOSURE pickup s-1 C 2027-01-07T18:00:00Z") fails :bad_design
 }
 
 test "no line makes a parser panic" (line: List<u8>) {
   _ = parse_sign_in(line) catch _ {}
   _ = parse_command(line) catch _ {}
-  _ = parse_event(line) catch _ {}
+  _ = parse_message(line) catch _ {}
 }

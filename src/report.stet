@@ -54,7 +54,8 @@ fn shop_lines(experiment: Experiment, shares: [Share]) -> List<Text> {
   List.filled_by(plan.shops.size, number => {
     share = shares[number]
     hint = if balance.is_balanced(plan.split, share.a, share.b) { "" } else { " unbalanced" }
-    "shop {plan.shops[number]} A={share.a} B={share.b}{hint}"
+    sent = experiment.marks[number].map(mark => "{mark}") else "none"
+    "shop {plan.shops[number]} A={share.a} B={share.b} sent={sent}{hint}"
   })
 }
 

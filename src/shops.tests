@@ -1,5 +1,6 @@
 // Runs the real main with plans that name their shops. The numbered cases are those of the ticket
 // that added them.
+import tasks
 import server/scenarios { power_loss, start, write_bytes }
 import ./main
 
@@ -12,8 +13,10 @@ fn at(time: Str) -> Text { "2026-11-02T{time}Z" }
 
 fn token(client: Str) -> Text { "{client}-0123456789abcdef" }
 
+// The client called spare has norte's second token.
 fn shop_tokens(names: [Text]) -> Text {
-  "SHOP_TOKENS={names.map(name => "{name}:{token(name)}").join(",")}"
+  pairs = names.map(name => "{name}:{token(name)}")
+  "SHOP_TOKENS={pairs.join(",")},norte:{token("spare")}"
 }
 
 fn send(connection: Str, request: Str) -> Text {
@@ -67,6 +70,8 @@ fn exposure(shopper: Str, design: Str, time: Str = "18:00:00") -> Text {
 
 fn order(shopper: Str) -> Text { "ORDER pickup {shopper} {at("18:00:00")}" }
 
+fn report(time: Str = "19:00:00") -> Text { "SENT pickup {at(time)}" }
+
 // The shoppers are named for their design, and numbered from `first`.
 fn exposures(design: Str, count: Size, first: Int = 0) -> List<Text> {
   List.filled_by(count, i => exposure("{design}-{first + i}", design))
@@ -97,6 +102,13 @@ fn has_usual_verdict() -> Bool {
 fn shares() -> List<Text> {
   result_lines("shop").map(line => line.words().list()[..3].join(" "))
 }
+
+fn marks() -> List<Text> {
+  result_lines("shop").map(line => Text(line.words().list()[3].trim_prefix("sent=")))
+}
+
+// Returns the reasons that the verdict is withheld, without their explanations.
+fn reasons() -> List<Text> { result_lines("reason").map(line => Text(line.cut(':').0)) }
 
 // ## Plans
 
@@ -151,7 +163,7 @@ test "only a plan that names shops may be longer than other lines, and it has a 
 test "a shop that the plan doesn't name is refused, and changes nothing (case 5)" {
   with_pickup(() => {
     before = send("ana", "RESULT pickup")
-    for request in [exposure("s-1", "A"), order("s-1")] {
+    for request in [exposure("s-1", "A"), order("s-1"), report()] {
       expect send("centro", request) == "ERR not_in_plan"
     }
 
@@ -161,7 +173,8 @@ test "a shop that the plan doesn't name is refused, and changes nothing (case 5)
 
 test "closed comes before not_in_plan, and that before future_time" {
   with_pickup(() => {
-    request = "{each("EXPOSURE pickup s-1 A", "ORDER pickup s-1")} {Clock.now() + 1h}"
+    request =
+      "{each("EXPOSURE pickup s-1 A", "ORDER pickup s-1", "SENT pickup")} {Clock.now() + 1h}"
     expect send("norte", request) == "ERR future_time"
     expect send("centro", request) == "ERR not_in_plan"
     expect send("ana", "CLOSE pickup force") == "OK"
@@ -185,8 +198,12 @@ test "a shop that's unbalanced is pointed out, and withholds nothing (case 4)" {
   with_pickup(() => {
     send_all("norte", exposures("A", 80) + exposures("B", 20) + orders("A", 40))
     send_all("sur", exposures("A", 20, first: 80) + exposures("B", 80, first: 20) + orders("B", 60))
+    for shop in ["norte", "sur"] { send_all(shop, [report()]) }
     expect has_usual_verdict()
-    expect result_lines("shop") == ["norte A=80 B=20 unbalanced", "sur A=20 B=80 unbalanced"]
+    expect result_lines("shop") == [
+      "norte A=80 B=20 sent=2026-11-02T19:00:00Z unbalanced",
+      "sur A=20 B=80 sent=2026-11-02T19:00:00Z unbalanced",
+    ]
   })
 }
 
@@ -199,5 +216,69 @@ test "a shopper's shop doesn't depend on whose exposure arrived first (case 4)" 
     expect shares() == ["norte A=0 B=0", "sur A=1 B=0"]
     restart()
     expect shares() == ["norte A=0 B=0", "sur A=1 B=0"]
+  })
+}
+
+// ## Reports
+
+test "a mark is the latest time that any of the shop's tokens reported, and is kept (case 3)" {
+  with_pickup(() => {
+    sign_in("spare")
+    expect send("norte", report("20:00:00")) == "OK"
+    expect send("spare", report("19:00:00")) == "OK"
+    expect send("norte", "SENT pickup {Clock.now() + 1h}") == "ERR future_time"
+    expect send("norte", "SENT pickup soon") == "ERR bad_time"
+    expect send("norte", "SENT pickup") == "ERR bad_arguments"
+    expect send("norte", "{report()} now") == "ERR bad_arguments"
+    expect send("norte", report().replace("pickup", "pick/up")) == "ERR bad_name"
+    expect send("norte", report().replace("pickup", "delivery")) == "ERR no_such_experiment"
+    expect send("ana", report()) == "ERR unknown_command"
+
+    restart()
+    expect reasons() == ["sample_incomplete"]
+    expect result_lines("shop")
+      == ["norte A=0 B=0 sent=2026-11-02T20:00:00Z", "sur A=0 B=0 sent=none"]
+  })
+}
+
+test "a report can be streamed among events, and one from before the mark still counts" {
+  with_pickup(() => {
+    send_all("norte", [exposure("s-1", "A"), report("19:00:00.000000001"), report(), order("s-1")])
+    send_all("sur", ["SENT pickup 2026-11-02T13:00:00.250-06:00", exposure("s-2", "B")])
+    expect marks() == [at("19:00:00.000000001"), at("19:00:00.25")]
+    expect shares() == ["norte A=1 B=0", "sur A=0 B=1"]
+    expect result_lines("converted") == ["1"]
+  })
+}
+
+test "a plan that names no shops takes no reports" {
+  with_pickup(() => {
+    expect plan("delivery", "") == "OK"
+    for time in [at("19:00:00"), "{Clock.now() + 1h}"] {
+      expect send("norte", "SENT delivery {time}") == "ERR not_in_plan"
+    }
+  })
+}
+
+test "shops that report at once don't overwrite each other's marks, or their own" {
+  with_pickup(() => {
+    sign_in("spare")
+    reports: [(Str, Str)] = [("norte", "20:00:00"), ("spare", "19:00:00"), ("sur", "18:30:00")]
+    replies =
+      simulate(only: [], () => tasks.map(reports, ((shop, time)) => send(shop, report(time))))
+    expect replies == ["OK", "OK", "OK"]
+    expect marks() == [at("20:00:00"), at("18:30:00")]
+  })
+}
+
+test "whatever fails, a confirmed mark is kept, and none is ahead of the order before it" {
+  with_pickup(() => {
+    send_all("norte", [exposure("s-1", "A"), report("17:00:00")])
+    replies = simulate(() => send("norte", "{order("s-1")}\n{report()}"))
+
+    restart()
+    if replies.ends_with("\nOK") or marks()[0] != at("17:00:00") {
+      expect marks()[0] == at("19:00:00") and result_lines("converted") == ["1"]
+    }
   })
 }

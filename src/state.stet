@@ -4,9 +4,10 @@ part proofs/state
 import time { Timestamp }
 import server/saved_state
 import server/store
-import ./event { Event, ShopperId }
+import ./event { Event, Report, ShopperId }
 import ./outage { Outage }
 import ./plan { Name, Plan, ShopNumber }
+import ./progress { Mark }
 import ./rejection { Rejection }
 import ./shopper { Shopper, Standing }
 import ./verdict { Conditions, Score }
@@ -23,6 +24,12 @@ pub data Experiment {
 
   // Closing sets this. The default is for one that was closed before these rules existed.
   closed_under: Conditions = Conditions { is_catching_up: false, limits_exclusions: false },
+
+  marks: List<Mark> = [],  // One for each of the plan's shops, in their order.
+} where marks.size == plan.shops.size
+
+fn Experiment.new(plan: Plan) -> Experiment {
+  Experiment { plan, marks: List<Mark>.filled(plan.shops.size, none) }
 }
 
 // A closed experiment keeps the conditions that it was closed under.
@@ -81,6 +88,17 @@ pub State is saved_state.Stored {
     kept_events_last = tx.keeps_rule("a recorded event is never forgotten", events_last)
     proved require kept_events_last
 
+    marks_last = after.experiments.all_changes(
+      before.experiments,
+      (_, was, now) => if was is some(earlier) {
+        now is some(later) and progress.keeps_marks(earlier.marks, later.marks)
+      } else {
+        true
+      },
+    )
+    kept_marks_last = tx.keeps_rule("a mark never goes back", marks_last)
+    proved require kept_marks_last
+
     closings_last = after.experiments.all_old_rows(before.experiments, was => was.closed_at is none)
     closed_rows_are_fixed = after.shoppers.all_changes(
       before.shoppers,
@@ -106,7 +124,9 @@ pub fn State.add_experiment(edit self, name: Name, plan: Plan, known_shops: [Tex
   claim if fails or existing_row is not none {
     identical(self, old self)
   } else {
-    @experiments.row(name) == Experiment { plan, closed_at: none }
+    @experiments.row(name) is some(added)
+      and added == Experiment { plan, closed_at: none, marks: added.marks }
+      and added.marks.all(mark => mark is none)
       and @experiments.differs_only_at(old @experiments, name)
       and identical(@shoppers, old @shoppers)
   }
@@ -116,7 +136,7 @@ pub fn State.add_experiment(edit self, name: Name, plan: Plan, known_shops: [Tex
   if not plan.shops.all(shop => known_shops.has(shop)) { fail Rejection.bad_shops }
   if existing is not none { fail Rejection.plan_is_fixed }
   if @experiments.size() >= max_experiments { fail Rejection.full }
-  @experiments.insert(name, Experiment { plan })
+  @experiments.insert(name, Experiment(plan))
 }
 
 pub fn State.experiment(self, name: Name) -> Experiment {
@@ -138,7 +158,7 @@ pub fn State.close(edit self, name: Name, tx: saved_state.Tx, outage: Outage, is
 
   claim if succeeds and existing_row is some(was) and was.closed_at is none {
     @experiments.row(name)
-        == Experiment { plan: was.plan, closed_at: tx.now, closed_under: was.conditions(outage) }
+        == Experiment { ..was, closed_at: tx.now, closed_under: was.conditions(outage) }
       and @experiments.differs_only_at(old @experiments, name)
       and identical(@shoppers, old @shoppers)
   } else {
@@ -248,9 +268,73 @@ pub spec fn State.has_recorded(self, event: Event, shop: Str) -> Bool {
     and known.accounts_for(event, @sender_of(event, shop))
 }
 
-// Whether this state is `was` with at most some more events, none of them for a closed experiment.
+// Moves the shop's mark up to the time that it reports.
+pub fn State.record_report(edit self, report: Report, shop: Str, now: Moment) {
+  claim if (old self).report_refusal(report, shop, now) is some(reason) {
+    fails problem and problem == reason
+  } else {
+    succeeds
+  }
+
+  claim if fails { identical(self, old self) }
+
+  // The shop's mark is the latest time that it has reported, and nothing else changes.
+  claim if succeeds {
+    (old @experiments).row(report.experiment) is some(was)
+      and @experiments.row(report.experiment) is some(saved)
+      and saved == Experiment { ..was, marks: saved.marks }
+      and every number, name in was.plan.shops {
+        saved.marks[number]
+          == if name == shop {
+            some(max(was.marks[number] else report.through, report.through))
+          } else {
+            was.marks[number]
+          }
+      }
+  }
+
+  claim @experiments.differs_only_at(old @experiments, report.experiment)
+  claim identical(@shoppers, old @shoppers)
+
+  // A batch relies on these two, as it does for an event.
+  claim @grew_from(old self)
+  claim if succeeds { @has_marked(report, shop) }
+
+  var experiment = @experiment(report.experiment)
+  sender = experiment.admit(experiment.plan.number_of(shop), report.through, now)
+  if not progress.has_reached(experiment.marks[sender], report.through) {
+    experiment.marks[sender] = report.through
+  }
+
+  @experiments.put(report.experiment, experiment)
+}
+
+pub spec fn State.report_refusal(self, report: Report, shop: Str, now: Moment) -> Rejection? {
+  experiment = @experiments.row(report.experiment) else return :no_such_experiment
+  if experiment.closed_at is not none { return :closed }
+  if not experiment.plan.shops.any(name => name == shop) { return :not_in_plan }
+  if report.through.moment() - now > 5m { :future_time } else { none }
+}
+
+pub spec fn State.has_marked(self, report: Report, shop: Str) -> Bool {
+  @experiments.row(report.experiment) is some(found)
+    and found.plan.number_of(shop) is some(number)
+    and progress.has_reached(found.marks[number], report.through)
+}
+
+// Whether this state is `was` with at most some more events and later marks, none of them for a
+// closed experiment.
 pub spec fn State.grew_from(self, was: State) -> Bool {
-  identical(@experiments, was.experiments) and every key: ShopperKey {
+  has_only_later_marks = every name: Name {
+    identical(@experiments.row(name), was.experiments.row(name))
+      or (was.experiments.row(name) is some(earlier)
+        and earlier.closed_at is none
+        and @experiments.row(name) is some(later)
+        and later == Experiment { ..earlier, marks: later.marks }
+        and progress.keeps_marks(earlier.marks, later.marks))
+  }
+
+  has_only_later_marks and every key: ShopperKey {
     identical(@shoppers.row(key), was.shoppers.row(key))
       or (was.experiments.row(key.0)?.closed_at is none
         and @shoppers.row(key) is some(later)

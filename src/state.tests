@@ -80,6 +80,22 @@ test "the store refuses to forget an order or an exposure" {
   }
 }
 
+test "the store refuses to set a mark back, or to move a closed experiment's" {
+  var before = State {}
+  before.add_experiment("pickup", Plan { ..even_plan, shops: ["norte"] }, ["norte"])
+  before.record_report(Report { experiment: "pickup", through: Timestamp.of(noon) }, "norte", noon)
+  expect is_allowed(before, state => state.set_mark(Timestamp.of(noon + 1us)))
+  expect not is_allowed(before, state => state.set_mark(Timestamp.of(noon - 1us)))
+  expect not is_allowed(before, state => state.set_mark(none))
+
+  before.close("pickup", tx_at(noon), no_outage, is_forced: true)
+  expect not is_allowed(before, state => state.set_mark(Timestamp.of(noon + 1us)))
+}
+
+fn State.set_mark(edit self, mark: Mark) {
+  @experiments.put("pickup", Experiment { ..@experiment("pickup"), marks: [mark] })
+}
+
 test "an event may be up to five minutes ahead of our clock" {
   var state = with_pickup()
   expect state.record(event_at(noon + 5m + 1us, :ordered), "norte", noon) fails :future_time

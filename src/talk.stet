@@ -27,8 +27,12 @@ pub const options: listener.Options = listener.Options {
 }
 
 pub fn handle_connection(edit connection: listener.Connection, access: Access) {
-  // Only a shop sends events, and only in its own name.
+  // Only a shop sends events and reports, and only in its own name.
   claim before State.record(_, _, shop, _) {
+    any Access.sign_in(_, _, _) returned role { role is :shop(name) and name == shop }
+  }
+
+  claim before State.record_report(_, _, shop, _) {
     any Access.sign_in(_, _, _) returned role { role is :shop(name) and name == shop }
   }
 
@@ -57,8 +61,8 @@ pub fn handle_connection(edit connection: listener.Connection, access: Access) {
   }
 }
 
-// Events that have arrived together are saved in one change, so a stream doesn't wait for the disk
-// once for each of them.
+// Events and reports that have arrived together are saved in one change, so a stream doesn't wait
+// for the disk once for each of them.
 fn serve_shop(edit connection: listener.Connection, shop: Str) {
   // A shop is only told what its latest batch's save returned.
   claim before listener.Connection.send(_, sent) {
@@ -129,17 +133,34 @@ fn record_all(edit state: State, lines: [List<u8>], shop: Str, now: Moment) -> L
 fn record(edit state: State, line: [u8], shop: Str, now: Moment) -> Text {
   claim state.grew_from(old state)
 
-  // The reply is OK exactly if the line is a valid event.
-  claim (result == "OK")
-    == (protocol.parse_event(line) returns event and (old state).refusal(event, shop, now) is none)
+  // The reply is OK exactly if the line is a valid event or report.
+  claim (result == "OK") == is_valid(old state, line, shop, now)
   claim if result == "OK" { is_recorded(state, line, shop) } else { identical(state, old state) }
 
-  state.record(protocol.parse_event(line), shop, now) catch reason { return reason.reply() }
+  {
+    match protocol.parse_message(line) {
+      :event(event) => state.record(event, shop, now)
+      :report(sent) => state.record_report(sent, shop, now)
+    }
+  } catch reason {
+    return reason.reply()
+  }
+
   "OK"
 }
 
+spec fn is_valid(state: State, line: [u8], shop: Str, now: Moment) -> Bool {
+  protocol.parse_message(line) returns message and match message {
+    :event(event) => state.refusal(event, shop, now) is none
+    :report(sent) => state.report_refusal(sent, shop, now) is none
+  }
+}
+
 spec fn is_recorded(state: State, line: [u8], shop: Str) -> Bool {
-  protocol.parse_event(line) returns event and state.has_recorded(event, shop)
+  protocol.parse_message(line) returns message and match message {
+    :event(event) => state.has_recorded(event, shop)
+    :report(sent) => state.has_marked(sent, shop)
+  }
 }
 
 fn serve_analyst(edit connection: listener.Connection, known_shops: [Text]) {

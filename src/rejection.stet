@@ -15,13 +15,14 @@ pub type Rejection =
   | bad_time
   | future_time  // The event's time is too far ahead of our clock.
   | no_such_experiment
-  | closed           // The experiment takes no more events.
-  | not_in_plan      // The experiment's plan doesn't name this shop.
-  | plan_is_fixed    // The experiment already has a different plan.
-  | withheld         // Closing the experiment would leave it with no verdict.
+  | closed  // The experiment takes no more events.
+  | not_in_plan  // The experiment's plan doesn't name this shop.
+  | plan_is_fixed  // The experiment already has a different plan.
+  | withheld  // Closing the experiment would leave it with no verdict.
   | too_many_orders  // The shopper has reached their quota.
-  | full             // Another quota has been reached.
-  | low_memory       // There isn't enough memory to score the experiment.
-  | try_again        // The request may or may not have been carried out, and is safe to repeat.
+  | full  // Another quota has been reached.
+  | low_memory  // There isn't enough memory to score the experiment.
+  | reconnect  // Something that came before this report on its connection may not have been saved.
+  | try_again  // The request may or may not have been carried out, and is safe to repeat.
 
 pub fn Rejection.reply(self) -> Text { "ERR {@name}" }

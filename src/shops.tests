@@ -1,7 +1,7 @@
 // Runs the real main with plans that name their shops. The numbered cases are those of the ticket
 // that added them.
 import tasks
-import server/scenarios { power_loss, start, write_bytes }
+import server/scenarios { power_loss, set_disk_fault, start, write_bytes }
 import ./main
 
 with scenarios
@@ -280,5 +280,64 @@ test "whatever fails, a confirmed mark is kept, and none is ahead of the order b
     if replies.ends_with("\nOK") or marks()[0] != at("17:00:00") {
       expect marks()[0] == at("19:00:00") and result_lines("converted") == ["1"]
     }
+  })
+}
+
+test "a report doesn't overtake an order that wasn't saved (case 6)" {
+  with_pickup(() => {
+    set_disk_fault(:full)
+    expect send("norte", order("s-1")) == "ERR try_again"
+    expect send("norte", report()) == "ERR try_again"
+
+    set_disk_fault(:ok)
+    expect send("norte", report()) == "ERR reconnect"
+    expect marks() == ["none", "none"]
+    expect send("norte", order("s-1")) == "OK"
+    expect send("norte", report()) == "ERR reconnect"
+
+    reconnect("norte")
+    for shop in ["norte", "sur"] { expect send(shop, report()) == "OK" }
+    expect marks() == [at("19:00:00"), at("19:00:00")]
+  })
+}
+
+test "whatever was told to try again, only a report that would have been taken gets reconnect" {
+  with_pickup(() => {
+    for name in ["delivery", "ended"] { expect plan(name, "shops=norte") == "OK" }
+    expect plan("south", "shops=sur") == "OK"
+    expect send("ana", "CLOSE ended force") == "OK"
+    send_all("norte", [report()])
+    set_disk_fault(:full)
+    unsaved = each(order("s-1"), report("20:00:00")).replace("pickup", "delivery")
+    expect send("norte", unsaved) == "ERR try_again"
+
+    set_disk_fault(:ok)
+    requests = [
+      report("18:00:00"),
+      exposure("s-1", "A"),
+      report("20:00:00"),
+      report().replace("pickup", "ended"),
+      report().replace("pickup", "south"),
+      "SENT pickup {Clock.now() + 1h}",
+    ]
+    expect send("norte", requests.join("\n"))
+      == "ERR reconnect\nOK\nERR reconnect\nERR closed\nERR not_in_plan\nERR future_time"
+    expect marks() == [at("19:00:00"), "none"]
+  })
+}
+
+test "a report that's sent while an order's save is failing doesn't overtake it" {
+  with_pickup(() => {
+    set_disk_fault(:slow(2s))
+    for request in [order("s-1"), report()] {
+      expect write_bytes("norte", "{request}\n", 200ms).bytes().is_empty()
+    }
+
+    set_disk_fault(:error)
+    expect write_bytes("norte", "", 5s).bytes() == "ERR try_again\nERR try_again\n"
+    set_disk_fault(:ok)
+    scenarios.wait(5s)
+    expect send("norte", report()) == "ERR reconnect"
+    expect marks() == ["none", "none"]
   })
 }

@@ -268,15 +268,17 @@ pub spec fn State.has_recorded(self, event: Event, shop: Str) -> Bool {
     and known.accounts_for(event, @sender_of(event, shop))
 }
 
-// Moves the shop's mark up to the time that it reports.
-pub fn State.record_report(edit self, report: Report, shop: Str, now: Moment) {
-  claim if (old self).report_refusal(report, shop, now) is some(reason) {
+// Moves the shop's mark up to the time that it reports. `has_gap` says that something before the
+// report on its connection may not have been saved.
+pub fn State.record_report(edit self, report: Report, shop: Str, now: Moment, has_gap: Bool) {
+  claim if (old self).report_refusal(report, shop, now, has_gap) is some(reason) {
     fails problem and problem == reason
   } else {
     succeeds
   }
 
-  claim if fails { identical(self, old self) }
+  claim if fails { @has_same_rows(old self) }
+  claim if fails and not fails Rejection.reconnect { identical(self, old self) }
 
   // The shop's mark is the latest time that it has reported, and nothing else changes.
   claim if succeeds {
@@ -302,24 +304,38 @@ pub fn State.record_report(edit self, report: Report, shop: Str, now: Moment) {
 
   var experiment = @experiment(report.experiment)
   sender = experiment.admit(experiment.plan.number_of(shop), report.through, now)
-  if not progress.has_reached(experiment.marks[sender], report.through) {
+  if not has_gap and not progress.has_reached(experiment.marks[sender], report.through) {
     experiment.marks[sender] = report.through
   }
 
+  // This is written even if it's unchanged, so the shop is told to try again while saves fail.
   @experiments.put(report.experiment, experiment)
+  if has_gap { fail Rejection.reconnect }
 }
 
-pub spec fn State.report_refusal(self, report: Report, shop: Str, now: Moment) -> Rejection? {
+pub spec fn State.report_refusal(
+  self,
+  report: Report,
+  shop: Str,
+  now: Moment,
+  has_gap: Bool,
+) -> Rejection? {
   experiment = @experiments.row(report.experiment) else return :no_such_experiment
   if experiment.closed_at is not none { return :closed }
   if not experiment.plan.shops.any(name => name == shop) { return :not_in_plan }
-  if report.through.moment() - now > 5m { :future_time } else { none }
+  if report.through.moment() - now > 5m { return :future_time }
+  if has_gap { :reconnect } else { none }
 }
 
 pub spec fn State.has_marked(self, report: Report, shop: Str) -> Bool {
   @experiments.row(report.experiment) is some(found)
     and found.plan.number_of(shop) is some(number)
     and progress.has_reached(found.marks[number], report.through)
+}
+
+pub spec fn State.has_same_rows(self, was: State) -> Bool {
+  identical(@shoppers, was.shoppers)
+    and every name: Name { identical(@experiments.row(name), was.experiments.row(name)) }
 }
 
 // Whether this state is `was` with at most some more events and later marks, none of them for a

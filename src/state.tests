@@ -83,7 +83,12 @@ test "the store refuses to forget an order or an exposure" {
 test "the store refuses to set a mark back, or to move a closed experiment's" {
   var before = State {}
   before.add_experiment("pickup", Plan { ..even_plan, shops: ["norte"] }, ["norte"])
-  before.record_report(Report { experiment: "pickup", through: Timestamp.of(noon) }, "norte", noon)
+  before.record_report(
+    Report { experiment: "pickup", through: Timestamp.of(noon) },
+    "norte",
+    noon,
+    has_gap: false,
+  )
   expect is_allowed(before, state => state.set_mark(Timestamp.of(noon + 1us)))
   expect not is_allowed(before, state => state.set_mark(Timestamp.of(noon - 1us)))
   expect not is_allowed(before, state => state.set_mark(none))

@@ -32,7 +32,7 @@ pub fn handle_connection(edit connection: listener.Connection, access: Access) {
     any Access.sign_in(_, _, _) returned role { role is :shop(name) and name == shop }
   }
 
-  claim before State.record_report(_, _, shop, _) {
+  claim before State.record_report(_, _, shop, _, _) {
     any Access.sign_in(_, _, _) returned role { role is :shop(name) and name == shop }
   }
 
@@ -66,9 +66,15 @@ pub fn handle_connection(edit connection: listener.Connection, access: Access) {
 fn serve_shop(edit connection: listener.Connection, shop: Str) {
   // A shop is only told what its latest batch's save returned.
   claim before listener.Connection.send(_, sent) {
-    last save_events(_, _) returned replies and sent == "{replies.join("\n")}\n"
+    last save_events(_, _, _) returned replies and sent == "{replies.join("\n")}\n"
   }
 
+  // Once anything has been told to try again, no later report is taken.
+  claim before State.record_report(_, _, _, _, has_gap) {
+    has_gap == any save_events(_, _, _) returned replies { replies.has("ERR try_again") }
+  }
+
+  var has_gap = false
   loop {
     connection.mark_idle()
     var lines: List<List<u8>> = [connection.read_line(max_line_size)]
@@ -76,7 +82,9 @@ fn serve_shop(edit connection: listener.Connection, shop: Str) {
       lines.push(connection.read_line(max_line_size))
     }
 
-    connection.send("{save_events(lines, shop).join("\n")}\n")
+    replies = save_events(lines, shop, has_gap)
+    if replies.has(Rejection.try_again.reply()) { has_gap = true }
+    connection.send("{replies.join("\n")}\n")
     connection.flush()
   }
 }
@@ -85,7 +93,7 @@ fn serve_shop(edit connection: listener.Connection, shop: Str) {
 fn has_whole_line(buffered: [u8]) -> Bool { buffered.first_items(max_line_size).has('\n') }
 
 // Returns a reply for each line.
-fn save_events(lines: [List<u8>], shop: Str) -> List<Text> {
+fn save_events(lines: [List<u8>], shop: Str, has_gap: Bool) -> List<Text> {
   // No event is confirmed unless the store has said that the change is on disk.
   claim if result.has("OK") {
     any saved_state.Database<State>.change<List<Text>>(_, _) returned saved { saved == result }
@@ -93,7 +101,7 @@ fn save_events(lines: [List<u8>], shop: Str) -> List<Text> {
 
   // That change recorded these very lines.
   claim if result.has("OK") {
-    any record_all(_, given, _, _) returned replies { given == lines and replies == result }
+    any record_all(_, given, _, _, _) returned replies { given == lines and replies == result }
   }
 
   // A save that fails begins a wait for shops to catch up, and no other does.
@@ -101,14 +109,20 @@ fn save_events(lines: [List<u8>], shop: Str) -> List<Text> {
 
   database.change(
     rules.no_caller(),
-    (state, tx) => record_all(edit state, lines, shop, tx.now),
+    (state, tx) => record_all(edit state, lines, shop, tx.now, has_gap),
   ) catch e {
     Outages.note()
     List.filled(lines.size, reply_to_failed_save(e))
   }
 }
 
-fn record_all(edit state: State, lines: [List<u8>], shop: Str, now: Moment) -> List<Text> {
+fn record_all(
+  edit state: State,
+  lines: [List<u8>],
+  shop: Str,
+  now: Moment,
+  has_gap: Bool,
+) -> List<Text> {
   claim state.grew_from(old state)
 
   // Each line gets its own reply, and one that gets OK is still recorded when the batch ends.
@@ -124,23 +138,24 @@ fn record_all(edit state: State, lines: [List<u8>], shop: Str, now: Moment) -> L
       if reply == "OK" { is_recorded(state, lines[i], shop) }
     }
 
-    replies.push(record(edit state, line, shop, now))
+    replies.push(record(edit state, line, shop, now, has_gap))
   }
 
   replies
 }
 
-fn record(edit state: State, line: [u8], shop: Str, now: Moment) -> Text {
+fn record(edit state: State, line: [u8], shop: Str, now: Moment, has_gap: Bool) -> Text {
   claim state.grew_from(old state)
 
   // The reply is OK exactly if the line is a valid event or report.
-  claim (result == "OK") == is_valid(old state, line, shop, now)
-  claim if result == "OK" { is_recorded(state, line, shop) } else { identical(state, old state) }
+  claim (result == "OK") == is_valid(old state, line, shop, now, has_gap)
+  claim if result == "OK" { is_recorded(state, line, shop) } else { state.has_same_rows(old state) }
+  claim if result != "OK" and result != "ERR reconnect" { identical(state, old state) }
 
   {
     match protocol.parse_message(line) {
       :event(event) => state.record(event, shop, now)
-      :report(sent) => state.record_report(sent, shop, now)
+      :report(sent) => state.record_report(sent, shop, now, has_gap)
     }
   } catch reason {
     return reason.reply()
@@ -149,10 +164,10 @@ fn record(edit state: State, line: [u8], shop: Str, now: Moment) -> Text {
   "OK"
 }
 
-spec fn is_valid(state: State, line: [u8], shop: Str, now: Moment) -> Bool {
+spec fn is_valid(state: State, line: [u8], shop: Str, now: Moment, has_gap: Bool) -> Bool {
   protocol.parse_message(line) returns message and match message {
     :event(event) => state.refusal(event, shop, now) is none
-    :report(sent) => state.report_refusal(sent, shop, now) is none
+    :report(sent) => state.report_refusal(sent, shop, now, has_gap) is none
   }
 }
 

@@ -21,7 +21,7 @@ fn with_server(scenario: fn()) {
     settings: [
       "--listen",
       "127.0.0.1:8090",
-      "SHOP_TOKENS=norte:{shop_token}",
+      "SHOP_TOKENS=tienda:{shop_token},{stories.shop_names.map(name => "{name}:{name}-{shop_token}").join(",")}",
       "ANALYST_TOKENS=ana:{analyst_token}",
     ],
     scenario,
@@ -732,19 +732,29 @@ fn report_line(report: Report, began: Moment) -> Text {
   "EXPOSURE {report.trial} s-{report.shopper} {design} {at}"
 }
 
-fn send_reports(reports: [Report], began: Moment) -> Text {
-  send("shop", reports.map(report => report_line(report, began)).join("\n"))
+fn send_reports(shop: Str, reports: [Report], began: Moment) -> Text {
+  send(shop, reports.map(report => report_line(report, began)).join("\n"))
 }
 
-// A time is always the last word of its line.
-fn result_in_minutes(name: Str, began: Moment) -> Text {
-  lines = send("analyst", "RESULT {name}").lines().map(line => {
-    (start, last_word) = line.cut_last(' ')
-    at = time.parse(last_word else "") else return Text(line)
-    "{start} {(at - began) / 1m}"
-  })
+// Each of a story's shops has a connection with its own name.
+fn sign_in_as(shop: Str) { expect send(shop, "AUTH {shop}-{shop_token}") == "OK shop" }
 
-  lines.join("\n")
+fn reconnect(shop: Str) {
+  scenarios.close(shop)
+  sign_in_as(shop)
+}
+
+fn result_in_minutes(name: Str, began: Moment) -> Text {
+  send("analyst", "RESULT {name}")
+    .lines()
+    .map(line => line.split(' ').map(word => in_minutes(word, began)).join(" "))
+    .join("\n")
+}
+
+fn in_minutes(word: Str, began: Moment) -> Text {
+  if word.strip_prefix("sent=") is some(mark) { return "sent={in_minutes(mark, began)}" }
+  at = time.parse(word) else return word
+  "{(at - began) / 1m}"
 }
 
 // Expects the model's reply to each step, and its result for each experiment after each step.
@@ -755,6 +765,7 @@ fn follow(steps: [Step]) -> Text {
     began = Clock.now()
     sign_in_shop()
     sign_in_analyst()
+    for shop in stories.shop_names { sign_in_as(shop) }
     var model = Reference()
     for step in steps {
       match step {
@@ -764,14 +775,23 @@ fn follow(steps: [Step]) -> Text {
           expect send("analyst", "CLOSE {name}") == model.close(name, is_forced: false)
         :force_close(name) =>
           expect send("analyst", "CLOSE {name} force") == model.close(name, is_forced: true)
-        :report(reports) => if not reports.is_empty() {
-          replies = send_reports(reports, began)
-          expect replies == reports.map(report => model.report(report)).join("\n")
+        :report(shop, reports) => if not reports.is_empty() {
+          replies = send_reports(shop, reports, began)
+          expect replies == reports.map(report => model.report(shop, report)).join("\n")
         }
-        :report_to_full_disk(reports) => {
+        :report_to_full_disk(shop, reports) => {
           set_disk_fault(:full, optional: true)  // Nothing is written if they're all refused.
-          expect send_reports(reports, began) == model.report_to_full_disk(reports).join("\n")
+          expect send_reports(shop, reports, began)
+            == model.report_to_full_disk(shop, reports).join("\n")
           set_disk_fault(:ok)
+        }
+        :sent(progress) => {
+          request = "SENT {progress.trial} {began + progress.minute * 1m}"
+          expect send(progress.shop, request) == model.sent(progress)
+        }
+        :reconnect(shop) => {
+          reconnect(shop)
+          model.reconnect(shop)
         }
         :wait(minutes) => {
           move_clock(minutes * 1m)
@@ -779,6 +799,7 @@ fn follow(steps: [Step]) -> Text {
         }
         :restart => {
           restart()
+          for shop in stories.shop_names { reconnect(shop) }
           model.restart()
         }
       }
@@ -801,7 +822,7 @@ test "every reply matches the model's" (seed: u64) {
 
 test "the model agrees when a new store's disk is already full" {
   stray = Report { trial: "pickup", shopper: 1, saw: none, minute: 0 }
-  _ = follow([:report_to_full_disk([stray])])
+  _ = follow([:report_to_full_disk("norte", [stray])])
 }
 
 // This would fail if the stories became too tame to tell anything.
@@ -811,6 +832,9 @@ test "the stories reach each verdict and each reason" {
     expect results.contains("verdict {outcome}")
   }
 
+  expect results.lines().any(line => line.starts_with("shop ") and line.ends_with(" unbalanced"))
+  expect results.split_text("OK ")
+    .any(reply => reply.contains("winner") and reply.contains("shops="))
   for concern in Concern.all { expect results.contains("reason {concern.name}") }
 }
 

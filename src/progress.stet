@@ -1,10 +1,17 @@
 // How far each shop has got with sending its events.
 import time { Timestamp }
+import ./nanos { Nanos }
 
 // The latest time that a shop has reported, if it has reported any.
 pub type Mark = Timestamp?
 
 pub fn has_reached(mark: Mark, time: Timestamp) -> Bool { mark is some(latest) and latest >= time }
+
+// `end` is that of the latest window in the sample, if there's anyone in it.
+pub fn is_behind(mark: Mark, end: Nanos?) -> Bool {
+  reported = mark else return true
+  end is some(time) and nanos.of(reported) < time
+}
 
 // Whether no shop's mark is any further back than it was.
 pub fn keeps_marks(was: [Mark], now: [Mark]) -> Bool {

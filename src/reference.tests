@@ -5,12 +5,22 @@ import ./difference
 import ./tally { Group }
 
 // Times are in whole minutes. The server's clock is always a little past the model's minute.
-pub data Trial { name: Text, split: (Int, Int), sample: Int, window: Int, grace: Int }
+pub data Trial {
+  name: Text,
+  split: (Int, Int),
+  sample: Int,
+  window: Int,
+  grace: Int,
+  shops: List<Text>,
+}
 
 // It's an order if `saw` is none.
 pub data Report { trial: Text, shopper: Int, saw: Text?, minute: Int }
 
-data Logged { report: Report, arrived: Int }
+// A shop says that it has sent everything up to this minute.
+pub data Progress { trial: Text, shop: Text, minute: Int }
+
+data Logged { report: Report, shop: Text, arrived: Int }
 data Closing { minute: Int, last_outage: Int }
 
 pub type Reference {
@@ -19,18 +29,26 @@ pub type Reference {
   closings: Map<Text, Closing> = Map(),
   last_outage: Int = 0,  // The minute of the latest start, or of an event that wasn't saved.
   log: List<Logged> = [],
+  progress: List<Progress> = [],
+  told_to_retry: Set<Text> = Set(),  // The shops whose connections have had ERR try_again.
 }
 
 pub fn Reference.new() -> Reference { Reference {} }
 
 pub fn Trial.settings(self) -> Text {
   (window, grace) = (time.format_duration(@window * 1m), time.format_duration(@grace * 1m))
-  "split={@split.0}/{@split.1} sample={@sample} window={window} grace={grace}"
+  shops = if @shops.is_empty() { "" } else { " shops={@shops.join(",")}" }
+  "split={@split.0}/{@split.1} sample={@sample} window={window} grace={grace}{shops}"
 }
 
 pub fn Reference.wait(edit self, minutes: Int) { @now += minutes }
 
-pub fn Reference.restart(edit self) { @last_outage = @now }
+pub fn Reference.restart(edit self) {
+  @last_outage = @now
+  @told_to_retry = Set()
+}
+
+pub fn Reference.reconnect(edit self, shop: Str) { @told_to_retry.swap_remove(shop) }
 
 pub fn Reference.plan(edit self, trial: Trial) -> Text {
   if @trials.get_or_insert(trial.name, trial) == trial { "OK" } else { "ERR plan_is_fixed" }
@@ -44,25 +62,37 @@ pub fn Reference.close(edit self, name: Str, is_forced: Bool) -> Text {
   "OK"
 }
 
-pub fn Reference.report(edit self, report: Report) -> Text {
-  if not @trials.has(report.trial) { return "ERR no_such_experiment" }
+pub fn Reference.report(edit self, shop: Text, report: Report) -> Text {
+  trial = @trials.get(report.trial) else return "ERR no_such_experiment"
   if @closings.has(report.trial) { return "ERR closed" }
+  if not trial.shops.is_empty() and not trial.shops.has(shop) { return "ERR not_in_plan" }
   if report.minute > @now + 5 { return "ERR future_time" }
-  @log.push(Logged { report, arrived: @now })
+  @log.push(Logged { report, shop, arrived: @now })
+  "OK"
+}
+
+pub fn Reference.sent(edit self, progress: Progress) -> Text {
+  trial = @trials.get(progress.trial) else return "ERR no_such_experiment"
+  if @closings.has(progress.trial) { return "ERR closed" }
+  if not trial.shops.has(progress.shop) { return "ERR not_in_plan" }
+  if progress.minute > @now + 5 { return "ERR future_time" }
+  if @told_to_retry.has(progress.shop) { return "ERR reconnect" }
+  @progress.push(progress)
   "OK"
 }
 
 // The reports are saved together, so they're all told to try again unless there's nothing to write.
 // A new store's first change always writes its ID.
-pub fn Reference.report_to_full_disk(edit self, reports: [Report]) -> List<Text> {
+pub fn Reference.report_to_full_disk(edit self, shop: Text, reports: [Report]) -> List<Text> {
   var with_room = copy self
-  replies = reports.map(report => with_room.report(report))
+  replies = reports.map(report => with_room.report(shop, report))
   if not replies.has("OK") and not @trials.is_empty() { return replies }
   @last_outage = @now
+  @told_to_retry.add(shop)
   List.filled(reports.size, "ERR try_again")
 }
 
-data Visitor { design: Text, minute: Int, has_ordered: Bool, is_waiting: Bool }
+data Visitor { design: Text, shop: Text, minute: Int, has_ordered: Bool, is_waiting: Bool }
 
 // Where the server gives a time, this gives the minute.
 pub fn Reference.result(self, name: Str) -> Text {
@@ -89,6 +119,7 @@ pub fn Reference.result(self, name: Str) -> Text {
     b,
     (excluded, excluded + visitors.size),
     waiting,
+    @lateness(trial, sample),
     wait_until,
     @closings.has(name),
   )
@@ -101,8 +132,27 @@ pub fn Reference.result(self, name: Str) -> Text {
     "ordered_without_exposure {unexposed}",
     "exposed_after_sample {visitors.size - sample.size}",
   ])
+  for shop in trial.shops {
+    own = sample.filter(one => one.shop == shop)
+    (own_a, own_b) = (group(own, "A"), group(own, "B"))
+    sent = @mark(name, shop).map(minute => "{minute}") else "none"
+    hint = if is_unbalanced(trial, own_a, own_b) { " unbalanced" } else { "" }
+    lines.push("shop {shop} A={own_a.shoppers} B={own_b.shoppers} sent={sent}{hint}")
+  }
+
   if @closings.has(name) { lines.push("closed {as_of}") }
   "OK {lines.size}\n{lines.join("\n")}"
+}
+
+fn Reference.mark(self, trial: Str, shop: Str) -> Int? {
+  @progress.filter(one => one.trial == trial and one.shop == shop).map(one => one.minute).max()
+}
+
+// Says which shops are behind, if any are.
+fn Reference.lateness(self, trial: Trial, sample: [Visitor]) -> Text? {
+  end = try sample.map(one => one.minute + trial.window).max()
+  behind = trial.shops.filter(shop => not (@mark(trial.name, shop) is some(mark) and mark >= end))
+  if behind.is_empty() { none } else { "waiting for {behind.join(", ")} to report through {end}" }
 }
 
 fn visitor(entries: [Logged], trial: Trial, now: Int) -> Visitor {
@@ -111,6 +161,7 @@ fn visitor(entries: [Logged], trial: Trial, now: Int) -> Visitor {
   (start, end) = (first.report.minute, first.report.minute + trial.window)
   Visitor {
     design: first.report.saw else panic("it's an exposure"),
+    shop: exposures.sorted_by(entry => (entry.report.minute, entry.shop[..]))[0].shop,
     minute: start,
     has_ordered: entries.any(
       entry => entry.report.saw is none and start <= entry.report.minute <= end
@@ -124,20 +175,26 @@ fn group(sample: [Visitor], design: Str) -> Group {
   Group { shoppers: members.size, converted: members.count(one => one.has_ordered) }
 }
 
+fn is_unbalanced(trial: Trial, a: Group, b: Group) -> Bool {
+  size = F64(a.shoppers + b.shoppers)
+  share = F64(trial.split.0) / F64(trial.split.0 + trial.split.1)
+  variance = size * share * (1.0 - share)
+  (F64(a.shoppers) - size * share).powi(2) > 10.828 * variance
+}
+
 fn reason_lines(
   trial: Trial,
   a: Group,
   b: Group,
   saw_both: (Int, Int),  // How many did, and out of how many.
   waiting: Int,
+  lateness: Text?,
   wait_until: Int?,
   is_closed: Bool,
 ) -> List<Text> {
   (size, converted) = (a.shoppers + b.shoppers, a.converted + b.converted)
   var lines = List<Text>()
-  share = F64(trial.split.0) / F64(trial.split.0 + trial.split.1)
-  variance = F64(size) * share * (1.0 - share)
-  if (F64(a.shoppers) - F64(size) * share).powi(2) > 10.828 * variance {
+  if is_unbalanced(trial, a, b) {
     lines.push(
       "reason unbalanced: groups of {a.shoppers} and {b.shoppers} don't fit the planned"
         + " {trial.split.0}/{trial.split.1} split (p < 0.001)"
@@ -158,6 +215,10 @@ fn reason_lines(
   if waiting > 0 {
     cause = if is_closed { "it was closed while orders could" } else { "orders may" }
     lines.push("reason windows_open: {cause} still arrive for {waiting} of the sample's shoppers")
+  }
+
+  if size >= trial.sample and waiting == 0 and lateness is some(explanation) {
+    lines.push("reason shops_behind: {explanation}")
   }
 
   if size >= trial.sample and waiting == 0 and wait_until is some(end) {

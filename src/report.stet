@@ -1,8 +1,10 @@
 // Words the reply to RESULT.
 import ./balance
 import ./difference { Difference }
+import ./nanos
 import ./outage { Outage }
 import ./plan { Plan }
+import ./progress
 import ./shopper { Standing }
 import ./state { Experiment }
 import ./tally { Group, Share, Tally }
@@ -70,6 +72,7 @@ fn reason_line(concern: Concern, experiment: Experiment, counts: Tally, outage: 
     :windows_open if experiment.closed_at is not none => "it was closed while orders could still"
       + " arrive for {counts.waiting} of the sample's shoppers"
     :windows_open => "orders may still arrive for {counts.waiting} of the sample's shoppers"
+    :shops_behind => awaited_shops(experiment, verdict.last_window_end(plan, counts))
     :catching_up if experiment.closed_at is not none =>
       "it was closed during the wait for shops to catch up after an outage"
     :catching_up =>
@@ -79,6 +82,17 @@ fn reason_line(concern: Concern, experiment: Experiment, counts: Tally, outage: 
   }
 
   "reason {concern.name}: {explanation}"
+}
+
+fn awaited_shops(experiment: Experiment, end: nanos.Nanos?) -> Text {
+  var behind = List<Str>()
+  for number, mark in experiment.marks {
+    if progress.is_behind(mark, end) { behind.push(experiment.plan.shops[number]) }
+  }
+
+  last = end else panic("a sample that's full has a window")
+  through = nanos.to_timestamp(last) else panic("the sample's windows have ended")
+  "waiting for {behind.join(", ")} to report through {through}"
 }
 
 // A withheld reply is the same, byte for byte, whichever shoppers placed the orders. All that it
@@ -91,8 +105,8 @@ pub proof fn withheld_reply_hides_who_converted(
   second: [Standing],
 ) {
   require tally.differ_only_in_orders(first, second)
-  claim if verdict.score(experiment.plan, first, conditions) returns one
-      and verdict.score(experiment.plan, second, conditions) returns other
+  claim if verdict.score(experiment.plan, first, conditions, experiment.marks) returns one
+      and verdict.score(experiment.plan, second, conditions, experiment.marks) returns other
       and one.verdict is :withheld(_)
       and one.counts.a.converted + one.counts.b.converted
         == other.counts.a.converted + other.counts.b.converted
@@ -102,8 +116,8 @@ pub proof fn withheld_reply_hides_who_converted(
   }
 
   tally.orders_only_move_conversions(first, second, experiment.plan.sample)
-  one = verdict.score(experiment.plan, first, conditions)
-  other = verdict.score(experiment.plan, second, conditions)
+  one = verdict.score(experiment.plan, first, conditions, experiment.marks)
+  other = verdict.score(experiment.plan, second, conditions, experiment.marks)
   if one.verdict is :withheld(_)
       and one.counts.a.converted + one.counts.b.converted
         == other.counts.a.converted + other.counts.b.converted {

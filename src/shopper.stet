@@ -5,6 +5,7 @@ part history, upgrade
 import time { Timestamp }
 import server/store
 import ./event { Event }
+import ./nanos { Nanos }
 import ./plan { Design, Plan, ShopNumber }
 import ./rejection { Rejection }
 
@@ -108,9 +109,12 @@ pub data Member {
   design: Design,
   shop: ShopNumber = 0,
   exposed_at: Moment,
+  extra_nanos: u16 = 0,  // What `exposed_at` rounds away. A Timestamp would take more memory.
   has_converted: Bool,
   is_settled: Bool,  // Any order that could convert them should have arrived by now.
 }
+
+pub fn Member.exposed_nanos(self) -> Nanos { i128(@exposed_at.micros()) * 1_000 + @extra_nanos }
 
 // Whether they were exposed after this time, if there is one.
 pub fn Member.is_after(self, time: Moment?) -> Bool { time is some(last) and @exposed_at > last }
@@ -124,12 +128,13 @@ pub fn Shopper.standing(self, plan: Plan, now: Moment) -> Standing {
     member.design == first.design
       and member.shop == first.shop
       and member.exposed_at == first.at.moment()
+      and member.exposed_nanos() == in_nanos(first.at)
   }
 
   // A shopper converts exactly when they have an order in their window.
   claim if @exposure is :saw_one(first) and result is :member(member) {
     member.has_converted == any order in @orders {
-      first.at <= order and nanos(order) - nanos(first.at) <= 1_000 * plan.window.micros()
+      first.at <= order and in_nanos(order) - in_nanos(first.at) <= 1_000 * plan.window.micros()
     }
   }
 
@@ -150,13 +155,14 @@ pub fn Shopper.standing(self, plan: Plan, now: Moment) -> Standing {
       design: first.design,
       shop: first.shop,
       exposed_at: first.at.moment(),
+      extra_nanos: u16(first.at.to_parts().1 % 1_000),
       has_converted: @orders.any(order => first.has_in_window(order, plan)),
       is_settled: first.is_settled(plan, now),
     })
   }
 }
 
-spec fn nanos(at: Timestamp) -> Int { 1_000_000_000 * at.to_parts().0 + at.to_parts().1 }
+pub spec fn in_nanos(at: Timestamp) -> Int { 1_000_000_000 * at.to_parts().0 + at.to_parts().1 }
 
 // A Moment only holds microseconds, and rounding to those could move an order into the window.
 fn FirstExposure.has_in_window(self, order: Timestamp, plan: Plan) -> Bool {

@@ -93,6 +93,14 @@ fn send_all(shop: Str, requests: [Text]) {
   expect reply.bytes() == confirmations
 }
 
+fn send_usual_events() {
+  send_all("norte", exposures("A", 100) + exposures("B", 100) + orders("A", 40) + orders("B", 60))
+}
+
+fn both_report(time: Str = "19:00:00") {
+  for shop in ["norte", "sur"] { send_all(shop, [report(time)]) }
+}
+
 fn has_usual_verdict() -> Bool {
   send("ana", "RESULT pickup")
     .contains("\nverdict winner B\ndifference B-A=20.00 points, 95% range 6.14 to 32.81\n")
@@ -198,7 +206,7 @@ test "a shop that's unbalanced is pointed out, and withholds nothing (case 4)" {
   with_pickup(() => {
     send_all("norte", exposures("A", 80) + exposures("B", 20) + orders("A", 40))
     send_all("sur", exposures("A", 20, first: 80) + exposures("B", 80, first: 20) + orders("B", 60))
-    for shop in ["norte", "sur"] { send_all(shop, [report()]) }
+    both_report()
     expect has_usual_verdict()
     expect result_lines("shop") == [
       "norte A=80 B=20 sent=2026-11-02T19:00:00Z unbalanced",
@@ -339,5 +347,116 @@ test "a report that's sent while an order's save is failing doesn't overtake it"
     scenarios.wait(5s)
     expect send("norte", report()) == "ERR reconnect"
     expect marks() == ["none", "none"]
+  })
+}
+
+// ## Waiting for the shops
+
+fn is_only_waiting_for(names: Str, time: Str) -> Bool {
+  result_lines("reason") == ["shops_behind: waiting for {names} to report through {at(time)}"]
+}
+
+test "the verdict waits for the orders that a quiet shop is holding (case 1)" {
+  with_pickup(() => {
+    send_all("norte", exposures("A", 100) + exposures("B", 100) + orders("A", 10) + orders("B", 30))
+    send_all("norte", [report()])
+    expect send("ana", "CLOSE pickup") == "ERR withheld"
+    expect send("ana", "RESULT pickup") == """
+      OK 10
+      verdict withheld
+      reason shops_behind: waiting for sur to report through 2026-11-02T19:00:00Z
+      plan split=50/50 sample=200 window=1h0m0s grace=0s shops=norte,sur
+      shoppers A=100 B=100
+      converted 40
+      excluded_saw_both 0
+      ordered_without_exposure 0
+      exposed_after_sample 0
+      shop norte A=100 B=100 sent=2026-11-02T19:00:00Z
+      shop sur A=0 B=0 sent=none
+      """
+
+    send_all("sur", orders("A", 50, first: 10) + [report("18:59:59.999999999")])
+    expect is_only_waiting_for("sur", "19:00:00")
+
+    send_all("sur", ["SENT pickup 2026-11-02T13:00:00-06:00"])
+    expect result_lines("verdict") == ["winner A"]
+    expect result_lines("difference") == ["B-A=-30.00 points, 95% range -42.16 to -16.29"]
+    expect result_lines("shop")[1] == "sur A=0 B=0 sent=2026-11-02T19:00:00Z"
+    expect send("ana", "CLOSE pickup") == "OK"
+  })
+}
+
+test "the shops are behind again when a later shopper joins the sample (case 2)" {
+  with_pickup(() => {
+    send_usual_events()
+    send_all("sur", [exposure("later", "A", "18:10:00")])
+    both_report()
+    expect has_usual_verdict() and result_lines("exposed_after_sample") == ["1"]
+
+    send_all("sur", [exposure("A-99", "B")])
+    expect is_only_waiting_for("norte, sur", "19:10:00")
+    expect shares() == ["norte A=99 B=100", "sur A=1 B=0"]
+
+    both_report("19:10:00")
+    expect has_usual_verdict()
+  })
+}
+
+test "the latest window ends to the nanosecond, among shoppers who tie for the last place" {
+  with_pickup(() => {
+    send_usual_events()
+    send_all("sur", [
+      exposure("tie-1", "A", "18:00:00.000000999"),
+      exposure("tie-2", "B", "18:00:00.000000001"),
+      exposure("later", "B", "18:00:00.000001"),
+    ])
+    both_report("19:00:00.000000998")
+    expect is_only_waiting_for("norte, sur", "19:00:00.000000999")
+
+    both_report("19:00:00.000000999")
+    expect result_lines("verdict") == ["winner B"]
+  })
+}
+
+test "the oldest times and the longest windows are waited for like any others" {
+  (window, reason) = each(
+    ("1.5s", "shops_behind: waiting for sur to report through 0000-01-01T00:00:01.500000001Z"),
+    ("4000000d", "windows_open: orders may still arrive for 1 of the sample's shoppers"),
+  )
+  with_pickup(() => {
+    expect send("ana", "PLAN old split=1/1 sample=1 window={window} grace=0s shops=sur") == "OK"
+    send_all("sur", ["EXPOSURE old s-1 A 0000-01-01T00:00:00.000000001Z"])
+    expect result_lines("reason", "old")[0] == reason
+  })
+}
+
+test "closing by force keeps the reason and the marks for good (case 7)" {
+  with_pickup(() => {
+    send_usual_events()
+    send_all("norte", [report()])
+    expect send("ana", "CLOSE pickup force") == "OK"
+    for shop in shops { expect send(shop, report("20:00:00")) == "ERR closed" }
+    expect is_only_waiting_for("sur", "19:00:00")
+
+    final = send("ana", "RESULT pickup")
+    expect final.lines().last_items(3) is [norte, sur, closed]
+      and norte == "shop norte A=100 B=100 sent=2026-11-02T19:00:00Z"
+      and sur == "shop sur A=0 B=0 sent=none"
+      and closed.starts_with("closed 20")
+
+    restart()
+    expect send("ana", "RESULT pickup") == final
+  })
+}
+
+test "a report that races with closing counts exactly if it was confirmed" {
+  with_pickup(() => {
+    send_usual_events()
+    send_all("norte", [report()])
+    (reply, _) = simulate(
+      only: [],
+      () => tasks.all(() => send("sur", report()), () => send("ana", "CLOSE pickup force")),
+    )
+    expect (reply[..], has_usual_verdict()) is ("OK", true) | ("ERR closed", false)
   })
 }

@@ -373,6 +373,7 @@ pub fn State.score(self, name: Name, now: Moment, outage: Outage) -> Score {
         found.plan,
         @standings_of(name, found.plan, found.closed_at else now),
         found.conditions(outage),
+        found.marks,
       )
   }
 
@@ -400,7 +401,7 @@ pub fn State.score(self, name: Name, now: Moment, outage: Outage) -> Score {
   // A window that was cut short by closing never settles, since its later orders were refused.
   as_of = experiment.closed_at else now
   standings = @standings(name, experiment.plan, as_of)
-  verdict.score(experiment.plan, standings, experiment.conditions(outage))
+  verdict.score(experiment.plan, standings, experiment.conditions(outage), experiment.marks)
 }
 
 // This visits each of the experiment's shoppers.

@@ -1,15 +1,19 @@
 // Makes up what shops and analysts do. Steps that are drawn evenly would almost never fill a
 // sample, so these are weighted to reach each verdict as well as each reason to withhold one.
 import random
-import ./reference { Report, Trial }
+import ./reference { Progress, Report, Trial }
 
 // One name begins with the other, and they share their shoppers' IDs.
 pub const trial_names: List<Text> = ["pickup", "pickup-2"]
 
+pub const shop_names: List<Text> = ["centro", "norte", "sur"]
+
 pub type Step =
   | plan(Trial)
-  | report(List<Report>)
-  | report_to_full_disk(List<Report>)
+  | report(Text, List<Report>)
+  | report_to_full_disk(Text, List<Report>)
+  | sent(Progress)
+  | reconnect(Text)
   | close(Text)
   | force_close(Text)
   | wait(Int)
@@ -38,7 +42,7 @@ pub fn story(seed: u64) -> List<Step> {
       1 => steps.push(outage(edit rng, trial, turn, now))
       2 if turn > 10 => steps.push(:close(trial.name))
       3 if turn > 10 => steps.push(:force_close(trial.name))
-      4 => steps.push(:report(sent.filter(_ => rng.below(4) == 0)))
+      4 => steps.push(:report(any_shop(edit rng), sent.filter(_ => rng.below(4) == 0)))
       5..=9 => {
         minutes = 1 + rng.below(4)
         steps.push(:wait(minutes))
@@ -46,19 +50,36 @@ pub fn story(seed: u64) -> List<Step> {
       }
       else => {
         reports = crowd(edit rng, trial, turn, now)
-        steps.push(:report(reports))
+        steps.push(:report(any_shop(edit rng), reports))
         sent.extend(reports)
       }
+    }
+
+    match rng.below(6) {
+      0 => steps.push(:reconnect(any_shop(edit rng)))
+      1..=3 => steps.push(:sent(Progress {
+        trial: trial.name,
+        shop: any_shop(edit rng),
+        minute: now - 8 + rng.below(15),
+      }))
+      else => {}
     }
 
     // The second experiment starts late, so its first events are refused.
     if turn < trial_names.size { steps.push(:plan(any_trial(edit rng, trial_names[turn]))) }
   }
 
-  // Once every window has ended, the first is closed during or after the wait for one more outage.
+  // Every window ends, and then most of the shops say that they've sent everything.
+  steps.append([:wait(2), :wait(10)])
+  for shop in shop_names {
+    if rng.below(4) > 0 { steps.push(:reconnect(shop)) }
+    for trial in trial_names {
+      steps.push(:sent(Progress { trial, shop, minute: now + pick(edit rng, [0, 8, 8, 8, 8]) }))
+    }
+  }
+
+  // The first experiment is closed during or after the wait for one more outage.
   steps + [
-    Step.wait(2),
-    Step.wait(10),
     outage(edit rng, habits[1], 20, now),
     Step.wait(rng.below(4)),
     Step.close("pickup"),
@@ -72,11 +93,14 @@ fn outage(edit rng: random.Rng, habits: Habits, turn: Int, now: Int) -> Step {
   if rng.below(2) == 0 {
     :restart
   } else {
-    :report_to_full_disk(crowd(edit rng, habits, turn, now))
+    :report_to_full_disk(any_shop(edit rng), crowd(edit rng, habits, turn, now))
   }
 }
 
 fn pick(edit rng: random.Rng, choices: [Int]) -> Int { choices[rng.below(choices.size)] }
+
+// Some plans leave out centro, so it sends the least.
+fn any_shop(edit rng: random.Rng) -> Text { shop_names[pick(edit rng, [0, 1, 1, 1, 2, 2, 2])] }
 
 fn any_trial(edit rng: random.Rng, name: Str) -> Trial {
   Trial {
@@ -85,6 +109,7 @@ fn any_trial(edit rng: random.Rng, name: Str) -> Trial {
     sample: 30 + rng.below(25),
     window: 1 + rng.below(3),
     grace: rng.below(4),
+    shops: copy shop_names.last_items(pick(edit rng, [0, 0, 2, 3])),
   }
 }
 

@@ -3,6 +3,7 @@
 // produced a winner.
 part shares, proofs/tally
 
+import ./nanos { Nanos }
 import ./plan { Design, SampleSize }
 import ./shopper { Member, Standing }
 
@@ -15,7 +16,8 @@ pub data Tally {
   after_sample: Size = 0,
   excluded: Size = 0,
   unexposed: Size = 0,
-  shares: List<Share> = [],  // One for each shop that the plan names.
+  shares: List<Share> = [],      // One for each shop that the plan names.
+  last_exposure: Nanos? = none,  // The latest one in the sample.
 }
 
 pub fn Tally.sample_size(self) -> Int { @a.shoppers + @b.shoppers }
@@ -27,6 +29,7 @@ pub fn tally(standings: [Standing], planned: SampleSize, shop_count: Size = 0) -
   claim result.is_exact(standings, planned)
 
   claim result.has_exact_shares(standings, planned, shop_count)
+  claim result.has_exact_last_exposure(standings, planned)
 
   // Every shopper is counted in exactly one place.
   claim result.sample_size() + result.after_sample + result.excluded + result.unexposed
@@ -47,7 +50,11 @@ pub fn tally(standings: [Standing], planned: SampleSize, shop_count: Size = 0) -
   claim result.sample_size() >= planned or result.after_sample == 0
 
   filled_at = time_filled(standings, planned)
-  var counts = Tally { shares: shares_of(standings, filled_at, shop_count) }
+  var counts = Tally {
+    shares: shares_of(standings, filled_at, shop_count),
+    last_exposure: last_exposure_of(standings, filled_at),
+  }
+
   for at, standing in standings {
     invariant counts.is_exact_for(standings[..at], standings, planned)
     invariant counts.sample_size() + counts.after_sample + counts.excluded + counts.unexposed == at
@@ -96,6 +103,22 @@ fn time_filled(standings: [Standing], planned: SampleSize) -> Moment? {
   }
 
   times.get(planned - 1)
+}
+
+fn last_exposure_of(standings: [Standing], filled_at: Moment?) -> Nanos? {
+  claim is_last_exposure(result, members_until(standings, filled_at))
+
+  var last: Nanos? = none
+  for at, standing in standings {
+    invariant is_last_exposure(last, members_until(standings[..at], filled_at))
+
+    :member(member) = standing else continue
+    if member.is_after(filled_at) { continue }
+    exposed = member.exposed_nanos()
+    last = max(last else exposed, exposed)
+  }
+
+  last
 }
 
 fn exposure_time(standing: Standing) -> Moment? {
@@ -170,7 +193,17 @@ pub spec fn Tally.has_exact_shares(
   are_shares_of(@shares, sample_of(standings, standings, planned), shop_count)
 }
 
-spec fn sample_of(counted: [Standing], all: [Standing], planned: Int) -> List<Member> {
+pub spec fn Tally.has_exact_last_exposure(self, standings: [Standing], planned: Int) -> Bool {
+  is_last_exposure(@last_exposure, sample_of(standings, standings, planned))
+}
+
+spec fn is_last_exposure(last: Nanos?, members: [Member]) -> Bool {
+  time = last else return members.is_empty()
+  members.any(member => member.exposed_nanos() == time)
+    and members.all(member => member.exposed_nanos() <= time)
+}
+
+pub spec fn sample_of(counted: [Standing], all: [Standing], planned: Int) -> List<Member> {
   members_of(counted).filter(member => is_sampled(member, all, planned))
 }
 

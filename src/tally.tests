@@ -27,6 +27,7 @@ test "the sample is the shoppers who were exposed first, and the excluded take n
     after_sample: 1,
     excluded: 1,
     unexposed: 1,
+    last_exposure: 30_000_000_000,
   }
 }
 

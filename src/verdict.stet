@@ -1,7 +1,9 @@
 // Decides whether an experiment's result can be trusted, and if so, which design won.
 import ./balance
 import ./difference { Difference }
+import ./nanos { Nanos }
 import ./plan { Design, Plan }
+import ./progress { Mark }
 import ./shopper { Standing }
 import ./tally { Group, Tally }
 
@@ -14,10 +16,11 @@ pub type Concern =
   | too_many_excluded
   | sample_incomplete
   | windows_open
+  | shops_behind
   | catching_up
   | too_few_outcomes
 
-// What a verdict depends on, besides the plan and the shoppers.
+// What a verdict depends on, besides the plan, the shoppers and the shops' marks.
 pub data Conditions {
   is_catching_up: Bool,     // Shops may still be sending what they held back in an outage.
   limits_exclusions: Bool,  // Too many shoppers who saw both designs withhold the verdict.
@@ -28,17 +31,30 @@ pub type Verdict = withheld(List<Concern>) | inconclusive(Difference) | winner(D
 // Only `score` can make one, so every verdict that's reported has been through it.
 pub type Score { pub readonly counts: Tally, pub readonly verdict: Verdict }
 
-pub fn score(plan: Plan, standings: [Standing], conditions: Conditions) -> Score {
+pub fn score(plan: Plan, standings: [Standing], conditions: Conditions, marks: [Mark]) -> Score {
+  require marks.size == plan.shops.size
+
   // Nothing is decided until the planned number of shoppers have had their whole window.
   claim if result.verdict is not :withheld(_) { tally.settled_count(standings) >= plan.sample }
 
   // Nor while anyone in the sample is waiting, however many later shoppers have settled.
   claim if result.verdict is not :withheld(_) { tally.sample_has_settled(standings, plan.sample) }
 
+  // Nor until every shop has reported through the end of every window in the sample.
+  claim if result.verdict is not :withheld(_) {
+    every mark in marks {
+      mark is some(reported)
+        and every member in tally.sample_of(standings, standings, plan.sample) {
+          shopper.in_nanos(reported) >= member.exposed_nanos() + 1_000 * plan.window.micros()
+        }
+    }
+  }
+
   // The verdict is about the counts that are reported with it, and those are exact.
   claim result.counts.is_exact(standings, plan.sample)
   claim result.counts.has_exact_shares(standings, plan.sample, plan.shops.size)
-  claim result.verdict == judge(plan, result.counts, conditions)
+  claim result.counts.has_exact_last_exposure(standings, plan.sample)
+  claim result.verdict == judge(plan, result.counts, conditions, marks)
 
   // The shops' counts add up to the groups' sizes.
   claim if not plan.shops.is_empty() {
@@ -47,10 +63,10 @@ pub fn score(plan: Plan, standings: [Standing], conditions: Conditions) -> Score
   }
 
   counts = tally.tally(standings, plan.sample, plan.shops.size)
-  Score { counts, verdict: judge(plan, counts, conditions) }
+  Score { counts, verdict: judge(plan, counts, conditions, marks) }
 }
 
-fn judge(plan: Plan, counts: Tally, conditions: Conditions) -> Verdict {
+fn judge(plan: Plan, counts: Tally, conditions: Conditions, marks: [Mark] = []) -> Verdict {
   spec a = counts.a
   spec b = counts.b
   spec is_complete = a.shoppers + b.shoppers >= plan.sample and counts.waiting == 0
@@ -58,6 +74,12 @@ fn judge(plan: Plan, counts: Tally, conditions: Conditions) -> Verdict {
   spec is_mixed_up = conditions.limits_exclusions
     and counts.excluded > (a.shoppers + b.shoppers + counts.excluded + counts.after_sample) / 10
   spec has_enough = expects_enough(a, counts) and expects_enough(b, counts)
+  spec has_all_reports = every mark in marks {
+    mark is some(reported)
+      and if counts.last_exposure is some(last) {
+        shopper.in_nanos(reported) - last >= 1_000 * plan.window.micros()
+      }
+  }
 
   // The verdict is withheld exactly when something is wrong, and never without a reason.
   claim (result is :withheld(_))
@@ -65,6 +87,7 @@ fn judge(plan: Plan, counts: Tally, conditions: Conditions) -> Verdict {
       and is_balanced
       and not is_mixed_up
       and has_enough
+      and has_all_reports
       and not conditions.is_catching_up)
   claim if result is :withheld(reasons) { not reasons.is_empty() }
 
@@ -74,6 +97,7 @@ fn judge(plan: Plan, counts: Tally, conditions: Conditions) -> Verdict {
       and reasons.has(:too_many_excluded) == is_mixed_up
       and reasons.has(:sample_incomplete) == (a.shoppers + b.shoppers < plan.sample)
       and reasons.has(:windows_open) == (counts.waiting > 0)
+      and reasons.has(:shops_behind) == (is_complete and not has_all_reports)
       and reasons.has(:catching_up) == (is_complete and conditions.is_catching_up)
       and reasons.has(:too_few_outcomes) == (is_complete and not has_enough)
   }
@@ -92,7 +116,7 @@ fn judge(plan: Plan, counts: Tally, conditions: Conditions) -> Verdict {
   // The range that's reported is the one for these two groups.
   claim if result is :winner(_, gap) | :inconclusive(gap) { gap == difference.between(a, b) }
 
-  reasons = concerns(plan, counts, conditions)
+  reasons = concerns(plan, counts, conditions, marks)
   if not reasons.is_empty() { return :withheld(reasons) }
 
   gap = difference.between(counts.a, counts.b)
@@ -101,11 +125,22 @@ fn judge(plan: Plan, counts: Tally, conditions: Conditions) -> Verdict {
   :inconclusive(gap)
 }
 
-fn concerns(plan: Plan, counts: Tally, conditions: Conditions) -> List<Concern> {
-  Concern.all.filter(concern => concern.applies_to(plan, counts, conditions))
+fn concerns(
+  plan: Plan,
+  counts: Tally,
+  conditions: Conditions,
+  marks: [Mark] = [],
+) -> List<Concern> {
+  Concern.all.filter(concern => concern.applies_to(plan, counts, conditions, marks))
 }
 
-fn Concern.applies_to(self, plan: Plan, counts: Tally, conditions: Conditions) -> Bool {
+fn Concern.applies_to(
+  self,
+  plan: Plan,
+  counts: Tally,
+  conditions: Conditions,
+  marks: [Mark],
+) -> Bool {
   is_filled = counts.sample_size() >= plan.sample
   is_complete = is_filled and counts.waiting == 0
   match self {
@@ -113,11 +148,18 @@ fn Concern.applies_to(self, plan: Plan, counts: Tally, conditions: Conditions) -
     :too_many_excluded => conditions.limits_exclusions and 10 * counts.excluded > counts.exposed()
     :sample_incomplete => not is_filled
     :windows_open => counts.waiting > 0
+    :shops_behind =>
+      is_complete and marks.any(mark => progress.is_behind(mark, last_window_end(plan, counts)))
     :catching_up => is_complete and conditions.is_catching_up
 
     // Every experiment begins with too few, so it's only news at the end.
     :too_few_outcomes => is_complete and not has_enough_outcomes(counts)
   }
+}
+
+// The time that every shop has to report through.
+pub fn last_window_end(plan: Plan, counts: Tally) -> Nanos? {
+  counts.last_exposure.map(last => last + i128(plan.window.micros()) * 1_000)
 }
 
 // At the overall conversion rate, the smaller group has to expect enough shoppers who order, and

@@ -51,6 +51,15 @@ test "catching up is only a concern for a sample that's complete, and hides no o
     == [:unbalanced, :catching_up, :too_few_outcomes]
 }
 
+test "a shop that's behind is only a concern for a sample that's complete, and hides no other" {
+  in_wait = Conditions { ..usual, is_catching_up: true }
+  expect concerns(even_plan, tally_of((10, 100), (90, 99)), usual, [none]) == [:sample_incomplete]
+  expect concerns(even_plan, tally_of((10, 100), (90, 100), waiting: 1), usual, [none])
+    == [:windows_open]
+  expect concerns(even_plan, tally_of((0, 130), (0, 70)), in_wait, [none])
+    == [:unbalanced, :shops_behind, :catching_up, :too_few_outcomes]
+}
+
 test "an empty group is a concern even where it passes the balance check" {
   lopsided = Plan { ..even_plan, split: Split { a: 99, b: 1 } }
   expect concerns(lopsided, tally_of((100, 200), (0, 0)), usual) == [:too_few_outcomes]

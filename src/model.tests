@@ -38,8 +38,6 @@ fn model(log: [Logged], planned: Planned, now: Int) -> Tally {
       continue
     }
 
-    exposed = i128(minute) * 60_000_000_000
-    expected.last_exposure = max(expected.last_exposure else exposed, exposed)
     has_ordered = log.any(entry => {
       entry.person == person
         and entry.saw is none

@@ -1,4 +1,5 @@
-// Splits the sample among the shops that its shoppers belong to.
+// What's counted only if the plan names shops: each one's share of the sample, and the last
+// exposure, whose window they have to report through.
 part of tally
 
 // How many of each group are one shop's shoppers.
@@ -23,6 +24,43 @@ fn shares_of(standings: [Standing], filled_at: Moment?, shop_count: Size) -> Lis
   }
 
   shares
+}
+
+fn last_exposure_of(standings: [Standing], filled_at: Moment?) -> Nanos? {
+  claim is_last_exposure(result, members_until(standings, filled_at))
+
+  var last: Nanos? = none
+  for at, standing in standings {
+    invariant is_last_exposure(last, members_until(standings[..at], filled_at))
+
+    :member(member) = standing else continue
+    if member.is_after(filled_at) { continue }
+    exposed = member.exposed_nanos()
+    last = max(last else exposed, exposed)
+  }
+
+  last
+}
+
+pub spec fn Tally.is_exact_for_shops(
+  self,
+  standings: [Standing],
+  planned: Int,
+  shop_count: Int,
+) -> Bool {
+  sample = sample_of(standings, standings, planned)
+  are_shares_of(@shares, sample, shop_count)
+    and if shop_count > 0 {
+      is_last_exposure(@last_exposure, sample)
+    } else {
+      @last_exposure is none
+    }
+}
+
+spec fn is_last_exposure(last: Nanos?, members: [Member]) -> Bool {
+  time = last else return members.is_empty()
+  members.any(member => member.exposed_nanos() == time)
+    and members.all(member => member.exposed_nanos() <= time)
 }
 
 // Whether each shop has just its own members, and between them the shops have them all.

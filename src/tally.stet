@@ -17,7 +17,7 @@ pub data Tally {
   excluded: Size = 0,
   unexposed: Size = 0,
   shares: List<Share> = [],      // One for each shop that the plan names.
-  last_exposure: Nanos? = none,  // The latest one in the sample.
+  last_exposure: Nanos? = none,  // The latest one in the sample, if the plan names any shops.
 }
 
 pub fn Tally.sample_size(self) -> Int { @a.shoppers + @b.shoppers }
@@ -28,8 +28,7 @@ pub fn tally(standings: [Standing], planned: SampleSize, shop_count: Size = 0) -
   // The sample is the shoppers who were exposed first, and every count is exact.
   claim result.is_exact(standings, planned)
 
-  claim result.has_exact_shares(standings, planned, shop_count)
-  claim result.has_exact_last_exposure(standings, planned)
+  claim result.is_exact_for_shops(standings, planned, shop_count)
 
   // Every shopper is counted in exactly one place.
   claim result.sample_size() + result.after_sample + result.excluded + result.unexposed
@@ -52,7 +51,7 @@ pub fn tally(standings: [Standing], planned: SampleSize, shop_count: Size = 0) -
   filled_at = time_filled(standings, planned)
   var counts = Tally {
     shares: shares_of(standings, filled_at, shop_count),
-    last_exposure: last_exposure_of(standings, filled_at),
+    last_exposure: if shop_count > 0 { last_exposure_of(standings, filled_at) } else { none },
   }
 
   for at, standing in standings {
@@ -103,22 +102,6 @@ fn time_filled(standings: [Standing], planned: SampleSize) -> Moment? {
   }
 
   times.get(planned - 1)
-}
-
-fn last_exposure_of(standings: [Standing], filled_at: Moment?) -> Nanos? {
-  claim is_last_exposure(result, members_until(standings, filled_at))
-
-  var last: Nanos? = none
-  for at, standing in standings {
-    invariant is_last_exposure(last, members_until(standings[..at], filled_at))
-
-    :member(member) = standing else continue
-    if member.is_after(filled_at) { continue }
-    exposed = member.exposed_nanos()
-    last = max(last else exposed, exposed)
-  }
-
-  last
 }
 
 fn exposure_time(standing: Standing) -> Moment? {
@@ -182,25 +165,6 @@ spec fn Tally.is_exact_for(self, counted: [Standing], all: [Standing], planned: 
     and @after_sample == members_of(counted).size - sample.size
     and @excluded == counted.count(standing => standing is :excluded)
     and @unexposed == counted.count(standing => standing is :unexposed)
-}
-
-pub spec fn Tally.has_exact_shares(
-  self,
-  standings: [Standing],
-  planned: Int,
-  shop_count: Int,
-) -> Bool {
-  are_shares_of(@shares, sample_of(standings, standings, planned), shop_count)
-}
-
-pub spec fn Tally.has_exact_last_exposure(self, standings: [Standing], planned: Int) -> Bool {
-  is_last_exposure(@last_exposure, sample_of(standings, standings, planned))
-}
-
-spec fn is_last_exposure(last: Nanos?, members: [Member]) -> Bool {
-  time = last else return members.is_empty()
-  members.any(member => member.exposed_nanos() == time)
-    and members.all(member => member.exposed_nanos() <= time)
 }
 
 pub spec fn sample_of(counted: [Standing], all: [Standing], planned: Int) -> List<Member> {

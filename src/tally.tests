@@ -27,7 +27,6 @@ test "the sample is the shoppers who were exposed first, and the excluded take n
     after_sample: 1,
     excluded: 1,
     unexposed: 1,
-    last_exposure: 30_000_000_000,
   }
 }
 
@@ -41,8 +40,9 @@ test "a shop's share is its own shoppers in the sample" {
     is_settled: true,
   }))
 
-  expect tally(standings + [Standing.excluded], 2, shop_count: 3).shares
-    == [Share { b: 1 }, Share {}, Share { a: 1, b: 1 }]
+  counts = tally(standings + [Standing.excluded], 2, shop_count: 3)
+  expect counts.shares == [Share { b: 1 }, Share {}, Share { a: 1, b: 1 }]
+  expect counts.last_exposure == 20_000_000_000
 }
 
 test "shoppers who tie for the last place are all in the sample" {

@@ -52,8 +52,7 @@ pub fn score(plan: Plan, standings: [Standing], conditions: Conditions, marks: [
 
   // The verdict is about the counts that are reported with it, and those are exact.
   claim result.counts.is_exact(standings, plan.sample)
-  claim result.counts.has_exact_shares(standings, plan.sample, plan.shops.size)
-  claim result.counts.has_exact_last_exposure(standings, plan.sample)
+  claim result.counts.is_exact_for_shops(standings, plan.sample, plan.shops.size)
   claim result.verdict == judge(plan, result.counts, conditions, marks)
 
   // The shops' counts add up to the groups' sizes.

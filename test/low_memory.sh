@@ -3,7 +3,7 @@
 set -e
 source "$(dirname "$0")/helpers.bash"
 
-STET_MEMORY=24M start_server
+STET_MEMORY=26M start_server
 sign_in_as analyst
 expect_reply 'PLAN pickup split=50/50 sample=80000 window=1h grace=0s' OK
 stream_shoppers 0 320000

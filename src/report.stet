@@ -115,12 +115,20 @@ pub proof fn withheld_reply_hides_who_converted(
     text == other_text
   }
 
-  tally.orders_only_move_conversions(first, second, experiment.plan.sample)
+  tally.orders_only_move_conversions(
+    first, second, experiment.plan.sample, experiment.plan.shops.size,
+  )
   one = verdict.score(experiment.plan, first, conditions, experiment.marks)
   other = verdict.score(experiment.plan, second, conditions, experiment.marks)
   if one.verdict is :withheld(_)
       and one.counts.a.converted + one.counts.b.converted
         == other.counts.a.converted + other.counts.b.converted {
+    prove one.counts == Tally { ..other.counts, a: one.counts.a, b: one.counts.b }
+    prove one.counts.a.shoppers == other.counts.a.shoppers
+      and one.counts.b.shoppers == other.counts.b.shoppers
+    verdict.withholding_ignores_who_converted(
+      experiment.plan, one.counts, other.counts, conditions, experiment.marks,
+    )
     prove one.verdict == other.verdict
     prove every concern: Concern {
       reason_line(concern, experiment, one.counts, outage)

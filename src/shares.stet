@@ -5,16 +5,37 @@ part of tally
 // How many of each group are one shop's shoppers.
 pub data Share { a: Size = 0, b: Size = 0 }
 
+fn count_for_shops(
+  standings: [Standing],
+  planned: Int,
+  filled_at: Moment?,
+  shop_count: Size,
+) -> (List<Share>, Nanos?) {
+  proved require every time: Moment {
+    (exposed_before(standings, time) >= planned) == (filled_at is some(last) and time > last)
+  }
+
+  claim are_exact_for_shops(
+    result.0,
+    result.1,
+    sample_of(standings, standings, planned),
+    shop_count,
+  )
+
+  if shop_count == 0 { return ([], none) }
+  (shares_of(standings, filled_at, shop_count), last_exposure_of(standings, filled_at))
+}
+
 // Returns a share for each of the plan's shops, in their order.
 fn shares_of(standings: [Standing], filled_at: Moment?, shop_count: Size) -> List<Share> {
+  require shop_count > 0
   claim are_shares_of(result, members_until(standings, filled_at), shop_count)
 
   var shares = List.filled(shop_count, Share {})
-  if shop_count == 0 { return shares }
-
   for at, standing in standings {
     invariant are_shares_of(shares, members_until(standings[..at], filled_at), shop_count)
 
+    proof one_more_until(standings, at, filled_at)
     :member(member) = standing else continue
     if member.is_after(filled_at) { continue }
     match member.design {
@@ -48,13 +69,18 @@ pub spec fn Tally.is_exact_for_shops(
   planned: Int,
   shop_count: Int,
 ) -> Bool {
-  sample = sample_of(standings, standings, planned)
-  are_shares_of(@shares, sample, shop_count)
-    and if shop_count > 0 {
-      is_last_exposure(@last_exposure, sample)
-    } else {
-      @last_exposure is none
-    }
+  are_exact_for_shops(@shares, @last_exposure, sample_of(standings, standings, planned), shop_count)
+}
+
+spec fn are_exact_for_shops(
+  shares: [Share],
+  last: Nanos?,
+  sample: [Member],
+  shop_count: Int,
+) -> Bool {
+  opaque
+  are_shares_of(shares, sample, shop_count)
+    and if shop_count > 0 { is_last_exposure(last, sample) } else { last is none }
 }
 
 spec fn is_last_exposure(last: Nanos?, members: [Member]) -> Bool {

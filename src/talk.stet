@@ -70,7 +70,7 @@ fn serve_shop(edit connection: listener.Connection, shop: Str) {
   }
 
   // Once anything has been told to try again, no later report is taken.
-  claim before State.record_report(_, _, _, _, has_gap) {
+  claim before save_events(_, _, has_gap) {
     has_gap == any save_events(_, _, _) returned replies { replies.has("ERR try_again") }
   }
 
@@ -102,6 +102,10 @@ fn save_events(lines: [List<u8>], shop: Str, has_gap: Bool) -> List<Text> {
   // That change recorded these very lines.
   claim if result.has("OK") {
     any record_all(_, given, _, _, _) returned replies { given == lines and replies == result }
+  }
+
+  claim before State.record_report(_, _, sender, _, is_after_gap) {
+    sender == shop and is_after_gap == has_gap
   }
 
   // A save that fails begins a wait for shops to catch up, and no other does.

@@ -27,7 +27,6 @@ pub fn Tally.exposed(self) -> Int { @sample_size() + @excluded + @after_sample }
 pub fn tally(standings: [Standing], planned: SampleSize, shop_count: Size = 0) -> Tally {
   // The sample is the shoppers who were exposed first, and every count is exact.
   claim result.is_exact(standings, planned)
-
   claim result.is_exact_for_shops(standings, planned, shop_count)
 
   // Every shopper is counted in exactly one place.
@@ -49,11 +48,7 @@ pub fn tally(standings: [Standing], planned: SampleSize, shop_count: Size = 0) -
   claim result.sample_size() >= planned or result.after_sample == 0
 
   filled_at = time_filled(standings, planned)
-  var counts = Tally {
-    shares: shares_of(standings, filled_at, shop_count),
-    last_exposure: if shop_count > 0 { last_exposure_of(standings, filled_at) } else { none },
-  }
-
+  var counts = Tally {}
   for at, standing in standings {
     invariant counts.is_exact_for(standings[..at], standings, planned)
     invariant counts.sample_size() + counts.after_sample + counts.excluded + counts.unexposed == at
@@ -74,12 +69,14 @@ pub fn tally(standings: [Standing], planned: SampleSize, shop_count: Size = 0) -
     match standing {
       :unexposed => counts.unexposed += 1
       :excluded => counts.excluded += 1
-      :member(member) if member.is_after(filled_at) => counts.after_sample += 1
+      :member(member) if filled_at is some(last) and member.exposed_at > last =>
+        counts.after_sample += 1
       :member(member) => counts.add_to_sample(member)
     }
   }
 
-  counts
+  (shares, last_exposure) = count_for_shops(standings, planned, filled_at, shop_count)
+  Tally { ..counts, shares, last_exposure }
 }
 
 // Returns the time of the exposure that filled the sample. Shoppers who tie with it are all
@@ -190,11 +187,19 @@ spec fn without_orders(standing: Standing) -> Standing {
 }
 
 // Who converted makes no difference to who is in the sample, or to any other count.
-pub proof fn orders_only_move_conversions(first: [Standing], second: [Standing], planned: Int) {
+pub proof fn orders_only_move_conversions(
+  first: [Standing],
+  second: [Standing],
+  planned: Int,
+  shop_count: Int,
+) {
   require differ_only_in_orders(first, second)
   claim every one: Tally {
     every other: Tally {
-      if one.is_exact(first, planned) and other.is_exact(second, planned) {
+      if one.is_exact(first, planned)
+          and other.is_exact(second, planned)
+          and one.is_exact_for_shops(first, planned, shop_count)
+          and other.is_exact_for_shops(second, planned, shop_count) {
         one.a.shoppers == other.a.shoppers
           and one.b.shoppers == other.b.shoppers
           and one == Tally { ..other, a: one.a, b: one.b }
@@ -203,4 +208,5 @@ pub proof fn orders_only_move_conversions(first: [Standing], second: [Standing],
   }
 
   prefixes_count_alike(first, second, planned, first.size)
+  prefixes_have_same_shops(first, second, planned, first.size)
 }

@@ -178,3 +178,29 @@ spec fn expects_enough(group: Group, counts: Tally) -> Bool {
   converted = counts.a.converted + counts.b.converted
   group.shoppers * converted >= 5 * total and group.shoppers * (total - converted) >= 5 * total
 }
+
+// The reasons to withhold a verdict depend on the conversions only through their total.
+pub proof fn withholding_ignores_who_converted(
+  plan: Plan,
+  one: Tally,
+  other: Tally,
+  conditions: Conditions,
+  marks: [Mark],
+) {
+  require one == Tally { ..other, a: one.a, b: one.b }
+  require one.a.shoppers == other.a.shoppers, one.b.shoppers == other.b.shoppers
+  require one.a.converted + one.b.converted == other.a.converted + other.b.converted
+  claim if judge(plan, one, conditions, marks) returns first
+      and judge(plan, other, conditions, marks) returns second
+      and first is :withheld(_) {
+    first == second
+  }
+
+  prove last_window_end(plan, one) == last_window_end(plan, other)
+  prove every concern: Concern {
+    concern.applies_to(plan, one, conditions, marks)
+      == concern.applies_to(plan, other, conditions, marks)
+  }
+
+  prove concerns(plan, one, conditions, marks) == concerns(plan, other, conditions, marks)
+}

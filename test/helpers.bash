@@ -40,14 +40,15 @@ expect_reply() {
   expect_lines "${@:2}"
 }
 
+# Takes a role, and a number if the shop is one of several.
 sign_in_as() {
   connect
-  expect_reply "AUTH $1-0123456789abcdef" "OK $1"
+  expect_reply "AUTH $1$2-0123456789abcdef" "OK $1"
 }
 
 # Streams the events of shoppers $1 up to $2 on a connection of its own, and expects an OK for each.
 # The shoppers have IDs of the longest size, and are exposed a microsecond apart, to A and B in
-# turn. One in ten of A's orders, and one in five of B's.
+# turn. One in ten of A's orders, and one in five of B's. $3 is the shop's number, if it has one.
 stream_shoppers() (
   awk -v first="$1" -v end="$2" 'BEGIN {
     for (i = first; i < end; i++) {
@@ -58,7 +59,7 @@ stream_shoppers() (
   }' > "events-$1"
   count=$(wc -l < "events-$1")
 
-  sign_in_as shop
+  sign_in_as shop "$3"
   cat "events-$1" >&3 &
   confirmed=$(head -n "$count" <&3 | grep -c '^OK$')
   [ "$confirmed" -eq "$count" ] || { echo "only $confirmed of $count events were confirmed"; exit 1; }

@@ -64,3 +64,38 @@ proof fn prefixes_count_alike(first: [Standing], second: [Standing], planned: In
     exposures_count_alike(first, second, last.exposed_at, first.size)
   }
 }
+
+proof fn prefixes_have_same_shops(first: [Standing], second: [Standing], planned: Int, size: Int) {
+  require differ_only_in_orders(first, second), 0 <= size <= first.size
+
+  spec one = sample_of(first[..size], first, planned)
+  spec other = sample_of(second[..size], second, planned)
+  claim one.size == other.size
+    and every i in 0..one.size { one[i].exposed_nanos() == other[i].exposed_nanos() }
+  claim every shop: Int {
+    one.count(member => member.shop == shop and member.design is :a)
+        == other.count(member => member.shop == shop and member.design is :a)
+      and one.count(member => member.shop == shop and member.design is :b)
+        == other.count(member => member.shop == shop and member.design is :b)
+  }
+
+  decreases size
+
+  if size == 0 { return }
+  prefixes_have_same_shops(first, second, planned, size - 1)
+  one_more_standing(first, size - 1, planned)
+  one_more_standing(second, size - 1, planned)
+  prove without_orders(first[size - 1]) == without_orders(second[size - 1])
+  if first[size - 1] is :member(last) {
+    exposures_count_alike(first, second, last.exposed_at, first.size)
+  }
+}
+
+proof fn one_more_until(all: [Standing], at: Int, filled_at: Moment?) {
+  require 0 <= at < all.size
+  claim if all[at] is :member(member) and not member.is_after(filled_at) {
+    members_until(all[..at + 1], filled_at) == members_until(all[..at], filled_at) + [member]
+  } else {
+    members_until(all[..at + 1], filled_at) == members_until(all[..at], filled_at)
+  }
+}

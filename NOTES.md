@@ -37,7 +37,7 @@
 - RESULT and CLOSE score as of the server's clock, to the millisecond.
 - The wait after an outage goes by the server's clock too, so setting that forward shortens it, and setting it back prolongs it.
 - Only an event's or a report's `ERR try_again` begins a wait. One for a sign-in, a connection that's turned away or an analyst's command doesn't.
-- RESULT and CLOSE count the failed saves of events that came before them. One that comes while they're being scored counts as coming after.
+- RESULT and CLOSE count the failed saves of events and reports that came before them. One that comes while they're being scored counts as coming after.
 - RESULT waits for the events that are being saved. It works on a full disk, but gets `ERR try_again` while the disk's syncs are failing.
 - Scoring needs about 30 bytes of spare memory for each of the experiment's shoppers. Without that, RESULT and a plain CLOSE get `ERR low_memory`, and nothing changes. `CLOSE name force` doesn't score.
 - A plain CLOSE that closes an experiment holds up all events while it scores, which takes a fraction of a second at the largest size. If it's stopped partway, it gets `ERR try_again`.

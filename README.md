@@ -46,12 +46,13 @@ A request is one line. Its reply is `OK`, or `ERR` and a word from [src/rejectio
 | Who | Request | Meaning |
 |-|-|-|
 | anyone | `AUTH token` | This has to come first. The reply is `OK shop` or `OK analyst`. |
-| analyst | `PLAN name split=50/50 sample=20000 window=24h grace=10m` | Starts an experiment, whose plan can never change. |
+| analyst | `PLAN name split=50/50 sample=20000 window=24h grace=10m` | Starts an experiment, whose plan can never change. It may end with `shops=norte,sur` (see [Waiting for every shop](#waiting-for-every-shop)). |
 | analyst | `RESULT name` | Reads the verdict and the tallies. |
-| analyst | `CLOSE name` | Fixes the verdict for good, and refuses further events. If the verdict would be withheld, the reply is `ERR withheld`, and nothing changes. |
+| analyst | `CLOSE name` | Fixes the verdict for good, and refuses further events and reports. If the verdict would be withheld, the reply is `ERR withheld`, and nothing changes. |
 | analyst | `CLOSE name force` | Closes it regardless, which is how to abandon an experiment. A verdict that's withheld then stays so for good, with the reasons that applied at that moment. |
 | shop | `EXPOSURE name shopper A time` | The shopper saw design `A`, or `B`. |
 | shop | `ORDER name shopper time` | The shopper placed an order. |
+| shop | `SENT name time` | This shop has sent all of its events for the experiment that are dated at or before the time. |
 
 A name or a shopper's ID is 1 to 64 ASCII letters, digits, `-`, `_` or `.`. A time is RFC 3339, with its offset.
 
@@ -61,7 +62,7 @@ A shop needn't wait for one reply before it sends the next event, but it has to 
 - **The window** starts at a shopper's earliest exposure. They convert if they have an order in it, and both ends count.
 - **The sample** is the first `sample` shoppers by time of exposure, leaving out those who saw both designs. Later ones are only tallied, so waiting longer doesn't give chance another try.
 - **The grace period** is how long to wait after a window for events that are still on their way. Make it longer than your servers' worst delay.
-- **After an outage,** shops need time to catch up. So an open experiment waits one whole grace period from the server's start, and from the last time that any event got `ERR try_again`. Every restart costs this wait, unless the plan has `grace=0s`. A shop that's slower still can change a verdict, so check that they've all caught up before you close.
+- **After an outage,** shops need time to catch up. So an open experiment waits one whole grace period from the server's start, and from the last time that any event got `ERR try_again`. Every restart costs this wait, unless the plan has `grace=0s`. A shop that's slower still can change a verdict, so name the shops in the plan, or else check that they've all caught up before you close.
 - **The verdict** is `winner A` or `winner B` if the whole range is on that side of zero, and otherwise `inconclusive`. The range is Newcombe's interval for a difference of proportions.
 
 Until it can be trusted, the verdict is `withheld`, and the reply gives only the total of conversions, and not each design's. It has a `reason` line for each of these that applies, in this order:
@@ -72,22 +73,60 @@ Until it can be trusted, the verdict is `withheld`, and the reply gives only the
 | `too_many_excluded` | More than a tenth of all exposed shoppers saw both designs. The exposed are the sample, the excluded, and those exposed after the sample. Look for a fault in assignment. |
 | `sample_incomplete` | There are fewer shoppers than planned. |
 | `windows_open` | Some of the sample are still in their window or grace period, or were when it was closed. |
+| `shops_behind` | The sample is complete, but some of the plan's shops haven't reported through the end of its latest window. The line names them, and that time. |
 | `catching_up` | The sample is complete, but the wait after an outage isn't over, or wasn't when it was closed. While it's open, the line says when the wait ends. |
 | `too_few_outcomes` | The sample is complete, but at the overall rate a group expects fewer than 5 shoppers who order, or 5 who don't. Check that orders are being sent. |
+
+## Waiting for every shop
+The server can't tell a quiet shop from one that's behind, unless the shop says so. To have the verdict wait for that, end the plan with 1 to 50 different names from SHOP_TOKENS, in any order:
+
+    PLAN pickup split=50/50 sample=200 window=1h grace=0s shops=norte,sur
+
+Any other list gets `ERR bad_shops`. Tokens with the same name are one shop, and a plan can still be repeated after one of its shops has lost its token. Events from a shop that it doesn't name get `ERR not_in_plan`.
+
+Each named shop then reports from time to time, even if it has no events:
+
+    SENT pickup 2026-11-02T13:00:00-06:00
+
+- **A report is handled like an event.** It can be streamed among them, `OK` means that it's on disk, and it gets the same refusals. It gets `ERR not_in_plan` if the plan names no shops. `closed` comes before `not_in_plan`, and that before `future_time`.
+- **A shop's mark** is the latest time that it has reported, so an earlier report changes nothing. An event from before the mark still counts. If a shop has several servers or connections, it should only report a time once all of them have had their events confirmed up to it.
+- **A report can't overtake an event that wasn't saved.** Once anything on a connection has had `ERR try_again`, its reports get `ERR reconnect`, or `ERR try_again` while saves still fail. Its events are still taken. Connect again, resend whatever wasn't confirmed, and then report.
+- **A shop is behind** if it has no mark, or its mark is before the end of the latest window in the sample. That's judged afresh at each reading, since a later shopper may join the sample.
+
+If only norte has reported, RESULT says:
+
+    OK 10
+    verdict withheld
+    reason shops_behind: waiting for sur to report through 2026-11-02T19:00:00Z
+    plan split=50/50 sample=200 window=1h0m0s grace=0s shops=norte,sur
+    shoppers A=100 B=100
+    converted 40
+    excluded_saw_both 0
+    ordered_without_exposure 0
+    exposed_after_sample 0
+    shop norte A=100 B=100 sent=2026-11-02T19:00:00Z
+    shop sur A=0 B=0 sent=none
+
+Each `shop` line has that shop's own shoppers in the sample, and its mark in UTC. A shopper belongs to the shop that sent their earliest exposure, and on a tie to the first in byte order. The line ends with `unbalanced` if its two counts fail the balance check. That only says where to look, and withholds nothing, since a shop may serve just one design.
 
 ## What's proved and what's tested
 The proofs cover every input, for calls that return. They take the store's word for its tables, and for when a change is on disk.
 
 **Proved about events**
-- An event that parses is taken exactly when its experiment is open, it isn't from the future and the quotas allow it. It's then added to its own shopper's record, and nothing else changes. One that's refused changes nothing.
+- An event that parses is taken exactly when its experiment is open, the plan names its shop or names none, it isn't from the future and the quotas allow it. It's then added to its own shopper's record, and nothing else changes. One that's refused changes nothing.
 - `OK` is only given once the store has saved the change that records the event. That it's given whenever the save succeeds is only tested.
 - Seeing the other design excludes a shopper. Otherwise they convert exactly when they have an order between their earliest exposure and the end of their window. That goes by the times that the shops wrote, to the nanosecond.
-- The order in which a shopper's events are taken, and repeats of them, make no difference to the shopper's design, window or conversion. They can affect when the grace period ends.
+- The order in which a shopper's events are taken, and repeats of them, make no difference to the shopper's design, shop, window or conversion. They can affect when the grace period ends.
+
+**Proved about shops**
+- A report that parses is taken exactly when its experiment is open, the plan names its shop, it isn't from the future and nothing on its connection has had `ERR try_again`. The shop's mark is then the later of that time and its old mark, and nothing else changes. One that's refused changes nothing, and `OK` is only given once the store has saved the change.
+- No verdict is given until every shop that the plan names has a mark at or after the end of every window in the sample, to the nanosecond. Which shops and what time the reason's line names are only tested.
+- A shopper belongs to the shop that sent their earliest exposure, and on a tie to the first in the plan's sorted list. Each shop's counts are exact, and they add up to the groups' sizes. The `unbalanced` hint on its line is only tested.
 
 **Proved about results**
 - A score is made from all of its experiment's shoppers and no others, by its own plan. An open experiment's is as of a time that the store gave to that request, and its rows are read at that time or after it. That this waits for events that are still being saved is only tested.
 - A shopper who saw one design is in the sample unless the planned number were exposed in an earlier microsecond. Each group's size and conversions are exact, and so is every other tally.
-- A verdict is given exactly when the sample is full, all of it has had its window and grace period, the groups pass the balance check, at most a tenth of the exposed shoppers are excluded, no wait after an outage is running and there are enough outcomes. Otherwise the reasons are just those that apply. An experiment that an earlier release closed has no limit on exclusions, and no wait.
+- A verdict is given exactly when the sample is full, all of it has had its window and grace period, no named shop is behind, the groups pass the balance check, at most a tenth of the exposed shoppers are excluded, no wait after an outage is running and there are enough outcomes. Otherwise the reasons are just those that apply. An experiment that an earlier release closed has no limit on exclusions, and no wait.
 - An open experiment has no verdict until a whole grace period after the latest outage that the server has noted, and it notes one whenever a batch of events can't be saved. That it notes its own start, and the times that it gives them, are only tested.
 - For any plan, the groups pass the balance check exactly when Pearson's chi-square is at most 10.828. So among 10,000 shoppers or more, a group that's 2 points off its planned share fails.
 - A winner converted a larger share of its group than the other design, and the whole range is on its side. The rates and their difference are right to the nearest hundredth of a point.
@@ -96,14 +135,16 @@ The proofs cover every input, for calls that return. They take the store's word 
 - A withheld reply is the same, byte for byte, whichever shoppers placed the orders, so long as the same number of the sample converted. That's about one reply, and the total can still tell something (see NOTES.md).
 
 **Proved of every request, and checked again on each write**
-- A plan never changes, an excluded shopper stays excluded, a recorded event is never forgotten, and a closed experiment never changes.
+- A plan never changes, an excluded shopper stays excluded, a recorded event is never forgotten, a mark never goes back, and a closed experiment never changes.
 
-It's also proved that only a connection that signed in as a shop records events, and only an analyst's plans, closes or scores an experiment. Matching a token to its role is only tested.
+It's also proved that only a connection that signed in as a shop records events and reports, that it does so in the name that it signed in with, and that only an analyst's plans, closes or scores an experiment. Matching a token to its role and name is only tested.
 
 **Only tested**
 - The ends of the range are compared with Newcombe's published table, and with a slow search for groups of any size. That 10.828 means p < 0.001 is compared with the textbook p-value.
-- Parsing, the wording and order of a reply's lines, and that each request is run on the right experiment at the right time. For the last two, every reply of the whole server is compared with a plain model, over two experiments with closings, restarts, a full disk, and events that are late, repeated or refused. The model takes the range from the real code.
-- Sign-in, the limits on a connection, clients acting at once, and that confirmed events, plans and closings survive crashes, are tested on the whole server. So are disk faults, and a RESULT or a CLOSE that runs out of memory.
-- Upgrading the shoppers that an earlier release saved, and that an experiment that it closed keeps its reply.
+- Parsing, the wording and order of a reply's lines, and that each request is run on the right experiment at the right time. For the last two, every reply of the whole server is compared with a plain model, over two experiments with three shops, their reports, closings, restarts, a full disk, and events that are late, repeated or refused. The model takes the range from the real code.
+- Sign-in, the limits on a connection, clients acting at once, and that confirmed events, reports, plans and closings survive crashes, are tested on the whole server. So are disk faults, and a RESULT or a CLOSE that runs out of memory.
+- Upgrading the plans and shoppers that an earlier release saved, and that an experiment that it closed keeps its reply.
 
 slow/largest.sh runs the largest experiment, with 3 million shoppers. At that size, one machine took about 60,000 events a second, kept them in about 300 MB of memory, answered RESULT in 0.4 s and restarted in 3 s.
+
+slow/largest_with_shops.sh runs it with 50 shops, whose names have the longest size. With all 50 streaming at once, a 4-core machine took about 24,000 events a second, kept them in about 165 MB of memory (240 MB while scoring), answered RESULT in 0.2 s and restarted in 2.4 s. Streams that run at once are slower whether or not the plan names shops: over one connection, that plan took about 85,000 events a second.

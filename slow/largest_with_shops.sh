@@ -1,6 +1,6 @@
 #!/bin/bash
 # Runs the largest experiment with 50 shops, which have the longest names and all stream at once.
-# It takes about a minute, and is started like largest.sh.
+# It takes about three minutes, and is started like largest.sh.
 set -e
 source "$(dirname "$0")/../test/helpers.bash"
 

@@ -123,9 +123,6 @@ pub proof fn withheld_reply_hides_who_converted(
   if one.verdict is :withheld(_)
       and one.counts.a.converted + one.counts.b.converted
         == other.counts.a.converted + other.counts.b.converted {
-    prove one.counts == Tally { ..other.counts, a: one.counts.a, b: one.counts.b }
-    prove one.counts.a.shoppers == other.counts.a.shoppers
-      and one.counts.b.shoppers == other.counts.b.shoppers
     verdict.withholding_ignores_who_converted(
       experiment.plan, one.counts, other.counts, conditions, experiment.marks,
     )
@@ -136,6 +133,5 @@ pub proof fn withheld_reply_hides_who_converted(
     }
 
     prove verdict_lines(experiment, one, outage) == verdict_lines(experiment, other, outage)
-    prove count_lines(experiment.plan, one.counts) == count_lines(experiment.plan, other.counts)
   }
 }

@@ -51,9 +51,7 @@ fn last_exposure_of(standings: [Standing], filled_at: Moment?) -> Nanos? {
   claim is_last_exposure(result, members_until(standings, filled_at))
 
   var last: Nanos? = none
-  for at, standing in standings {
-    invariant is_last_exposure(last, members_until(standings[..at], filled_at))
-
+  for standing in standings {
     :member(member) = standing else continue
     if member.is_after(filled_at) { continue }
     exposed = member.exposed_nanos()

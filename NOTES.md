@@ -1,8 +1,8 @@
 # Notes
 
 ## Open questions
-1. Should a shop's report be refused if it's ahead of the server's clock at all? It has an event's refusals, so one that's up to 5 minutes ahead is taken, and a shop can vouch for time that hasn't passed yet.
-2. Should an event that's refused for a quota (`ERR full` or `ERR too_many_orders`) hold back later reports, as one that gets `ERR try_again` does? It doesn't, since sending it again can't help.
+1. Should a withheld reply always show each shop's `converted=`? That would break rule 10: if a shop serves mostly one design, its conversions give that design's away while the experiment is running. So the field is left out unless the total already implies it, and a shop's missing orders usually show only once there's a verdict.
+2. Should an experiment that an earlier release closed gain `converted=` on its shops' lines? That would break rule 9, so it doesn't.
 
 ## Rules that must always hold
 1. An order placed before the shopper's exposure, or after their window, never counts.
@@ -22,17 +22,20 @@
 15. A mark never goes back, and a confirmed one is never lost.
 16. The shops' counts add up to the groups' sizes, and don't depend on the order in which events arrived.
 17. No report moves a mark once anything on its connection has had `ERR try_again`.
+18. The conversions that are shown for the shops add up to the `converted` line.
+19. A shop's conversions are never more than its shoppers, and don't depend on the order in which events arrived.
 
 ## Other rules
 - Seeing the other design excludes a shopper at any time, even after their window, and the next shopper to have been exposed takes the place. So close an experiment before the winner is rolled out to everyone, or the rollout will exclude the other group.
 - Orders without an exposure are only tallied, however many there are.
 - A verdict can change until the experiment is closed. An event that arrives after the grace period still counts by its own time.
 - A withheld reply shows the total of conversions, since noticing missing orders matters more than stopping a determined analyst. It gives a design's conversion away if the other group is empty, or if nobody or everybody converted. An analyst who keeps asking while traffic is light can also match each new conversion to the group that just grew.
+- A withheld reply shows the shops' conversions only if nobody in the sample converted, everybody did, or they all belong to one shop. Otherwise no shop's line has `converted=`, and that's for good if the experiment is closed by force.
 - Data is never removed. Every experiment stays in memory and on disk, and if either fills up, events get `ERR try_again`.
 - The two statistical levels are fixed, at p < 0.001 for the balance check and 95% for the range. A plan can't change either.
 - Shoppers whose exposure ties with the one that fills the sample, to the microsecond, are all in it, so it can be larger than planned.
 - If an exposure arrives after its window has ended, the grace period runs from its arrival.
-- An event or a report more than 5 minutes ahead of the server's clock is refused with `ERR future_time`. An old one is taken, even from before the plan, so that a backlog can be replayed.
+- An event or a report more than 5 minutes ahead of the server's clock is refused with `ERR future_time`. An old one is taken, even from before the plan, so that a backlog can be replayed. A report gets the same 5 minutes as an event because a shop dates both by one clock.
 - An event's time is kept to the nanosecond. Further digits are dropped, and a leap second is read as the second after it.
 - RESULT and CLOSE score as of the server's clock, to the millisecond.
 - The wait after an outage goes by the server's clock too, so setting that forward shortens it, and setting it back prolongs it.
@@ -51,5 +54,5 @@
 - A shop that has lost its token is still waited for, until it gets one again or the experiment is closed by force.
 - Exposures tie for a shopper's shop only if they're in the same nanosecond. A tie that moves the shopper to another shop doesn't restart their grace period.
 - A shop whose name in SHOP_TOKENS breaks the rule for names can't be in a plan, but can send events for a plan that names no shops.
-- The quotas are 1,000 experiments, 3,000,000 shoppers in each, and 1,000 different order times for each shopper. Shoppers who only ordered count toward the 3,000,000. A result doesn't show that events were refused.
+- The quotas are 1,000 experiments, 3,000,000 shoppers in each, and 1,000 different order times for each shopper. Shoppers who only ordered count toward the 3,000,000. A result doesn't show that events were refused, and a refusal for a quota doesn't hold back later reports.
 - A connection is closed after a failed sign-in, after a line of over 1,024 bytes (`ERR too_long`), or after 10 minutes of silence. Any other refusal leaves it open. A PLAN whose `shops=` is within those 1,024 bytes may run to 4,274, so that 50 of the longest names fit.

@@ -2,8 +2,8 @@
 // exposure, whose window they have to report through.
 part of tally
 
-// How many of each group are one shop's shoppers.
-pub data Share { a: Size = 0, b: Size = 0 }
+// How many of each group are one shop's shoppers, and how many of those converted in all.
+pub data Share { a: Size = 0, b: Size = 0, converted: Size = 0 }
 
 fn count_for_shops(
   standings: [Standing],
@@ -42,6 +42,8 @@ fn shares_of(standings: [Standing], filled_at: Moment?, shop_count: Size) -> Lis
       :a => shares[member.shop].a += 1
       :b => shares[member.shop].b += 1
     }
+
+    if member.has_converted { shares[member.shop].converted += 1 }
   }
 
   shares

@@ -45,6 +45,25 @@ test "a shop's share is its own shoppers in the sample" {
   expect counts.last_exposure == 20_000_000_000
 }
 
+test "a shop's conversions are those of its own shoppers in the sample, in both designs" {
+  exposed: [(ShopNumber, Design, Int, Bool)] = [
+    (2, :a, 10, true),
+    (2, :b, 10, true),
+    (2, :b, 10, false),
+    (0, :a, 10, false),
+    (0, :a, 11, true),
+  ]
+  standings = exposed.map(((shop, design, second, has_converted)) => Standing.member(Member {
+    design,
+    shop,
+    exposed_at: Moment.from_seconds(second),
+    has_converted,
+    is_settled: true,
+  }))
+
+  expect tally(standings, 4, shop_count: 3).shares.map(share => share.converted) == [0, 0, 2]
+}
+
 test "shoppers who tie for the last place are all in the sample" {
   counts = tally([member(:a, 10), member(:a, 20), member(:b, 20), member(:b, 21)], 2)
   expect counts.a.shoppers == 2 and counts.b.shoppers == 1 and counts.after_sample == 1

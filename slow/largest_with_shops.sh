@@ -34,7 +34,7 @@ for n in "${!names[@]}"; do
 
   sign_in_as shop "$n"
   expect_reply "SENT pickup $end" OK
-  shop_lines+=("shop ${names[n]} A=10000 B=10000 sent=$end")
+  shop_lines+=("shop ${names[n]} A=10000 B=10000 converted=3000 sent=$end")
 done
 
 kill_and_restart_server

@@ -118,3 +118,16 @@ test "an experiment with shops that was closed before the upgrade keeps its repl
       """
   })
 }
+
+test "one that was open gains its shops' conversions, and keeps them when it's closed"
+    with scenarios {
+  after_upgrade(() => {
+    open = send("RESULT open").lines()[1..].join("\n")
+    expect open.lines().last_items(2) == [
+      "shop norte A=60 B=60 converted=100 sent=2026-11-02T19:00:00Z",
+      "shop sur A=40 B=40 converted=0 sent=2026-11-02T19:00:00Z",
+    ]
+    expect send("CLOSE open") == "OK"
+    expect send("RESULT open").starts_with("OK 12\n{open}\nclosed ")
+  })
+}

@@ -7,10 +7,10 @@ import server/store
 import ./event { ShopperId }
 import ./main
 import ./plan { Design, Grace, Name, SampleSize, Split, Window }
-import ./verdict { Conditions }
 
 data OldPlan { split: Split, sample: SampleSize, window: Window, grace: Grace }
-data OldExperiment { plan: OldPlan, closed_at: Moment?, closed_under: Conditions }
+data OldConditions { is_catching_up: Bool, limits_exclusions: Bool }
+data OldExperiment { plan: OldPlan, closed_at: Moment?, closed_under: OldConditions }
 data OldFirstExposure { design: Design, at: Timestamp, arrived: Moment }
 type OldExposure = unexposed | saw_one(OldFirstExposure) | saw_both
 data OldShopper { exposure: OldExposure, orders: List<Timestamp> }
@@ -40,7 +40,7 @@ const exposed_at = Moment.from_seconds(1_793_642_400)
 
 fn OldState.add(edit self, name: Name, closed_at: Moment?) {
   plan = OldPlan { split: Split { a: 50, b: 50 }, sample: 200, window: 1h, grace: 0s }
-  closed_under = Conditions { is_catching_up: false, limits_exclusions: closed_at is not none }
+  closed_under = OldConditions { is_catching_up: false, limits_exclusions: closed_at is not none }
   @experiments.insert(name, OldExperiment { plan, closed_at, closed_under })
   at = Timestamp.of(exposed_at)
   for (design, orders) in [(Design.a, 40), (Design.b, 60)] {

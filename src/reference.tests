@@ -132,12 +132,24 @@ pub fn Reference.result(self, name: Str) -> Text {
     "ordered_without_exposure {unexposed}",
     "exposed_after_sample {visitors.size - sample.size}",
   ])
+
+  // If swapping two shoppers' outcomes would move a conversion, the shops' figures tell who
+  // ordered.
+  would_tell = sample.any(
+    one => sample.any(other => one.shop != other.shop and one.has_ordered != other.has_ordered)
+  )
   for shop in trial.shops {
     own = sample.filter(one => one.shop == shop)
     (own_a, own_b) = (group(own, "A"), group(own, "B"))
+    converted = if would_tell and not reasons.is_empty() {
+      ""
+    } else {
+      " converted={own.count(one => one.has_ordered)}"
+    }
+
     sent = @mark(name, shop).map(minute => "{minute}") else "none"
     hint = if is_unbalanced(trial, own_a, own_b) { " unbalanced" } else { "" }
-    lines.push("shop {shop} A={own_a.shoppers} B={own_b.shoppers} sent={sent}{hint}")
+    lines.push("shop {shop} A={own_a.shoppers} B={own_b.shoppers}{converted} sent={sent}{hint}")
   }
 
   if @closings.has(name) { lines.push("closed {as_of}") }

@@ -14,7 +14,7 @@ import ./verdict { Concern, Conditions, Score }
 pub fn reply(experiment: Experiment, score: Score, outage: Outage) -> Text {
   var lines = verdict_lines(experiment, score, outage)
     + count_lines(experiment.plan, score.counts)
-    + shop_lines(experiment, score.counts.shares)
+    + shop_lines(experiment, score.counts.shares, shows_shop_conversions(experiment, score, outage))
   if experiment.closed_at is some(time) { lines.push("closed {time}") }
   "OK {lines.size}\n{lines.join("\n")}"
 }
@@ -51,13 +51,21 @@ fn count_lines(plan: Plan, counts: Tally) -> List<Text> {
   ]
 }
 
-fn shop_lines(experiment: Experiment, shares: [Share]) -> List<Text> {
+// A shop may serve mostly one design, and then its conversions give that design's away. So a
+// withheld reply only has them if they tell nothing new.
+fn shows_shop_conversions(experiment: Experiment, score: Score, outage: Outage) -> Bool {
+  experiment.conditions(outage).has_shop_conversions
+    and (score.verdict is not :withheld(_) or score.counts.total_implies_shop_conversions())
+}
+
+fn shop_lines(experiment: Experiment, shares: [Share], shows_conversions: Bool) -> List<Text> {
   plan = experiment.plan
   List.filled_by(plan.shops.size, number => {
     share = shares[number]
     hint = if balance.is_balanced(plan.split, share.a, share.b) { "" } else { " unbalanced" }
+    converted = if shows_conversions { " converted={share.converted}" } else { "" }
     sent = experiment.marks[number].map(mark => "{mark}") else "none"
-    "shop {plan.shops[number]} A={share.a} B={share.b} sent={sent}{hint}"
+    "shop {plan.shops[number]} A={share.a} B={share.b}{converted} sent={sent}{hint}"
   })
 }
 

@@ -5,6 +5,15 @@ part of tally
 // How many of each group are one shop's shoppers, and how many of those converted in all.
 pub data Share { a: Size = 0, b: Size = 0, converted: Size = 0 }
 
+// Whether the sample's conversions could only be divided among the shops in one way. That's so if
+// nobody converted, everybody did, or they all belong to one shop.
+pub fn Tally.total_implies_shop_conversions(self) -> Bool {
+  is_none_or_all(@a.converted + @b.converted, @sample_size())
+    or @shares.all(share => is_none_or_all(share.a + share.b, @sample_size()))
+}
+
+fn is_none_or_all(part: Int, whole: Int) -> Bool { part == 0 or part == whole }
+
 fn count_for_shops(
   standings: [Standing],
   planned: Int,

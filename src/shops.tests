@@ -112,7 +112,8 @@ fn shares() -> List<Text> {
 }
 
 fn marks() -> List<Text> {
-  result_lines("shop").map(line => Text(line.words().list()[3].trim_prefix("sent=")))
+  result_lines("shop")
+    .map(line => Text(line.words().filter_map(word => word.strip_prefix("sent="))[0]))
 }
 
 // Returns the reasons that the verdict is withheld, without their explanations.
@@ -209,8 +210,8 @@ test "a shop that's unbalanced is pointed out, and withholds nothing (case 4)" {
     both_report()
     expect has_usual_verdict()
     expect result_lines("shop") == [
-      "norte A=80 B=20 sent=2026-11-02T19:00:00Z unbalanced",
-      "sur A=20 B=80 sent=2026-11-02T19:00:00Z unbalanced",
+      "norte A=80 B=20 converted=60 sent=2026-11-02T19:00:00Z unbalanced",
+      "sur A=20 B=80 converted=40 sent=2026-11-02T19:00:00Z unbalanced",
     ]
   })
 }
@@ -244,8 +245,10 @@ test "a mark is the latest time that any of the shop's tokens reported, and is k
 
     restart()
     expect reasons() == ["sample_incomplete"]
-    expect result_lines("shop")
-      == ["norte A=0 B=0 sent=2026-11-02T20:00:00Z", "sur A=0 B=0 sent=none"]
+    expect result_lines("shop") == [
+      "norte A=0 B=0 converted=0 sent=2026-11-02T20:00:00Z",
+      "sur A=0 B=0 converted=0 sent=none",
+    ]
   })
 }
 
@@ -371,8 +374,8 @@ test "the verdict waits for the orders that a quiet shop is holding (case 1)" {
       excluded_saw_both 0
       ordered_without_exposure 0
       exposed_after_sample 0
-      shop norte A=100 B=100 sent=2026-11-02T19:00:00Z
-      shop sur A=0 B=0 sent=none
+      shop norte A=100 B=100 converted=40 sent=2026-11-02T19:00:00Z
+      shop sur A=0 B=0 converted=0 sent=none
       """
 
     send_all("sur", orders("A", 50, first: 10) + [report("18:59:59.999999999")])
@@ -381,7 +384,7 @@ test "the verdict waits for the orders that a quiet shop is holding (case 1)" {
     send_all("sur", ["SENT pickup 2026-11-02T13:00:00-06:00"])
     expect result_lines("verdict") == ["winner A"]
     expect result_lines("difference") == ["B-A=-30.00 points, 95% range -42.16 to -16.29"]
-    expect result_lines("shop")[1] == "sur A=0 B=0 sent=2026-11-02T19:00:00Z"
+    expect result_lines("shop")[1] == "sur A=0 B=0 converted=0 sent=2026-11-02T19:00:00Z"
     expect send("ana", "CLOSE pickup") == "OK"
   })
 }
@@ -440,8 +443,8 @@ test "closing by force keeps the reason and the marks for good (case 7)" {
 
     final = send("ana", "RESULT pickup")
     expect final.lines().last_items(3) is [norte, sur, closed]
-      and norte == "shop norte A=100 B=100 sent=2026-11-02T19:00:00Z"
-      and sur == "shop sur A=0 B=0 sent=none"
+      and norte == "shop norte A=100 B=100 converted=100 sent=2026-11-02T19:00:00Z"
+      and sur == "shop sur A=0 B=0 converted=0 sent=none"
       and closed.starts_with("closed 20")
 
     restart()

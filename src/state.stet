@@ -33,9 +33,13 @@ fn Experiment.new(plan: Plan) -> Experiment {
 }
 
 // A closed experiment keeps the conditions that it was closed under.
-fn Experiment.conditions(self, outage: Outage) -> Conditions {
+pub fn Experiment.conditions(self, outage: Outage) -> Conditions {
   if @closed_at is not none { return @closed_under }
-  Conditions { is_catching_up: outage.is_within(@plan.grace), limits_exclusions: true }
+  Conditions {
+    is_catching_up: outage.is_within(@plan.grace),
+    limits_exclusions: true,
+    has_shop_conversions: true,
+  }
 }
 
 // Fails unless the experiment can take something that's dated `at`, from the shop with this number.

@@ -20,10 +20,11 @@ pub type Concern =
   | catching_up
   | too_few_outcomes
 
-// What a verdict depends on, besides the plan, the shoppers and the shops' marks.
+// What a result depends on, besides the plan, the shoppers and the shops' marks.
 pub data Conditions {
-  is_catching_up: Bool,     // Shops may still be sending what they held back in an outage.
+  is_catching_up: Bool,  // Shops may still be sending what they held back in an outage.
   limits_exclusions: Bool,  // Too many shoppers who saw both designs withhold the verdict.
+  has_shop_conversions: Bool = false,  // The shops' lines may say how many converted.
 }
 
 pub type Verdict = withheld(List<Concern>) | inconclusive(Difference) | winner(Design, Difference)

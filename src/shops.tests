@@ -68,7 +68,7 @@ fn exposure(shopper: Str, design: Str, time: Str = "18:00:00") -> Text {
   "EXPOSURE pickup {shopper} {design} {at(time)}"
 }
 
-fn order(shopper: Str) -> Text { "ORDER pickup {shopper} {at("18:00:00")}" }
+fn order(shopper: Str, time: Str = "18:00:00") -> Text { "ORDER pickup {shopper} {at(time)}" }
 
 fn report(time: Str = "19:00:00") -> Text { "SENT pickup {at(time)}" }
 
@@ -461,5 +461,179 @@ test "a report that races with closing counts exactly if it was confirmed" {
       () => tasks.all(() => send("sur", report()), () => send("ana", "CLOSE pickup force")),
     )
     expect (reply[..], has_usual_verdict()) is ("OK", true) | ("ERR closed", false)
+  })
+}
+
+// ## Each shop's conversions
+// These cases are those of the ticket that added `converted=`, but with shoppers numbered from 0.
+
+// norte exposes the first `a` and `b` of each design's 100 shoppers, and sur the rest.
+fn divide_exposures(a: Size = 60, b: Size = 60) {
+  send_all("norte", exposures("A", a) + exposures("B", b))
+  send_all("sur", exposures("A", 100 - a, first: a) + exposures("B", 100 - b, first: b))
+}
+
+fn send_usual_orders() { send_all("norte", orders("A", 40) + orders("B", 60)) }
+
+// Returns each shop's line, up to its mark.
+fn shop_counts(name: Str = "pickup") -> List<Text> {
+  result_lines("shop", name).map(line => Text(line.cut_text(" sent=").0))
+}
+
+fn in_delivery(requests: [Text]) -> List<Text> {
+  requests.map(request => request.replace("pickup", "delivery"))
+}
+
+const usual_result = """
+  OK 11
+  verdict winner B
+  difference B-A=20.00 points, 95% range 6.14 to 32.81
+  conversion A=40.00% (40/100) B=60.00% (60/100)
+  plan split=50/50 sample=200 window=1h0m0s grace=0s shops=norte,sur
+  shoppers A=100 B=100
+  converted 100
+  excluded_saw_both 0
+  ordered_without_exposure 0
+  exposed_after_sample 0
+  shop norte A=60 B=60 converted=100 sent=2026-11-02T19:00:00Z
+  shop sur A=40 B=40 converted=0 sent=2026-11-02T19:00:00Z
+  """
+
+test "a shop with no orders stands out, and withholds nothing (case 1)" {
+  with_pickup(() => {
+    divide_exposures()
+    send_usual_orders()
+    both_report()
+    expect send("ana", "RESULT pickup") == usual_result
+  })
+}
+
+test "a conversion goes to the shopper's shop once, whoever sent the orders (case 2)" {
+  with_pickup(() => {
+    divide_exposures()
+    placed = orders("A", 40, first: 40) + orders("B", 60, first: 40)
+    send_all("sur", placed + placed + [order("A-40", "18:30:00")])
+    both_report()
+    expect send("ana", "RESULT pickup")
+      == usual_result
+        .replace("converted=100", "converted=40")
+        .replace("converted=0", "converted=60")
+  })
+}
+
+test "a shop's conversions are only those in the sample and in their windows (case 3)" {
+  with_pickup(() => {
+    divide_exposures()
+    send_usual_orders()
+    send_all("sur", [order("A-60", "17:59:59"), order("A-61", "19:00:01"), order("x1")])
+    send_all("sur", [exposure("z1", "A", "18:10:00"), order("z1", "18:20:00")])
+    both_report()
+    expect send("ana", "RESULT pickup").lines().last_items(2) == usual_result.lines().last_items(2)
+
+    send_all("sur", [order("A-62", "19:00:00")])
+    expect result_lines("verdict") == ["winner B"] and result_lines("converted") == ["101"]
+    expect shop_counts() == ["norte A=60 B=60 converted=100", "sur A=40 B=40 converted=1"]
+  })
+}
+
+test "a conversion moves with its shopper, whenever the earlier exposure arrives (case 4)" {
+  arrives_first = each(false, true)
+  with_pickup(() => {
+    earlier = [exposure("A-0", "A", "17:59:59")]
+    if arrives_first { send_all("sur", earlier) }
+    divide_exposures()
+    send_usual_orders()
+    if not arrives_first { send_all("sur", earlier) }
+    both_report()
+    expect has_usual_verdict()
+    expect shop_counts() == ["norte A=59 B=60 converted=99", "sur A=41 B=40 converted=1"]
+  })
+}
+
+test "the conversions come before the hint, and outlast closing and a crash (case 5)" {
+  with_pickup(() => {
+    divide_exposures(80, 20)
+    send_usual_orders()
+    both_report()
+    lines: List<Text> = [
+      "norte A=80 B=20 converted=60 sent=2026-11-02T19:00:00Z unbalanced",
+      "sur A=20 B=80 converted=40 sent=2026-11-02T19:00:00Z unbalanced",
+    ]
+    expect has_usual_verdict() and result_lines("shop") == lines
+    expect send("ana", "CLOSE pickup") == "OK"
+    expect result_lines("shop") == lines
+    restart()
+    expect result_lines("shop") == lines
+  })
+}
+
+test "an inconclusive result has them too, even for a shop with no shoppers (case 6)" {
+  with_pickup(() => {
+    expect plan("delivery", "shops=centro,norte,sur") == "OK"
+    placed = orders("A", 50) + orders("B", 50, first: 50)
+    send_all("norte", in_delivery(exposures("A", 60) + exposures("B", 60) + placed))
+    send_all("sur", in_delivery(exposures("A", 40, first: 60) + exposures("B", 40, first: 60)))
+    for shop in shops { send_all(shop, in_delivery([report()])) }
+    expect result_lines("verdict", "delivery") == ["inconclusive"]
+    expect result_lines("difference", "delivery") == ["B-A=0.00 points, 95% range -13.60 to 13.60"]
+    expect shop_counts("delivery") == [
+      "centro A=0 B=0 converted=0",
+      "norte A=60 B=60 converted=60",
+      "sur A=40 B=40 converted=40",
+    ]
+  })
+}
+
+test "a plan that names no shops has no conversions by shop (case 7)" {
+  with_pickup(() => {
+    expect plan("delivery", "") == "OK"
+    placed = orders("A", 40) + orders("B", 60)
+    send_all("norte", in_delivery(exposures("A", 60) + exposures("B", 60) + placed))
+    send_all("sur", in_delivery(exposures("A", 40, first: 60) + exposures("B", 40, first: 60)))
+    expect send("ana", "RESULT delivery")
+      == "OK 9\n{usual_result.lines()[1..10].join("\n").replace(" shops=norte,sur", "")}"
+  })
+}
+
+test "a withheld reply doesn't give a design's conversions away through its shop" {
+  with_pickup(() => {
+    divide_exposures(100, 0)
+    send_usual_orders()
+    expect reasons() == ["shops_behind"]
+    expect shop_counts() == ["norte A=100 B=0", "sur A=0 B=100"]
+
+    both_report()
+    expect shop_counts() == ["norte A=100 B=0 converted=40", "sur A=0 B=100 converted=60"]
+  })
+}
+
+test "nor does one that was closed by force" {
+  with_pickup(() => {
+    divide_exposures(100, 0)
+    send_usual_orders()
+    expect send("ana", "CLOSE pickup force") == "OK"
+    expect shop_counts() == ["norte A=100 B=0", "sur A=0 B=100"]
+  })
+}
+
+test "a withheld reply has the shops' conversions whenever its total implies them" {
+  with_pickup(() => {
+    send_all("norte", exposures("A", 2) + [order("A-0")])
+    expect shop_counts() == ["norte A=2 B=0 converted=1", "sur A=0 B=0 converted=0"]
+
+    send_all("sur", exposures("B", 1))
+    expect shop_counts() == ["norte A=2 B=0", "sur A=0 B=1"]
+
+    send_all("sur", [order("A-1"), order("B-0")])
+    expect shop_counts() == ["norte A=2 B=0 converted=2", "sur A=0 B=1 converted=1"]
+  })
+}
+
+test "a withheld reply shows that no shop has any orders" {
+  with_pickup(() => {
+    divide_exposures()
+    both_report()
+    expect reasons() == ["too_few_outcomes"]
+    expect shop_counts() == ["norte A=60 B=60 converted=0", "sur A=40 B=40 converted=0"]
   })
 }

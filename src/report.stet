@@ -141,5 +141,10 @@ pub proof fn withheld_reply_hides_who_converted(
     }
 
     prove verdict_lines(experiment, one, outage) == verdict_lines(experiment, other, outage)
+    tally.implied_conversions_agree(one.counts, other.counts)
+    spec shows = shows_shop_conversions(experiment, one, outage)
+    prove shows == shows_shop_conversions(experiment, other, outage)
+    prove shop_lines(experiment, one.counts.shares, shows)
+      == shop_lines(experiment, other.counts.shares, shows)
   }
 }

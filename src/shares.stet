@@ -104,11 +104,29 @@ spec fn are_shares_of(shares: [Share], members: [Member], shop_count: Int) -> Bo
     and every shop, share in shares {
       share.a == members.count(member => member.shop == shop and member.design is :a)
         and share.b == members.count(member => member.shop == shop and member.design is :b)
+        and share.converted == members.count(member => member.shop == shop and member.has_converted)
     }
     and if shop_count > 0 {
       shares.sum(share => share.a) == members.count(member => member.design is :a)
         and shares.sum(share => share.b) == members.count(member => member.design is :b)
+        and shares.sum(share => share.converted) == members.count(member => member.has_converted)
     }
+}
+
+pub spec fn have_same_shoppers(one: [Share], other: [Share]) -> Bool {
+  one.size == other.size and every shop in 0..one.size {
+    one[shop].a == other[shop].a and one[shop].b == other[shop].b
+  }
+}
+
+pub spec fn Tally.has_possible_shares(self) -> Bool {
+  every share in @shares { @has_room_for(share) }
+}
+
+// Whether the shop's conversions fit among its own shoppers, and the rest among everyone else's.
+spec fn Tally.has_room_for(self, share: Share) -> Bool {
+  0 <= share.converted <= share.a + share.b
+    and 0 <= @a.converted + @b.converted - share.converted <= @sample_size() - share.a - share.b
 }
 
 spec fn members_until(standings: [Standing], filled_at: Moment?) -> List<Member> {

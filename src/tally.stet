@@ -202,7 +202,8 @@ pub proof fn orders_only_move_conversions(
           and other.is_exact_for_shops(second, planned, shop_count) {
         one.a.shoppers == other.a.shoppers
           and one.b.shoppers == other.b.shoppers
-          and one == Tally { ..other, a: one.a, b: one.b }
+          and one == Tally { ..other, a: one.a, b: one.b, shares: one.shares }
+          and have_same_shoppers(one.shares, other.shares)
       }
     }
   }

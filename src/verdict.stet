@@ -62,7 +62,17 @@ pub fn score(plan: Plan, standings: [Standing], conditions: Conditions, marks: [
       and result.counts.shares.sum(share => share.b) == result.counts.b.shoppers
   }
 
+  // Their conversions add up to the sample's, and no shop has more of them than it has shoppers.
+  claim if not plan.shops.is_empty() {
+    result.counts.shares.sum(share => share.converted)
+      == result.counts.a.converted + result.counts.b.converted
+  }
+
+  claim every share in result.counts.shares { share.converted <= share.a + share.b }
+  claim result.counts.has_possible_shares()
+
   counts = tally.tally(standings, plan.sample, plan.shops.size)
+  proof tally.shares_fit_totals(counts, standings, plan.sample, plan.shops.size)
   Score { counts, verdict: judge(plan, counts, conditions, marks) }
 }
 
@@ -188,7 +198,7 @@ pub proof fn withholding_ignores_who_converted(
   conditions: Conditions,
   marks: [Mark],
 ) {
-  require one == Tally { ..other, a: one.a, b: one.b }
+  require one == Tally { ..other, a: one.a, b: one.b, shares: one.shares }
   require one.a.shoppers == other.a.shoppers, one.b.shoppers == other.b.shoppers
   require one.a.converted + one.b.converted == other.a.converted + other.b.converted
   claim if judge(plan, one, conditions, marks) returns first

@@ -99,3 +99,50 @@ proof fn one_more_until(all: [Standing], at: Int, filled_at: Moment?) {
     members_until(all[..at + 1], filled_at) == members_until(all[..at], filled_at)
   }
 }
+
+// The shops' conversions and the groups' are counts of the same shoppers.
+pub proof fn shares_fit_totals(
+  counts: Tally,
+  standings: [Standing],
+  planned: Int,
+  shop_count: Int,
+) {
+  require counts.is_exact(standings, planned)
+  require counts.is_exact_for_shops(standings, planned, shop_count)
+  claim counts.has_possible_shares()
+  claim if shop_count > 0 {
+    counts.shares.sum(share => share.converted) == counts.a.converted + counts.b.converted
+  }
+
+  spec sample = sample_of(standings, standings, planned)
+  prove are_shares_of(counts.shares, sample, shop_count) by {
+    unfold are_exact_for_shops(counts.shares, counts.last_exposure, sample, shop_count)
+  }
+
+  conversions_divide(sample, 0)
+  prove every shop in 0..shop_count { counts.has_room_for(counts.shares[shop]) } by {
+    conversions_divide(sample, shop)
+  }
+}
+
+proof fn conversions_divide(members: [Member], shop: Int) {
+  spec all =
+    members.count(member => member.design is :a) + members.count(member => member.design is :b)
+  spec converted = members.count(member => member.has_converted)
+  spec own = members.count(member => member.shop == shop and member.design is :a)
+    + members.count(member => member.shop == shop and member.design is :b)
+  spec own_converted = members.count(member => member.shop == shop and member.has_converted)
+  claim converted
+    == members.count(member => member.design is :a and member.has_converted)
+      + members.count(member => member.design is :b and member.has_converted)
+  claim own_converted <= own and 0 <= converted - own_converted <= all - own
+}
+
+// Where the total is said to imply the shops' conversions, it really does.
+pub proof fn implied_conversions_agree(one: Tally, other: Tally) {
+  require one.has_possible_shares(), other.has_possible_shares()
+  require have_same_shoppers(one.shares, other.shares), one.sample_size() == other.sample_size()
+  require one.a.converted + one.b.converted == other.a.converted + other.b.converted
+  claim one.total_implies_shop_conversions() == other.total_implies_shop_conversions()
+  claim if one.total_implies_shop_conversions() { one.shares == other.shares }
+}

@@ -115,10 +115,6 @@ pub proof fn shares_fit_totals(
   }
 
   spec sample = sample_of(standings, standings, planned)
-  prove are_shares_of(counts.shares, sample, shop_count) by {
-    unfold are_exact_for_shops(counts.shares, counts.last_exposure, sample, shop_count)
-  }
-
   conversions_divide(sample, 0)
   prove every shop in 0..shop_count { counts.has_room_for(counts.shares[shop]) } by {
     conversions_divide(sample, shop)

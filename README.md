@@ -104,10 +104,19 @@ If only norte has reported, RESULT says:
     excluded_saw_both 0
     ordered_without_exposure 0
     exposed_after_sample 0
-    shop norte A=100 B=100 sent=2026-11-02T19:00:00Z
-    shop sur A=0 B=0 sent=none
+    shop norte A=100 B=100 converted=40 sent=2026-11-02T19:00:00Z
+    shop sur A=0 B=0 converted=0 sent=none
 
-Each `shop` line has that shop's own shoppers in the sample, and its mark in UTC. A shopper belongs to the shop that sent their earliest exposure, and on a tie to the first in byte order. The line ends with `unbalanced` if its two counts fail the balance check. That only says where to look, and withholds nothing, since a shop may serve just one design.
+Each `shop` line has that shop's own shoppers in the sample, how many of them converted, and its mark in UTC. A shopper belongs to the shop that sent their earliest exposure, and on a tie to the first in byte order. The line ends with `unbalanced` if its two counts fail the balance check. That only says where to look, and withholds nothing, since a shop may serve just one design.
+
+`converted=` counts both designs together, and goes by the shopper's shop, whichever shop sent the order. It changes no verdict, so look at it yourself. Here sur's orders may have gone missing:
+
+    shop norte A=60 B=60 converted=100 sent=2026-11-02T19:00:00Z
+    shop sur A=40 B=40 converted=0 sent=2026-11-02T19:00:00Z
+
+The field is left out of every shop's line in two cases:
+- **The verdict is withheld,** since a shop that serves mostly one design would give that design's conversions away. It's still there if the `converted` line implies it: when nobody in the sample converted, everybody did, or they all belong to one shop.
+- **The experiment was closed by a release that didn't have the field,** since a closed experiment's reply never changes.
 
 ## What's proved and what's tested
 The proofs cover every input, for calls that return. They take the store's word for its tables, and for when a change is on disk.
@@ -122,6 +131,7 @@ The proofs cover every input, for calls that return. They take the store's word 
 - A report that parses is taken exactly when its experiment is open, the plan names its shop, it isn't from the future and nothing on its connection has had `ERR try_again`. The shop's mark is then the later of that time and its old mark, and nothing else changes. One that's refused changes nothing, and `OK` is only given once the store has saved the change.
 - No verdict is given until every shop that the plan names has a mark at or after the end of every window in the sample, to the nanosecond. Which shops and what time the reason's line names are only tested.
 - A shopper belongs to the shop that sent their earliest exposure, and on a tie to the first in the plan's sorted list. Each shop's counts are exact, and they add up to the groups' sizes. The `unbalanced` hint on its line is only tested.
+- Each shop's conversions are exactly those of its own shoppers in the sample. They add up to the sample's conversions, and are never more than the shop's shoppers. That its line prints that number, and does so whenever it should, is only tested.
 
 **Proved about results**
 - A score is made from all of its experiment's shoppers and no others, by its own plan. An open experiment's is as of a time that the store gave to that request, and its rows are read at that time or after it. That this waits for events that are still being saved is only tested.
@@ -143,7 +153,7 @@ It's also proved that only a connection that signed in as a shop records events 
 - The ends of the range are compared with Newcombe's published table, and with a slow search for groups of any size. That 10.828 means p < 0.001 is compared with the textbook p-value.
 - Parsing, the wording and order of a reply's lines, and that each request is run on the right experiment at the right time. For the last two, every reply of the whole server is compared with a plain model, over two experiments with three shops, their reports, closings, restarts, a full disk, and events that are late, repeated or refused. The model takes the range from the real code.
 - Sign-in, the limits on a connection, clients acting at once, and that confirmed events, reports, plans and closings survive crashes, are tested on the whole server. So are disk faults, and a RESULT or a CLOSE that runs out of memory.
-- Upgrading the plans and shoppers that an earlier release saved, and that an experiment that it closed keeps its reply.
+- Upgrading the plans and shoppers that an earlier release saved, and that an experiment that it closed keeps its reply, with or without shops.
 
 slow/largest.sh runs the largest experiment, with 3 million shoppers. At that size, one machine took about 60,000 events a second, kept them in about 300 MB of memory, answered RESULT in 0.4 s and restarted in 3 s.
 

@@ -119,39 +119,43 @@ The field is left out of every shop's line in two cases:
 - **The experiment was closed by a release that didn't have the field,** since a closed experiment's reply never changes.
 
 ## What's proved and what's tested
-The proofs cover every input, for calls that return. They take the store's word for its tables, and for when a change is on disk.
+The proofs cover every input, but they share three limits:
+- They're about the verdict and the numbers that the server works out. That RESULT prints those correctly, including the winner's letter, is only tested.
+- They don't rule out a crash or a request that never finishes.
+- They trust Stet's store to keep the data, and to say when a change is on disk.
 
 **Proved about events**
-- An event that parses is taken exactly when its experiment is open, the plan names its shop or names none, it isn't from the future and the quotas allow it. It's then added to its own shopper's record, and nothing else changes. One that's refused changes nothing.
-- `OK` is only given once the store has saved the change that records the event. That it's given whenever the save succeeds is only tested.
+- A well-formed event is taken exactly when its experiment is open, the plan names its shop or names none, it isn't from the future and the quotas allow it. It's then added to its own shopper's record, and nothing else changes. One that's refused changes nothing.
+- An event or a report only gets `OK` once it's recorded and saved. That every valid line of a stream is recorded, and gets `OK` if the save succeeds, is only tested.
 - Seeing the other design excludes a shopper. Otherwise they convert exactly when they have an order between their earliest exposure and the end of their window. That goes by the times that the shops wrote, to the nanosecond.
 - The order in which a shopper's events are taken, and repeats of them, make no difference to the shopper's design, shop, window or conversion. They can affect when the grace period ends.
 
 **Proved about shops**
-- A report that parses is taken exactly when its experiment is open, the plan names its shop, it isn't from the future and nothing on its connection has had `ERR try_again`. The shop's mark is then the later of that time and its old mark, and nothing else changes. One that's refused changes nothing, and `OK` is only given once the store has saved the change.
+- A well-formed report is taken exactly when its experiment is open, the plan names its shop, it isn't from the future and nothing on its connection has had `ERR try_again`. The shop's mark is then the later of that time and its old mark, and nothing else changes. One that's refused changes nothing.
 - No verdict is given until every shop that the plan names has a mark at or after the end of every window in the sample, to the nanosecond. Which shops and what time the reason's line names are only tested.
 - A shopper belongs to the shop that sent their earliest exposure, and on a tie to the first in the plan's sorted list. Each shop's counts are exact, and they add up to the groups' sizes. The `unbalanced` hint on its line is only tested.
-- Each shop's conversions are exactly those of its own shoppers in the sample. They add up to the sample's conversions, and are never more than the shop's shoppers. That its line prints that number, and does so whenever it should, is only tested.
+- Each shop's conversions are exactly those of its own shoppers in the sample. They add up to the sample's conversions, and are never more than the shop's shoppers.
 
 **Proved about results**
-- A score is made from all of its experiment's shoppers and no others, by its own plan. An open experiment's is as of a time that the store gave to that request, and its rows are read at that time or after it. That this waits for events that are still being saved is only tested.
+- A result is made from all of its experiment's shoppers and no others, by its own plan. An open experiment is scored as of a moment during the request, from data that's read no earlier. That this waits for events that are still being saved is only tested.
 - A shopper who saw one design is in the sample unless the planned number were exposed in an earlier microsecond. Each group's size and conversions are exact, and so is every other tally.
-- A verdict is given exactly when the sample is full, all of it has had its window and grace period, no named shop is behind, the groups pass the balance check, at most a tenth of the exposed shoppers are excluded, no wait after an outage is running and there are enough outcomes. Otherwise the reasons are just those that apply. An experiment that an earlier release closed has no limit on exclusions, and no wait.
+- A verdict is given exactly when the sample is full, all of it has had its window and grace period, no named shop is behind, the groups pass the balance check, at most a tenth of the exposed shoppers are excluded, no wait after an outage is running and there are enough outcomes. Otherwise the reasons are just those that apply. The limit on exclusions and the wait don't apply to an experiment that was closed before those two rules existed.
 - An open experiment has no verdict until a whole grace period after the latest outage that the server has noted, and it notes one whenever a batch of events can't be saved. That it notes its own start, and the times that it gives them, are only tested.
 - For any plan, the groups pass the balance check exactly when Pearson's chi-square is at most 10.828. So among 10,000 shoppers or more, a group that's 2 points off its planned share fails.
 - A winner converted a larger share of its group than the other design, and the whole range is on its side. The rates and their difference are right to the nearest hundredth of a point.
-- A plain CLOSE that closes an experiment leaves it with a verdict. An experiment is only closed by force if the request said `force`. That a plain CLOSE gets `OK` whenever there's a verdict is only tested.
-- Closing, by force or not, keeps the score that the experiment had at that moment. It stays the same as the clock moves, outages happen and other experiments change.
-- A withheld reply is the same, byte for byte, whichever shoppers placed the orders, so long as the same number of the sample converted. That's about one reply, and the total can still tell something (see NOTES.md).
+- A plain CLOSE that closes an experiment leaves it with a verdict. An experiment is only closed by force if the request said `force`. That a plain CLOSE gets `OK` whenever there's a verdict, and that `OK` means it's closed, are only tested.
+- Closing, by force or not, keeps the result that the experiment had at that moment. It stays the same as the clock moves, outages happen and other experiments change.
+- A withheld reply is the same, byte for byte, whichever of the exposed shoppers placed the orders, so long as the same number of the sample converted. That's about one reply, and the total can still tell something (see NOTES.md).
 
 **Proved of every request, and checked again on each write**
 - A plan never changes, an excluded shopper stays excluded, a recorded event is never forgotten, a mark never goes back, and a closed experiment never changes.
 
-It's also proved that only a connection that signed in as a shop records events and reports, that it does so in the name that it signed in with, and that only an analyst's plans, closes or scores an experiment. Matching a token to its role and name is only tested.
+**Proved about access**
+- Only a shop can send events and reports, and only in the name that it signed in with. Only an analyst can plan, read or close an experiment. Matching a token to its role and name is only tested.
 
 **Only tested**
 - The ends of the range are compared with Newcombe's published table, and with a slow search for groups of any size. That 10.828 means p < 0.001 is compared with the textbook p-value.
-- Parsing, the wording and order of a reply's lines, and that each request is run on the right experiment at the right time. For the last two, every reply of the whole server is compared with a plain model, over two experiments with three shops, their reports, closings, restarts, a full disk, and events that are late, repeated or refused. The model takes the range from the real code.
+- Parsing requests, printing replies, and running each request on the right experiment by the right clock. Every reply of the whole server is compared with a plain model, over two experiments with three shops, their reports, closings, restarts, a full disk, and events that are late, repeated or refused. The model takes the range from the real code.
 - Sign-in, the limits on a connection, clients acting at once, and that confirmed events, reports, plans and closings survive crashes, are tested on the whole server. So are disk faults, and a RESULT or a CLOSE that runs out of memory.
 - Upgrading the plans and shoppers that an earlier release saved, and that an experiment that it closed keeps its reply, with or without shops.
 

@@ -637,3 +637,70 @@ test "a withheld reply shows that no shop has any orders" {
     expect shop_counts() == ["norte A=60 B=60 converted=0", "sur A=40 B=40 converted=0"]
   })
 }
+
+// ## Shops whose own groups don't fit the split
+
+test "a design that did worse in both shops doesn't win by their different splits" {
+  with_pickup(() => {
+    divide_exposures(80, 20)
+    send_all("norte", orders("A", 16) + orders("B", 2))
+    send_all("sur", orders("A", 16, first: 80) + orders("B", 56, first: 20))
+    both_report()
+    expect send("ana", "RESULT pickup") == """
+      OK 10
+      verdict withheld
+      reason shops_unbalanced: the groups at norte, sur don't fit the planned 50/50 split
+      plan split=50/50 sample=200 window=1h0m0s grace=0s shops=norte,sur
+      shoppers A=100 B=100
+      converted 90
+      excluded_saw_both 0
+      ordered_without_exposure 0
+      exposed_after_sample 0
+      shop norte A=80 B=20 sent=2026-11-02T19:00:00Z unbalanced
+      shop sur A=20 B=80 sent=2026-11-02T19:00:00Z unbalanced
+      """
+    expect send("ana", "CLOSE pickup") == "ERR withheld"
+  })
+}
+
+test "a shop withholds the verdict while its chi-square is above 20, and not at 20" {
+  with_pickup(() => {
+    divide_exposures(60, 20)
+    send_usual_orders()
+    both_report()
+    expect has_usual_verdict()
+    expect result_lines("shop").all(line => line.ends_with(" unbalanced"))
+
+    send_all("norte", [exposure("A-60", "A")])
+    expect result_lines("reason")
+      == ["shops_unbalanced: the groups at norte don't fit the planned 50/50 split"]
+
+    send_all("norte", [exposure("B-20", "B")])
+    expect has_usual_verdict()
+  })
+}
+
+test "a shop that serves just one design isn't checked" {
+  with_pickup(() => {
+    divide_exposures(100, 0)
+    send_usual_orders()
+    both_report()
+    expect has_usual_verdict()
+  })
+}
+
+test "a shop is only checked once the split expects 5 of its shoppers in each design" {
+  with_pickup(() => {
+    expect send("ana", "PLAN delivery split=1/9 sample=500 window=1h grace=0s shops=norte,sur")
+      == "OK"
+    placed = orders("A", 20) + orders("B", 180)
+    send_all("norte", in_delivery(exposures("A", 20) + exposures("B", 29) + placed))
+    send_all("sur", in_delivery(exposures("A", 30, first: 20) + exposures("B", 421, first: 29)))
+    for shop in ["norte", "sur"] { send_all(shop, in_delivery([report()])) }
+    expect result_lines("verdict", "delivery") == ["inconclusive"]
+
+    send_all("norte", in_delivery([exposure("B-29", "B")]))
+    expect result_lines("reason", "delivery")
+      == ["shops_unbalanced: the groups at norte don't fit the planned 1/9 split"]
+  })
+}

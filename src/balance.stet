@@ -28,14 +28,26 @@ pub fn is_balanced(split: Split, a: Size, b: Size) -> Bool {
   1_000 * gap * gap <= critical_value * (i128(a) + b) * split.a * split.b
 }
 
-// Whether the sum over both groups of (observed - expected)² / expected is at most 10.828. The
+pub spec fn fits(split: Split, a: Int, b: Int) -> Bool { has_chi_square_up_to(split, a, b, 10_828) }
+
+// Whether a shop has shoppers in both designs, expects 5 in each, and has a chi-square above 20.
+pub spec fn is_skewed_shop(split: Split, a: Int, b: Int) -> Bool {
+  weights = split.a + split.b
+  a > 0
+    and b > 0
+    and (a + b) * split.a >= 5 * weights
+    and (a + b) * split.b >= 5 * weights
+    and not has_chi_square_up_to(split, a, b, 20_000)
+}
+
+// Whether the sum over both groups of (observed - expected)² / expected is at most the limit. The
 // counts are scaled by the sum of the weights, and both sides by the divisors, to stay in integers.
-pub spec fn fits(split: Split, a: Int, b: Int) -> Bool {
+spec fn has_chi_square_up_to(split: Split, a: Int, b: Int, thousandths: Int) -> Bool {
   weights = split.a + split.b
   (expected_a, expected_b) = ((a + b) * split.a, (a + b) * split.b)
   (excess_a, excess_b) = (a * weights - expected_a, b * weights - expected_b)
   1_000 * (excess_a * excess_a * expected_b + excess_b * excess_b * expected_a)
-    <= 10_828 * expected_a * expected_b * weights
+    <= thousandths * expected_a * expected_b * weights
 }
 
 proof fn two_points_stand_out(split: Split, total: Int, excess: Int) {

@@ -117,6 +117,7 @@ pub fn Reference.result(self, name: Str) -> Text {
     trial,
     a,
     b,
+    trial.shops.filter(shop => is_skewed(trial, sample.filter(one => one.shop == shop))),
     (excluded, excluded + visitors.size),
     waiting,
     @lateness(trial, sample),
@@ -187,17 +188,30 @@ fn group(sample: [Visitor], design: Str) -> Group {
   Group { shoppers: members.size, converted: members.count(one => one.has_ordered) }
 }
 
-fn is_unbalanced(trial: Trial, a: Group, b: Group) -> Bool {
+fn is_unbalanced(trial: Trial, a: Group, b: Group, limit: F64 = 10.828) -> Bool {
   size = F64(a.shoppers + b.shoppers)
   share = F64(trial.split.0) / F64(trial.split.0 + trial.split.1)
   variance = size * share * (1.0 - share)
-  (F64(a.shoppers) - size * share).powi(2) > 10.828 * variance
+  (F64(a.shoppers) - size * share).powi(2) > limit * variance
+}
+
+fn is_skewed(trial: Trial, own: [Visitor]) -> Bool {
+  (a, b) = (group(own, "A"), group(own, "B"))
+  expected = [trial.split.0, trial.split.1].map(
+    weight => own.size * weight / (trial.split.0 + trial.split.1)
+  )
+
+  // The statistic is often exactly 20, which rounding mustn't push over.
+  min(a.shoppers, b.shoppers) > 0
+    and expected.all(count => count >= 5)
+    and is_unbalanced(trial, a, b, limit: 20.000_001)
 }
 
 fn reason_lines(
   trial: Trial,
   a: Group,
   b: Group,
+  skewed_shops: [Text],
   saw_both: (Int, Int),  // How many did, and out of how many.
   waiting: Int,
   lateness: Text?,
@@ -210,6 +224,13 @@ fn reason_lines(
     lines.push(
       "reason unbalanced: groups of {a.shoppers} and {b.shoppers} don't fit the planned"
         + " {trial.split.0}/{trial.split.1} split (p < 0.001)"
+    )
+  }
+
+  if not skewed_shops.is_empty() {
+    lines.push(
+      "reason shops_unbalanced: the groups at {skewed_shops.join(", ")} don't fit the planned"
+        + " {trial.split.0}/{trial.split.1} split"
     )
   }
 

@@ -4,6 +4,7 @@ part proofs/state
 import time { Timestamp }
 import server/saved_state
 import server/store
+import ./balance
 import ./event { Event, Report, ShopperId }
 import ./outage { Outage }
 import ./plan { Name, Plan, ShopNumber }
@@ -396,6 +397,13 @@ pub fn State.score(self, name: Name, now: Moment, outage: Outage) -> Score {
     all = @standings_of(name, found.plan, now)
     if 10 * all.count(each => each is :excluded)
         > all.size - all.count(each => each is :unexposed) {
+      result.verdict is :withheld(_)
+    }
+  }
+
+  // Nor while any shop's own groups are far from the planned split.
+  claim if @experiments.row(name) is some(found) and found.closed_at is none and succeeds {
+    if result.counts.shares.any(own => balance.is_skewed_shop(found.plan.split, own.a, own.b)) {
       result.verdict is :withheld(_)
     }
   }

@@ -19,8 +19,13 @@ pub type Step =
   | wait(Int)
   | restart
 
-// How the shoppers of one experiment behave. Each chance is a percentage.
-data Habits { name: Text, sees_a: Int, sees_both: Int, orders_a: Int, orders_b: Int }
+// How the shoppers of one experiment behave. Each chance is a percentage. `lean` is how many points
+// likelier they are to see A at norte, and how many less likely at sur.
+data Habits { name: Text, sees_a: Int, lean: Int, sees_both: Int, orders_a: Int, orders_b: Int }
+
+fn Habits.at_shop(self, shop: Str) -> Habits {
+  Habits { ..self, sees_a: @sees_a + @lean * (Int(shop == "norte") - Int(shop == "sur")) }
+}
 
 pub fn story(seed: u64) -> List<Step> {
   var rng = random.new(seed), steps = List<Step>(), sent = List<Report>(), now = 0
@@ -29,6 +34,7 @@ pub fn story(seed: u64) -> List<Step> {
     Habits {
       name,
       sees_a: pick(edit rng, [50, 55, 60, 67, 95]),
+      lean: pick(edit rng, [0, 0, 0, 40]),
       sees_both: pick(edit rng, [0, 0, 0, 8, 20]),
       orders_a,
       orders_b: 110 - orders_a,
@@ -49,8 +55,9 @@ pub fn story(seed: u64) -> List<Step> {
         now += minutes
       }
       else => {
-        reports = crowd(edit rng, trial, turn, now)
-        steps.push(:report(any_shop(edit rng), reports))
+        shop = any_shop(edit rng)
+        reports = crowd(edit rng, trial.at_shop(shop), turn, now)
+        steps.push(:report(shop, reports))
         sent.extend(reports)
       }
     }

@@ -1,15 +1,14 @@
 # Notes
 
 ## Open questions
-1. Should a withheld reply always show each shop's `converted=`? That would break rule 10: if a shop serves mostly one design, its conversions give that design's away while the experiment is running. So the field is left out unless the total already implies it, and a shop's missing orders usually show only once there's a verdict.
-2. Should an experiment that an earlier release closed gain `converted=` on its shops' lines? That would break rule 9, so it doesn't.
+1. Should a shop whose chi-square is 20 or less, or that serves just one design, withhold the verdict too? It doesn't, as the owner asked. So where shops convert at very different rates, a smaller skew can still give the win to the design that did worse in each of them.
 
 ## Rules that must always hold
 1. An order placed before the shopper's exposure, or after their window, never counts.
 2. Each shopper converts at most once, however many orders they place and however often an event is sent.
 3. A shopper who saw both designs is in neither group, and is tallied as excluded.
 4. No winner is named before the planned sample is complete.
-5. No winner is named while the groups fail the balance check.
+5. No winner is named while the groups fail the balance check, and no open experiment gives a verdict while a shop fails its own check. Neither depends on the order in which events arrived.
 6. The design that converted a smaller share of its shoppers is never named the winner.
 7. An event that was answered `OK` is never lost, and the order in which such events arrived affects nothing but when the grace period ends.
 8. An event that's refused for what it says changes nothing, and one that's taken changes only its own shopper. The same goes for a shop's report and its own mark.
@@ -32,7 +31,7 @@
 - A withheld reply shows the total of conversions, since noticing missing orders matters more than stopping a determined analyst. It gives a design's conversion away if the other group is empty, or if nobody or everybody converted. An analyst who keeps asking while traffic is light can also match each new conversion to the group that just grew.
 - A withheld reply shows the shops' conversions only if nobody in the sample converted, everybody did, or they all belong to one shop. Otherwise no shop's line has `converted=`, and that's for good if the experiment is closed by force.
 - Data is never removed. Every experiment stays in memory and on disk, and if either fills up, events get `ERR try_again`.
-- The two statistical levels are fixed, at p < 0.001 for the balance check and 95% for the range. A plan can't change either.
+- The statistical levels are fixed, at p < 0.001 for the balance check, a chi-square of 20 for a shop's, and 95% for the range. A plan can't change them.
 - Shoppers whose exposure ties with the one that fills the sample, to the microsecond, are all in it, so it can be larger than planned.
 - If an exposure arrives after its window has ended, the grace period runs from its arrival.
 - An event or a report more than 5 minutes ahead of the server's clock is refused with `ERR future_time`. An old one is taken, even from before the plan, so that a backlog can be replayed. A report gets the same 5 minutes as an event because a shop dates both by one clock.
@@ -46,6 +45,7 @@
 - A plain CLOSE that closes an experiment holds up all events while it scores, which takes a fraction of a second at the largest size. If it's stopped partway, it gets `ERR try_again`.
 - Either form of CLOSE replies `OK` for an experiment that's already closed, and changes nothing. Any word but `force` after the name gets `ERR bad_arguments`.
 - The balance check looks at the sample so far, including shoppers whose windows are open. It's made afresh at each reading, so a failure can clear. It's too quick to fail while a group expects fewer than about 5 shoppers, as with groups of 1 and 6 in a 1/99 split.
+- Each shop's check is made in the same way, even before the sample is full. It doesn't apply to an experiment that was closed by a release that had no such check.
 - The limit on exclusions is also judged afresh at each reading, even before the sample is full. It doesn't apply to an experiment that was closed by a release that had no such limit.
 - `ordered_without_exposure` counts shoppers who have orders and no exposure at all. One who only ordered before their exposure is in their group, unconverted.
 - The range is rounded to a hundredth of a point before it's judged, so one that's shown as reaching 0.00 is inconclusive.

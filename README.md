@@ -70,6 +70,7 @@ Until it can be trusted, the verdict is `withheld`, and the reply gives only the
 | Reason | Meaning |
 |-|-|
 | `unbalanced` | The groups don't fit the planned split (chi-square, p < 0.001). Look for a fault in assignment or logging. |
+| `shops_unbalanced` | A named shop's own groups are far from the planned split (chi-square above 20), so a difference between shops could pass for one between designs. The line names those shops. A shop is only checked once the split expects at least 5 of its shoppers in each design, and **a shop that serves just one design isn't checked.** |
 | `too_many_excluded` | More than a tenth of all exposed shoppers saw both designs. The exposed are the sample, the excluded, and those exposed after the sample. Look for a fault in assignment. |
 | `sample_incomplete` | There are fewer shoppers than planned. |
 | `windows_open` | Some of the sample are still in their window or grace period, or were when it was closed. |
@@ -107,7 +108,7 @@ If only norte has reported, RESULT says:
     shop norte A=100 B=100 converted=40 sent=2026-11-02T19:00:00Z
     shop sur A=0 B=0 converted=0 sent=none
 
-Each `shop` line has that shop's own shoppers in the sample, how many of them converted, and its mark in UTC. A shopper belongs to the shop that sent their earliest exposure, and on a tie to the first in byte order. The line ends with `unbalanced` if its two counts fail the balance check. That only says where to look, and withholds nothing, since a shop may serve just one design.
+Each `shop` line has that shop's own shoppers in the sample, how many of them converted, and its mark in UTC. A shopper belongs to the shop that sent their earliest exposure, and on a tie to the first in byte order. The line ends with `unbalanced` if its two counts fail the balance check. That hint only says where to look. It takes more to withhold the verdict for `shops_unbalanced`.
 
 `converted=` counts both designs together, and goes by the shopper's shop, whichever shop sent the order. It changes no verdict, so look at it yourself. Here sur's orders may have gone missing:
 

@@ -6,7 +6,12 @@ import ./plan { Split }
 // at every reading, so a looser level would often raise a false alarm.
 const critical_value = 10_828
 
-// This is Pearson's chi-square test, rearranged so that it's exact in integers.
+// One shop's groups have to be further off than that, since up to 50 shops are checked.
+const shop_critical_value = 20_000
+
+// The test is too quick to fail while a group expects fewer shoppers than this.
+const min_expected_shoppers = 5
+
 pub fn is_balanced(split: Split, a: Size, b: Size) -> Bool {
   // The groups pass exactly when the textbook statistic is at most 10.828.
   claim result == fits(split, a, b)
@@ -24,8 +29,25 @@ pub fn is_balanced(split: Split, a: Size, b: Size) -> Bool {
     two_points_stand_out(split, a + b, excess)
   }
 
+  passes(split, a, b, critical_value)
+}
+
+// Such a shop weighs more in one group than in the other, so a difference between the shops would
+// pass for one between the designs. A shop that serves just one design isn't checked.
+pub fn fails_shop_check(split: Split, a: Size, b: Size) -> Bool {
+  claim result == is_skewed_shop(split, a, b)
+
+  min(a, b) > 0
+    and (i128(a) + b) * min(split.a, split.b) >= min_expected_shoppers * (split.a + split.b)
+    and not passes(split, a, b, shop_critical_value)
+}
+
+// This is Pearson's chi-square test, rearranged so that it's exact in integers.
+fn passes(split: Split, a: Size, b: Size, thousandths: Int) -> Bool {
+  claim result == has_chi_square_up_to(split, a, b, thousandths)
+
   gap = i128(a) * split.b - i128(b) * split.a
-  1_000 * gap * gap <= critical_value * (i128(a) + b) * split.a * split.b
+  1_000 * gap * gap <= thousandths * (i128(a) + b) * split.a * split.b
 }
 
 pub spec fn fits(split: Split, a: Int, b: Int) -> Bool { has_chi_square_up_to(split, a, b, 10_828) }

@@ -827,7 +827,8 @@ test "the model agrees when a new store's disk is already full" {
 
 // This would fail if the stories became too tame to tell anything.
 test "the stories reach each verdict and each reason" {
-  results = List.filled_by(12, seed => follow(stories.story(u64(seed)))).join("")
+  set_time_limit(120s)
+  results = List.filled_by(24, seed => follow(stories.story(u64(seed)))).join("")
   for outcome in ["winner A", "winner B", "inconclusive"] {
     expect results.contains("verdict {outcome}")
   }

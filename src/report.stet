@@ -74,6 +74,7 @@ fn reason_line(concern: Concern, experiment: Experiment, counts: Tally, outage: 
   explanation = match concern {
     :unbalanced => "groups of {counts.a.shoppers} and {counts.b.shoppers} don't fit the planned"
       + " {plan.split.a}/{plan.split.b} split (p < 0.001)"
+    :shops_unbalanced => unbalanced_shops(plan, counts.shares)
     :too_many_excluded =>
       "{counts.excluded} of the {counts.exposed()} exposed shoppers saw both designs"
     :sample_incomplete => "it has {counts.sample_size()} of the {plan.sample} planned shoppers"
@@ -90,6 +91,15 @@ fn reason_line(concern: Concern, experiment: Experiment, counts: Tally, outage: 
   }
 
   "reason {concern.name}: {explanation}"
+}
+
+fn unbalanced_shops(plan: Plan, shares: [Share]) -> Text {
+  var names = List<Str>()
+  for number, share in shares {
+    if balance.fails_shop_check(plan.split, share.a, share.b) { names.push(plan.shops[number]) }
+  }
+
+  "the groups at {names.join(", ")} don't fit the planned {plan.split.a}/{plan.split.b} split"
 }
 
 fn awaited_shops(experiment: Experiment, end: nanos.Nanos?) -> Text {

@@ -203,15 +203,15 @@ test "a plan that names no shops takes events from any, even one that no plan co
 
 // ## Each shop's counts
 
-test "a shop that's unbalanced is pointed out, and withholds nothing (case 4)" {
+test "a shop that's a little unbalanced is pointed out, and withholds nothing (case 4)" {
   with_pickup(() => {
-    send_all("norte", exposures("A", 80) + exposures("B", 20) + orders("A", 40))
-    send_all("sur", exposures("A", 20, first: 80) + exposures("B", 80, first: 20) + orders("B", 60))
+    send_all("norte", exposures("A", 60) + exposures("B", 20) + orders("A", 40))
+    send_all("sur", exposures("A", 40, first: 60) + exposures("B", 80, first: 20) + orders("B", 60))
     both_report()
     expect has_usual_verdict()
     expect result_lines("shop") == [
-      "norte A=80 B=20 converted=60 sent=2026-11-02T19:00:00Z unbalanced",
-      "sur A=20 B=80 converted=40 sent=2026-11-02T19:00:00Z unbalanced",
+      "norte A=60 B=20 converted=60 sent=2026-11-02T19:00:00Z unbalanced",
+      "sur A=40 B=80 converted=40 sent=2026-11-02T19:00:00Z unbalanced",
     ]
   })
 }
@@ -552,12 +552,12 @@ test "a conversion moves with its shopper, whenever the earlier exposure arrives
 
 test "the conversions come before the hint, and outlast closing and a crash (case 5)" {
   with_pickup(() => {
-    divide_exposures(80, 20)
+    divide_exposures(60, 20)
     send_usual_orders()
     both_report()
     lines: List<Text> = [
-      "norte A=80 B=20 converted=60 sent=2026-11-02T19:00:00Z unbalanced",
-      "sur A=20 B=80 converted=40 sent=2026-11-02T19:00:00Z unbalanced",
+      "norte A=60 B=20 converted=60 sent=2026-11-02T19:00:00Z unbalanced",
+      "sur A=40 B=80 converted=40 sent=2026-11-02T19:00:00Z unbalanced",
     ]
     expect has_usual_verdict() and result_lines("shop") == lines
     expect send("ana", "CLOSE pickup") == "OK"

@@ -40,6 +40,7 @@ pub fn Experiment.conditions(self, outage: Outage) -> Conditions {
     is_catching_up: outage.is_within(@plan.grace),
     limits_exclusions: true,
     has_shop_conversions: true,
+    checks_shops: true,
   }
 }
 

@@ -34,7 +34,7 @@ pub fn story(seed: u64) -> List<Step> {
     Habits {
       name,
       sees_a: pick(edit rng, [50, 55, 60, 67, 95]),
-      lean: pick(edit rng, [0, 0, 0, 40]),
+      lean: pick(edit rng, [0, 0, 45]),
       sees_both: pick(edit rng, [0, 0, 0, 8, 20]),
       orders_a,
       orders_b: 110 - orders_a,

@@ -13,6 +13,7 @@ pub const min_expected_outcomes = 5
 // A reason to withhold the verdict.
 pub type Concern =
   | unbalanced
+  | shops_unbalanced
   | too_many_excluded
   | sample_incomplete
   | windows_open
@@ -25,6 +26,7 @@ pub data Conditions {
   is_catching_up: Bool,  // Shops may still be sending what they held back in an outage.
   limits_exclusions: Bool,  // Too many shoppers who saw both designs withhold the verdict.
   has_shop_conversions: Bool = false,  // The shops' lines may say how many converted.
+  checks_shops: Bool = false,  // A shop whose own groups are far from the split withholds it.
 }
 
 pub type Verdict = withheld(List<Concern>) | inconclusive(Difference) | winner(Design, Difference)
@@ -81,6 +83,8 @@ fn judge(plan: Plan, counts: Tally, conditions: Conditions, marks: [Mark] = []) 
   spec b = counts.b
   spec is_complete = a.shoppers + b.shoppers >= plan.sample and counts.waiting == 0
   spec is_balanced = balance.fits(plan.split, a.shoppers, b.shoppers)
+  spec has_skewed_shop = conditions.checks_shops
+    and counts.shares.any(own => balance.is_skewed_shop(plan.split, own.a, own.b))
   spec is_mixed_up = conditions.limits_exclusions
     and counts.excluded > (a.shoppers + b.shoppers + counts.excluded + counts.after_sample) / 10
   spec has_enough = expects_enough(a, counts) and expects_enough(b, counts)
@@ -95,6 +99,7 @@ fn judge(plan: Plan, counts: Tally, conditions: Conditions, marks: [Mark] = []) 
   claim (result is :withheld(_))
     == not (is_complete
       and is_balanced
+      and not has_skewed_shop
       and not is_mixed_up
       and has_enough
       and has_all_reports
@@ -104,6 +109,7 @@ fn judge(plan: Plan, counts: Tally, conditions: Conditions, marks: [Mark] = []) 
   // Each reason is given exactly when it applies.
   claim if result is :withheld(reasons) {
     reasons.has(:unbalanced) == not is_balanced
+      and reasons.has(:shops_unbalanced) == has_skewed_shop
       and reasons.has(:too_many_excluded) == is_mixed_up
       and reasons.has(:sample_incomplete) == (a.shoppers + b.shoppers < plan.sample)
       and reasons.has(:windows_open) == (counts.waiting > 0)
@@ -155,6 +161,8 @@ fn Concern.applies_to(
   is_complete = is_filled and counts.waiting == 0
   match self {
     :unbalanced => not balance.is_balanced(plan.split, counts.a.shoppers, counts.b.shoppers)
+    :shops_unbalanced => conditions.checks_shops
+      and counts.shares.any(share => balance.fails_shop_check(plan.split, share.a, share.b))
     :too_many_excluded => conditions.limits_exclusions and 10 * counts.excluded > counts.exposed()
     :sample_incomplete => not is_filled
     :windows_open => counts.waiting > 0
@@ -200,6 +208,7 @@ pub proof fn withholding_ignores_who_converted(
 ) {
   require one == Tally { ..other, a: one.a, b: one.b, shares: one.shares }
   require one.a.shoppers == other.a.shoppers, one.b.shoppers == other.b.shoppers
+  require tally.have_same_shoppers(one.shares, other.shares)
   require one.a.converted + one.b.converted == other.a.converted + other.b.converted
   claim if judge(plan, one, conditions, marks) returns first
       and judge(plan, other, conditions, marks) returns second

@@ -60,6 +60,12 @@ test "a shop that's behind is only a concern for a sample that's complete, and h
     == [:unbalanced, :shops_behind, :catching_up, :too_few_outcomes]
 }
 
+test "a skewed shop is reported as soon as it shows, just after the whole sample's imbalance" {
+  counts = Tally { ..tally_of((0, 30), (0, 2)), excluded: 4, shares: [tally.Share { a: 30, b: 2 }] }
+  expect concerns(even_plan, counts, Conditions { ..usual, checks_shops: true })
+    == [:unbalanced, :shops_unbalanced, :too_many_excluded, :sample_incomplete]
+}
+
 test "an empty group is a concern even where it passes the balance check" {
   lopsided = Plan { ..even_plan, split: Split { a: 99, b: 1 } }
   expect concerns(lopsided, tally_of((100, 200), (0, 0)), usual) == [:too_few_outcomes]

@@ -244,6 +244,27 @@ test "the oldest times and the longest windows are scored like any others" {
   })
 }
 
+test "exposures from a clock that was never set are refused, and don't reverse the winner" {
+  with_timing("window=1h grace=0s", () => {
+    send_events(usual_events())
+    before = send("analyst", "RESULT pickup")
+    events = List.filled_by(40, i => "EXPOSURE pickup B-{i} B 0001-01-01T00:00:00Z")
+    replies = send("shop", events.join("\n"))
+    expect has_usual_verdict() and send("analyst", "RESULT pickup") == before
+    expect replies.lines() == List.filled(40, "ERR old_time")
+  })
+}
+
+test "an event is too old if it's from before 2020 in UTC" {
+  (event, reply) = each(
+    ("EXPOSURE pickup s-1 A 1970-01-01T00:00:00Z", "ERR old_time"),
+    ("ORDER pickup s-1 2019-12-31T23:59:59.999999999Z", "ERR old_time"),
+    ("ORDER pickup s-1 2020-01-01T00:30:00+01:00", "ERR old_time"),
+    ("ORDER pickup s-1 2019-12-31T18:00:00-06:00", "OK"),
+  )
+  with_experiment(() => { expect send("shop", event) == reply })
+}
+
 test "an event is confirmed even if half a line, or one that's too long, comes after it" {
   with_experiment(() => {
     event = order("s-1", Clock.now())

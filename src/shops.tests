@@ -262,6 +262,16 @@ test "a report can be streamed among events, and one from before the mark still 
   })
 }
 
+test "a report from before 2020 is refused, and doesn't hold back the next" {
+  with_pickup(() => {
+    unset = "SENT pickup 1970-01-01T00:00:00Z"
+    expect send("norte", unset) == "ERR old_time"
+    expect send("centro", unset) == "ERR not_in_plan"
+    expect marks() == ["none", "none"]
+    expect send("norte", report()) == "OK"
+  })
+}
+
 test "a plan that names no shops takes no reports" {
   with_pickup(() => {
     expect plan("delivery", "") == "OK"

@@ -14,6 +14,9 @@ pub data Trial {
   shops: List<Text>,
 }
 
+// The first minute of 2020, for a scene that begins at 2027-03-01T09:00:00Z.
+pub const start_of_2020 = -3_767_580
+
 // It's an order if `saw` is none.
 pub data Report { trial: Text, shopper: Int, saw: Text?, minute: Int }
 
@@ -66,6 +69,7 @@ pub fn Reference.report(edit self, shop: Text, report: Report) -> Text {
   trial = @trials.get(report.trial) else return "ERR no_such_experiment"
   if @closings.has(report.trial) { return "ERR closed" }
   if not trial.shops.is_empty() and not trial.shops.has(shop) { return "ERR not_in_plan" }
+  if report.minute < start_of_2020 { return "ERR old_time" }
   if report.minute > @now + 5 { return "ERR future_time" }
   @log.push(Logged { report, shop, arrived: @now })
   "OK"
@@ -75,6 +79,7 @@ pub fn Reference.sent(edit self, progress: Progress) -> Text {
   trial = @trials.get(progress.trial) else return "ERR no_such_experiment"
   if @closings.has(progress.trial) { return "ERR closed" }
   if not trial.shops.has(progress.shop) { return "ERR not_in_plan" }
+  if progress.minute < start_of_2020 { return "ERR old_time" }
   if progress.minute > @now + 5 { return "ERR future_time" }
   if @told_to_retry.has(progress.shop) { return "ERR reconnect" }
   @progress.push(progress)

@@ -13,6 +13,7 @@ pub type Rejection =
   | bad_shopper
   | bad_design
   | bad_time
+  | old_time     // It's from before 2020, so the shop's clock can't have been set.
   | future_time  // The event's time is too far ahead of our clock.
   | no_such_experiment
   | closed  // The experiment takes no more events.

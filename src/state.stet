@@ -229,6 +229,11 @@ pub fn State.record(edit self, event: Event, shop: Str, now: Moment) {
     @shoppers.differs_only_at(old @shoppers, row_key) and identical(@experiments, old @experiments)
   }
 
+  // No event moves a shopper's window to before 2020.
+  claim if @shoppers.row(row_key)?.exposure is some(:saw_one(first)) and is_before_2020(first.at) {
+    (old @shoppers).row(row_key)?.exposure == some(:saw_one(first))
+  }
+
   // A batch relies on these two, to show that it keeps the store's rules and its own replies.
   claim @grew_from(old self)
   claim if succeeds { @has_recorded(event, shop) }
@@ -256,6 +261,7 @@ pub spec fn State.refusal(self, event: Event, shop: Str, now: Moment) -> Rejecti
   if experiment.closed_at is not none { return :closed }
   shops = experiment.plan.shops
   if not shops.is_empty() and not shops.any(name => name == shop) { return :not_in_plan }
+  if is_before_2020(event.at) { return :old_time }
   if event.at.moment() - now > 5m { return :future_time }
   match @shoppers.row((event.experiment, event.shopper)) {
     some(known) if not known.has_room_for(event) => :too_many_orders
@@ -263,6 +269,9 @@ pub spec fn State.refusal(self, event: Event, shop: Str, now: Moment) -> Rejecti
     else => none
   }
 }
+
+// Twelve of the 50 years from 1970 were leap years.
+spec fn is_before_2020(at: Timestamp) -> Bool { at.to_parts().0 < (50 * 365 + 12) * 86_400 }
 
 spec fn State.sender_of(self, event: Event, shop: Str) -> ShopNumber {
   experiment = @experiments.row(event.experiment) else return 0
@@ -329,6 +338,7 @@ pub spec fn State.report_refusal(
   experiment = @experiments.row(report.experiment) else return :no_such_experiment
   if experiment.closed_at is not none { return :closed }
   if not experiment.plan.shops.any(name => name == shop) { return :not_in_plan }
+  if is_before_2020(report.through) { return :old_time }
   if report.through.moment() - now > 5m { return :future_time }
   if has_gap { :reconnect } else { none }
 }

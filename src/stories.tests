@@ -67,7 +67,7 @@ pub fn story(seed: u64) -> List<Step> {
       1..=3 => steps.push(:sent(Progress {
         trial: trial.name,
         shop: any_shop(edit rng),
-        minute: now - 8 + rng.below(15),
+        minute: misdated(edit rng, 8) else now - 8 + rng.below(15),
       }))
       else => {}
     }
@@ -106,6 +106,12 @@ fn outage(edit rng: random.Rng, habits: Habits, turn: Int, now: Int) -> Step {
 
 fn pick(edit rng: random.Rng, choices: [Int]) -> Int { choices[rng.below(choices.size)] }
 
+// One time in `odds`, this is a minute from up to 2,000 years before 2020, or around its start.
+fn misdated(edit rng: random.Rng, odds: Int) -> Int? {
+  if rng.below(odds) > 0 { return none }
+  reference.start_of_2020 - rng.below(pick(edit rng, [2, 1_000_000_000]))
+}
+
 // Some plans leave out centro, so it sends the least.
 fn any_shop(edit rng: random.Rng) -> Text { shop_names[pick(edit rng, [0, 1, 1, 1, 2, 2, 2])] }
 
@@ -121,12 +127,13 @@ fn any_trial(edit rng: random.Rng, name: Str) -> Trial {
 }
 
 // Most of the shoppers are new, and a few have been here before. Their events are up to 8 minutes
-// old, or now and then from a clock that's fast, and an order may miss its window on either side.
+// old, or now and then from a clock that's wrong, and an order may miss its window on either side.
 fn crowd(edit rng: random.Rng, habits: Habits, turn: Int, now: Int) -> List<Report> {
   var reports = List<Report>()
   for i in 0..20 {
     shopper = if rng.below(8) == 0 { rng.below(20 * (turn + 1)) } else { 20 * turn + i }
-    minute = now + if rng.below(30) == 0 { 5 + rng.below(2) } else { -rng.below(9) }
+    offset = if rng.below(30) == 0 { 5 + rng.below(2) } else { -rng.below(9) }
+    minute = misdated(edit rng, 30) else now + offset
     sees_a = rng.below(100) < habits.sees_a
     exposure = Report { trial: habits.name, shopper, saw: if sees_a { "A" } else { "B" }, minute }
     if rng.below(20) > 0 { reports.push(exposure) }

@@ -56,6 +56,8 @@ A request is one line. Its reply is `OK`, or `ERR` and a word from [src/rejectio
 
 A name or a shopper's ID is 1 to 64 ASCII letters, digits, `-`, `_` or `.`. A time is RFC 3339, with its offset.
 
+An event or a report that's dated before `2020-01-01T00:00:00Z` gets `ERR old_time`, since it must come from a clock that was never set. One that's more than 5 minutes ahead of the server's clock gets `ERR future_time`. **A wrong date between those can't be noticed.** An exposure that's dated too early moves its shopper's window for good, and can change the winner.
+
 A shop needn't wait for one reply before it sends the next event, but it has to keep reading them. They come in order, and `OK` means that the event is on disk. Every request is safe to repeat, so after `ERR try_again` or a lost connection, send whatever wasn't confirmed again.
 
 ## How it scores
@@ -89,7 +91,7 @@ Each named shop then reports from time to time, even if it has no events:
 
     SENT pickup 2026-11-02T13:00:00-06:00
 
-- **A report is handled like an event.** It can be streamed among them, `OK` means that it's on disk, and it gets the same refusals. It gets `ERR not_in_plan` if the plan names no shops. `closed` comes before `not_in_plan`, and that before `future_time`.
+- **A report is handled like an event.** It can be streamed among them, `OK` means that it's on disk, and it gets the same refusals. It gets `ERR not_in_plan` if the plan names no shops. `closed` comes before `not_in_plan`, and that before `old_time` or `future_time`.
 - **A shop's mark** is the latest time that it has reported, so an earlier report changes nothing. An event from before the mark still counts. If a shop has several servers or connections, it should only report a time once all of them have had their events confirmed up to it.
 - **A report can't overtake an event that wasn't saved.** Once anything on a connection has had `ERR try_again`, its reports get `ERR reconnect`, or `ERR try_again` while saves still fail. Its events are still taken. Connect again, resend whatever wasn't confirmed, and then report.
 - **A shop is behind** if it has no mark, or its mark is before the end of the latest window in the sample. That's judged afresh at each reading, since a later shopper may join the sample.
@@ -126,13 +128,13 @@ The proofs cover every input, but they share three limits:
 - They trust Stet's store to keep the data, and to say when a change is on disk.
 
 **Proved about events**
-- A well-formed event is taken exactly when its experiment is open, the plan names its shop or names none, it isn't from the future and the quotas allow it. It's then added to its own shopper's record, and nothing else changes. One that's refused changes nothing.
+- A well-formed event is taken exactly when its experiment is open, the plan names its shop or names none, it isn't from before 2020 or from the future, and the quotas allow it. It's then added to its own shopper's record, and nothing else changes. One that's refused changes nothing.
 - An event or a report only gets `OK` once it's recorded and saved. That every valid line of a stream is recorded, and gets `OK` if the save succeeds, is only tested.
 - Seeing the other design excludes a shopper. Otherwise they convert exactly when they have an order between their earliest exposure and the end of their window. That goes by the times that the shops wrote, to the nanosecond.
 - The order in which a shopper's events are taken, and repeats of them, make no difference to the shopper's design, shop, window or conversion. They can affect when the grace period ends.
 
 **Proved about shops**
-- A well-formed report is taken exactly when its experiment is open, the plan names its shop, it isn't from the future and nothing on its connection has had `ERR try_again`. The shop's mark is then the later of that time and its old mark, and nothing else changes. One that's refused changes nothing.
+- A well-formed report is taken exactly when its experiment is open, the plan names its shop, it isn't from before 2020 or from the future, and nothing on its connection has had `ERR try_again`. The shop's mark is then the later of that time and its old mark, and nothing else changes. One that's refused changes nothing.
 - No verdict is given until every shop that the plan names has a mark at or after the end of every window in the sample, to the nanosecond. Which shops and what time the reason's line names are only tested.
 - A shopper belongs to the shop that sent their earliest exposure, and on a tie to the first in the plan's sorted list. Each shop's counts are exact, and they add up to the groups' sizes. The `unbalanced` hint on its line is only tested.
 - Each shop's conversions are exactly those of its own shoppers in the sample. They add up to the sample's conversions, and are never more than the shop's shoppers.

@@ -60,7 +60,7 @@ fn shopper(first: OldFirstExposure, has_ordered: Bool = false) -> OldShopper {
 }
 
 // Adds the experiment twice, as NAME-open and NAME-closed.
-fn OldState.add(edit self, name: Str, plan: Plan, shoppers: Shoppers) {
+fn OldState.add(edit self, name: Str, plan: Plan, shoppers: Shoppers, mark: Mark = none) {
   for (ending, closed_at) in [("open", none), ("closed", some(exposed_at + 48h))] {
     experiment = Name.of("{name}-{ending}") else panic("it's a valid name")
     is_closed = closed_at is not none
@@ -72,7 +72,7 @@ fn OldState.add(edit self, name: Str, plan: Plan, shoppers: Shoppers) {
         limits_exclusions: is_closed,
         has_shop_conversions: is_closed,
       },
-      marks: List<Mark>.filled(plan.shops.size, Timestamp.of(exposed_at + 1h)),
+      marks: List<Mark>.filled(plan.shops.size, mark),
     })
 
     for id, row in shoppers {
@@ -100,13 +100,45 @@ fn skewed_shoppers() -> Shoppers {
   shoppers
 }
 
+fn usual_shoppers() -> Shoppers {
+  var shoppers = Shoppers()
+  for (design, orders) in [(Design.a, 40), (Design.b, 60)] {
+    for i in 0..100 {
+      shoppers["{design.letter}-{i}"] = shopper(first_exposure(design), i < orders)
+    }
+  }
+
+  shoppers
+}
+
+fn dated(design: Design, at: Str) -> OldFirstExposure {
+  OldFirstExposure { ..first_exposure(design), at: Timestamp.parse(at) catch e { panic("{e}") } }
+}
+
+// Forty of B's buyers were exposed again by a clock that was never set.
+fn misdated_shoppers() -> Shoppers {
+  var shoppers = usual_shoppers()
+  for i in 0..40 {
+    shoppers["B-{i}"] = shopper(dated(:b, "0001-01-01T00:00:00Z"), true)
+  }
+
+  shoppers
+}
+
 fn either_release() -> u8 {
   if Env.get("RELEASE") == "new" { return main.main() }
 
   database = saved_state.Database<OldState>.new()
   with saved_state.Store = database.open_in("data") catch e { panic("{e}") } {
     database.change(rules.no_caller(), (state, _) => {
-      state.add("skewed", Plan { ..usual_plan, shops: ["norte", "sur"] }, skewed_shoppers())
+      with_shops = Plan { ..usual_plan, shops: ["norte", "sur"] }
+      state.add("skewed", with_shops, skewed_shoppers(), Timestamp.of(exposed_at + 1h))
+      state.add("misdated", usual_plan, misdated_shoppers())
+
+      var oldest = Shoppers()
+      oldest["s-1"] = shopper(dated(:a, "0000-01-01T00:00:00.000000001Z"), true)
+      state.add("short", Plan { ..usual_plan, sample: 1, window: 1.5s, shops: ["sur"] }, oldest)
+      state.add("long", Plan { ..usual_plan, sample: 1, window: 4_000_000 * 24h }, oldest)
     }) catch e {
       panic("{e}")
     }
@@ -163,5 +195,23 @@ test "skewed shops withhold an open experiment's verdict, and not a closed one's
 
     expect send("CLOSE skewed-open force") == "OK"
     expect reasons("skewed-open")[0].starts_with("shops_unbalanced: ")
+  })
+}
+
+test "times from before 2020 still count if they were stored, however old they are" with scenarios {
+  after_upgrade(() => {
+    for name in ["misdated-open", "misdated-closed"] {
+      expect send("RESULT {name}").lines()[1..4] == [
+        "verdict winner A",
+        "difference B-A=-20.00 points, 95% range -31.85 to -7.31",
+        "conversion A=40.00% (40/100) B=20.00% (20/100)",
+      ]
+    }
+
+    expect reasons("short-open")[0]
+      == "shops_behind: waiting for sur to report through 0000-01-01T00:00:01.500000001Z"
+    expect reasons("long-open")
+      == ["windows_open: orders may still arrive for 1 of the sample's shoppers"]
+    expect send("RESULT long-open").contains("\nconverted 1\n")
   })
 }

@@ -233,9 +233,9 @@ test "the oldest times and the longest windows are scored like any others" {
     sign_in_analyst()
     expect send("analyst", "PLAN pickup split=1/1 sample=1 window=100000d grace=100000d") == "OK"
     events = [
-      "EXPOSURE pickup old A 0000-01-01T00:00:00Z",
+      "EXPOSURE pickup old A 2020-01-01T00:00:00Z",
       "EXPOSURE pickup old B 9999-12-31T23:59:59Z",
-      "ORDER pickup old 0200-01-01T00:00:00Z",
+      "ORDER pickup old 2026-01-01T00:00:00Z",
     ]
     expect send("shop", events.join("\n")) == "OK\nERR future_time\nOK"
     expect result_lines("converted") == ["1"]

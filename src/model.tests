@@ -4,7 +4,6 @@ import time { Timestamp }
 import ./event { Event }
 import ./outage { Outage }
 import ./plan { Design, Plan, Split }
-import ./protocol
 import ./state { State }
 import ./tally { Group, Tally }
 
@@ -16,6 +15,7 @@ data Logged { person: Person, saw: Design?, minute: Minute }  // It's an order i
 
 const window_minutes = 2
 const grace_minutes = 1
+const start_of_2020 = Moment.from_seconds(1_577_836_800)
 const no_outage = Outage { at: Moment.epoch(), ago: forever }
 
 fn model(log: [Logged], planned: Planned, now: Int) -> Tally {
@@ -52,7 +52,7 @@ fn model(log: [Logged], planned: Planned, now: Int) -> Tally {
   expected
 }
 
-fn at_minute(minute: Int) -> Moment { Moment.epoch() + minute * 1m }
+fn at_minute(minute: Int) -> Moment { start_of_2020 + minute * 1m }
 
 fn with_pickup(planned: Planned) -> State {
   var state = State.new()
@@ -93,28 +93,4 @@ test "the tally matches the model, in any order of arrival and with events sent 
   var repeated = log + log, rng = random.new(seed)
   rng.shuffle(edit repeated)
   expect actual(repeated, planned, now) == expected
-}
-
-// These are in nanoseconds. An order lands so near an end of its window that any rounding shows.
-type SinceEpoch = Int where -2_000_000_000_000_000_000 <= it <= 2_000_000_000_000_000_000
-type Miss = Int where -1_500 <= it <= 1_500
-
-test "an order counts exactly if the time that the shop wrote is in the window" (
-  exposed: SinceEpoch,
-  miss: Miss,
-) {
-  window = window_minutes * 60_000_000_000
-  ordered = exposed + each(0, window) + miss
-  now = Moment.from_seconds(2_100_000_000)
-  var state = with_pickup(1)
-  for line in [
-    "EXPOSURE pickup s-1 A {Timestamp.from_nanos(exposed)}",
-    "ORDER pickup s-1 {Timestamp.from_nanos(ordered)}",
-  ] {
-    :event(parsed) = protocol.parse_message(line) else panic("it's an event")
-    state.record(parsed, "norte", now)
-  }
-
-  expect state.score("pickup", now, no_outage).counts.a.converted
-    == Int(exposed <= ordered <= exposed + window)
 }

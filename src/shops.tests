@@ -180,11 +180,11 @@ test "a shop that the plan doesn't name is refused, and changes nothing (case 5)
   })
 }
 
-test "closed comes before not_in_plan, and that before future_time" {
+test "closed comes before not_in_plan, and that before future_time or old_time" {
   with_pickup(() => {
-    request =
-      "{each("EXPOSURE pickup s-1 A", "ORDER pickup s-1", "SENT pickup")} {Clock.now() + 1h}"
-    expect send("norte", request) == "ERR future_time"
+    (time, refusal) = each((Clock.now() + 1h, "ERR future_time"), (Moment.epoch(), "ERR old_time"))
+    request = "{each("EXPOSURE pickup s-1 A", "ORDER pickup s-1", "SENT pickup")} {time}"
+    expect send("norte", request) == refusal
     expect send("centro", request) == "ERR not_in_plan"
     expect send("ana", "CLOSE pickup force") == "OK"
     for shop in shops { expect send(shop, request) == "ERR closed" }
@@ -340,9 +340,10 @@ test "whatever was told to try again, only a report that would have been taken g
       report().replace("pickup", "ended"),
       report().replace("pickup", "south"),
       "SENT pickup {Clock.now() + 1h}",
+      "SENT pickup {Moment.epoch()}",
     ]
     expect send("norte", requests.join("\n"))
-      == "ERR reconnect\nOK\nERR reconnect\nERR closed\nERR not_in_plan\nERR future_time"
+      == "ERR reconnect\nOK\nERR reconnect\nERR closed\nERR not_in_plan\nERR future_time\nERR old_time"
     expect marks() == [at("19:00:00"), "none"]
   })
 }
@@ -433,12 +434,12 @@ test "the latest window ends to the nanosecond, among shoppers who tie for the l
 
 test "the oldest times and the longest windows are waited for like any others" {
   (window, reason) = each(
-    ("1.5s", "shops_behind: waiting for sur to report through 0000-01-01T00:00:01.500000001Z"),
+    ("1.5s", "shops_behind: waiting for sur to report through 2020-01-01T00:00:01.500000001Z"),
     ("4000000d", "windows_open: orders may still arrive for 1 of the sample's shoppers"),
   )
   with_pickup(() => {
     expect send("ana", "PLAN old split=1/1 sample=1 window={window} grace=0s shops=sur") == "OK"
-    send_all("sur", ["EXPOSURE old s-1 A 0000-01-01T00:00:00.000000001Z"])
+    send_all("sur", ["EXPOSURE old s-1 A 2020-01-01T00:00:00.000000001Z"])
     expect result_lines("reason", "old")[0] == reason
   })
 }

@@ -19,6 +19,9 @@ const max_shoppers_per_experiment = 3 * plan.max_sample
 // How far a shop's clock may run ahead of ours.
 const max_clock_skew = 5m
 
+// 2020-01-01T00:00:00Z. An earlier time comes from a clock that was never set.
+const earliest_time = Moment.from_seconds(1_577_836_800)
+
 pub data Experiment {
   plan: Plan,
   closed_at: Moment? = none,
@@ -48,6 +51,7 @@ pub fn Experiment.conditions(self, outage: Outage) -> Conditions {
 fn Experiment.admit(self, number: ShopNumber?, at: Timestamp, now: Moment) -> ShopNumber {
   if @closed_at is not none { fail Rejection.closed }
   named = number else fail Rejection.not_in_plan
+  if at.moment() < earliest_time { fail Rejection.old_time }
   if at.moment() - now > max_clock_skew { fail Rejection.future_time }
   named
 }

@@ -1,6 +1,7 @@
 import time { Timestamp }
 import ./event { Action }
 import ./plan { Split }
+import ./protocol
 
 const noon = Moment.from_seconds(1_800_014_400)
 const even_plan = Plan { split: Split { a: 1, b: 1 }, sample: 100, window: 1h, grace: 0s }
@@ -123,4 +124,35 @@ test "the store refuses to reopen a closed experiment or change its shoppers" {
   }))
 
   expect not is_allowed(before, state => state.shoppers.put(("pickup", "s-1"), Shopper()))
+}
+
+// These are in nanoseconds. An order lands so near an end of its window that any rounding shows.
+type SinceEpoch = Int where -2_000_000_000_000_000_000 <= it <= 2_000_000_000_000_000_000
+type Miss = Int where -1_500 <= it <= 1_500
+
+test "an order counts exactly if the time that the shop wrote is in the window" (
+  exposed: SinceEpoch,
+  miss: Miss,
+) {
+  window = 1_000 * even_plan.window.micros()
+  ordered = exposed + each(0, window) + miss
+  now = Moment.from_seconds(2_100_000_000)
+  var state = with_pickup(), stored = Shopper()
+  for line in [
+    "EXPOSURE pickup s-1 A {Timestamp.from_nanos(exposed)}",
+    "ORDER pickup s-1 {Timestamp.from_nanos(ordered)}",
+  ] {
+    :event(parsed) = protocol.parse_message(line) else panic("it's an event")
+    stored.record(parsed, 0, now)
+    if parsed.at >= Timestamp.parse("2020-01-01T00:00:00Z") {
+      state.record(parsed, "norte", now)
+    } else {
+      // It's refused now, but an earlier release would have stored it.
+      expect state.record(parsed, "norte", now) fails :old_time
+      state.shoppers.put(("pickup", "s-1"), stored)
+    }
+  }
+
+  expect state.score("pickup", now, no_outage).counts.a.converted
+    == Int(exposed <= ordered <= exposed + window)
 }

@@ -429,6 +429,64 @@ test "the verdict is withheld while more than a tenth of the exposed saw both de
   })
 }
 
+test "later traffic doesn't clear the exclusions from while the sample was filling" {
+  with_timing("window=1h grace=0s", () => {
+    send_events(usual_events())
+    show_both_designs(0, 100)
+    send_events(List.filled_by(699, i => exposure("later-{i}", "B", month_ago + 24h)))
+    expect result_lines("reason")
+      == ["too_many_excluded: 100 of the 999 exposed shoppers saw both designs"]
+
+    expect send("shop", exposure("later-699", "B", month_ago + 24h)) == "OK"
+    expect send("analyst", "CLOSE pickup") == "ERR withheld"
+    expect result_lines("reason") == [excluded_while_filling(100, 300)]
+  })
+}
+
+fn excluded_while_filling(excluded: Int, exposed: Int) -> Text {
+  "too_many_excluded: {excluded} of the {exposed} shoppers exposed while the sample was filling"
+    + " saw both designs"
+}
+
+fn both_designs(shopper: Str, at: Moment) -> List<Text> {
+  [exposure(shopper, "A", at), exposure(shopper, "B", at)]
+}
+
+// There's room for no more exclusions while the sample was filling, and "last" was excluded later.
+fn events_at_limit() -> List<Text> {
+  usual_events()
+    + List.filled_by(22, i => both_designs("both-{i}", month_ago)).flat_map(pair => pair)
+    + List.filled_by(100, i => exposure("later-{i}", "B", month_ago + 1s))
+    + both_designs("last", month_ago + 1s)
+}
+
+test "an excluded shopper goes by their earliest exposure, whenever that arrives" {
+  is_reversed = each(false, true)
+  earlier = exposure("last", each("A", "B"), month_ago - 1h)
+  with_timing("window=1h grace=0s", () => {
+    if is_reversed {
+      send_events([earlier] + events_at_limit().reversed())
+    } else {
+      send_events(events_at_limit())
+      expect has_usual_verdict() and result_lines("excluded_saw_both") == ["23"]
+      send_events([earlier])
+    }
+
+    expect result_lines("reason") == [excluded_while_filling(23, 223)]
+    restart()
+    expect result_lines("reason") == [excluded_while_filling(23, 223)]
+  })
+}
+
+test "the sample was filling until the end of its last exposure's microsecond" {
+  with_timing("window=1h grace=0s", () => {
+    send_events(events_at_limit() + ["EXPOSURE pickup last A 2027-02-01T09:00:00.000001Z"])
+    expect has_usual_verdict()
+    send_events(["EXPOSURE pickup last A 2027-02-01T09:00:00.000000999Z"])
+    expect result_lines("reason") == [excluded_while_filling(23, 223)]
+  })
+}
+
 test "a verdict counts an order that arrived in time and is still being saved" {
   with_experiment(() => {
     send_group("A", 100, 40)

@@ -915,6 +915,7 @@ test "the stories reach each verdict and each reason" {
   expect results.lines().any(line => line.starts_with("shop ") and line.ends_with(" unbalanced"))
   expect results.split_text("OK ")
     .any(reply => reply.contains("winner") and reply.contains("shops="))
+  expect results.contains("exposed while the sample was filling")
   for concern in Concern.all { expect results.contains("reason {concern.name}") }
 }
 

@@ -66,19 +66,24 @@ fn with_pickup(planned: Planned) -> State {
   state
 }
 
-fn actual(log: [Logged], planned: Planned, now: Int) -> Tally {
-  var state = with_pickup(planned)
-  for entry in log {
-    at = Timestamp.of(at_minute(entry.minute))
-    action: event.Action = if entry.saw is some(design) { :saw(design) } else { :ordered }
-    state.record(
-      Event { experiment: "pickup", shopper: "s-{entry.person}", action, at },
-      "norte",
-      at.moment(),
-    )
-  }
+fn add_event(edit state: State, person: Int, saw: Design?, minute: Int) {
+  at = Timestamp.of(at_minute(minute))
+  action: event.Action = if saw is some(design) { :saw(design) } else { :ordered }
+  state.record(
+    Event { experiment: "pickup", shopper: "s-{person}", action, at },
+    "norte",
+    at.moment(),
+  )
+}
 
-  state.score("pickup", at_minute(now), no_outage).counts
+fn after_log(log: [Logged], planned: Planned) -> State {
+  var state = with_pickup(planned)
+  for entry in log { add_event(edit state, entry.person, entry.saw, entry.minute) }
+  state
+}
+
+fn actual(log: [Logged], planned: Planned, now: Int) -> Tally {
+  after_log(log, planned).score("pickup", at_minute(now), no_outage).counts
 }
 
 test "the tally matches the model, in any order of arrival and with events sent twice" (
@@ -93,4 +98,23 @@ test "the tally matches the model, in any order of arrival and with events sent 
   var repeated = log + log, rng = random.new(seed)
   rng.shuffle(edit repeated)
   expect actual(repeated, planned, now) == expected
+}
+
+type Crowd = Int where 0 <= it <= 100
+
+// The sample fills in the last minute that a log can have, so all of the log is from while it was
+// filling.
+test "shoppers who come after the sample is full never clear a reason to withhold its verdict" (
+  log: List<Logged>,
+  crowd: Crowd,
+  design: Design,
+) {
+  planned = 4
+  var state = after_log(log, planned)
+  if state.score("pickup", at_minute(8), no_outage).counts.sample_size() >= planned { return }
+  for i in 0..planned { add_event(edit state, 10 + i, Design.all[i % 2], 8) }
+  before = state.score("pickup", at_minute(20), no_outage).verdict
+
+  for i in 0..crowd { add_event(edit state, 100 + i, design, 9) }
+  expect state.score("pickup", at_minute(20), no_outage).verdict == before
 }

@@ -104,13 +104,13 @@ pub fn Reference.result(self, name: Str) -> Text {
   trial = @trials.get(name) else return "ERR no_such_experiment"
   as_of = @closings.get(name)?.minute else @now
   wait_end = (@closings.get(name)?.last_outage else @last_outage) + trial.grace
-  var visitors = List<Visitor>(), excluded = 0, unexposed = 0
+  var visitors = List<Visitor>(), excluded = List<Int>(), unexposed = 0
   log = @log.filter(entry => entry.report.trial == name)
   for _, entries in log.group_by(entry => entry.report.shopper) {
     match Set.of(entries.filter_map(entry => entry.report.saw)).size {
       0 => unexposed += 1
       1 => visitors.push(visitor(entries, trial, as_of))
-      else => excluded += 1
+      else => excluded.push(visitor(entries, trial, as_of).minute)
     }
   }
 
@@ -123,7 +123,7 @@ pub fn Reference.result(self, name: Str) -> Text {
     a,
     b,
     trial.shops.filter(shop => is_skewed(trial, sample.filter(one => one.shop == shop))),
-    (excluded, excluded + visitors.size),
+    exclusions(trial, excluded, visitors, sample),
     waiting,
     @lateness(trial, sample),
     wait_until,
@@ -134,7 +134,7 @@ pub fn Reference.result(self, name: Str) -> Text {
     "plan {trial.settings()}",
     "shoppers A={a.shoppers} B={b.shoppers}",
     "converted {sample.count(one => one.has_ordered)}",
-    "excluded_saw_both {excluded}",
+    "excluded_saw_both {excluded.size}",
     "ordered_without_exposure {unexposed}",
     "exposed_after_sample {visitors.size - sample.size}",
   ])
@@ -171,6 +171,16 @@ fn Reference.lateness(self, trial: Trial, sample: [Visitor]) -> Text? {
   end = try sample.map(one => one.minute + trial.window).max()
   behind = trial.shops.filter(shop => not (@mark(trial.name, shop) is some(mark) and mark >= end))
   if behind.is_empty() { none } else { "waiting for {behind.join(", ")} to report through {end}" }
+}
+
+// Says how many saw both designs, if too many did. `excluded` has each one's first minute.
+fn exclusions(trial: Trial, excluded: [Int], visitors: [Visitor], sample: [Visitor]) -> Text? {
+  exposed = excluded.size + visitors.size
+  if excluded.size > exposed / 10 { return "{excluded.size} of the {exposed} exposed shoppers" }
+  if sample.size < trial.sample { return none }
+  early = excluded.count(minute => sample.any(one => minute <= one.minute))
+  if early <= (early + sample.size) / 10 { return none }
+  "{early} of the {early + sample.size} shoppers exposed while the sample was filling"
 }
 
 fn visitor(entries: [Logged], trial: Trial, now: Int) -> Visitor {
@@ -217,7 +227,7 @@ fn reason_lines(
   a: Group,
   b: Group,
   skewed_shops: [Text],
-  saw_both: (Int, Int),  // How many did, and out of how many.
+  saw_both: Text?,
   waiting: Int,
   lateness: Text?,
   wait_until: Int?,
@@ -239,12 +249,7 @@ fn reason_lines(
     )
   }
 
-  (excluded, exposed) = saw_both
-  if excluded > exposed / 10 {
-    lines.push(
-      "reason too_many_excluded: {excluded} of the {exposed} exposed shoppers saw both designs"
-    )
-  }
+  if saw_both is some(who) { lines.push("reason too_many_excluded: {who} saw both designs") }
 
   if size < trial.sample {
     lines.push("reason sample_incomplete: it has {size} of the {trial.sample} planned shoppers")

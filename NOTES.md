@@ -16,7 +16,7 @@
 10. A withheld reply depends on the orders of exposed shoppers only through the sample's total of conversions.
 11. A result counts every event that was taken before the time that it's scored at.
 12. A plain CLOSE that closes an experiment always leaves it with a verdict.
-13. No open experiment gives a verdict during its wait after an outage, or while more than a tenth of its exposed shoppers are excluded.
+13. No open experiment gives a verdict during its wait after an outage, or while either limit on exclusions fails: a tenth of all its exposed shoppers, and a tenth of those who were exposed while its sample was filling. Neither limit depends on the order in which events arrived.
 14. No verdict is given until every shop that the plan names has reported through the end of every window in the sample.
 15. A mark never goes back, and a confirmed one is never lost.
 16. The shops' counts add up to the groups' sizes, and don't depend on the order in which events arrived.
@@ -47,7 +47,8 @@
 - Either form of CLOSE replies `OK` for an experiment that's already closed, and changes nothing. Any word but `force` after the name gets `ERR bad_arguments`.
 - The balance check looks at the sample so far, including shoppers whose windows are open. It's made afresh at each reading, so a failure can clear. It's too quick to fail while a group expects fewer than about 5 shoppers, as with groups of 1 and 6 in a 1/99 split.
 - Each shop's check is made in the same way, even before the sample is full. It doesn't apply to an experiment that was closed by a release that had no such check.
-- The limit on exclusions is also judged afresh at each reading, even before the sample is full. It doesn't apply to an experiment that was closed by a release that had no such limit.
+- The limits on exclusions are also judged afresh at each reading, the first even before the sample is full. Neither applies to an experiment that was closed by a release that didn't have it.
+- A shopper whom an earlier release excluded is in neither of the second limit's two numbers, even if they're exposed again.
 - `ordered_without_exposure` counts shoppers who have orders and no exposure at all. One who only ordered before their exposure is in their group, unconverted.
 - The range is rounded to a hundredth of a point before it's judged, so one that's shown as reaching 0.00 is inconclusive.
 - Each side of a split is 1 to 1,000, and a sample is 1 to 1,000,000.

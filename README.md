@@ -73,7 +73,7 @@ Until it can be trusted, the verdict is `withheld`, and the reply gives only the
 |-|-|
 | `unbalanced` | The groups don't fit the planned split (chi-square, p < 0.001). Look for a fault in assignment or logging. |
 | `shops_unbalanced` | A named shop's own groups are far from the planned split (chi-square above 20), so a difference between shops could pass for one between designs. The line names those shops. A shop is only checked once the split expects at least 5 of its shoppers in each design, and **a shop that serves just one design isn't checked.** |
-| `too_many_excluded` | More than a tenth of all exposed shoppers saw both designs. The exposed are the sample, the excluded, and those exposed after the sample. Look for a fault in assignment. |
+| `too_many_excluded` | More than a tenth of all exposed shoppers saw both designs. The exposed are the sample, the excluded, and those exposed after the sample. Or the sample is full, and more than a tenth of those who were exposed while it was filling saw both. They're the sample, and the excluded whose earliest exposure is no later than its last, to the microsecond. The line gives the first limit that fails. A shopper who was excluded before the second limit existed counts only toward the first. Look for a fault in assignment. |
 | `sample_incomplete` | There are fewer shoppers than planned. |
 | `windows_open` | Some of the sample are still in their window or grace period, or were when it was closed. |
 | `shops_behind` | The sample is complete, but some of the plan's shops haven't reported through the end of its latest window. The line names them, and that time. |

@@ -125,6 +125,20 @@ fn misdated_shoppers() -> Shoppers {
   shoppers
 }
 
+// A hundred more saw both designs, and next day 700 saw only B.
+fn diluted_shoppers() -> Shoppers {
+  var shoppers = usual_shoppers()
+  for i in 0..100 {
+    shoppers["both-{i}"] = OldShopper { exposure: :saw_both, orders: [] }
+  }
+
+  for i in 0..700 {
+    shoppers["later-{i}"] = shopper(dated(:b, "2026-11-03T18:00:00Z"))
+  }
+
+  shoppers
+}
+
 fn either_release() -> u8 {
   if Env.get("RELEASE") == "new" { return main.main() }
 
@@ -134,6 +148,7 @@ fn either_release() -> u8 {
       with_shops = Plan { ..usual_plan, shops: ["norte", "sur"] }
       state.add("skewed", with_shops, skewed_shoppers(), Timestamp.of(exposed_at + 1h))
       state.add("misdated", usual_plan, misdated_shoppers())
+      state.add("diluted", usual_plan, diluted_shoppers())
 
       var oldest = Shoppers()
       oldest["s-1"] = shopper(dated(:a, "0000-01-01T00:00:00.000000001Z"), true)
@@ -213,5 +228,30 @@ test "times from before 2020 still count if they were stored, however old they a
     expect reasons("long-open")
       == ["windows_open: orders may still arrive for 1 of the sample's shoppers"]
     expect send("RESULT long-open").contains("\nconverted 1\n")
+  })
+}
+
+fn expose(shopper: Str, design: Str, at: Str) {
+  expect send("EXPOSURE diluted-open {shopper} {design} {at}", "norte") == "OK"
+}
+
+test "those who were excluded before the upgrade count only toward the first limit" with scenarios {
+  after_upgrade(() => {
+    for i in 0..30 { expose("both-{i}", "A", "2026-11-02T18:00:00Z") }
+    for name in ["diluted-open", "diluted-closed"] {
+      expect send("RESULT {name}").lines()[1] == "verdict winner B"
+    }
+
+    // One who is only excluded now goes by the exposure that was stored.
+    for i in 0..300 { expose("later-{700 + i}", "B", "2026-11-03T18:00:00Z") }
+    for i in 0..22 { expose("new-{i}", "A", "2026-11-02T18:00:00Z") }
+    for i in 0..22 { expose("new-{i}", "B", "2026-11-02T18:00:00Z") }
+    expose("spare", "A", "2026-11-02T18:00:00Z")
+    expect reasons("diluted-open").is_empty()
+
+    expose("A-99", "B", "2026-11-04T18:00:00Z")
+    expect reasons("diluted-open") == [
+      "too_many_excluded: 23 of the 223 shoppers exposed while the sample was filling saw both designs",
+    ]
   })
 }

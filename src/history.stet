@@ -18,7 +18,9 @@ pub spec fn Shopper.follows(
       and @orders == if was.orders.has(event.at) { was.orders } else { was.orders + [event.at] }
     :saw(design) => @orders == was.orders and match was.exposure {
       :saw_both => @exposure is :saw_both
-      :saw_one(first) if first.design != design => @exposure is :saw_both
+      :saw_both_since(at) => @exposure == :saw_both_since(min(at, event.at))
+      :saw_one(first) if first.design != design =>
+        @exposure == :saw_both_since(min(first.at, event.at))
       :saw_one(first) if first.at < event.at => @exposure == was.exposure
       :saw_one(first) if first.at == event.at =>
         @exposure == :saw_one(FirstExposure { ..first, shop: min(first.shop, shop) })
@@ -32,6 +34,7 @@ pub spec fn Shopper.accounts_for(self, event: Event, shop: ShopNumber) -> Bool {
   match (event.action, @exposure) {
     (:ordered, _) => @orders.has(event.at)
     (:saw(_), :saw_both) => true
+    (:saw(_), :saw_both_since(at)) => at <= event.at
     (:saw(design), :saw_one(first)) =>
       first.design == design and first.is_no_later_than(event.at, shop)
     (:saw(_), :unexposed) => false
@@ -64,7 +67,11 @@ spec fn Shopper.sums_up(self, log: [Delivery]) -> Bool {
 
   has_each_order and match @exposure {
     :unexposed => not saw(log, :a) and not saw(log, :b)
-    :saw_both => saw(log, :a) and saw(log, :b)
+    :saw_both => false  // Only an earlier release left out the time.
+    :saw_both_since(at) => saw(log, :a)
+      and saw(log, :b)
+      and log.any(each => each.event.action is :saw(_) and each.event.at == at)
+      and log.all(each => each.event.action is :ordered or at <= each.event.at)
     :saw_one(first) => log.any(
       each => each.event.action == :saw(first.design)
         and each.event.at == first.at

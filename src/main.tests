@@ -424,7 +424,7 @@ test "the verdict is withheld while more than a tenth of the exposed saw both de
       == ["too_many_excluded: 23 of the 229 exposed shoppers saw both designs"]
 
     expect send("shop", exposure("later-6", "A", month_ago + 1s)) == "OK"
-    expect has_usual_verdict()
+    expect result_lines("reason") == [excluded_while_filling(23, 223)]
     expect result_lines("exposed_after_sample") == ["7"]
   })
 }

@@ -20,16 +20,22 @@ const no_outage = Outage { at: Moment.epoch(), ago: forever }
 
 fn model(log: [Logged], planned: Planned, now: Int) -> Tally {
   var expected = Tally {}, eligible = List<(Person, Design, Minute)>()
+  var excluded = List<Minute>()
   for person in Set.of(log.map(entry => entry.person)) {
     exposures = log.filter(entry => entry.person == person and entry.saw is not none)
     if exposures.is_empty() {
       expected.unexposed += 1
     } else if exposures.any(entry => entry.saw != exposures[0].saw) {
       expected.excluded += 1
+      excluded.push(exposures.sorted_by(entry => entry.minute)[0].minute)
     } else {
       first = exposures.sorted_by(entry => entry.minute)[0]
       eligible.push((person, first.saw else panic("it's an exposure"), first.minute))
     }
+  }
+
+  if eligible.map(one => one.2).sorted().get(planned - 1) is some(last) {
+    expected.excluded_while_filling = excluded.count(minute => minute <= last)
   }
 
   for (person, design, minute) in eligible {

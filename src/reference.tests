@@ -249,7 +249,9 @@ fn reason_lines(
     )
   }
 
-  if saw_both is some(who) { lines.push("reason too_many_excluded: {who} saw both designs") }
+  if saw_both is some(who) {
+    lines.push("reason too_many_excluded: {who} saw both designs")
+  }
 
   if size < trial.sample {
     lines.push("reason sample_incomplete: it has {size} of the {trial.sample} planned shoppers")

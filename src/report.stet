@@ -75,8 +75,10 @@ fn reason_line(concern: Concern, experiment: Experiment, counts: Tally, outage: 
     :unbalanced => "groups of {counts.a.shoppers} and {counts.b.shoppers} don't fit the planned"
       + " {plan.split.a}/{plan.split.b} split (p < 0.001)"
     :shops_unbalanced => unbalanced_shops(plan, counts.shares)
-    :too_many_excluded =>
+    :too_many_excluded if verdict.is_too_many(counts.excluded, counts.exposed()) =>
       "{counts.excluded} of the {counts.exposed()} exposed shoppers saw both designs"
+    :too_many_excluded => "{counts.excluded_while_filling} of the {counts.exposed_while_filling()}"
+      + " shoppers exposed while the sample was filling saw both designs"
     :sample_incomplete => "it has {counts.sample_size()} of the {plan.sample} planned shoppers"
     :windows_open if experiment.closed_at is not none => "it was closed while orders could still"
       + " arrive for {counts.waiting} of the sample's shoppers"

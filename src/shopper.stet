@@ -19,7 +19,13 @@ fn FirstExposure.is_no_later_than(self, at: Timestamp, shop: ShopNumber) -> Bool
   @at < at or (@at == at and @shop <= shop)
 }
 
-pub type Exposure = unexposed | saw_one(FirstExposure) | saw_both
+pub type Exposure =
+  | unexposed
+  | saw_one(FirstExposure)
+  | saw_both_since(Timestamp)  // This is their earliest exposure, to either design.
+  | saw_both                   // They were excluded by a release that didn't keep that time.
+
+pub fn Exposure.is_to_both(self) -> Bool { self is :saw_both_since(_) | :saw_both }
 
 pub type Shopper {
   pub readonly exposure: Exposure = :unexposed,
@@ -55,9 +61,10 @@ fn Shopper.record_exposure(edit self, seen: FirstExposure) {
 
   // Seeing the other design excludes a shopper, and nothing brings them back.
   claim if old @exposure is :saw_one(first) and first.design != seen.design {
-    @exposure is :saw_both
+    @exposure == :saw_both_since(min(first.at, seen.at))
   }
 
+  claim if old @exposure is :saw_both_since(at) { @exposure == :saw_both_since(min(at, seen.at)) }
   claim if old @exposure is :saw_both { @exposure is :saw_both }
 
   // Seeing the same design again doesn't give a shopper a longer window.
@@ -74,10 +81,12 @@ fn Shopper.record_exposure(edit self, seen: FirstExposure) {
 
   match @exposure {
     :unexposed => @exposure = :saw_one(seen)
-    :saw_one(first) if first.design != seen.design => @exposure = :saw_both
+    :saw_one(first) if first.design != seen.design =>
+      @exposure = :saw_both_since(min(first.at, seen.at))
     :saw_one(first) if seen.at < first.at => @exposure = :saw_one(seen)
     :saw_one(first) if seen.at == first.at and seen.shop < first.shop =>
       @exposure = :saw_one(FirstExposure { ..first, shop: seen.shop })
+    :saw_both_since(at) => @exposure = :saw_both_since(min(at, seen.at))
     :saw_one(_) | :saw_both => {}
   }
 }
@@ -95,9 +104,11 @@ fn Shopper.record_order(edit self, at: Timestamp) {
 // Whether this record still accounts for every event that an earlier one did.
 pub fn Shopper.remembers(self, earlier: Shopper) -> Bool {
   has_exposures = match (earlier.exposure, @exposure) {
-    (:unexposed, _) | (_, :saw_both) => true
+    (:unexposed, _) | (:saw_both, :saw_both) => true
     (:saw_one(was), :saw_one(now)) =>
       now.design == was.design and now.is_no_later_than(was.at, was.shop)
+    (:saw_one(was), :saw_both_since(now)) => now <= was.at
+    (:saw_both_since(was), :saw_both_since(now)) => now <= was
     else => false
   }
 
@@ -119,10 +130,13 @@ pub fn Member.exposed_nanos(self) -> Nanos { i128(@exposed_at.micros()) * 1_000 
 // Whether they were exposed after this time, if there is one.
 pub fn Member.is_after(self, time: Moment?) -> Bool { time is some(last) and @exposed_at > last }
 
-pub type Standing = unexposed | excluded | member(Member)
+// An excluded shopper has the time of their earliest exposure, if that was kept.
+pub type Standing = unexposed | excluded(Moment?) | member(Member)
 
 pub fn Shopper.standing(self, plan: Plan, now: Moment) -> Standing {
-  claim (result is :excluded) == (@exposure is :saw_both)
+  claim (result is :excluded(_)) == (@exposure is :saw_both_since(_) | :saw_both)
+  claim (result is :excluded(none)) == (@exposure is :saw_both)
+  claim if @exposure is :saw_both_since(at) { result == :excluded(at.moment()) }
   claim (result is :unexposed) == (@exposure is :unexposed)
   claim if @exposure is :saw_one(first) and result is :member(member) {
     member.design == first.design
@@ -150,7 +164,8 @@ pub fn Shopper.standing(self, plan: Plan, now: Moment) -> Standing {
 
   match @exposure {
     :unexposed => :unexposed
-    :saw_both => :excluded
+    :saw_both_since(at) => :excluded(at.moment())
+    :saw_both => :excluded(none)
     :saw_one(first) => :member(Member {
       design: first.design,
       shop: first.shop,

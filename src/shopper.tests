@@ -48,7 +48,7 @@ test "the window starts at the earliest exposure, whenever that arrives" {
 
 test "a shopper who saw both designs stays excluded" {
   shopper = after_steps([:saw(:a, 0s), :ordered(1m), :saw(:b, 48h), :saw(:a, -1m)])
-  expect shopper.standing(hour_plan, noon) is :excluded
+  expect shopper.standing(hour_plan, noon) == :excluded(noon - 1m)
 }
 
 test "a shopper settles once the window and the grace period are over" {
@@ -95,7 +95,6 @@ test "a shopper who was saved in version 1 has the same record as one who is sav
   first = FirstExposureV1 { design: :b, at: noon - 1us, arrived: noon }
   expect from_version_1(ShopperV1 { exposure: :saw_one(first), orders: [noon + 1h, noon - 2us] })
     == after_steps([:saw(:b, -1us), :ordered(1h), :ordered(-2us)])
-  expect from_version_1(ShopperV1 { exposure: :saw_both })
-    == after_steps([:saw(:a, 0s), :saw(:b, 0s)])
+  expect from_version_1(ShopperV1 { exposure: :saw_both }) == Shopper { exposure: :saw_both }
   expect from_version_1(ShopperV1 { orders: [noon] }) == after_steps([:ordered(0s)])
 }

@@ -11,6 +11,7 @@ import ./plan { Name, Plan, ShopNumber }
 import ./progress { Mark }
 import ./rejection { Rejection }
 import ./shopper { Shopper, Standing }
+import ./tally
 import ./verdict { Conditions, Score }
 
 const max_experiments = 1_000
@@ -81,7 +82,7 @@ pub State is saved_state.Stored {
 
     exclusions_last = after.shoppers.all_changes(
       before.shoppers,
-      (_, was, now) => was?.exposure != some(:saw_both) or now?.exposure == some(:saw_both),
+      (_, was, now) => not is_excluded(was) or is_excluded(now),
     )
     kept_exclusions_last =
       tx.keeps_rule("a shopper who saw both designs stays excluded", exclusions_last)
@@ -119,6 +120,8 @@ pub State is saved_state.Stored {
     proved require kept_closed_is_final
   }
 }
+
+fn is_excluded(row: Shopper?) -> Bool { row is some(known) and known.exposure.is_to_both() }
 
 // Repeating the same plan does nothing, so it's safe to retry, even if one of its shops is no
 // longer among the `known_shops`.
@@ -410,8 +413,17 @@ pub fn State.score(self, name: Name, now: Moment, outage: Outage) -> Score {
   // Nor has it one while more than a tenth of its exposed shoppers saw both designs.
   claim if @experiments.row(name) is some(found) and found.closed_at is none and succeeds {
     all = @standings_of(name, found.plan, now)
-    if 10 * all.count(each => each is :excluded)
+    if 10 * all.count(each => each is :excluded(_))
         > all.size - all.count(each => each is :unexposed) {
+      result.verdict is :withheld(_)
+    }
+  }
+
+  // Nor while more than a tenth of those who were exposed while its sample was filling did.
+  claim if @experiments.row(name) is some(found) and found.closed_at is none and succeeds {
+    all = @standings_of(name, found.plan, now)
+    excluded = tally.count_excluded_while_filling(all, all, found.plan.sample)
+    if 10 * excluded > excluded + result.counts.a.shoppers + result.counts.b.shoppers {
       result.verdict is :withheld(_)
     }
   }

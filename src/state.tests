@@ -72,6 +72,7 @@ test "the store refuses to forget an order or an exposure" {
     [seen, event_at(noon + 1s, :ordered)],
     [event_at(noon + 1s, :saw(:a)), order],
     [event_at(noon, :saw(:b)), order],
+    [event_at(noon + 1s, :saw(:a)), event_at(noon + 1s, :saw(:b)), order],
   ]
   for events in rewritten {
     expect not is_allowed(

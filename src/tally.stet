@@ -15,6 +15,7 @@ pub data Tally {
   waiting: Size = 0,  // Shoppers in those two groups who haven't settled.
   after_sample: Size = 0,
   excluded: Size = 0,
+  excluded_while_filling: Size = 0,  // Those of them who were first exposed by the time it filled.
   unexposed: Size = 0,
   shares: List<Share> = [],      // One for each shop that the plan names.
   last_exposure: Nanos? = none,  // The latest one in the sample, if the plan names any shops.
@@ -24,6 +25,8 @@ pub fn Tally.sample_size(self) -> Int { @a.shoppers + @b.shoppers }
 
 pub fn Tally.exposed(self) -> Int { @sample_size() + @excluded + @after_sample }
 
+pub fn Tally.exposed_while_filling(self) -> Int { @sample_size() + @excluded_while_filling }
+
 pub fn tally(standings: [Standing], planned: SampleSize, shop_count: Size = 0) -> Tally {
   // The sample is the shoppers who were exposed first, and every count is exact.
   claim result.is_exact(standings, planned)
@@ -32,7 +35,7 @@ pub fn tally(standings: [Standing], planned: SampleSize, shop_count: Size = 0) -
   // Every shopper is counted in exactly one place.
   claim result.sample_size() + result.after_sample + result.excluded + result.unexposed
     == standings.size
-  claim result.excluded == standings.count(standing => standing is :excluded)
+  claim result.excluded == standings.count(standing => standing is :excluded(_))
 
   // Each conversion belongs to a different shopper, who saw that design and no other.
   claim result.a.converted <= converts_of(standings, :a)
@@ -68,7 +71,12 @@ pub fn tally(standings: [Standing], planned: SampleSize, shop_count: Size = 0) -
     proof one_more_standing(standings, at, planned)
     match standing {
       :unexposed => counts.unexposed += 1
-      :excluded => counts.excluded += 1
+      :excluded(since) => {
+        counts.excluded += 1
+        if since is some(first) and filled_at is some(last) and first <= last {
+          counts.excluded_while_filling += 1
+        }
+      }
       :member(member) if filled_at is some(last) and member.exposed_at > last =>
         counts.after_sample += 1
       :member(member) => counts.add_to_sample(member)
@@ -85,6 +93,8 @@ fn time_filled(standings: [Standing], planned: SampleSize) -> Moment? {
   claim every time: Moment {
     (exposed_before(standings, time) >= planned) == (result is some(last) and time > last)
   }
+
+  claim (result is not none) == is_filled(standings, planned)
 
   var times = standings.filter_map(standing => exposure_time(standing))
   spec unsorted = times
@@ -138,6 +148,21 @@ spec fn is_sampled(member: Member, standings: [Standing], planned: Int) -> Bool 
   exposed_before(standings, member.exposed_at) < planned
 }
 
+spec fn is_filled(standings: [Standing], planned: Int) -> Bool {
+  standings.count(standing => standing is :member(_)) >= planned
+}
+
+// Once the sample is full, these are the excluded whose earliest exposure would have put them in
+// it.
+pub spec fn count_excluded_while_filling(
+  counted: [Standing],
+  all: [Standing],
+  planned: Int,
+) -> Int {
+  if not is_filled(all, planned) { return 0 }
+  counted.count(each => each is :excluded(some(since)) and exposed_before(all, since) < planned)
+}
+
 pub spec fn sample_has_settled(standings: [Standing], planned: Int) -> Bool {
   every standing in standings { not is_awaited(standing, standings, planned) }
 }
@@ -160,7 +185,8 @@ spec fn Tally.is_exact_for(self, counted: [Standing], all: [Standing], planned: 
     and @b.converted == sample.count(member => member.design is :b and member.has_converted)
     and @waiting == sample.count(member => not member.is_settled)
     and @after_sample == members_of(counted).size - sample.size
-    and @excluded == counted.count(standing => standing is :excluded)
+    and @excluded == counted.count(standing => standing is :excluded(_))
+    and @excluded_while_filling == count_excluded_while_filling(counted, all, planned)
     and @unexposed == counted.count(standing => standing is :unexposed)
 }
 

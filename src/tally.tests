@@ -15,7 +15,9 @@ test "the sample is the shoppers who were exposed first, and the excluded take n
   standings = [
     member(:a, 40, has_converted: true, is_settled: false),
     member(:b, 30, is_settled: false),
-    Standing.excluded,
+    Standing.excluded(Moment.from_seconds(30)),
+    Standing.excluded(Moment.from_seconds(31)),
+    Standing.excluded(none),
     member(:a, 10, has_converted: true),
     Standing.unexposed,
     member(:b, 20),
@@ -25,7 +27,8 @@ test "the sample is the shoppers who were exposed first, and the excluded take n
     b: Group { shoppers: 2, converted: 0 },
     waiting: 1,
     after_sample: 1,
-    excluded: 1,
+    excluded: 3,
+    excluded_while_filling: 1,
     unexposed: 1,
   }
 }
@@ -40,7 +43,7 @@ test "a shop's share is its own shoppers in the sample" {
     is_settled: true,
   }))
 
-  counts = tally(standings + [Standing.excluded], 2, shop_count: 3)
+  counts = tally(standings + [Standing.excluded(none)], 2, shop_count: 3)
   expect counts.shares == [Share { b: 1 }, Share {}, Share { a: 1, b: 1 }]
   expect counts.last_exposure == 20_000_000_000
 }

@@ -86,7 +86,9 @@ fn judge(plan: Plan, counts: Tally, conditions: Conditions, marks: [Mark] = []) 
   spec has_skewed_shop = conditions.checks_shops
     and counts.shares.any(own => balance.is_skewed_shop(plan.split, own.a, own.b))
   spec is_mixed_up = conditions.limits_exclusions
-    and counts.excluded > (a.shoppers + b.shoppers + counts.excluded + counts.after_sample) / 10
+    and (counts.excluded > (a.shoppers + b.shoppers + counts.excluded + counts.after_sample) / 10
+      or counts.excluded_while_filling
+        > (a.shoppers + b.shoppers + counts.excluded_while_filling) / 10)
   spec has_enough = expects_enough(a, counts) and expects_enough(b, counts)
   spec has_all_reports = every mark in marks {
     mark is some(reported)
@@ -163,7 +165,9 @@ fn Concern.applies_to(
     :unbalanced => not balance.is_balanced(plan.split, counts.a.shoppers, counts.b.shoppers)
     :shops_unbalanced => conditions.checks_shops
       and counts.shares.any(share => balance.fails_shop_check(plan.split, share.a, share.b))
-    :too_many_excluded => conditions.limits_exclusions and 10 * counts.excluded > counts.exposed()
+    :too_many_excluded => conditions.limits_exclusions
+      and (is_too_many(counts.excluded, counts.exposed())
+        or is_too_many(counts.excluded_while_filling, counts.exposed_while_filling()))
     :sample_incomplete => not is_filled
     :windows_open => counts.waiting > 0
     :shops_behind =>
@@ -174,6 +178,8 @@ fn Concern.applies_to(
     :too_few_outcomes => is_complete and not has_enough_outcomes(counts)
   }
 }
+
+pub fn is_too_many(excluded: Size, exposed: Int) -> Bool { 10 * excluded > exposed }
 
 // The time that every shop has to report through.
 pub fn last_window_end(plan: Plan, counts: Tally) -> Nanos? {

@@ -50,8 +50,8 @@ proof fn prefixes_count_alike(first: [Standing], second: [Standing], planned: In
   claim one.count(member => member.design is :a) == other.count(member => member.design is :a)
   claim one.count(member => member.design is :b) == other.count(member => member.design is :b)
   claim one.count(member => not member.is_settled) == other.count(member => not member.is_settled)
-  claim first[..size].count(each => each is :excluded)
-    == second[..size].count(each => each is :excluded)
+  claim first[..size].count(each => each is :excluded(_))
+    == second[..size].count(each => each is :excluded(_))
   claim first[..size].count(each => each is :unexposed)
     == second[..size].count(each => each is :unexposed)
 

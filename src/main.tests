@@ -640,6 +640,42 @@ test "an experiment that's closed by force during the wait stays withheld" {
   })
 }
 
+// ## The grace period after an exposure's arrival
+
+const year = 365 * 24h
+
+// Sends them while the server's clock is this far ahead, and then puts it right.
+fn send_by_fast_clock(events: [Text], ahead: Duration) {
+  move_clock(ahead)
+  send_events(events)
+  move_clock(-ahead)
+}
+
+const one_awaited = "windows_open: orders may still arrive for 1 of the sample's shoppers"
+
+test "a clock that was briefly a year fast doesn't hold up the verdict, or cut a later wait short" {
+  restarts = each(false, true)
+  with_experiment(() => {
+    last = exposure("A-99", "A", month_ago)
+    send_events(usual_events().filter(event => event != last))
+    send_by_fast_clock([last], year)
+    if restarts { restart() }
+    wait(11m, jumps: 5)
+    sign_in_again()
+    expect has_usual_verdict()
+
+    send_events([exposure("A-100", "A", month_ago)])
+    for delay in [0s, 5m, 4m + 58s] {
+      move_clock(delay)
+      expect result_lines("reason") == [one_awaited]
+    }
+
+    wait(2s)
+    expect send("analyst", "CLOSE pickup") == "OK"
+    expect result_lines("verdict") == ["winner B"]
+  })
+}
+
 // ## Closing
 
 test "closing fixes the result, so rolling out the winner doesn't exclude the other group" {

@@ -676,6 +676,24 @@ test "a clock that was briefly a year fast doesn't hold up the verdict, or cut a
   })
 }
 
+// The disk stalls with a request and then the exposure behind it, so they're answered together.
+test "a late exposure gets its whole grace period, however long a request was held up before it" {
+  (request, refusal) = each(("RESULT pickup", one_awaited), ("CLOSE pickup", "ERR withheld"))
+  with_experiment(() => {
+    send_events(usual_events())
+    move_clock(11m)
+    expect has_usual_verdict()
+
+    sign_in_shop("other")
+    set_disk_fault(:slow(2s))
+    expect write_bytes("other", "{order("stray", month_ago)}\n", 200ms).bytes().is_empty()
+    expect write_bytes("analyst", "{request}\n", 200ms).bytes().is_empty()
+    move_clock(6m)
+    expect write_bytes("shop", "{exposure("A-100", "A", month_ago)}\n", 200ms).bytes().is_empty()
+    expect write_bytes("analyst", "", 10s).bytes().contains(refusal)
+  })
+}
+
 // ## Closing
 
 test "closing fixes the result, so rolling out the winner doesn't exclude the other group" {
@@ -899,6 +917,14 @@ fn follow(steps: [Step]) -> Text {
           expect send_reports(shop, reports, began)
             == model.report_to_full_disk(shop, reports).join("\n")
           set_disk_fault(:ok)
+        }
+        :report_to_fast_clock(shop, reports, minutes) => {
+          move_clock(minutes * 1m)
+          model.wait(minutes)
+          replies = send_reports(shop, reports, began)
+          expect replies == reports.map(report => model.report(shop, report)).join("\n")
+          move_clock(-minutes * 1m)
+          model.wait(-minutes)
         }
         :sent(progress) => {
           request = "SENT {progress.trial} {began + progress.minute * 1m}"

@@ -185,7 +185,7 @@ fn exclusions(trial: Trial, excluded: [Int], visitors: [Visitor], sample: [Visit
 
 fn visitor(entries: [Logged], trial: Trial, now: Int) -> Visitor {
   exposures = entries.filter(entry => entry.report.saw is not none)
-  first = exposures.sorted_by(entry => (entry.report.minute, entry.arrived))[0]
+  first = exposures.sorted_by(entry => entry.report.minute)[0]  // On a tie, it's the first taken.
   (start, end) = (first.report.minute, first.report.minute + trial.window)
   Visitor {
     design: first.report.saw else panic("it's an exposure"),
@@ -194,7 +194,7 @@ fn visitor(entries: [Logged], trial: Trial, now: Int) -> Visitor {
     has_ordered: entries.any(
       entry => entry.report.saw is none and start <= entry.report.minute <= end
     ),
-    is_waiting: now < max(end, first.arrived) + trial.grace,
+    is_waiting: now < end + trial.grace or first.arrived - 5 <= now < first.arrived + trial.grace,
   }
 }
 

@@ -155,6 +155,12 @@ pub fn Shopper.standing(self, plan: Plan, now: Moment) -> Standing {
   // Nobody is settled while an order placed now would still count.
   claim if result is :member(member) and member.is_settled { now - member.exposed_at > plan.window }
 
+  // Once their window and its grace period are over, a shopper is never more than 5 minutes and one
+  // more grace period from settling, whatever the clock said when their exposure arrived.
+  claim if @exposure is :saw_one(first) and result is :member(member) and not member.is_settled {
+    now - first.at.moment() - plan.window <= plan.grace or first.arrived - now <= 5m
+  }
+
   // They settle once the grace period has run from both the window's end and the exposure's
   // arrival.
   claim if @exposure is :saw_one(first) and result is :member(member) {

@@ -12,6 +12,7 @@ pub type Step =
   | plan(Trial)
   | report(Text, List<Report>)
   | report_to_full_disk(Text, List<Report>)
+  | report_to_fast_clock(Text, List<Report>, Int)  // It's this many minutes ahead meanwhile.
   | sent(Progress)
   | reconnect(Text)
   | close(Text)
@@ -57,7 +58,12 @@ pub fn story(seed: u64) -> List<Step> {
       else => {
         shop = any_shop(edit rng)
         reports = crowd(edit rng, trial.at_shop(shop), turn, now)
-        steps.push(:report(shop, reports))
+        steps.push(if rng.below(6) == 0 {
+          :report_to_fast_clock(shop, reports, pick(edit rng, [2, 5, 6, 9, 525_600]))
+        } else {
+          :report(shop, reports)
+        })
+
         sent.extend(reports)
       }
     }

@@ -2,6 +2,7 @@
 
 ## Open questions
 1. Should a shop whose chi-square is 20 or less, or that serves just one design, withhold the verdict too? It doesn't, as the owner asked. So where shops convert at very different rates, a smaller skew can still give the win to the design that did worse in each of them.
+2. Should the wait after an outage also ignore a time that's more than 5 minutes ahead of the clock? If the server starts, or a save fails, while its clock is a year fast, `catching_up` lasts that year, or until the next restart. It's left so, since the owner only exempted arrivals, and rule 13 protects that wait.
 
 ## Rules that must always hold
 1. An order placed before the shopper's exposure, or after their window, never counts.
@@ -23,6 +24,7 @@
 17. No report moves a mark once anything on its connection has had `ERR try_again`.
 18. The conversions that are shown for the shops add up to the `converted` line.
 19. A shop's conversions are never more than its shoppers, and don't depend on the order in which events arrived.
+20. While the server's clock is right, a late exposure gets its whole grace period, however busy the server is.
 
 ## Other rules
 - Seeing the other design excludes a shopper at any time, even after their window, and the next shopper to have been exposed takes the place. So close an experiment before the winner is rolled out to everyone, or the rollout will exclude the other group.
@@ -33,11 +35,11 @@
 - Data is never removed. Every experiment stays in memory and on disk, and if either fills up, events get `ERR try_again`.
 - The statistical levels are fixed, at p < 0.001 for the balance check, a chi-square of 20 for a shop's, and 95% for the range. A plan can't change them.
 - Shoppers whose exposure ties with the one that fills the sample, to the microsecond, are all in it, so it can be larger than planned.
-- If an exposure arrives after its window has ended, the grace period runs from its arrival.
+- If an exposure arrives after its window has ended, the grace period runs from its arrival. An arrival that's more than 5 minutes ahead of the server's clock isn't waited for. That's judged afresh at each reading, so if the experiment is still open when the clock gets that near, it's waited for then. An experiment that an earlier release closed keeps waiting for it.
 - An event or a report more than 5 minutes ahead of the server's clock is refused with `ERR future_time`. An old one is taken back to the start of 2020, even from before the plan, so that a backlog can be replayed. A report gets the same 5 minutes as an event because a shop dates both by one clock.
 - An event or a report from before 2020 gets `ERR old_time` even if an earlier release stored it, and the stored one still counts. That comes before `future_time`, should the server's clock be so far back that both apply.
 - An event's time is kept to the nanosecond. Further digits are dropped, and a leap second is read as the second after it.
-- RESULT and CLOSE score as of the server's clock, to the millisecond.
+- RESULT and CLOSE score as of the server's clock, to the millisecond. One that's held up for more than 5 minutes before it scores, as by a stalled disk, starts over.
 - The wait after an outage goes by the server's clock too, so setting that forward shortens it, and setting it back prolongs it.
 - Only an event's or a report's `ERR try_again` begins a wait. One for a sign-in, a connection that's turned away or an analyst's command doesn't.
 - RESULT and CLOSE count the failed saves of events and reports that came before them. One that comes while they're being scored counts as coming after.

@@ -139,6 +139,14 @@ fn diluted_shoppers() -> Shoppers {
   shoppers
 }
 
+// One exposure arrived while the server's clock was a year fast.
+fn postdated_shoppers() -> Shoppers {
+  var shoppers = usual_shoppers()
+  shoppers["A-99"] =
+    shopper(OldFirstExposure { ..first_exposure(:a), arrived: exposed_at + 365 * 24h })
+  shoppers
+}
+
 fn either_release() -> u8 {
   if Env.get("RELEASE") == "new" { return main.main() }
 
@@ -149,6 +157,7 @@ fn either_release() -> u8 {
       state.add("skewed", with_shops, skewed_shoppers(), Timestamp.of(exposed_at + 1h))
       state.add("misdated", usual_plan, misdated_shoppers())
       state.add("diluted", usual_plan, diluted_shoppers())
+      state.add("postdated", Plan { ..usual_plan, grace: 10m }, postdated_shoppers())
 
       var oldest = Shoppers()
       oldest["s-1"] = shopper(dated(:a, "0000-01-01T00:00:00.000000001Z"), true)
@@ -253,5 +262,22 @@ test "those who were excluded before the upgrade count only toward the first lim
     expect reasons("diluted-open") == [
       "too_many_excluded: 23 of the 223 shoppers exposed while the sample was filling saw both designs",
     ]
+  })
+}
+
+test "an arrival from a fast clock only goes on withholding a verdict that was closed on it"
+    with scenarios {
+  after_upgrade(() => {
+    scenarios.move_clock(10m)
+    expect reasons("postdated-closed") == [
+      "windows_open: it was closed while orders could still arrive for 1 of the sample's shoppers",
+    ]
+    expect send("CLOSE postdated-open") == "OK"
+    final = send("RESULT postdated-open")
+    expect final.lines()[1] == "verdict winner B"
+
+    // It stays so when the clock reaches that arrival.
+    scenarios.move_clock(exposed_at + 365 * 24h - Clock.now())
+    expect send("RESULT postdated-open") == final
   })
 }

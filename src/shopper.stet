@@ -11,6 +11,9 @@ import ./rejection { Rejection }
 
 pub const max_orders = 1_000
 
+// An arrival that's further ahead of our clock than this was dated while the clock was fast.
+pub const max_arrival_lead = 5m
+
 // A shopper's earliest exposure. `at` is by the shop's clock, and `arrived` is by ours.
 pub data FirstExposure { design: Design, at: Timestamp, arrived: Moment, shop: ShopNumber = 0 }
 
@@ -133,7 +136,12 @@ pub fn Member.is_after(self, time: Moment?) -> Bool { time is some(last) and @ex
 // An excluded shopper has the time of their earliest exposure, if that was kept.
 pub type Standing = unexposed | excluded(Moment?) | member(Member)
 
-pub fn Shopper.standing(self, plan: Plan, now: Moment) -> Standing {
+pub fn Shopper.standing(
+  self,
+  plan: Plan,
+  now: Moment,
+  limits_arrival_wait: Bool = true,
+) -> Standing {
   claim (result is :excluded(_)) == (@exposure is :saw_both_since(_) | :saw_both)
   claim (result is :excluded(none)) == (@exposure is :saw_both)
   claim if @exposure is :saw_both_since(at) { result == :excluded(at.moment()) }
@@ -158,14 +166,18 @@ pub fn Shopper.standing(self, plan: Plan, now: Moment) -> Standing {
   // Once their window and its grace period are over, a shopper is never more than 5 minutes and one
   // more grace period from settling, whatever the clock said when their exposure arrived.
   claim if @exposure is :saw_one(first) and result is :member(member) and not member.is_settled {
-    now - first.at.moment() - plan.window <= plan.grace or first.arrived - now <= 5m
+    if limits_arrival_wait {
+      now - first.at.moment() - plan.window <= plan.grace or first.arrived - now <= 5m
+    }
   }
 
   // They settle once the grace period has run from both the window's end and the exposure's
-  // arrival.
+  // arrival, unless that's more than 5 minutes away.
   claim if @exposure is :saw_one(first) and result is :member(member) {
     member.is_settled
-      == (now - first.at.moment() - plan.window > plan.grace and now - first.arrived >= plan.grace)
+      == (now - first.at.moment() - plan.window > plan.grace
+        and (now - first.arrived >= plan.grace
+          or (limits_arrival_wait and first.arrived - now > 5m)))
   }
 
   match @exposure {
@@ -178,7 +190,7 @@ pub fn Shopper.standing(self, plan: Plan, now: Moment) -> Standing {
       exposed_at: first.at.moment(),
       extra_nanos: u16(first.at.to_parts().1 % 1_000),
       has_converted: @orders.any(order => first.has_in_window(order, plan)),
-      is_settled: first.is_settled(plan, now),
+      is_settled: first.is_settled(plan, now, limits_arrival_wait),
     })
   }
 }
@@ -195,6 +207,8 @@ fn FirstExposure.has_in_window(self, order: Timestamp, plan: Plan) -> Bool {
 
 // An exposure that arrives late is part of a backlog, and the shopper's order may be behind it. So
 // the grace period runs from its arrival, as well as from the end of the window.
-fn FirstExposure.is_settled(self, plan: Plan, now: Moment) -> Bool {
-  now - @at.moment() > plan.window + plan.grace and now - @arrived >= plan.grace
+fn FirstExposure.is_settled(self, plan: Plan, now: Moment, limits_arrival_wait: Bool) -> Bool {
+  ignores_arrival = limits_arrival_wait and @arrived - now > max_arrival_lead
+  now - @at.moment() > plan.window + plan.grace
+    and (ignores_arrival or now - @arrived >= plan.grace)
 }

@@ -69,6 +69,14 @@ test "an exposure that arrives late gets a whole grace period, which a repeat do
   expect is_settled(shopper, noon + 10m)
 }
 
+test "an arrival is waited for unless it's over 5 minutes ahead, and the window is regardless" {
+  late = after_steps([:saw(:a, -48h)])
+  expect not is_settled(late, noon - 5m) and is_settled(late, noon - 5m - 1us)
+
+  recent = after_steps([:saw(:a, -2h)])
+  expect not is_settled(recent, noon - 50m) and is_settled(recent, noon - 50m + 1us)
+}
+
 test "a shopper belongs to the shop of their earliest exposure, and on a tie to the first" {
   var shopper = Shopper()
   (first, earlier) = (Timestamp.of(noon), Timestamp.of(noon - 1us))

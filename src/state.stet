@@ -39,12 +39,18 @@ fn Experiment.new(plan: Plan) -> Experiment {
 
 // A closed experiment keeps the conditions that it was closed under.
 pub fn Experiment.conditions(self, outage: Outage) -> Conditions {
+  // Every rule applies to one that's open.
+  claim if @closed_at is none {
+    result.limits_exclusions and result.checks_shops and result.limits_arrival_wait
+  }
+
   if @closed_at is not none { return @closed_under }
   Conditions {
     is_catching_up: outage.is_within(@plan.grace),
     limits_exclusions: true,
     has_shop_conversions: true,
     checks_shops: true,
+    limits_arrival_wait: true,
   }
 }
 
@@ -394,7 +400,7 @@ pub fn State.score(self, name: Name, now: Moment, outage: Outage) -> Score {
     succeeds
       and result == verdict.score(
         found.plan,
-        @standings_of(name, found.plan, found.closed_at else now),
+        @standings_of(name, found.plan, found.closed_at else now, found.conditions(outage)),
         found.conditions(outage),
         found.marks,
       )
@@ -412,7 +418,7 @@ pub fn State.score(self, name: Name, now: Moment, outage: Outage) -> Score {
 
   // Nor has it one while more than a tenth of its exposed shoppers saw both designs.
   claim if @experiments.row(name) is some(found) and found.closed_at is none and succeeds {
-    all = @standings_of(name, found.plan, now)
+    all = @standings_of(name, found.plan, now, found.conditions(outage))
     if 10 * all.count(each => each is :excluded(_))
         > all.size - all.count(each => each is :unexposed) {
       result.verdict is :withheld(_)
@@ -421,7 +427,7 @@ pub fn State.score(self, name: Name, now: Moment, outage: Outage) -> Score {
 
   // Nor while more than a tenth of those who were exposed while its sample was filling did.
   claim if @experiments.row(name) is some(found) and found.closed_at is none and succeeds {
-    all = @standings_of(name, found.plan, now)
+    all = @standings_of(name, found.plan, now, found.conditions(outage))
     excluded = tally.count_excluded_while_filling(all, all, found.plan.sample)
     if 10 * excluded > excluded + result.counts.a.shoppers + result.counts.b.shoppers {
       result.verdict is :withheld(_)
@@ -439,21 +445,29 @@ pub fn State.score(self, name: Name, now: Moment, outage: Outage) -> Score {
 
   // A window that was cut short by closing never settles, since its later orders were refused.
   as_of = experiment.closed_at else now
-  standings = @standings(name, experiment.plan, as_of)
-  verdict.score(experiment.plan, standings, experiment.conditions(outage), experiment.marks)
+  conditions = experiment.conditions(outage)
+  standings = @standings(name, experiment.plan, as_of, conditions)
+  verdict.score(experiment.plan, standings, conditions, experiment.marks)
 }
 
 // This visits each of the experiment's shoppers.
-fn State.standings(self, name: Name, plan: Plan, now: Moment) -> List<Standing> {
-  claim result == @standings_of(name, plan, now)
+fn State.standings(
+  self,
+  name: Name,
+  plan: Plan,
+  now: Moment,
+  conditions: Conditions,
+) -> List<Standing> {
+  claim result == @standings_of(name, plan, now, conditions)
 
   var standings = List<Standing>()
   spec var seen = List<Entry>()
   for row in @shoppers.all().under(name) {
-    invariant standings == seen.map(entry => entry.1.standing(plan, now))
+    invariant standings
+      == seen.map(entry => entry.1.standing(plan, now, conditions.limits_arrival_wait))
     invariant @has_walked(name, seen, _rest.rows_left())
 
-    standings.push(row.value().standing(plan, now))
+    standings.push(row.value().standing(plan, now, conditions.limits_arrival_wait))
     spec seen = seen + [(row.key(), row.value())]
   }
 
@@ -461,8 +475,14 @@ fn State.standings(self, name: Name, plan: Plan, now: Moment) -> List<Standing> 
   standings
 }
 
-spec fn State.standings_of(self, name: Name, plan: Plan, now: Moment) -> List<Standing> {
-  @entries_of(name).map(entry => entry.1.standing(plan, now))
+spec fn State.standings_of(
+  self,
+  name: Name,
+  plan: Plan,
+  now: Moment,
+  conditions: Conditions,
+) -> List<Standing> {
+  @entries_of(name).map(entry => entry.1.standing(plan, now, conditions.limits_arrival_wait))
 }
 
 spec fn State.entries_of(self, name: Name) -> List<Entry> {

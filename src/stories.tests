@@ -58,11 +58,13 @@ pub fn story(seed: u64) -> List<Step> {
       else => {
         shop = any_shop(edit rng)
         reports = crowd(edit rng, trial.at_shop(shop), turn, now)
-        steps.push(if rng.below(6) == 0 {
-          :report_to_fast_clock(shop, reports, pick(edit rng, [2, 5, 6, 9, 525_600]))
-        } else {
-          :report(shop, reports)
-        })
+        steps.push(
+          if rng.below(6) == 0 {
+            :report_to_fast_clock(shop, reports, pick(edit rng, [2, 5, 6, 9, 525_600]))
+          } else {
+            :report(shop, reports)
+          }
+        )
 
         sent.extend(reports)
       }

@@ -13,6 +13,7 @@ import ./plan { Name }
 import ./protocol
 import ./rejection { Rejection }
 import ./report
+import ./shopper
 import ./state { database, State }
 
 const max_line_size = 1_024
@@ -259,10 +260,7 @@ fn close(name: Name, is_forced: Bool) {
 
 // Runs `read`, which may score an experiment, on the state as of now.
 fn examine<T: Copy + Owned>(read: pure fn(State, Moment, Outage) -> T fails Rejection) -> T {
-  // An empty change waits for the events that are being saved, and gives the time by the clock that
-  // CLOSE uses.
-  now = database.change(rules.no_caller(), (_, tx) => tx.now)
-  state = database.state()
+  (now, state) = time_and_state()
   outage = Outages.latest()
 
   // A large experiment takes a while to count, so events go on being served meanwhile.
@@ -274,6 +272,19 @@ fn examine<T: Copy + Owned>(read: pure fn(State, Moment, Outage) -> T fails Reje
       :canceled | :shutdown => fail Rejection.try_again
       :panic | :cpu => panic("scoring should finish")
     }
+  }
+}
+
+// The state may have exposures that arrived after that time. If the request was held up for long,
+// they would look as if a fast clock had dated them, and lose their grace period. So it starts
+// over.
+fn time_and_state() -> (Moment, Frozen<State>) {
+  loop {
+    // An empty change waits for the events that are being saved, and gives the time by the clock
+    // that CLOSE uses.
+    now = database.change(rules.no_caller(), (_, tx) => tx.now)
+    state = database.state()
+    if Clock.now() - now <= shopper.max_arrival_lead { return (now, state) }
   }
 }
 

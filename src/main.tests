@@ -676,7 +676,7 @@ test "a clock that was briefly a year fast doesn't hold up the verdict, or cut a
   })
 }
 
-// The disk stalls with a request and then the exposure behind it, so they're answered together.
+// The disk stalls for minutes, and the exposure arrives while the request is still waiting for it.
 test "a late exposure gets its whole grace period, however long a request was held up before it" {
   (request, refusal) = each(("RESULT pickup", one_awaited), ("CLOSE pickup", "ERR withheld"))
   with_experiment(() => {
@@ -691,6 +691,15 @@ test "a late exposure gets its whole grace period, however long a request was he
     move_clock(6m)
     expect write_bytes("shop", "{exposure("A-100", "A", month_ago)}\n", 200ms).bytes().is_empty()
     expect write_bytes("analyst", "", 10s).bytes().contains(refusal)
+  })
+}
+
+test "with no grace period, an exposure that arrived by a slightly fast clock isn't waited for" {
+  with_timing("window=1h grace=0s", () => {
+    send_by_fast_clock(usual_events(), each(2m, 5m, 6m))
+    expect has_usual_verdict()
+    expect send("analyst", "CLOSE pickup") == "OK"
+    expect has_usual_verdict()
   })
 }
 

@@ -194,7 +194,8 @@ fn visitor(entries: [Logged], trial: Trial, now: Int) -> Visitor {
     has_ordered: entries.any(
       entry => entry.report.saw is none and start <= entry.report.minute <= end
     ),
-    is_waiting: now < end + trial.grace or first.arrived - 5 <= now < first.arrived + trial.grace,
+    is_waiting: now < end + trial.grace
+      or (trial.grace > 0 and first.arrived - 5 <= now < first.arrived + trial.grace),
   }
 }
 

@@ -171,6 +171,11 @@ pub fn Shopper.standing(
     }
   }
 
+  // With no grace period, a shopper whose window has ended is never waited for.
+  claim if result is :member(member) and plan.grace == 0s and limits_arrival_wait {
+    member.is_settled == (now - member.exposed_at > plan.window)
+  }
+
   // They settle once the grace period has run from both the window's end and the exposure's
   // arrival, unless that's more than 5 minutes away.
   claim if @exposure is :saw_one(first) and result is :member(member) {

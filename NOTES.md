@@ -35,7 +35,7 @@
 - Data is never removed. Every experiment stays in memory and on disk, and if either fills up, events get `ERR try_again`.
 - The statistical levels are fixed, at p < 0.001 for the balance check, a chi-square of 20 for a shop's, and 95% for the range. A plan can't change them.
 - Shoppers whose exposure ties with the one that fills the sample, to the microsecond, are all in it, so it can be larger than planned.
-- If an exposure arrives after its window has ended, the grace period runs from its arrival. An arrival that's more than 5 minutes ahead of the server's clock isn't waited for. That's judged afresh at each reading, so if the experiment is still open when the clock gets that near, it's waited for then. An experiment that an earlier release closed keeps waiting for it.
+- If an exposure arrives after its window has ended, the grace period runs from its arrival. An arrival that's more than 5 minutes ahead of the server's clock isn't waited for. That's judged afresh at each reading, so if the experiment is still open when the clock gets that near, it's waited for then. With no grace period, no arrival is waited for. Neither exception applies to an experiment that was closed by a release that didn't have them.
 - An event or a report more than 5 minutes ahead of the server's clock is refused with `ERR future_time`. An old one is taken back to the start of 2020, even from before the plan, so that a backlog can be replayed. A report gets the same 5 minutes as an event because a shop dates both by one clock.
 - An event or a report from before 2020 gets `ERR old_time` even if an earlier release stored it, and the stored one still counts. That comes before `future_time`, should the server's clock be so far back that both apply.
 - An event's time is kept to the nanosecond. Further digits are dropped, and a leap second is read as the second after it.

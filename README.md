@@ -63,7 +63,7 @@ A shop needn't wait for one reply before it sends the next event, but it has to 
 ## How it scores
 - **The window** starts at a shopper's earliest exposure. They convert if they have an order in it, and both ends count.
 - **The sample** is the first `sample` shoppers by time of exposure, leaving out those who saw both designs. Later ones are only tallied, so waiting longer doesn't give chance another try.
-- **The grace period** is how long to wait after a window for events that are still on their way. Make it longer than your servers' worst delay. An exposure that arrives late also gets a grace period from its arrival, except while that arrival is more than 5 minutes ahead of the server's clock, as it is once a fast clock has been put right. So **setting the clock back can cut a late exposure's grace period short.** Its window, and the grace period after that, are still waited for.
+- **The grace period** is how long to wait after a window for events that are still on their way. Make it longer than your servers' worst delay. An exposure that arrives late also gets a grace period from its arrival, except while that arrival is more than 5 minutes ahead of the server's clock, as it is once a fast clock has been put right. So **setting the clock back can cut a late exposure's grace period short.** Its window, and the grace period after that, are still waited for. With `grace=0s`, a shopper whose window has ended is never waited for.
 - **After an outage,** shops need time to catch up. So an open experiment waits one whole grace period from the server's start, and from the last time that any event got `ERR try_again`. Every restart costs this wait, unless the plan has `grace=0s`. A shop that's slower still can change a verdict, so name the shops in the plan, or else check that they've all caught up before you close.
 - **The verdict** is `winner A` or `winner B` if the whole range is on that side of zero, and otherwise `inconclusive`. The range is Newcombe's interval for a difference of proportions.
 

@@ -44,6 +44,7 @@ OldState is saved_state.Stored {
 }
 
 const exposed_at = Moment.from_seconds(1_793_642_400)
+const next_year = exposed_at + 365 * 24h
 const usual_plan = Plan { split: Split { a: 50, b: 50 }, sample: 200, window: 1h, grace: 0s }
 
 type Shoppers = Map<Text, OldShopper>
@@ -139,11 +140,10 @@ fn diluted_shoppers() -> Shoppers {
   shoppers
 }
 
-// One exposure arrived while the server's clock was a year fast.
-fn postdated_shoppers() -> Shoppers {
+// One exposure arrived while the server's clock was fast.
+fn postdated_shoppers(arrived: Moment) -> Shoppers {
   var shoppers = usual_shoppers()
-  shoppers["A-99"] =
-    shopper(OldFirstExposure { ..first_exposure(:a), arrived: exposed_at + 365 * 24h })
+  shoppers["A-99"] = shopper(OldFirstExposure { ..first_exposure(:a), arrived })
   shoppers
 }
 
@@ -157,7 +157,8 @@ fn either_release() -> u8 {
       state.add("skewed", with_shops, skewed_shoppers(), Timestamp.of(exposed_at + 1h))
       state.add("misdated", usual_plan, misdated_shoppers())
       state.add("diluted", usual_plan, diluted_shoppers())
-      state.add("postdated", Plan { ..usual_plan, grace: 10m }, postdated_shoppers())
+      state.add("postdated", Plan { ..usual_plan, grace: 10m }, postdated_shoppers(next_year))
+      state.add("instant", usual_plan, postdated_shoppers(exposed_at + 48h + 2m))
 
       var oldest = Shoppers()
       oldest["s-1"] = shopper(dated(:a, "0000-01-01T00:00:00.000000001Z"), true)
@@ -272,12 +273,13 @@ test "an arrival from a fast clock only goes on withholding a verdict that was c
     expect reasons("postdated-closed") == [
       "windows_open: it was closed while orders could still arrive for 1 of the sample's shoppers",
     ]
+    expect reasons("instant-closed") == reasons("postdated-closed")
     expect send("CLOSE postdated-open") == "OK"
     final = send("RESULT postdated-open")
     expect final.lines()[1] == "verdict winner B"
 
     // It stays so when the clock reaches that arrival.
-    scenarios.move_clock(exposed_at + 365 * 24h - Clock.now())
+    scenarios.move_clock(next_year - Clock.now())
     expect send("RESULT postdated-open") == final
   })
 }

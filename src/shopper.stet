@@ -177,12 +177,12 @@ pub fn Shopper.standing(
   }
 
   // They settle once the grace period has run from both the window's end and the exposure's
-  // arrival, unless that's more than 5 minutes away.
+  // arrival. The arrival isn't waited for if it's over 5 minutes away, or there's no grace period.
   claim if @exposure is :saw_one(first) and result is :member(member) {
+    is_exempt = limits_arrival_wait and (first.arrived - now > 5m or plan.grace == 0s)
     member.is_settled
       == (now - first.at.moment() - plan.window > plan.grace
-        and (now - first.arrived >= plan.grace
-          or (limits_arrival_wait and first.arrived - now > 5m)))
+        and (now - first.arrived >= plan.grace or is_exempt))
   }
 
   match @exposure {
@@ -211,9 +211,10 @@ fn FirstExposure.has_in_window(self, order: Timestamp, plan: Plan) -> Bool {
 }
 
 // An exposure that arrives late is part of a backlog, and the shopper's order may be behind it. So
-// the grace period runs from its arrival, as well as from the end of the window.
+// the grace period runs from its arrival, as well as from the end of the window. An arrival can be
+// after `now`, if it came during this reading or the clock has been set back.
 fn FirstExposure.is_settled(self, plan: Plan, now: Moment, limits_arrival_wait: Bool) -> Bool {
-  ignores_arrival = limits_arrival_wait and @arrived - now > max_arrival_lead
+  ignores_arrival = limits_arrival_wait and (plan.grace == 0s or @arrived - now > max_arrival_lead)
   now - @at.moment() > plan.window + plan.grace
     and (ignores_arrival or now - @arrived >= plan.grace)
 }

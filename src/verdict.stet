@@ -27,7 +27,7 @@ pub data Conditions {
   limits_exclusions: Bool,  // Too many shoppers who saw both designs withhold the verdict.
   has_shop_conversions: Bool = false,  // The shops' lines may say how many converted.
   checks_shops: Bool = false,  // A shop whose own groups are far from the split withholds it.
-  limits_arrival_wait: Bool = false,  // An arrival that a fast clock dated isn't waited for.
+  limits_arrival_wait: Bool = false,  // An arrival that's ahead of the clock may be ignored.
 }
 
 pub type Verdict = withheld(List<Concern>) | inconclusive(Difference) | winner(Design, Difference)

@@ -74,7 +74,7 @@ fn reason_line(concern: Concern, experiment: Experiment, counts: Tally, outage: 
   explanation = match concern {
     :unbalanced => "groups of {counts.a.shoppers} and {counts.b.shoppers} don't fit the planned"
       + " {plan.split.a}/{plan.split.b} split (p < 0.001)"
-    :shops_unbalanced => unbalanced_shops(plan, counts.shares)
+    :shops_unbalanced => unbalanced_shops(plan, group_sizes(counts.shares))
     :too_many_excluded if verdict.is_too_many(counts.excluded, counts.exposed()) =>
       "{counts.excluded} of the {counts.exposed()} exposed shoppers saw both designs"
     :too_many_excluded => "{counts.excluded_while_filling} of the {counts.exposed_while_filling()}"
@@ -95,10 +95,13 @@ fn reason_line(concern: Concern, experiment: Experiment, counts: Tally, outage: 
   "reason {concern.name}: {explanation}"
 }
 
-fn unbalanced_shops(plan: Plan, shares: [Share]) -> Text {
+// This leaves out the shops' conversions, which a reason mustn't depend on.
+fn group_sizes(shares: [Share]) -> List<(Size, Size)> { shares.map(share => (share.a, share.b)) }
+
+fn unbalanced_shops(plan: Plan, sizes: [(Size, Size)]) -> Text {
   var names = List<Str>()
-  for number, share in shares {
-    if balance.fails_shop_check(plan.split, share.a, share.b) { names.push(plan.shops[number]) }
+  for number, (a, b) in sizes {
+    if balance.fails_shop_check(plan.split, a, b) { names.push(plan.shops[number]) }
   }
 
   "the groups at {names.join(", ")} don't fit the planned {plan.split.a}/{plan.split.b} split"
@@ -147,6 +150,7 @@ pub proof fn withheld_reply_hides_who_converted(
       experiment.plan, one.counts, other.counts, conditions, experiment.marks,
     )
     prove one.verdict == other.verdict
+    prove group_sizes(one.counts.shares) == group_sizes(other.counts.shares)
     prove every concern: Concern {
       reason_line(concern, experiment, one.counts, outage)
         == reason_line(concern, experiment, other.counts, outage)

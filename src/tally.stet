@@ -160,7 +160,11 @@ pub spec fn count_excluded_while_filling(
   planned: Int,
 ) -> Int {
   if not is_filled(all, planned) { return 0 }
-  counted.count(each => each is :excluded(some(since)) and exposed_before(all, since) < planned)
+  counted.count(each => is_excluded_early(each, all, planned))
+}
+
+spec fn is_excluded_early(standing: Standing, all: [Standing], planned: Int) -> Bool {
+  standing is :excluded(some(since)) and exposed_before(all, since) < planned
 }
 
 pub spec fn sample_has_settled(standings: [Standing], planned: Int) -> Bool {
@@ -235,5 +239,6 @@ pub proof fn orders_only_move_conversions(
   }
 
   prefixes_count_alike(first, second, planned, first.size)
+  exclusions_count_alike(first, second, planned, first.size)
   prefixes_have_same_shops(first, second, planned, first.size)
 }

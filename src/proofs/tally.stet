@@ -65,6 +65,22 @@ proof fn prefixes_count_alike(first: [Standing], second: [Standing], planned: In
   }
 }
 
+proof fn exclusions_count_alike(first: [Standing], second: [Standing], planned: Int, size: Int) {
+  require differ_only_in_orders(first, second), 0 <= size <= first.size
+  claim first[..size].count(each => each is :member(_))
+    == second[..size].count(each => each is :member(_))
+  claim first[..size].count(each => is_excluded_early(each, first, planned))
+    == second[..size].count(each => is_excluded_early(each, second, planned))
+  decreases size
+
+  if size == 0 { return }
+  exclusions_count_alike(first, second, planned, size - 1)
+  prove without_orders(first[size - 1]) == without_orders(second[size - 1])
+  if first[size - 1] is :excluded(some(since)) {
+    exposures_count_alike(first, second, since, first.size)
+  }
+}
+
 proof fn prefixes_have_same_shops(first: [Standing], second: [Standing], planned: Int, size: Int) {
   require differ_only_in_orders(first, second), 0 <= size <= first.size
 

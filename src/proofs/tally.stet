@@ -75,7 +75,6 @@ proof fn exclusions_count_alike(first: [Standing], second: [Standing], planned: 
 
   if size == 0 { return }
   exclusions_count_alike(first, second, planned, size - 1)
-  prove without_orders(first[size - 1]) == without_orders(second[size - 1])
   if first[size - 1] is :excluded(some(since)) {
     exposures_count_alike(first, second, since, first.size)
   }

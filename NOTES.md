@@ -39,7 +39,7 @@
 - An event or a report more than 5 minutes ahead of the server's clock is refused with `ERR future_time`. An old one is taken back to the start of 2020, even from before the plan, so that a backlog can be replayed. A report gets the same 5 minutes as an event because a shop dates both by one clock.
 - An event or a report from before 2020 gets `ERR old_time` even if an earlier release stored it, and the stored one still counts. That comes before `future_time`, should the server's clock be so far back that both apply.
 - An event's time is kept to the nanosecond. Further digits are dropped, and a leap second is read as the second after it.
-- RESULT and CLOSE score as of the server's clock, to the millisecond. One that's held up for more than 5 minutes before it scores, as by a stalled disk, starts over.
+- RESULT and CLOSE score as of the server's clock, to the millisecond. A RESULT that waits more than 5 minutes for the disk starts over, and so does a plain CLOSE that hasn't begun to close.
 - The wait after an outage goes by the server's clock too, so setting that forward shortens it, and setting it back prolongs it.
 - Only an event's or a report's `ERR try_again` begins a wait. One for a sign-in, a connection that's turned away or an analyst's command doesn't.
 - RESULT and CLOSE count the failed saves of events and reports that came before them. One that comes while they're being scored counts as coming after.

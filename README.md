@@ -80,6 +80,10 @@ Until it can be trusted, the verdict is `withheld`, and the reply gives only the
 | `catching_up` | The sample is complete, but the wait after an outage isn't over, or wasn't when it was closed. While it's open, the line says when the wait ends. |
 | `too_few_outcomes` | The sample is complete, but at the overall rate a group expects fewer than 5 shoppers who order, or 5 who don't. Check that orders are being sent. |
 
+Two mistakes can name the wrong winner with no reason given:
+- **Lost orders.** Orders that are refused, never sent or sent under the wrong ID make their shoppers look as if they didn't convert. If that hits one design more, the other can win. So check the shops' `ERR` replies, `ordered_without_exposure` and each shop's `converted=`.
+- **A rollout before closing.** Showing one design to the other's shoppers excludes them, even long after their window, and the limits only notice when that's more than a tenth. So close the experiment first.
+
 ## Waiting for every shop
 The server can't tell a quiet shop from one that's behind, unless the shop says so. To have the verdict wait for that, end the plan with 1 to 50 different names from SHOP_TOKENS, in any order:
 
@@ -131,7 +135,7 @@ The proofs cover every input, but they share three limits:
 - A well-formed event is taken exactly when its experiment is open, the plan names its shop or names none, it isn't from before 2020 or from the future, and the quotas allow it. It's then added to its own shopper's record, and nothing else changes. One that's refused changes nothing.
 - An event or a report only gets `OK` once it's recorded and saved. That every valid line of a stream is recorded, and gets `OK` if the save succeeds, is only tested.
 - Seeing the other design excludes a shopper. Otherwise they convert exactly when they have an order between their earliest exposure and the end of their window. That goes by the times that the shops wrote, to the nanosecond.
-- The order in which a shopper's events are taken, and repeats of them, make no difference to the shopper's design, shop, window or conversion. They can affect when the grace period ends.
+- The order in which a shopper's events are taken, and repeats of them, make no difference to the shopper's design, shop, window or conversion, or to an excluded shopper's earliest exposure. They can affect when the grace period ends.
 
 **Proved about shops**
 - A well-formed report is taken exactly when its experiment is open, the plan names its shop, it isn't from before 2020 or from the future, and nothing on its connection has had `ERR try_again`. The shop's mark is then the later of that time and its old mark, and nothing else changes. One that's refused changes nothing.
@@ -142,9 +146,10 @@ The proofs cover every input, but they share three limits:
 **Proved about results**
 - A result is made from all of its experiment's shoppers and no others, by its own plan. An open experiment is scored as of a moment during the request, from data that's read no earlier. That this waits for events that are still being saved is only tested.
 - A shopper who saw one design is in the sample unless the planned number were exposed in an earlier microsecond. Each group's size and conversions are exact, and so is every other tally.
-- A verdict is given exactly when the sample is full, all of it has had its window and grace period, no named shop is behind, the groups pass the balance check, at most a tenth of the exposed shoppers are excluded, no wait after an outage is running and there are enough outcomes. Otherwise the reasons are just those that apply. The limit on exclusions and the wait don't apply to an experiment that was closed before those two rules existed.
+- A verdict is given exactly when the sample is full, all of it has had its window and grace period, no named shop is behind, the groups pass the balance check, no named shop fails its own check, both limits on exclusions hold, no wait after an outage is running and there are enough outcomes. Otherwise the reasons are just those that apply. The shops' check, the limits on exclusions and the wait don't apply to an experiment that was closed before they existed. Which shops and which limit a reason's line names are only tested.
+- In an open experiment, a shopper is waited for exactly until a grace period has run from both their window's end and their exposure's arrival. The arrival is left out just when it's more than 5 minutes ahead of the time that's scored at, or there's no grace period. That a busy server never mistakes a real arrival for such a one is only tested.
 - An open experiment has no verdict until a whole grace period after the latest outage that the server has noted, and it notes one whenever a batch of events can't be saved. That it notes its own start, and the times that it gives them, are only tested.
-- For any plan, the groups pass the balance check exactly when Pearson's chi-square is at most 10.828. So among 10,000 shoppers or more, a group that's 2 points off its planned share fails.
+- For any plan, the groups pass the balance check exactly when Pearson's chi-square is at most 10.828. So among 10,000 shoppers or more, a group that's 2 points off its planned share fails. A shop fails its own check exactly when it has shoppers in both designs, the split expects at least 5 in each, and its chi-square is above 20.
 - A winner converted a larger share of its group than the other design, and the whole range is on its side. The rates and their difference are right to the nearest hundredth of a point.
 - A plain CLOSE that closes an experiment leaves it with a verdict. An experiment is only closed by force if the request said `force`. That a plain CLOSE gets `OK` whenever there's a verdict, and that `OK` means it's closed, are only tested.
 - Closing, by force or not, keeps the result that the experiment had at that moment. It stays the same as the clock moves, outages happen and other experiments change.
@@ -158,8 +163,8 @@ The proofs cover every input, but they share three limits:
 
 **Only tested**
 - The ends of the range are compared with Newcombe's published table, and with a slow search for groups of any size. That 10.828 means p < 0.001 is compared with the textbook p-value.
-- Parsing requests, printing replies, and running each request on the right experiment by the right clock. Every reply of the whole server is compared with a plain model, over two experiments with three shops, their reports, closings, restarts, a full disk, and events that are late, repeated or refused. The model takes the range from the real code.
-- Sign-in, the limits on a connection, clients acting at once, and that confirmed events, reports, plans and closings survive crashes, are tested on the whole server. So are disk faults, and a RESULT or a CLOSE that runs out of memory.
+- Parsing requests, printing replies, and running each request on the right experiment by the right clock. Every reply of the whole server is compared with a plain model, over two experiments with three shops, their reports, closings, restarts, a full disk, a server clock that's briefly fast, and events that are late, misdated, repeated or refused. The model takes the range from the real code.
+- Sign-in, the limits on a connection, clients acting at once, and that confirmed events, reports, plans and closings survive crashes, are tested on the whole server. So are disk faults, reading and closing while events stream in, and a RESULT or a CLOSE that runs out of memory.
 - Upgrading the plans and shoppers that an earlier release saved, and that an experiment that it closed keeps its reply, with or without shops.
 
 slow/largest.sh runs the largest experiment, with 3 million shoppers. At that size, one machine took about 60,000 events a second, kept them in about 300 MB of memory, answered RESULT in 0.4 s and restarted in 3 s.

@@ -1,9 +1,5 @@
 # Notes
 
-## Open questions
-1. Should a shop whose chi-square is 20 or less, or that serves just one design, withhold the verdict too? It doesn't, as the owner asked. So where shops convert at very different rates, a smaller skew can still give the win to the design that did worse in each of them.
-2. Should the wait after an outage also ignore a time that's more than 5 minutes ahead of the clock? If the server starts, or a save fails, while its clock is a year fast, `catching_up` lasts that year, or until the next restart. It's left so, since the owner only exempted arrivals, and rule 13 protects that wait.
-
 ## Rules that must always hold
 1. An order placed before the shopper's exposure, or after their window, never counts.
 2. Each shopper converts at most once, however many orders they place and however often an event is sent.
@@ -13,7 +9,7 @@
 6. The design that converted a smaller share of its shoppers is never named the winner.
 7. An event that was answered `OK` is never lost, and the order in which such events arrived affects nothing but when the grace period ends.
 8. An event that's refused for what it says changes nothing, and one that's taken changes only its own shopper. The same goes for a shop's report and its own mark.
-9. A plan never changes, and neither does a closed experiment's reply, whether by a restart, a failed save or an upgrade.
+9. A plan never changes, and neither does a closed experiment's reply, whether by a restart, a failed save or an upgrade. The one exception is that if the first release closed an experiment with windows open, upgrading rewords that reason's line.
 10. A withheld reply depends on the orders of exposed shoppers only through the sample's total of conversions.
 11. A result counts every event that was taken before the time that it's scored at.
 12. A plain CLOSE that closes an experiment always leaves it with a verdict.
@@ -40,15 +36,15 @@
 - An event or a report from before 2020 gets `ERR old_time` even if an earlier release stored it, and the stored one still counts. That comes before `future_time`, should the server's clock be so far back that both apply.
 - An event's time is kept to the nanosecond. Further digits are dropped, and a leap second is read as the second after it.
 - RESULT and CLOSE score as of the server's clock, to the millisecond. A RESULT that waits more than 5 minutes for the disk starts over, and so does a plain CLOSE that hasn't begun to close.
-- The wait after an outage goes by the server's clock too, so setting that forward shortens it, and setting it back prolongs it.
+- The wait after an outage goes by the server's clock too, so setting that forward shortens it, and setting it back prolongs it. If the server starts, or a save fails, while its clock is a year fast, `catching_up` lasts that year, or until the next restart.
 - Only an event's or a report's `ERR try_again` begins a wait. One for a sign-in, a connection that's turned away or an analyst's command doesn't.
 - RESULT and CLOSE count the failed saves of events and reports that came before them. One that comes while they're being scored counts as coming after.
 - RESULT waits for the events that are being saved. It works on a full disk, but gets `ERR try_again` while the disk's syncs are failing.
-- Scoring needs about 30 bytes of spare memory for each of the experiment's shoppers. Without that, RESULT and a plain CLOSE get `ERR low_memory`, and nothing changes. `CLOSE name force` doesn't score.
+- Scoring needs about 30 bytes of spare memory for each of the experiment's shoppers, and can't use the last quarter of the memory limit. Without that room, RESULT and a plain CLOSE get `ERR low_memory`, and nothing changes. `CLOSE name force` doesn't score.
 - A plain CLOSE that closes an experiment holds up all events while it scores, which takes a fraction of a second at the largest size. If it's stopped partway, it gets `ERR try_again`.
 - Either form of CLOSE replies `OK` for an experiment that's already closed, and changes nothing. Any word but `force` after the name gets `ERR bad_arguments`.
 - The balance check looks at the sample so far, including shoppers whose windows are open. It's made afresh at each reading, so a failure can clear. It's too quick to fail while a group expects fewer than about 5 shoppers, as with groups of 1 and 6 in a 1/99 split.
-- Each shop's check is made in the same way, even before the sample is full. It doesn't apply to an experiment that was closed by a release that had no such check.
+- Each shop's check is made in the same way, even before the sample is full. A milder skew withholds nothing, so where shops convert at very different rates, the design that did worse in each can still win. It doesn't apply to an experiment that was closed by a release that had no such check.
 - The limits on exclusions are also judged afresh at each reading, the first even before the sample is full. Neither applies to an experiment that was closed by a release that didn't have it.
 - A shopper whom an earlier release excluded is in neither of the second limit's two numbers, even if they're exposed again.
 - `ordered_without_exposure` counts shoppers who have orders and no exposure at all. One who only ordered before their exposure is in their group, unconverted.
@@ -59,4 +55,5 @@
 - Exposures tie for a shopper's shop only if they're in the same nanosecond. A tie that moves the shopper to another shop doesn't restart their grace period.
 - A shop whose name in SHOP_TOKENS breaks the rule for names can't be in a plan, but can send events for a plan that names no shops.
 - The quotas are 1,000 experiments, 3,000,000 shoppers in each, and 1,000 different order times for each shopper. Shoppers who only ordered count toward the 3,000,000. A result doesn't show that events were refused, and a refusal for a quota doesn't hold back later reports.
-- A connection is closed after a failed sign-in, after a line of over 1,024 bytes (`ERR too_long`), or after 10 minutes of silence. Any other refusal leaves it open. A PLAN whose `shops=` is within those 1,024 bytes may run to 4,274, so that 50 of the longest names fit.
+- A connection is closed after a failed sign-in, after a line of over 1,024 bytes (`ERR too_long`), after a line that's left unfinished for 30 seconds, or after 10 minutes of silence. Any other refusal leaves it open. A PLAN whose `shops=` is within those 1,024 bytes may run to 4,274, so that 50 of the longest names fit.
+- A data file that was cut short is refused after a clean stop, but not after a crash.

@@ -1,109 +1,33 @@
-// Runs the real main with plans that name their shops. The numbered cases are those of the ticket
-// that added them.
+// Runs the real main with plans that name their shops.
 import tasks
 import server/scenarios { power_loss, set_disk_fault, start, write_bytes }
-import ./main
+import ./tests/harness {
+  exposure, exposures, has_usual_verdict, order, orders, reasons, reconnect, restart, result_lines,
+  send, send_all, shop_tokens, shops, sign_in, usual_events, usual_time, with_plan,
+}
 
 with scenarios
 
-const shops: List<Text> = ["centro", "norte", "sur"]
 const settings = "split=50/50 sample=200 window=1h grace=0s"
 
 fn at(time: Str) -> Text { "2026-11-02T{time}Z" }
 
-fn token(client: Str) -> Text { "{client}-0123456789abcdef" }
+// Runs `scenario` once pickup is planned for norte and sur.
+fn with_pickup(scenario: fn()) { with_plan("window=1h grace=0s shops=sur,norte", scenario) }
 
-// The client called spare has norte's second token.
-fn shop_tokens(names: [Text]) -> Text {
-  pairs = names.map(name => "{name}:{token(name)}")
-  "SHOP_TOKENS={pairs.join(",")},norte:{token("spare")}"
-}
-
-fn send(connection: Str, request: Str) -> Text {
-  write_bytes(connection, "{request}\n", 10s).bytes().utf8_lossy().trim_end()
-}
-
-// Opens a connection, which has the client's name.
-fn sign_in(client: Str) {
-  expect send(client, "AUTH {token(client)}")
-    == if client == "ana" { "OK analyst" } else { "OK shop" }
-}
-
-fn reconnect(client: Str) {
-  scenarios.close(client)
-  sign_in(client)
-}
-
-// Runs `scenario` once pickup is planned for norte and sur, with ana and each shop signed in.
-fn with_pickup(scenario: fn()) {
-  arguments: List<Text> = [
-    "--listen",
-    "127.0.0.1:8090",
-    shop_tokens(shops),
-    "ANALYST_TOKENS=ana:{token("ana")}",
-  ]
-  scenarios.run(main.main, settings: arguments, () => {
-    for client in shops + ["ana"] { sign_in(client) }
-    expect plan("pickup", "shops=sur,norte") == "OK"
-    scenario()
-  })
-}
-
-fn restart(with_shops: [Text] = shops) {
+// Afterward, only these shops have tokens, and only ana is signed in.
+fn restart_with_shops(names: [Text]) {
   power_loss()
-  start([shop_tokens(with_shops)])
+  start([shop_tokens(names)])
   reconnect("ana")
 }
 
 fn plan(name: Str, ending: Str) -> Text { send("ana", "PLAN {name} {settings} {ending}") }
 
-// Returns the rest of each line of the result that begins with this word.
-fn result_lines(word: Str, name: Str = "pickup") -> List<Text> {
-  send("ana", "RESULT {name}")
-    .lines()
-    .filter_map(line => line.strip_prefix("{word} ").map(rest => Text(rest)))
-}
-
-fn exposure(shopper: Str, design: Str, time: Str = "18:00:00") -> Text {
-  "EXPOSURE pickup {shopper} {design} {at(time)}"
-}
-
-fn order(shopper: Str, time: Str = "18:00:00") -> Text { "ORDER pickup {shopper} {at(time)}" }
-
 fn report(time: Str = "19:00:00") -> Text { "SENT pickup {at(time)}" }
-
-// The shoppers are named for their design, and numbered from `first`.
-fn exposures(design: Str, count: Size, first: Int = 0) -> List<Text> {
-  List.filled_by(count, i => exposure("{design}-{first + i}", design))
-}
-
-fn orders(design: Str, count: Size, first: Int = 0) -> List<Text> {
-  List.filled_by(count, i => order("{design}-{first + i}"))
-}
-
-// Expects each of them to be confirmed.
-fn send_all(shop: Str, requests: [Text]) {
-  confirmations = "OK\n".repeat(requests.size)
-  reply = scenarios.write_bytes_until(
-    shop,
-    "{requests.join("\n")}\n",
-    10s,
-    arrived => arrived.bytes().size >= confirmations.size,
-  )
-  expect reply.bytes() == confirmations
-}
-
-fn send_usual_events() {
-  send_all("norte", exposures("A", 100) + exposures("B", 100) + orders("A", 40) + orders("B", 60))
-}
 
 fn both_report(time: Str = "19:00:00") {
   for shop in ["norte", "sur"] { send_all(shop, [report(time)]) }
-}
-
-fn has_usual_verdict() -> Bool {
-  send("ana", "RESULT pickup")
-    .contains("\nverdict winner B\ndifference B-A=20.00 points, 95% range 6.14 to 32.81\n")
 }
 
 // Returns each shop's name and counts.
@@ -116,12 +40,9 @@ fn marks() -> List<Text> {
     .map(line => Text(line.words().filter_map(word => word.strip_prefix("sent="))[0]))
 }
 
-// Returns the reasons that the verdict is withheld, without their explanations.
-fn reasons() -> List<Text> { result_lines("reason").map(line => Text(line.cut(':').0)) }
-
 // ## Plans
 
-test "a plan's shops are fixed, in any order, and have to have tokens (case 5)" {
+test "a plan's shops are fixed, in any order, and have to have tokens" {
   with_pickup(() => {
     expect plan("pickup", "shops=norte,sur") == "OK"
     for ending in ["shops=norte", ""] { expect plan("pickup", ending) == "ERR plan_is_fixed" }
@@ -134,10 +55,10 @@ test "a plan's shops are fixed, in any order, and have to have tokens (case 5)" 
   })
 }
 
-test "a plan can be repeated after one of its shops has lost its token (case 5)" {
+test "a plan can be repeated after one of its shops has lost its token" {
   with_pickup(() => {
     before = send("ana", "RESULT pickup")
-    restart(["centro", "norte"])
+    restart_with_shops(["centro", "norte"])
     expect plan("pickup", "shops=norte,sur") == "OK"
     expect send("ana", "RESULT pickup") == before
     expect plan("delivery", "shops=norte,sur") == "ERR bad_shops"
@@ -147,7 +68,7 @@ test "a plan can be repeated after one of its shops has lost its token (case 5)"
 test "a plan has room for 50 of the longest names" {
   names = List.filled_by(51, i => i.zero_pad(64))
   with_pickup(() => {
-    restart(names)
+    restart_with_shops(names)
     expect plan("p".repeat(64), "shops={names.join(",")}") == "ERR bad_shops"
     expect plan("p".repeat(64), "shops={names[..50].join(",")}") == "OK"
     expect result_lines("plan", "p".repeat(64))[0].ends_with(" shops={names[..50].join(",")}")
@@ -169,7 +90,7 @@ test "only a plan that names shops may be longer than other lines, and it has a 
 
 // ## Events
 
-test "a shop that the plan doesn't name is refused, and changes nothing (case 5)" {
+test "a shop that the plan doesn't name is refused, and changes nothing" {
   with_pickup(() => {
     before = send("ana", "RESULT pickup")
     for request in [exposure("s-1", "A"), order("s-1"), report()] {
@@ -193,7 +114,7 @@ test "closed comes before not_in_plan, and that before future_time or old_time" 
 
 test "a plan that names no shops takes events from any, even one that no plan could name" {
   with_pickup(() => {
-    restart(["norte/2"])
+    restart_with_shops(["norte/2"])
     sign_in("norte/2")
     expect plan("delivery", "shops=norte/2") == "ERR bad_shops"
     expect plan("delivery", "") == "OK"
@@ -203,7 +124,7 @@ test "a plan that names no shops takes events from any, even one that no plan co
 
 // ## Each shop's counts
 
-test "a shop that's a little unbalanced is pointed out, and withholds nothing (case 4)" {
+test "a shop that's a little unbalanced is pointed out, and withholds nothing" {
   with_pickup(() => {
     send_all("norte", exposures("A", 60) + exposures("B", 20) + orders("A", 40))
     send_all("sur", exposures("A", 40, first: 60) + exposures("B", 80, first: 20) + orders("B", 60))
@@ -216,12 +137,12 @@ test "a shop that's a little unbalanced is pointed out, and withholds nothing (c
   })
 }
 
-test "a shopper's shop doesn't depend on whose exposure arrived first (case 4)" {
+test "a shopper's shop doesn't depend on whose exposure arrived first" {
   with_pickup(() => {
     for shop in each(["sur", "norte"], ["norte", "sur"]) { send_all(shop, [exposure("s-1", "A")]) }
     expect shares() == ["norte A=1 B=0", "sur A=0 B=0"]
 
-    send_all("sur", [exposure("s-1", "A", each("17:59:59", "17:59:59.999999999"))])
+    send_all("sur", ["EXPOSURE pickup s-1 A {at(each("17:59:59", "17:59:59.999999999"))}"])
     expect shares() == ["norte A=0 B=0", "sur A=1 B=0"]
     restart()
     expect shares() == ["norte A=0 B=0", "sur A=1 B=0"]
@@ -230,7 +151,7 @@ test "a shopper's shop doesn't depend on whose exposure arrived first (case 4)" 
 
 // ## Reports
 
-test "a mark is the latest time that any of the shop's tokens reported, and is kept (case 3)" {
+test "a mark is the latest time that any of the shop's tokens reported, and is kept" {
   with_pickup(() => {
     sign_in("spare")
     expect send("norte", report("20:00:00")) == "OK"
@@ -304,7 +225,7 @@ test "whatever fails, a confirmed mark is kept, and none is ahead of the order b
   })
 }
 
-test "a report doesn't overtake an order that wasn't saved (case 6)" {
+test "a report doesn't overtake an order that wasn't saved" {
   with_pickup(() => {
     set_disk_fault(:full)
     expect send("norte", order("s-1")) == "ERR try_again"
@@ -370,7 +291,7 @@ fn is_only_waiting_for(names: Str, time: Str) -> Bool {
   result_lines("reason") == ["shops_behind: waiting for {names} to report through {at(time)}"]
 }
 
-test "the verdict waits for the orders that a quiet shop is holding (case 1)" {
+test "the verdict waits for the orders that a quiet shop is holding" {
   with_pickup(() => {
     send_all("norte", exposures("A", 100) + exposures("B", 100) + orders("A", 10) + orders("B", 30))
     send_all("norte", [report()])
@@ -400,10 +321,10 @@ test "the verdict waits for the orders that a quiet shop is holding (case 1)" {
   })
 }
 
-test "the shops are behind again when a later shopper joins the sample (case 2)" {
+test "the shops are behind again when a later shopper joins the sample" {
   with_pickup(() => {
-    send_usual_events()
-    send_all("sur", [exposure("later", "A", "18:10:00")])
+    send_all("norte", usual_events())
+    send_all("sur", [exposure("later", "A", usual_time + 10m)])
     both_report()
     expect has_usual_verdict() and result_lines("exposed_after_sample") == ["1"]
 
@@ -418,11 +339,11 @@ test "the shops are behind again when a later shopper joins the sample (case 2)"
 
 test "the latest window ends to the nanosecond, among shoppers who tie for the last place" {
   with_pickup(() => {
-    send_usual_events()
+    send_all("norte", usual_events())
     send_all("sur", [
-      exposure("tie-1", "A", "18:00:00.000000999"),
-      exposure("tie-2", "B", "18:00:00.000000001"),
-      exposure("later", "B", "18:00:00.000001"),
+      "EXPOSURE pickup tie-1 A {at("18:00:00.000000999")}",
+      "EXPOSURE pickup tie-2 B {at("18:00:00.000000001")}",
+      "EXPOSURE pickup later B {at("18:00:00.000001")}",
     ])
     both_report("19:00:00.000000998")
     expect is_only_waiting_for("norte, sur", "19:00:00.000000999")
@@ -444,9 +365,9 @@ test "the oldest times and the longest windows are waited for like any others" {
   })
 }
 
-test "closing by force keeps the reason and the marks for good (case 7)" {
+test "closing by force keeps the reason and the marks for good" {
   with_pickup(() => {
-    send_usual_events()
+    send_all("norte", usual_events())
     send_all("norte", [report()])
     expect send("ana", "CLOSE pickup force") == "OK"
     for shop in shops { expect send(shop, report("20:00:00")) == "ERR closed" }
@@ -465,7 +386,7 @@ test "closing by force keeps the reason and the marks for good (case 7)" {
 
 test "a report that races with closing counts exactly if it was confirmed" {
   with_pickup(() => {
-    send_usual_events()
+    send_all("norte", usual_events())
     send_all("norte", [report()])
     (reply, _) = simulate(
       only: [],
@@ -476,7 +397,6 @@ test "a report that races with closing counts exactly if it was confirmed" {
 }
 
 // ## Each shop's conversions
-// These cases are those of the ticket that added `converted=`, but with shoppers numbered from 0.
 
 // norte exposes the first `a` and `b` of each design's 100 shoppers, and sur the rest.
 fn divide_exposures(a: Size = 60, b: Size = 60) {
@@ -510,7 +430,7 @@ const usual_result = """
   shop sur A=40 B=40 converted=0 sent=2026-11-02T19:00:00Z
   """
 
-test "a shop with no orders stands out, and withholds nothing (case 1)" {
+test "a shop with no orders stands out, and withholds nothing" {
   with_pickup(() => {
     divide_exposures()
     send_usual_orders()
@@ -519,11 +439,11 @@ test "a shop with no orders stands out, and withholds nothing (case 1)" {
   })
 }
 
-test "a conversion goes to the shopper's shop once, whoever sent the orders (case 2)" {
+test "a conversion goes to the shopper's shop once, whoever sent the orders" {
   with_pickup(() => {
     divide_exposures()
     placed = orders("A", 40, first: 40) + orders("B", 60, first: 40)
-    send_all("sur", placed + placed + [order("A-40", "18:30:00")])
+    send_all("sur", placed + placed + [order("A-40", usual_time + 30m)])
     both_report()
     expect send("ana", "RESULT pickup")
       == usual_result
@@ -532,25 +452,29 @@ test "a conversion goes to the shopper's shop once, whoever sent the orders (cas
   })
 }
 
-test "a shop's conversions are only those in the sample and in their windows (case 3)" {
+test "a shop's conversions are only those in the sample and in their windows" {
   with_pickup(() => {
     divide_exposures()
     send_usual_orders()
-    send_all("sur", [order("A-60", "17:59:59"), order("A-61", "19:00:01"), order("x1")])
-    send_all("sur", [exposure("z1", "A", "18:10:00"), order("z1", "18:20:00")])
+    send_all("sur", [
+      order("A-60", usual_time - 1s),
+      order("A-61", usual_time + 1h + 1s),
+      order("x1"),
+    ])
+    send_all("sur", [exposure("z1", "A", usual_time + 10m), order("z1", usual_time + 20m)])
     both_report()
     expect send("ana", "RESULT pickup").lines().last_items(2) == usual_result.lines().last_items(2)
 
-    send_all("sur", [order("A-62", "19:00:00")])
+    send_all("sur", [order("A-62", usual_time + 1h)])
     expect result_lines("verdict") == ["winner B"] and result_lines("converted") == ["101"]
     expect shop_counts() == ["norte A=60 B=60 converted=100", "sur A=40 B=40 converted=1"]
   })
 }
 
-test "a conversion moves with its shopper, whenever the earlier exposure arrives (case 4)" {
+test "a conversion moves with its shopper, whenever the earlier exposure arrives" {
   arrives_first = each(false, true)
   with_pickup(() => {
-    earlier = [exposure("A-0", "A", "17:59:59")]
+    earlier = [exposure("A-0", "A", usual_time - 1s)]
     if arrives_first { send_all("sur", earlier) }
     divide_exposures()
     send_usual_orders()
@@ -561,7 +485,7 @@ test "a conversion moves with its shopper, whenever the earlier exposure arrives
   })
 }
 
-test "the conversions come before the hint, and outlast closing and a crash (case 5)" {
+test "the conversions come before the hint, and outlast closing and a crash" {
   with_pickup(() => {
     divide_exposures(60, 20)
     send_usual_orders()
@@ -578,7 +502,7 @@ test "the conversions come before the hint, and outlast closing and a crash (cas
   })
 }
 
-test "an inconclusive result has them too, even for a shop with no shoppers (case 6)" {
+test "an inconclusive result has them too, even for a shop with no shoppers" {
   with_pickup(() => {
     expect plan("delivery", "shops=centro,norte,sur") == "OK"
     placed = orders("A", 50) + orders("B", 50, first: 50)
@@ -595,7 +519,7 @@ test "an inconclusive result has them too, even for a shop with no shoppers (cas
   })
 }
 
-test "a plan that names no shops has no conversions by shop (case 7)" {
+test "a plan that names no shops has no conversions by shop" {
   with_pickup(() => {
     expect plan("delivery", "") == "OK"
     placed = orders("A", 40) + orders("B", 60)

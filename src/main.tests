@@ -6,137 +6,44 @@ import server/scenarios {
 }
 import ./reference { Reference, Report }
 import ./stories { Step }
+import ./tests/harness {
+  exposure, group_events, has_usual_verdict, order, reasons, reconnect, reconnect_everyone, restart,
+  result_lines, send, send_all, shops, sign_in, sign_in_everyone, sign_in_on, token, usual_events,
+  usual_time, with_experiment, with_plan, with_server,
+}
 import ./verdict { Concern }
 
 with scenarios
 
-const shop_token = "shop-0123456789abcdef"
-const analyst_token = "analyst-0123456789abcdef"
 const plan_line = "PLAN pickup split=50/50 sample=200 window=1h grace=10m"
-const month_ago = Moment.from_seconds(1_801_472_400)  // A scene begins on 2027-03-01.
 
-fn with_server(scenario: fn()) {
-  scenarios.run(
-    main,
-    settings: [
-      "--listen",
-      "127.0.0.1:8090",
-      "SHOP_TOKENS=tienda:{shop_token},{stories.shop_names.map(name => "{name}:{name}-{shop_token}").join(",")}",
-      "ANALYST_TOKENS=ana:{analyst_token}",
-    ],
-    scenario,
-  )
-}
-
-// Sends a request on the named connection, which stays open. Returns the reply, which is empty if
-// there wasn't one.
-fn send(connection: Str, request: Str) -> Text {
-  write_bytes(connection, "{request}\n", 10s).bytes().utf8_lossy().trim_end()
-}
-
-fn sign_in_analyst(connection: Str = "analyst") {
-  expect send(connection, "AUTH {analyst_token}") == "OK analyst"
-}
-
-fn sign_in_shop(connection: Str = "shop") {
-  expect send(connection, "AUTH {shop_token}") == "OK shop"
-}
-
-// Runs `scenario` once the pickup experiment is planned, with "shop" and "analyst" signed in.
-fn with_experiment(scenario: fn()) { with_timing("window=1h grace=10m", scenario) }
-
-// The same, for a plan with another window and grace period.
-fn with_timing(timing: Str, scenario: fn()) {
-  with_server(() => {
-    sign_in_shop()
-    sign_in_analyst()
-    expect send("analyst", "PLAN pickup split=50/50 sample=200 {timing}") == "OK"
-    scenario()
-  })
-}
-
-fn sign_in_again() {
-  for connection in ["shop", "analyst"] { scenarios.close(connection) }
-  sign_in_shop()
-  sign_in_analyst()
-}
-
-fn restart() {
-  power_loss()
-  start([])
-  sign_in_again()
-}
-
-fn exposure(shopper: Str, design: Str, at: Moment) -> Text {
-  "EXPOSURE pickup {shopper} {design} {at}"
-}
-
-fn order(shopper: Str, at: Moment) -> Text { "ORDER pickup {shopper} {at}" }
-
-// Returns the rest of each line of the experiment's result that begins with this word.
-fn result_lines(word: Str, connection: Str = "analyst") -> List<Text> {
-  send(connection, "RESULT pickup")
-    .lines()
-    .filter_map(line => line.strip_prefix("{word} ").map(rest => Text(rest)))
-}
-
-// Exposes a group of shoppers to a design, and has the first `orders` of them order.
-fn group_events(design: Str, shoppers: Size, orders: Size, at: Moment) -> List<Text> {
-  List.filled_by(shoppers, i => exposure("{design}-{i}", design, at))
-    + List.filled_by(orders, i => order("{design}-{i}", at))
-}
-
-fn send_group(design: Str, shoppers: Size, orders: Size) {
-  send_events(group_events(design, shoppers, orders, Clock.now()))
-}
-
-// Expects each of them to be confirmed.
-fn send_events(events: [Text]) {
-  confirmations = "OK\n".repeat(events.size)
-  reply = scenarios.write_bytes_until(
-    "shop",
-    "{events.join("\n")}\n",
-    10s,
-    arrived => arrived.bytes().size >= confirmations.size,
-  )
-  expect reply.bytes() == confirmations
+// Sends the events of a group that's exposed just now.
+fn send_group(design: Str, shoppers: Size, buyers: Size) {
+  send_all("norte", group_events(design, shoppers, buyers, Clock.now()))
 }
 
 // Waits until the shoppers who were just exposed have settled, and then signs in again, since idle
 // connections are closed meanwhile.
 fn wait_until_settled() {
   wait(71m, jumps: 5)
-  sign_in_again()
-}
-
-// These fill the sample at `month_ago`, and B wins.
-fn usual_events() -> List<Text> {
-  group_events("A", 100, 40, month_ago) + group_events("B", 100, 60, month_ago)
-}
-
-fn has_usual_verdict(name: Str = "pickup") -> Bool {
-  send("analyst", "RESULT {name}")
-    .contains("\nverdict winner B\ndifference B-A=20.00 points, 95% range 6.14 to 32.81\n")
+  reconnect_everyone()
 }
 
 fn reach_usual_verdict() {
-  send_events(usual_events())
+  send_all("norte", usual_events())
   expect scenarios.becomes_true(10s, () => has_usual_verdict())
 }
-
-// Returns the reasons that the verdict is withheld, without their explanations.
-fn reasons() -> List<Text> { result_lines("reason").map(line => Text(line.cut(':').0)) }
 
 // ## Plans
 
 test "a plan can be repeated but not changed, even after a power failure" {
   with_server(() => {
-    sign_in_analyst("before")
+    sign_in_on("before", "ana")
     expect send("before", plan_line) == "OK"
 
     power_loss()
     start([])
-    sign_in_analyst("after")
+    sign_in_on("after", "ana")
     expect send("after", plan_line.replace("200", "100")) == "ERR plan_is_fixed"
     expect send("after", plan_line) == "OK"
   })
@@ -144,7 +51,7 @@ test "a plan can be repeated but not changed, even after a power failure" {
 
 test "when two analysts plan the same experiment at once, only one plan is taken" {
   with_server(() => {
-    for sample in ["300", "400"] { sign_in_analyst(sample) }
+    for sample in ["300", "400"] { sign_in_on(sample, "ana") }
     replies = simulate(only: [], () => {
       tasks.map(["300", "400"], sample => send(sample, plan_line.replace("200", sample)))
     })
@@ -154,16 +61,16 @@ test "when two analysts plan the same experiment at once, only one plan is taken
 }
 
 test "a plan or a closing that can't be saved is told to try again, and doesn't take effect" {
-  with_timing("window=1h grace=2s", () => {
+  with_plan("window=1h grace=2s", () => {
     reach_usual_verdict()
     set_disk_fault(:full)
-    expect send("analyst", plan_line.replace("pickup", "delivery")) == "ERR try_again"
-    expect send("analyst", "CLOSE pickup") == "ERR try_again"
-    expect send("analyst", "CLOSE pickup force") == "ERR try_again"
+    expect send("ana", plan_line.replace("pickup", "delivery")) == "ERR try_again"
+    expect send("ana", "CLOSE pickup") == "ERR try_again"
+    expect send("ana", "CLOSE pickup force") == "ERR try_again"
 
     set_disk_fault(:ok)
-    expect send("analyst", "RESULT delivery") == "ERR no_such_experiment"
-    expect send("shop", order("s-1", Clock.now())) == "OK"
+    expect send("ana", "RESULT delivery") == "ERR no_such_experiment"
+    expect send("norte", order("s-1", Clock.now())) == "OK"
   })
 }
 
@@ -179,7 +86,7 @@ test "each event gets its own reply, in order, and a bad one doesn't stop the st
       "ORDER delivery s-1 {now}",
       order("s-1", now),
     ]
-    expect send("shop", events.join("\n"))
+    expect send("norte", events.join("\n"))
       == "OK\nERR bad_design\nERR future_time\nERR no_such_experiment\nOK"
   })
 }
@@ -196,8 +103,8 @@ test "an order past a shopper's quota is refused, and the rest of its batch is k
   with_experiment(() => {
     now = Clock.now()
     for hundred in 0..10 {
-      orders = List.filled_by(100, i => order("s-1", now - (1 + 100 * hundred + i) * 1s))
-      expect send("shop", orders.join("\n")) == List.filled(100, "OK").join("\n")
+      placed = List.filled_by(100, i => order("s-1", now - (1 + 100 * hundred + i) * 1s))
+      expect send("norte", placed.join("\n")) == List.filled(100, "OK").join("\n")
     }
 
     events = [
@@ -206,7 +113,7 @@ test "an order past a shopper's quota is refused, and the rest of its batch is k
       order("s-1", now - 1s),
       order("s-2", now),
     ]
-    expect send("shop", events.join("\n")) == "OK\nERR too_many_orders\nOK\nOK"
+    expect send("norte", events.join("\n")) == "OK\nERR too_many_orders\nOK\nOK"
     expect result_lines("shoppers") == ["A=1 B=0"]
     expect result_lines("converted") == ["0"]
     expect result_lines("ordered_without_exposure") == ["1"]
@@ -221,23 +128,22 @@ test "an order that's a nanosecond outside the window doesn't count" {
     ("13:00:00.000000501Z", "0"),
   )
   with_experiment(() => {
-    expect send("shop", "EXPOSURE pickup s-1 A 2026-11-02T12:00:00.000000500Z") == "OK"
-    expect send("shop", "ORDER pickup s-1 2026-11-02T{ordered_at}") == "OK"
+    expect send("norte", "EXPOSURE pickup s-1 A 2026-11-02T12:00:00.000000500Z") == "OK"
+    expect send("norte", "ORDER pickup s-1 2026-11-02T{ordered_at}") == "OK"
     expect result_lines("converted") == [converted]
   })
 }
 
 test "the oldest times and the longest windows are scored like any others" {
   with_server(() => {
-    sign_in_shop()
-    sign_in_analyst()
-    expect send("analyst", "PLAN pickup split=1/1 sample=1 window=100000d grace=100000d") == "OK"
+    sign_in_everyone()
+    expect send("ana", "PLAN pickup split=1/1 sample=1 window=100000d grace=100000d") == "OK"
     events = [
       "EXPOSURE pickup old A 2020-01-01T00:00:00Z",
       "EXPOSURE pickup old B 9999-12-31T23:59:59Z",
       "ORDER pickup old 2026-01-01T00:00:00Z",
     ]
-    expect send("shop", events.join("\n")) == "OK\nERR future_time\nOK"
+    expect send("norte", events.join("\n")) == "OK\nERR future_time\nOK"
     expect result_lines("converted") == ["1"]
     expect result_lines("reason")
       == ["windows_open: orders may still arrive for 1 of the sample's shoppers"]
@@ -245,12 +151,12 @@ test "the oldest times and the longest windows are scored like any others" {
 }
 
 test "exposures from a clock that was never set are refused, and don't reverse the winner" {
-  with_timing("window=1h grace=0s", () => {
-    send_events(usual_events())
-    before = send("analyst", "RESULT pickup")
+  with_plan("window=1h grace=0s", () => {
+    send_all("norte", usual_events())
+    before = send("ana", "RESULT pickup")
     events = List.filled_by(40, i => "EXPOSURE pickup B-{i} B 0001-01-01T00:00:00Z")
-    replies = send("shop", events.join("\n"))
-    expect has_usual_verdict() and send("analyst", "RESULT pickup") == before
+    replies = send("norte", events.join("\n"))
+    expect has_usual_verdict() and send("ana", "RESULT pickup") == before
     expect replies.lines() == List.filled(40, "ERR old_time")
   })
 }
@@ -262,14 +168,14 @@ test "an event is too old if it's from before 2020 in UTC" {
     ("ORDER pickup s-1 2020-01-01T00:30:00+01:00", "ERR old_time"),
     ("ORDER pickup s-1 2019-12-31T18:00:00-06:00", "OK"),
   )
-  with_experiment(() => { expect send("shop", event) == reply })
+  with_experiment(() => { expect send("norte", event) == reply })
 }
 
 test "an event is confirmed even if half a line, or one that's too long, comes after it" {
   with_experiment(() => {
     event = order("s-1", Clock.now())
-    expect write_bytes("shop", "{event}\r\n{event[..9]}", 1s).bytes() == "OK\n"
-    expect send("shop", "{event[9..]}\n{"x".repeat(1_025)}") == "OK\nERR too_long"
+    expect write_bytes("norte", "{event}\r\n{event[..9]}", 1s).bytes() == "OK\n"
+    expect send("norte", "{event[9..]}\n{"x".repeat(1_025)}") == "OK\nERR too_long"
   })
 }
 
@@ -277,23 +183,22 @@ test "each event that can't be saved is told to try again, and isn't counted" {
   with_experiment(() => {
     events = "{exposure("s-1", "A", Clock.now())}\n{exposure("s-2", "B", Clock.now())}"
     set_disk_fault(:full)
-    expect send("shop", events) == "ERR try_again\nERR try_again"
+    expect send("norte", events) == "ERR try_again\nERR try_again"
     expect result_lines("shoppers") == ["A=0 B=0"]
 
     set_disk_fault(:ok)
-    expect send("shop", events) == "OK\nOK"
+    expect send("norte", events) == "OK\nOK"
     expect result_lines("shoppers") == ["A=1 B=1"]
   })
 }
 
-test "shops that report on the same shoppers at once don't overwrite each other" {
+test "shops that send events for the same shoppers at once don't overwrite each other" {
   with_experiment(() => {
     now = Clock.now()
     streams: [(Str, List<Text>)] = [
       ("norte", [exposure("s-1", "A", now), exposure("s-2", "A", now), order("s-2", now)]),
       ("sur", [exposure("s-1", "B", now), order("s-2", now + 1s)]),
     ]
-    for (shop, _) in streams { sign_in_shop(shop) }
     _ = simulate(
       only: [],
       () => tasks.map(streams, ((shop, events)) => send(shop, events.join("\n"))),
@@ -311,19 +216,24 @@ test "whatever fails, a confirmed event is kept, and sending it again counts it 
   with_experiment(() => {
     now = Clock.now()
     events = "{exposure("s-1", "A", now)}\n{order("s-1", now)}"
-    replies = simulate(() => send("shop", events))
+    replies = simulate(() => send("norte", events))
 
-    sign_in_analyst("reader")
-    if replies.starts_with("OK") { expect result_lines("shoppers", "reader") == ["A=1 B=0"] }
-    if replies == "OK\nOK" { expect result_lines("converted", "reader") == ["1"] }
+    sign_in_on("reader", "ana")
+    if replies.starts_with("OK") {
+      expect result_lines("shoppers", connection: "reader") == ["A=1 B=0"]
+    }
 
-    sign_in_shop("retry")
+    if replies == "OK\nOK" {
+      expect result_lines("converted", connection: "reader") == ["1"]
+    }
+
+    sign_in_on("retry", "norte")
     expect send("retry", events) == "OK\nOK"
     power_loss()
     start([])
-    sign_in_analyst("last")
-    expect result_lines("shoppers", "last") == ["A=1 B=0"]
-    expect result_lines("converted", "last") == ["1"]
+    sign_in_on("last", "ana")
+    expect result_lines("shoppers", connection: "last") == ["A=1 B=0"]
+    expect result_lines("converted", connection: "last") == ["1"]
   })
 }
 
@@ -340,8 +250,8 @@ test "a winner is named once the last window has closed, and later shoppers don'
       order("both", now),
       order("stray", now),
     ]
-    expect send("shop", others.join("\n")) == "OK\nOK\nOK\nOK"
-    expect send("analyst", "RESULT pickup") == """
+    expect send("norte", others.join("\n")) == "OK\nOK\nOK\nOK"
+    expect send("ana", "RESULT pickup") == """
       OK 8
       verdict withheld
       reason windows_open: orders may still arrive for 200 of the sample's shoppers
@@ -355,7 +265,7 @@ test "a winner is named once the last window has closed, and later shoppers don'
 
     wait_until_settled()
     send_group("A", 150, 150)
-    expect send("analyst", "RESULT pickup") == """
+    expect send("ana", "RESULT pickup") == """
       OK 9
       verdict winner B
       difference B-A=20.00 points, 95% range 6.14 to 32.81
@@ -403,42 +313,42 @@ test "an analyst is told each reason that the result can't be trusted" {
 
 fn show_both_designs(first: Int, count: Size) {
   for design in ["A", "B"] {
-    send_events(List.filled_by(count, i => exposure("both-{first + i}", design, month_ago)))
+    send_all("norte", List.filled_by(count, i => exposure("both-{first + i}", design)))
   }
 }
 
 test "the verdict is withheld while more than a tenth of the exposed saw both designs" {
-  with_timing("window=1h grace=0s", () => {
-    send_events(usual_events())
+  with_plan("window=1h grace=0s", () => {
+    send_all("norte", usual_events())
     show_both_designs(0, 22)
     expect has_usual_verdict()
 
     show_both_designs(22, 1)
     expect result_lines("reason")
       == ["too_many_excluded: 23 of the 223 exposed shoppers saw both designs"]
-    expect send("analyst", "CLOSE pickup") == "ERR withheld"
+    expect send("ana", "CLOSE pickup") == "ERR withheld"
 
-    send_events(List.filled_by(6, i => exposure("later-{i}", "A", month_ago + 1s)))
-    expect send("shop", order("never-exposed", month_ago)) == "OK"
+    send_all("norte", List.filled_by(6, i => exposure("later-{i}", "A", usual_time + 1s)))
+    expect send("norte", order("never-exposed")) == "OK"
     expect result_lines("reason")
       == ["too_many_excluded: 23 of the 229 exposed shoppers saw both designs"]
 
-    expect send("shop", exposure("later-6", "A", month_ago + 1s)) == "OK"
+    expect send("norte", exposure("later-6", "A", usual_time + 1s)) == "OK"
     expect result_lines("reason") == [excluded_while_filling(23, 223)]
     expect result_lines("exposed_after_sample") == ["7"]
   })
 }
 
 test "later traffic doesn't clear the exclusions from while the sample was filling" {
-  with_timing("window=1h grace=0s", () => {
-    send_events(usual_events())
+  with_plan("window=1h grace=0s", () => {
+    send_all("norte", usual_events())
     show_both_designs(0, 100)
-    send_events(List.filled_by(699, i => exposure("later-{i}", "B", month_ago + 24h)))
+    send_all("norte", List.filled_by(699, i => exposure("later-{i}", "B", usual_time + 24h)))
     expect result_lines("reason")
       == ["too_many_excluded: 100 of the 999 exposed shoppers saw both designs"]
 
-    expect send("shop", exposure("later-699", "B", month_ago + 24h)) == "OK"
-    expect send("analyst", "CLOSE pickup") == "ERR withheld"
+    expect send("norte", exposure("later-699", "B", usual_time + 24h)) == "OK"
+    expect send("ana", "CLOSE pickup") == "ERR withheld"
     expect result_lines("reason") == [excluded_while_filling(100, 300)]
   })
 }
@@ -455,21 +365,21 @@ fn both_designs(shopper: Str, at: Moment) -> List<Text> {
 // There's room for no more exclusions while the sample was filling, and "last" was excluded later.
 fn events_at_limit() -> List<Text> {
   usual_events()
-    + List.filled_by(22, i => both_designs("both-{i}", month_ago)).flat_map(pair => pair)
-    + List.filled_by(100, i => exposure("later-{i}", "B", month_ago + 1s))
-    + both_designs("last", month_ago + 1s)
+    + List.filled_by(22, i => both_designs("both-{i}", usual_time)).flat_map(pair => pair)
+    + List.filled_by(100, i => exposure("later-{i}", "B", usual_time + 1s))
+    + both_designs("last", usual_time + 1s)
 }
 
 test "an excluded shopper goes by their earliest exposure, whenever that arrives" {
   is_reversed = each(false, true)
-  earlier = exposure("last", each("A", "B"), month_ago - 1h)
-  with_timing("window=1h grace=0s", () => {
+  earlier = exposure("last", each("A", "B"), usual_time - 1h)
+  with_plan("window=1h grace=0s", () => {
     if is_reversed {
-      send_events([earlier] + events_at_limit().reversed())
+      send_all("norte", [earlier] + events_at_limit().reversed())
     } else {
-      send_events(events_at_limit())
+      send_all("norte", events_at_limit())
       expect has_usual_verdict() and result_lines("excluded_saw_both") == ["23"]
-      send_events([earlier])
+      send_all("norte", [earlier])
     }
 
     expect result_lines("reason") == [excluded_while_filling(23, 223)]
@@ -479,10 +389,10 @@ test "an excluded shopper goes by their earliest exposure, whenever that arrives
 }
 
 test "the sample was filling until the end of its last exposure's microsecond" {
-  with_timing("window=1h grace=0s", () => {
-    send_events(events_at_limit() + ["EXPOSURE pickup last A 2027-02-01T09:00:00.000001Z"])
+  with_plan("window=1h grace=0s", () => {
+    send_all("norte", events_at_limit() + ["EXPOSURE pickup last A 2026-11-02T18:00:00.000001Z"])
     expect has_usual_verdict()
-    send_events(["EXPOSURE pickup last A 2027-02-01T09:00:00.000000999Z"])
+    send_all("norte", ["EXPOSURE pickup last A 2026-11-02T18:00:00.000000999Z"])
     expect result_lines("reason") == [excluded_while_filling(23, 223)]
   })
 }
@@ -494,7 +404,7 @@ test "a verdict counts an order that arrived in time and is still being saved" {
     last_order = order("A-99", Clock.now())
     move_clock(70m - 2s)
     set_disk_fault(:slow(5s))
-    _ = write_bytes("shop", "{last_order}\n", 3s)
+    _ = write_bytes("norte", "{last_order}\n", 3s)
     expect result_lines("verdict") == ["inconclusive"]
   })
 }
@@ -502,8 +412,8 @@ test "a verdict counts an order that arrived in time and is still being saved" {
 test "a result is told to try again while it's unknown which events were saved" {
   with_experiment(() => {
     set_disk_fault(:error)
-    expect send("shop", exposure("s-1", "A", Clock.now())) == "ERR try_again"
-    expect send("analyst", "RESULT pickup") == "ERR try_again"
+    expect send("norte", exposure("s-1", "A", Clock.now())) == "ERR try_again"
+    expect send("ana", "RESULT pickup") == "ERR try_again"
 
     set_disk_fault(:ok)
     wait(5s)
@@ -513,29 +423,29 @@ test "a result is told to try again while it's unknown which events were saved" 
 
 test "a result counts only its own experiment's shoppers" {
   with_experiment(() => {
-    expect send("analyst", plan_line.replace("pickup", "pickup-2")) == "OK"
-    expect send("shop", "EXPOSURE pickup-2 s-1 B {Clock.now()}") == "OK"
-    expect send("shop", exposure("s-1", "A", Clock.now())) == "OK"
+    expect send("ana", plan_line.replace("pickup", "pickup-2")) == "OK"
+    expect send("norte", "EXPOSURE pickup-2 s-1 B {Clock.now()}") == "OK"
+    expect send("norte", exposure("s-1", "A", Clock.now())) == "OK"
     expect result_lines("shoppers") == ["A=1 B=0"]
-    expect send("analyst", "RESULT pick") == "ERR no_such_experiment"
+    expect send("ana", "RESULT pick") == "ERR no_such_experiment"
   })
 }
 
 // ## Outages
 
 test "after an outage, the verdict waits for the orders that a shop was holding" {
-  with_timing("window=2s grace=3s", () => {
+  with_plan("window=2s grace=3s", () => {
     at = Clock.now()
-    send_events(group_events("A", 100, 10, at) + group_events("B", 100, 30, at))
+    send_all("norte", group_events("A", 100, 10, at) + group_events("B", 100, 30, at))
     scenarios.kill()
     wait(6s)
     start([])
     started = Clock.now()
-    sign_in_again()
+    reconnect_everyone()
     expect reasons() == ["catching_up"]
-    expect send("analyst", "CLOSE pickup") == "ERR withheld"
+    expect send("ana", "CLOSE pickup") == "ERR withheld"
 
-    send_events(List.filled_by(50, i => order("A-{10 + i}", at + 1s)))
+    send_all("norte", List.filled_by(50, i => order("A-{10 + i}", at + 1s)))
     wait(started + 3s - Clock.now())
     expect result_lines("verdict") == ["winner A"]
     expect result_lines("difference") == ["B-A=-30.00 points, 95% range -42.16 to -16.29"]
@@ -543,16 +453,16 @@ test "after an outage, the verdict waits for the orders that a shop was holding"
 }
 
 test "after any event is told to try again, each experiment waits for its own grace period" {
-  with_timing("window=1h grace=3s", () => {
+  with_plan("window=1h grace=3s", () => {
     for name in ["delivery", "instant"] {
-      expect send("analyst", "PLAN {name} split=50/50 sample=200 window=1h grace=0s") == "OK"
+      expect send("ana", "PLAN {name} split=50/50 sample=200 window=1h grace=0s") == "OK"
     }
 
-    send_events(usual_events().map(event => event.replace("pickup", "instant")))
+    send_all("norte", usual_events().map(event => event.replace("pickup", "instant")))
     reach_usual_verdict()
     set_disk_fault(:full)
     failed_at = Clock.now()
-    expect send("shop", "ORDER delivery s-1 {month_ago}") == "ERR try_again"
+    expect send("norte", "ORDER delivery s-1 {usual_time}") == "ERR try_again"
     while Clock.now() < failed_at + 2.9s {
       expect reasons() == ["catching_up"]
       expect has_usual_verdict("instant")
@@ -564,56 +474,56 @@ test "after any event is told to try again, each experiment waits for its own gr
 }
 
 test "the wait is a whole grace period from the last failed save, and says when it ends" {
-  with_timing("window=1h grace=3s", () => {
+  with_plan("window=1h grace=3s", () => {
     reach_usual_verdict()
-    expect send("shop", order("early", month_ago)) == "OK"
+    expect send("norte", order("early")) == "OK"
     move_clock(each(0s, -30s))  // After a step back, the store's clock stays at that last save.
     set_disk_fault(:full)
-    expect send("shop", order("stray", month_ago)) == "ERR try_again"
+    expect send("norte", order("stray")) == "ERR try_again"
     wait(2s)
     failed_at = Clock.now()
-    expect send("shop", order("stray", month_ago)) == "ERR try_again"
+    expect send("norte", order("stray")) == "ERR try_again"
     set_disk_fault(:ok)
 
     end = time.parse(result_lines("reason")[0].cut_last(' ').1 else "") else panic("it's a time")
     expect failed_at + 3s <= end < failed_at + 3.01s
     wait(end - 10ms - Clock.now())
-    expect send("analyst", "CLOSE pickup") == "ERR withheld"
+    expect send("ana", "CLOSE pickup") == "ERR withheld"
   })
 }
 
 test "with no grace period there's no wait, even after the clock is set back" {
-  with_timing("window=1h grace=0s", () => {
-    send_events(usual_events())
+  with_plan("window=1h grace=0s", () => {
+    send_all("norte", usual_events())
     restart()
-    expect send("shop", order("A-0", month_ago + 1s)) == "OK"
+    expect send("norte", order("A-0", usual_time + 1s)) == "OK"
     move_clock(-30s)
     expect has_usual_verdict()
   })
 }
 
 test "a refused event, or a command that can't be saved, begins no wait" {
-  with_timing("window=1h grace=3s", () => {
+  with_plan("window=1h grace=3s", () => {
     reach_usual_verdict()
-    expect send("shop", exposure("s-1", "C", month_ago)) == "ERR bad_design"
+    expect send("norte", exposure("s-1", "C")) == "ERR bad_design"
     set_disk_fault(:full)
-    expect send("analyst", "CLOSE pickup") == "ERR try_again"
+    expect send("ana", "CLOSE pickup") == "ERR try_again"
     expect has_usual_verdict()
   })
 }
 
 test "no verdict is given or fixed just behind an order whose save then fails" {
   request = each("RESULT pickup", "CLOSE pickup", "CLOSE pickup force")
-  with_timing("window=1h grace=1m", () => {
-    send_events(usual_events())
+  with_plan("window=1h grace=1m", () => {
+    send_all("norte", usual_events())
     move_clock(1m)
     expect has_usual_verdict()
 
     set_disk_fault(:slow(2s))
-    expect write_bytes("shop", "{order("A-99", month_ago)}\n", 200ms).bytes().is_empty()
-    expect write_bytes("analyst", "{request}\n", 200ms).bytes().is_empty()
+    expect write_bytes("norte", "{order("A-99")}\n", 200ms).bytes().is_empty()
+    expect write_bytes("ana", "{request}\n", 200ms).bytes().is_empty()
     set_disk_fault(:error)
-    for connection in ["shop", "analyst"] {
+    for connection in ["norte", "ana"] {
       expect write_bytes(connection, "", 5s).bytes() == "ERR try_again\n"
     }
 
@@ -625,18 +535,18 @@ test "no verdict is given or fixed just behind an order whose save then fails" {
 }
 
 test "an experiment that's closed by force during the wait stays withheld" {
-  with_timing("window=1h grace=3s", () => {
+  with_plan("window=1h grace=3s", () => {
     reach_usual_verdict()
     restart()
-    expect send("analyst", "CLOSE pickup force") == "OK"
+    expect send("ana", "CLOSE pickup force") == "OK"
     expect result_lines("reason")
       == ["catching_up: it was closed during the wait for shops to catch up after an outage"]
 
-    final = send("analyst", "RESULT pickup")
+    final = send("ana", "RESULT pickup")
     wait(1m)
-    expect send("analyst", "RESULT pickup") == final
+    expect send("ana", "RESULT pickup") == final
     restart()
-    expect send("analyst", "RESULT pickup") == final
+    expect send("ana", "RESULT pickup") == final
   })
 }
 
@@ -647,7 +557,7 @@ const year = 365 * 24h
 // Sends them while the server's clock is this far ahead, and then puts it right.
 fn send_by_fast_clock(events: [Text], ahead: Duration) {
   move_clock(ahead)
-  send_events(events)
+  send_all("norte", events)
   move_clock(-ahead)
 }
 
@@ -656,22 +566,22 @@ const one_awaited = "windows_open: orders may still arrive for 1 of the sample's
 test "a clock that was briefly a year fast doesn't hold up the verdict, or cut a later wait short" {
   restarts = each(false, true)
   with_experiment(() => {
-    last = exposure("A-99", "A", month_ago)
-    send_events(usual_events().filter(event => event != last))
+    last = exposure("A-99", "A")
+    send_all("norte", usual_events().filter(event => event != last))
     send_by_fast_clock([last], year)
     if restarts { restart() }
     wait(11m, jumps: 5)
-    sign_in_again()
+    reconnect_everyone()
     expect has_usual_verdict()
 
-    send_events([exposure("A-100", "A", month_ago)])
+    send_all("norte", [exposure("A-100", "A")])
     for delay in [0s, 5m, 4m + 58s] {
       move_clock(delay)
       expect result_lines("reason") == [one_awaited]
     }
 
     wait(2s)
-    expect send("analyst", "CLOSE pickup") == "OK"
+    expect send("ana", "CLOSE pickup") == "OK"
     expect result_lines("verdict") == ["winner B"]
   })
 }
@@ -680,25 +590,25 @@ test "a clock that was briefly a year fast doesn't hold up the verdict, or cut a
 test "a late exposure gets its whole grace period, however long a request was held up before it" {
   (request, refusal) = each(("RESULT pickup", one_awaited), ("CLOSE pickup", "ERR withheld"))
   with_experiment(() => {
-    send_events(usual_events())
+    send_all("norte", usual_events())
     move_clock(11m)
     expect has_usual_verdict()
 
-    sign_in_shop("other")
+    sign_in_on("other", "norte")
     set_disk_fault(:slow(2s))
-    expect write_bytes("other", "{order("stray", month_ago)}\n", 200ms).bytes().is_empty()
-    expect write_bytes("analyst", "{request}\n", 200ms).bytes().is_empty()
+    expect write_bytes("other", "{order("stray")}\n", 200ms).bytes().is_empty()
+    expect write_bytes("ana", "{request}\n", 200ms).bytes().is_empty()
     move_clock(6m)
-    expect write_bytes("shop", "{exposure("A-100", "A", month_ago)}\n", 200ms).bytes().is_empty()
-    expect write_bytes("analyst", "", 10s).bytes().contains(refusal)
+    expect write_bytes("norte", "{exposure("A-100", "A")}\n", 200ms).bytes().is_empty()
+    expect write_bytes("ana", "", 10s).bytes().contains(refusal)
   })
 }
 
 test "with no grace period, an exposure that arrived by a slightly fast clock isn't waited for" {
-  with_timing("window=1h grace=0s", () => {
+  with_plan("window=1h grace=0s", () => {
     send_by_fast_clock(usual_events(), each(2m, 5m, 6m))
     expect has_usual_verdict()
-    expect send("analyst", "CLOSE pickup") == "OK"
+    expect send("ana", "CLOSE pickup") == "OK"
     expect has_usual_verdict()
   })
 }
@@ -710,14 +620,14 @@ test "closing fixes the result, so rolling out the winner doesn't exclude the ot
     send_group("A", 100, 40)
     send_group("B", 100, 60)
     wait_until_settled()
-    expect send("analyst", "CLOSE pickup") == "OK"
-    final = send("analyst", "RESULT pickup")
+    expect send("ana", "CLOSE pickup") == "OK"
+    final = send("ana", "RESULT pickup")
     expect final.contains("\nverdict winner B\n") and final.contains("\nclosed 20")
-    expect send("shop", exposure("A-0", "B", Clock.now())) == "ERR closed"
+    expect send("norte", exposure("A-0", "B", Clock.now())) == "ERR closed"
 
     power_loss()
     start([])
-    sign_in_analyst("after")
+    sign_in_on("after", "ana")
     expect send("after", "CLOSE pickup") == "OK"
     expect send("after", plan_line) == "OK"
     expect send("after", "RESULT pickup") == final
@@ -725,21 +635,21 @@ test "closing fixes the result, so rolling out the winner doesn't exclude the ot
 }
 
 test "closing is refused while a late exposure has taken the verdict away" {
-  with_timing("window=1h grace=2s", () => {
+  with_plan("window=1h grace=2s", () => {
     reach_usual_verdict()
-    expect send("shop", exposure("late", "A", month_ago)) == "OK"
-    expect send("analyst", "CLOSE pickup") == "ERR withheld"
+    expect send("norte", exposure("late", "A")) == "OK"
+    expect send("ana", "CLOSE pickup") == "ERR withheld"
     expect reasons() == ["windows_open"]
     expect result_lines("closed").is_empty()
 
     wait(2s)
-    expect send("analyst", "CLOSE pickup") == "OK"
+    expect send("ana", "CLOSE pickup") == "OK"
     expect result_lines("verdict") == ["winner B"]
     expect result_lines("conversion") == ["A=39.60% (40/101) B=60.00% (60/100)"]
 
-    final = send("analyst", "RESULT pickup")
+    final = send("ana", "RESULT pickup")
     restart()
-    expect send("analyst", "RESULT pickup") == final
+    expect send("ana", "RESULT pickup") == final
   })
 }
 
@@ -749,10 +659,10 @@ test "closing keeps a verdict that was read in the millisecond in which it appea
     send_group("A", 100, 40)
     send_group("B", 99, 60)
     filled_at = Moment.from_ms(Clock.now().ms())
-    expect send("shop", exposure("last", "B", filled_at)) == "OK"
+    expect send("norte", exposure("last", "B", filled_at)) == "OK"
 
     move_clock(filled_at + 70m - early - Moment.from_ms(Clock.now().ms()))
-    replies = send("analyst", "RESULT pickup\nCLOSE pickup").lines()
+    replies = send("ana", "RESULT pickup\nCLOSE pickup").lines()
     is_refused = replies[1] == "verdict withheld"
     expect replies.last() == if is_refused { "ERR withheld" } else { "OK" }
     expect result_lines("closed").is_empty() == is_refused
@@ -769,42 +679,42 @@ test "closing after the clock was set back waits for the windows that have reope
     expect result_lines("verdict") == ["winner B"]
 
     move_clock(-30s)
-    expect send("analyst", "CLOSE pickup") == "ERR withheld"
+    expect send("ana", "CLOSE pickup") == "ERR withheld"
     expect result_lines("verdict") == ["withheld"]
 
     wait(30s)
-    expect send("analyst", "CLOSE pickup") == "OK"
+    expect send("ana", "CLOSE pickup") == "OK"
     expect result_lines("verdict") == ["winner B"]
   })
 }
 
 test "an experiment with no verdict is only closed by force" {
-  with_timing("window=1h grace=0s", () => {
-    expect send("shop", exposure("s-1", "A", month_ago)) == "OK"
-    expect send("analyst", "CLOSE pickup") == "ERR withheld"
-    expect send("shop", exposure("s-2", "A", month_ago)) == "OK"
-    expect send("analyst", "CLOSE pickup now") == "ERR bad_arguments"
-    expect send("analyst", "CLOSE pickup force") == "OK"
-    expect send("shop", exposure("s-3", "A", month_ago)) == "ERR closed"
+  with_plan("window=1h grace=0s", () => {
+    expect send("norte", exposure("s-1", "A")) == "OK"
+    expect send("ana", "CLOSE pickup") == "ERR withheld"
+    expect send("norte", exposure("s-2", "A")) == "OK"
+    expect send("ana", "CLOSE pickup now") == "ERR bad_arguments"
+    expect send("ana", "CLOSE pickup force") == "OK"
+    expect send("norte", exposure("s-3", "A")) == "ERR closed"
     expect reasons() == ["sample_incomplete"]
     expect result_lines("closed").size == 1
 
-    final = send("analyst", "RESULT pickup")
+    final = send("ana", "RESULT pickup")
     for request in ["CLOSE pickup", "CLOSE pickup force"] {
-      expect send("analyst", request) == "OK"
-      expect send("analyst", "RESULT pickup") == final
+      expect send("ana", request) == "OK"
+      expect send("ana", "RESULT pickup") == final
     }
   })
 }
 
 test "a late exposure that races with closing never leaves it closed with no verdict" {
-  with_timing("window=1h grace=2s", () => {
+  with_plan("window=1h grace=2s", () => {
     reach_usual_verdict()
     (exposed, closed) = simulate(
       only: [],
       () => tasks.all(
-        () => send("shop", exposure("late", "A", month_ago)),
-        () => send("analyst", "CLOSE pickup"),
+        () => send("norte", exposure("late", "A")),
+        () => send("ana", "CLOSE pickup"),
       ),
     )
     expect (exposed[..], closed[..], has_usual_verdict()) is ("OK", "ERR withheld", false)
@@ -816,7 +726,7 @@ test "an experiment that's closed early never gets a verdict" {
   with_experiment(() => {
     send_group("A", 100, 40)
     send_group("B", 100, 60)
-    expect send("analyst", "CLOSE pickup force") == "OK"
+    expect send("ana", "CLOSE pickup force") == "OK"
     wait_until_settled()
     expect result_lines("verdict") == ["withheld"]
     expect result_lines("reason") == [
@@ -827,24 +737,24 @@ test "an experiment that's closed early never gets a verdict" {
 
 test "whatever fails, a confirmed closing is kept, and the result is as it was" {
   with_experiment(() => {
-    expect send("shop", exposure("s-1", "A", Clock.now())) == "OK"
-    reply = simulate(() => send("analyst", "CLOSE pickup force"))
+    expect send("norte", exposure("s-1", "A", Clock.now())) == "OK"
+    reply = simulate(() => send("ana", "CLOSE pickup force"))
 
     power_loss()
     start([])
-    sign_in_analyst("after")
-    sign_in_shop("late")
-    is_closed = not result_lines("closed", "after").is_empty()
+    sign_in_on("after", "ana")
+    sign_in_on("late", "norte")
+    is_closed = not result_lines("closed", connection: "after").is_empty()
     if reply == "OK" { expect is_closed }
-    expect result_lines("shoppers", "after") == ["A=1 B=0"]
+    expect result_lines("shoppers", connection: "after") == ["A=1 B=0"]
     expect send("late", order("s-1", Clock.now())) == if is_closed { "ERR closed" } else { "OK" }
   })
 }
 
 test "whatever fails, a plain closing keeps the verdict" {
-  with_timing("window=1h grace=2s", () => {
+  with_plan("window=1h grace=2s", () => {
     reach_usual_verdict()
-    reply = simulate(() => send("analyst", "CLOSE pickup"))
+    reply = simulate(() => send("ana", "CLOSE pickup"))
 
     restart()
     is_closed = not result_lines("closed").is_empty()
@@ -858,8 +768,8 @@ test "an event that races with closing is counted exactly if it was confirmed" {
     (reply, _) = simulate(
       only: [],
       () => tasks.all(
-        () => send("shop", exposure("s-1", "A", Clock.now())),
-        () => send("analyst", "CLOSE pickup force"),
+        () => send("norte", exposure("s-1", "A", Clock.now())),
+        () => send("ana", "CLOSE pickup force"),
       ),
     )
     expect (reply, result_lines("shoppers")[0][..]) is ("OK", "A=1 B=0") | ("ERR closed", "A=0 B=0")
@@ -878,16 +788,8 @@ fn send_reports(shop: Str, reports: [Report], began: Moment) -> Text {
   send(shop, reports.map(report => report_line(report, began)).join("\n"))
 }
 
-// Each of a story's shops has a connection with its own name.
-fn sign_in_as(shop: Str) { expect send(shop, "AUTH {shop}-{shop_token}") == "OK shop" }
-
-fn reconnect(shop: Str) {
-  scenarios.close(shop)
-  sign_in_as(shop)
-}
-
 fn result_in_minutes(name: Str, began: Moment) -> Text {
-  send("analyst", "RESULT {name}")
+  send("ana", "RESULT {name}")
     .lines()
     .map(line => line.split(' ').map(word => in_minutes(word, began)).join(" "))
     .join("\n")
@@ -905,18 +807,15 @@ fn follow(steps: [Step]) -> Text {
   var results = ""
   with_server(() => {
     began = Clock.now()
-    sign_in_shop()
-    sign_in_analyst()
-    for shop in stories.shop_names { sign_in_as(shop) }
+    sign_in_everyone()
     var model = Reference()
     for step in steps {
       match step {
         :plan(trial) =>
-          expect send("analyst", "PLAN {trial.name} {trial.settings()}") == model.plan(trial)
-        :close(name) =>
-          expect send("analyst", "CLOSE {name}") == model.close(name, is_forced: false)
+          expect send("ana", "PLAN {trial.name} {trial.settings()}") == model.plan(trial)
+        :close(name) => expect send("ana", "CLOSE {name}") == model.close(name, is_forced: false)
         :force_close(name) =>
-          expect send("analyst", "CLOSE {name} force") == model.close(name, is_forced: true)
+          expect send("ana", "CLOSE {name} force") == model.close(name, is_forced: true)
         :report(shop, reports) => if not reports.is_empty() {
           replies = send_reports(shop, reports, began)
           expect replies == reports.map(report => model.report(shop, report)).join("\n")
@@ -949,7 +848,6 @@ fn follow(steps: [Step]) -> Text {
         }
         :restart => {
           restart()
-          for shop in stories.shop_names { reconnect(shop) }
           model.restart()
         }
       }
@@ -994,10 +892,10 @@ test "the stories reach each verdict and each reason" {
 
 test "a shop can't plan, read or close an experiment, and an analyst can't send events" {
   with_experiment(() => {
-    expect send("shop", plan_line) == "ERR unknown_command"
-    expect send("shop", "RESULT pickup") == "ERR unknown_command"
-    expect send("shop", "CLOSE pickup") == "ERR unknown_command"
-    expect send("analyst", order("s-1", Clock.now())) == "ERR unknown_command"
+    expect send("norte", plan_line) == "ERR unknown_command"
+    expect send("norte", "RESULT pickup") == "ERR unknown_command"
+    expect send("norte", "CLOSE pickup") == "ERR unknown_command"
+    expect send("ana", order("s-1", Clock.now())) == "ERR unknown_command"
   })
 }
 
@@ -1005,7 +903,7 @@ test "the server won't start if one token has both roles" {
   with_server(() => {
     send_sigterm()
     since = checkpoint()
-    start(["SHOP_TOKENS=norte:{analyst_token}"])
+    start(["SHOP_TOKENS=norte:{token("ana")}"])
     expect since.exit_codes() == [2]
   })
 }
@@ -1017,27 +915,27 @@ test "a client that doesn't sign in is disconnected, and its later lines aren't 
     ("AUTH ", "ERR bad_token\n"),
   )
   with_server(() => {
-    reply = write_bytes("stranger", "{first_line}\nAUTH {analyst_token}\n{plan_line}\n", 1s)
+    reply = write_bytes("stranger", "{first_line}\nAUTH {token("ana")}\n{plan_line}\n", 1s)
     expect reply.bytes() == refusal
     expect reply.is_closed()
 
-    sign_in_analyst()
-    expect send("analyst", plan_line.replace("200", "100")) == "OK"
+    sign_in("ana")
+    expect send("ana", plan_line.replace("200", "100")) == "OK"
   })
 }
 
 test "an analyst's reply doesn't wait for their next request to finish" {
   with_experiment(() => {
     set_disk_fault(:slow(5s))
-    reply = write_bytes("analyst", "RESULT delivery\nCLOSE pickup force\n", 1s)
+    reply = write_bytes("ana", "RESULT delivery\nCLOSE pickup force\n", 1s)
     expect reply.bytes() == "ERR no_such_experiment\n"
   })
 }
 
 test "a line that's too long closes the connection" {
   with_server(() => {
-    sign_in_analyst()
-    reply = write_bytes("analyst", "{"x".repeat(1_025)}\n{plan_line}\n", 1s)
+    sign_in("ana")
+    reply = write_bytes("ana", "{"x".repeat(1_025)}\n{plan_line}\n", 1s)
     expect reply.bytes() == "ERR too_long\n"
     expect reply.is_closed()
   })
@@ -1046,12 +944,12 @@ test "a line that's too long closes the connection" {
 test "a line of 1,024 bytes is read" {
   with_experiment(() => {
     event = order("s-1", Clock.now()).pad_end(1_024)
-    expect send("shop", "{event}\n{event}") == "OK\nOK"
+    expect send("norte", "{event}\n{event}") == "OK\nOK"
   })
 }
 
 test "a connection is closed after 10 minutes of silence, and not before" {
-  connection = each("shop", "analyst")
+  connection = each("norte", "ana")
   with_experiment(() => {
     wait(9m + 50s)
     expect not write_bytes(connection, "", 1s).is_closed()
@@ -1062,7 +960,7 @@ test "a connection is closed after 10 minutes of silence, and not before" {
 
 test "a shutdown doesn't wait for an idle client" {
   with_server(() => {
-    sign_in_analyst()
+    sign_in("ana")
     since = checkpoint()
     send_sigterm()
     expect since.exit_codes() == [0]

@@ -2,11 +2,10 @@
 // sample, so these are weighted to reach each verdict as well as each reason to withhold one.
 import random
 import ./reference { Progress, Report, Trial }
+import ./tests/harness
 
 // One name begins with the other, and they share their shoppers' IDs.
 pub const trial_names: List<Text> = ["pickup", "pickup-2"]
-
-pub const shop_names: List<Text> = ["centro", "norte", "sur"]
 
 pub type Step =
   | plan(Trial)
@@ -86,7 +85,7 @@ pub fn story(seed: u64) -> List<Step> {
 
   // Every window ends, and then most of the shops say that they've sent everything.
   steps.append([:wait(2), :wait(10)])
-  for shop in shop_names {
+  for shop in harness.shops {
     if rng.below(4) > 0 { steps.push(:reconnect(shop)) }
     for trial in trial_names {
       steps.push(:sent(Progress { trial, shop, minute: now + pick(edit rng, [0, 8, 8, 8, 8]) }))
@@ -121,7 +120,7 @@ fn misdated(edit rng: random.Rng, odds: Int) -> Int? {
 }
 
 // Some plans leave out centro, so it sends the least.
-fn any_shop(edit rng: random.Rng) -> Text { shop_names[pick(edit rng, [0, 1, 1, 1, 2, 2, 2])] }
+fn any_shop(edit rng: random.Rng) -> Text { harness.shops[pick(edit rng, [0, 1, 1, 1, 2, 2, 2])] }
 
 fn any_trial(edit rng: random.Rng, name: Str) -> Trial {
   Trial {
@@ -130,7 +129,7 @@ fn any_trial(edit rng: random.Rng, name: Str) -> Trial {
     sample: 30 + rng.below(25),
     window: 1 + rng.below(3),
     grace: rng.below(4),
-    shops: copy shop_names.last_items(pick(edit rng, [0, 0, 2, 3])),
+    shops: copy harness.shops.last_items(pick(edit rng, [0, 0, 2, 3])),
   }
 }
 

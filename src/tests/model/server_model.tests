@@ -1,8 +1,8 @@
 // A slow model of the whole server, written from README.md and NOTES.md. It keeps every event, and
-// words its own replies. main.tests compares the server with it.
+// words its own replies. compare.tests compares the server with it.
 import time
-import ./difference
-import ./tally { Group }
+import /src/difference
+import /src/tally { Group }
 
 // Times are in whole minutes. The server's clock is always a little past the model's minute.
 pub data Trial {

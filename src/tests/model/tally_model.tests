@@ -1,11 +1,12 @@
-// Compares the State with a slow model that keeps every event, and works from SPEC.md's words.
+// Compares the State's tally with a slow one that keeps every event, and works from SPEC.md's
+// words. The model of the whole server is in server_model.tests.
 import random
 import time { Timestamp }
-import ./event { Event }
-import ./outage { Outage }
-import ./plan { Design, Plan, Split }
-import ./state { State }
-import ./tally { Group, Tally }
+import /src/event { Event }
+import /src/outage { Outage }
+import /src/plan { Design, Plan, Split }
+import /src/state { State }
+import /src/tally { Group, Tally }
 
 // The ranges are small so that shoppers overlap, times tie and orders land on a window's edges.
 type Person = Int where 0 <= it < 6

@@ -1,8 +1,8 @@
 // Makes up what shops and analysts do. Steps that are drawn evenly would almost never fill a
 // sample, so these are weighted to reach each verdict as well as each reason to withhold one.
 import random
-import ./reference { Progress, Report, Trial }
-import ./tests/harness
+import /src/tests/harness
+import ./server_model { Progress, Report, Trial }
 
 // One name begins with the other, and they share their shoppers' IDs.
 pub const trial_names: List<Text> = ["pickup", "pickup-2"]
@@ -116,7 +116,7 @@ fn pick(edit rng: random.Rng, choices: [Int]) -> Int { choices[rng.below(choices
 // One time in `odds`, this is a minute from up to 2,000 years before 2020, or around its start.
 fn misdated(edit rng: random.Rng, odds: Int) -> Int? {
   if rng.below(odds) > 0 { return none }
-  reference.start_of_2020 - rng.below(pick(edit rng, [2, 1_000_000_000]))
+  server_model.start_of_2020 - rng.below(pick(edit rng, [2, 1_000_000_000]))
 }
 
 // Some plans leave out centro, so it sends the least.

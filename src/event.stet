@@ -1,4 +1,4 @@
-// What a shop's server reports.
+// What a shop's server sends. An event is an EXPOSURE or an ORDER, and a report is a SENT.
 import time { Timestamp }
 import ./plan { Design, Name }
 

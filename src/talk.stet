@@ -12,7 +12,7 @@ import ./outage { Outage, Outages }
 import ./plan { Name }
 import ./protocol
 import ./rejection { Rejection }
-import ./report
+import ./result_reply
 import ./shopper
 import ./state { database, State }
 
@@ -237,7 +237,7 @@ fn result_of(name: Name) -> Text {
   }
 
   examine((state, now, outage) => {
-    report.reply(state.experiment(name), state.score(name, now, outage), outage)
+    result_reply.text_of(state.experiment(name), state.score(name, now, outage), outage)
   })
 }
 

@@ -32,7 +32,7 @@ pub data Conditions {
 
 pub type Verdict = withheld(List<Concern>) | inconclusive(Difference) | winner(Design, Difference)
 
-// Only `score` can make one, so every verdict that's reported has been through it.
+// Only `score` can make one, so every verdict that's shown has been through it.
 pub type Score { pub readonly counts: Tally, pub readonly verdict: Verdict }
 
 pub fn score(plan: Plan, standings: [Standing], conditions: Conditions, marks: [Mark]) -> Score {
@@ -54,7 +54,7 @@ pub fn score(plan: Plan, standings: [Standing], conditions: Conditions, marks: [
     }
   }
 
-  // The verdict is about the counts that are reported with it, and those are exact.
+  // The verdict is about the counts that are shown with it, and those are exact.
   claim result.counts.is_exact(standings, plan.sample)
   claim result.counts.is_exact_for_shops(standings, plan.sample, plan.shops.size)
   claim result.verdict == judge(plan, result.counts, conditions, marks)
@@ -132,7 +132,7 @@ fn judge(plan: Plan, counts: Tally, conditions: Conditions, marks: [Mark] = []) 
 
   claim if result is :inconclusive(gap) { gap.low <= 0 <= gap.high }
 
-  // The range that's reported is the one for these two groups.
+  // The range that's shown is the one for these two groups.
   claim if result is :winner(_, gap) | :inconclusive(gap) { gap == difference.between(a, b) }
 
   reasons = concerns(plan, counts, conditions, marks)
@@ -188,7 +188,7 @@ pub fn last_window_end(plan: Plan, counts: Tally) -> Nanos? {
 }
 
 // At the overall conversion rate, the smaller group has to expect enough shoppers who order, and
-// enough who don't. This also catches an empty group, and orders that were never reported at all.
+// enough who don't. This also catches an empty group, and orders that were never sent at all.
 fn has_enough_outcomes(counts: Tally) -> Bool {
   claim result == (expects_enough(counts.a, counts) and expects_enough(counts.b, counts))
 

@@ -22,7 +22,7 @@ test "a sample isn't complete while it lacks one shopper, or one is waiting" {
   expect concerns(even_plan, tally_of((10, 100), (90, 100), waiting: 1), usual) == [:windows_open]
 }
 
-test "an imbalance is reported as soon as it shows, along with the other concerns" {
+test "an imbalance is a concern as soon as it shows, along with the other concerns" {
   expect concerns(even_plan, tally_of((10, 130), (60, 70)), usual) == [:unbalanced]
   expect concerns(even_plan, tally_of((0, 30), (0, 2), waiting: 32), usual)
     == [:unbalanced, :sample_incomplete, :windows_open]
@@ -35,7 +35,7 @@ test "a finished sample needs enough shoppers who ordered, and enough who didn't
   expect concerns(even_plan, tally_of((91, 100), (100, 100)), usual) == [:too_few_outcomes]
 }
 
-test "too many exclusions are reported as soon as they show, and exactly a tenth isn't" {
+test "too many exclusions are a concern as soon as they show, and exactly a tenth isn't" {
   expect concerns(even_plan, Tally {}, usual) == [:sample_incomplete]
   expect concerns(even_plan, Tally { ..tally_of((0, 5), (0, 4)), excluded: 1 }, usual)
     == [:sample_incomplete]
@@ -60,7 +60,7 @@ test "a shop that's behind is only a concern for a sample that's complete, and h
     == [:unbalanced, :shops_behind, :catching_up, :too_few_outcomes]
 }
 
-test "a skewed shop is reported as soon as it shows, just after the whole sample's imbalance" {
+test "a skewed shop is a concern as soon as it shows, just after the whole sample's imbalance" {
   counts = Tally { ..tally_of((0, 30), (0, 2)), excluded: 4, shares: [tally.Share { a: 30, b: 2 }] }
   expect concerns(even_plan, counts, Conditions { ..usual, checks_shops: true })
     == [:unbalanced, :shops_unbalanced, :too_many_excluded, :sample_incomplete]

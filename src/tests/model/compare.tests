@@ -3,19 +3,19 @@ import time
 import server/scenarios { move_clock, set_disk_fault }
 import /src/tests/harness { reconnect, restart, send, sign_in_everyone, with_server }
 import /src/verdict { Concern }
-import ./server_model { Reference, Report }
+import ./server_model { Event, Model }
 import ./stories { Step }
 
 with scenarios
 
-fn report_line(report: Report, began: Moment) -> Text {
-  at = began + report.minute * 1m
-  design = report.saw else return "ORDER {report.trial} s-{report.shopper} {at}"
-  "EXPOSURE {report.trial} s-{report.shopper} {design} {at}"
+fn event_line(event: Event, began: Moment) -> Text {
+  at = began + event.minute * 1m
+  design = event.saw else return "ORDER {event.trial} s-{event.shopper} {at}"
+  "EXPOSURE {event.trial} s-{event.shopper} {design} {at}"
 }
 
-fn send_reports(shop: Str, reports: [Report], began: Moment) -> Text {
-  send(shop, reports.map(report => report_line(report, began)).join("\n"))
+fn send_batch(shop: Str, events: [Event], began: Moment) -> Text {
+  send(shop, events.map(event => event_line(event, began)).join("\n"))
 }
 
 fn result_in_minutes(name: Str, began: Moment) -> Text {
@@ -38,7 +38,7 @@ fn follow(steps: [Step]) -> Text {
   with_server(() => {
     began = Clock.now()
     sign_in_everyone()
-    var model = Reference()
+    var model = Model()
     for step in steps {
       match step {
         :plan(trial) =>
@@ -46,27 +46,27 @@ fn follow(steps: [Step]) -> Text {
         :close(name) => expect send("ana", "CLOSE {name}") == model.close(name, is_forced: false)
         :force_close(name) =>
           expect send("ana", "CLOSE {name} force") == model.close(name, is_forced: true)
-        :report(shop, reports) => if not reports.is_empty() {
-          replies = send_reports(shop, reports, began)
-          expect replies == reports.map(report => model.report(shop, report)).join("\n")
+        :events(shop, events) => if not events.is_empty() {
+          replies = send_batch(shop, events, began)
+          expect replies == events.map(event => model.record(shop, event)).join("\n")
         }
-        :report_to_full_disk(shop, reports) => {
+        :events_to_full_disk(shop, events) => {
           set_disk_fault(:full, optional: true)  // Nothing is written if they're all refused.
-          expect send_reports(shop, reports, began)
-            == model.report_to_full_disk(shop, reports).join("\n")
+          expect send_batch(shop, events, began)
+            == model.record_to_full_disk(shop, events).join("\n")
           set_disk_fault(:ok)
         }
-        :report_to_fast_clock(shop, reports, minutes) => {
+        :events_to_fast_clock(shop, events, minutes) => {
           move_clock(minutes * 1m)
           model.wait(minutes)
-          replies = send_reports(shop, reports, began)
-          expect replies == reports.map(report => model.report(shop, report)).join("\n")
+          replies = send_batch(shop, events, began)
+          expect replies == events.map(event => model.record(shop, event)).join("\n")
           move_clock(-minutes * 1m)
           model.wait(-minutes)
         }
-        :sent(progress) => {
-          request = "SENT {progress.trial} {began + progress.minute * 1m}"
-          expect send(progress.shop, request) == model.sent(progress)
+        :report(report) => {
+          request = "SENT {report.trial} {began + report.minute * 1m}"
+          expect send(report.shop, request) == model.record_report(report)
         }
         :reconnect(shop) => {
           reconnect(shop)
@@ -99,8 +99,8 @@ test "every reply matches the model's" (seed: u64) {
 }
 
 test "the model agrees when a new store's disk is already full" {
-  stray = Report { trial: "pickup", shopper: 1, saw: none, minute: 0 }
-  _ = follow([:report_to_full_disk("norte", [stray])])
+  stray = Event { trial: "pickup", shopper: 1, saw: none, minute: 0 }
+  _ = follow([:events_to_full_disk("norte", [stray])])
 }
 
 // This would fail if the stories became too tame to tell anything.

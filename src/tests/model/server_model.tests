@@ -18,25 +18,25 @@ pub data Trial {
 pub const start_of_2020 = -3_767_580
 
 // It's an order if `saw` is none.
-pub data Report { trial: Text, shopper: Int, saw: Text?, minute: Int }
+pub data Event { trial: Text, shopper: Int, saw: Text?, minute: Int }
 
 // A shop says that it has sent everything up to this minute.
-pub data Progress { trial: Text, shop: Text, minute: Int }
+pub data Report { trial: Text, shop: Text, minute: Int }
 
-data Logged { report: Report, shop: Text, arrived: Int }
+data Logged { event: Event, shop: Text, arrived: Int }
 data Closing { minute: Int, last_outage: Int }
 
-pub type Reference {
+pub type Model {
   pub readonly now: Int = 0,
   trials: Map<Text, Trial> = Map(),
   closings: Map<Text, Closing> = Map(),
   last_outage: Int = 0,  // The minute of the latest start, or of an event that wasn't saved.
   log: List<Logged> = [],
-  progress: List<Progress> = [],
+  reports: List<Report> = [],
   told_to_retry: Set<Text> = Set(),  // The shops whose connections have had ERR try_again.
 }
 
-pub fn Reference.new() -> Reference { Reference {} }
+pub fn Model.new() -> Model { Model {} }
 
 pub fn Trial.settings(self) -> Text {
   (window, grace) = (time.format_duration(@window * 1m), time.format_duration(@grace * 1m))
@@ -44,20 +44,20 @@ pub fn Trial.settings(self) -> Text {
   "split={@split.0}/{@split.1} sample={@sample} window={window} grace={grace}{shops}"
 }
 
-pub fn Reference.wait(edit self, minutes: Int) { @now += minutes }
+pub fn Model.wait(edit self, minutes: Int) { @now += minutes }
 
-pub fn Reference.restart(edit self) {
+pub fn Model.restart(edit self) {
   @last_outage = @now
   @told_to_retry = Set()
 }
 
-pub fn Reference.reconnect(edit self, shop: Str) { @told_to_retry.swap_remove(shop) }
+pub fn Model.reconnect(edit self, shop: Str) { @told_to_retry.swap_remove(shop) }
 
-pub fn Reference.plan(edit self, trial: Trial) -> Text {
+pub fn Model.plan(edit self, trial: Trial) -> Text {
   if @trials.get_or_insert(trial.name, trial) == trial { "OK" } else { "ERR plan_is_fixed" }
 }
 
-pub fn Reference.close(edit self, name: Str, is_forced: Bool) -> Text {
+pub fn Model.close(edit self, name: Str, is_forced: Bool) -> Text {
   if not @trials.has(name) { return "ERR no_such_experiment" }
   if @closings.has(name) { return "OK" }
   if not is_forced and @result(name).contains("verdict withheld") { return "ERR withheld" }
@@ -65,49 +65,49 @@ pub fn Reference.close(edit self, name: Str, is_forced: Bool) -> Text {
   "OK"
 }
 
-pub fn Reference.report(edit self, shop: Text, report: Report) -> Text {
+pub fn Model.record(edit self, shop: Text, event: Event) -> Text {
+  trial = @trials.get(event.trial) else return "ERR no_such_experiment"
+  if @closings.has(event.trial) { return "ERR closed" }
+  if not trial.shops.is_empty() and not trial.shops.has(shop) { return "ERR not_in_plan" }
+  if event.minute < start_of_2020 { return "ERR old_time" }
+  if event.minute > @now + 5 { return "ERR future_time" }
+  @log.push(Logged { event, shop, arrived: @now })
+  "OK"
+}
+
+pub fn Model.record_report(edit self, report: Report) -> Text {
   trial = @trials.get(report.trial) else return "ERR no_such_experiment"
   if @closings.has(report.trial) { return "ERR closed" }
-  if not trial.shops.is_empty() and not trial.shops.has(shop) { return "ERR not_in_plan" }
+  if not trial.shops.has(report.shop) { return "ERR not_in_plan" }
   if report.minute < start_of_2020 { return "ERR old_time" }
   if report.minute > @now + 5 { return "ERR future_time" }
-  @log.push(Logged { report, shop, arrived: @now })
+  if @told_to_retry.has(report.shop) { return "ERR reconnect" }
+  @reports.push(report)
   "OK"
 }
 
-pub fn Reference.sent(edit self, progress: Progress) -> Text {
-  trial = @trials.get(progress.trial) else return "ERR no_such_experiment"
-  if @closings.has(progress.trial) { return "ERR closed" }
-  if not trial.shops.has(progress.shop) { return "ERR not_in_plan" }
-  if progress.minute < start_of_2020 { return "ERR old_time" }
-  if progress.minute > @now + 5 { return "ERR future_time" }
-  if @told_to_retry.has(progress.shop) { return "ERR reconnect" }
-  @progress.push(progress)
-  "OK"
-}
-
-// The reports are saved together, so they're all told to try again unless there's nothing to write.
+// The events are saved together, so they're all told to try again unless there's nothing to write.
 // A new store's first change always writes its ID.
-pub fn Reference.report_to_full_disk(edit self, shop: Text, reports: [Report]) -> List<Text> {
+pub fn Model.record_to_full_disk(edit self, shop: Text, events: [Event]) -> List<Text> {
   var with_room = copy self
-  replies = reports.map(report => with_room.report(shop, report))
+  replies = events.map(event => with_room.record(shop, event))
   if not replies.has("OK") and not @trials.is_empty() { return replies }
   @last_outage = @now
   @told_to_retry.add(shop)
-  List.filled(reports.size, "ERR try_again")
+  List.filled(events.size, "ERR try_again")
 }
 
 data Visitor { design: Text, shop: Text, minute: Int, has_ordered: Bool, is_waiting: Bool }
 
 // Where the server gives a time, this gives the minute.
-pub fn Reference.result(self, name: Str) -> Text {
+pub fn Model.result(self, name: Str) -> Text {
   trial = @trials.get(name) else return "ERR no_such_experiment"
   as_of = @closings.get(name)?.minute else @now
   wait_end = (@closings.get(name)?.last_outage else @last_outage) + trial.grace
   var visitors = List<Visitor>(), excluded = List<Int>(), unexposed = 0
-  log = @log.filter(entry => entry.report.trial == name)
-  for _, entries in log.group_by(entry => entry.report.shopper) {
-    match Set.of(entries.filter_map(entry => entry.report.saw)).size {
+  log = @log.filter(entry => entry.event.trial == name)
+  for _, entries in log.group_by(entry => entry.event.shopper) {
+    match Set.of(entries.filter_map(entry => entry.event.saw)).size {
       0 => unexposed += 1
       1 => visitors.push(visitor(entries, trial, as_of))
       else => excluded.push(visitor(entries, trial, as_of).minute)
@@ -162,12 +162,12 @@ pub fn Reference.result(self, name: Str) -> Text {
   "OK {lines.size}\n{lines.join("\n")}"
 }
 
-fn Reference.mark(self, trial: Str, shop: Str) -> Int? {
-  @progress.filter(one => one.trial == trial and one.shop == shop).map(one => one.minute).max()
+fn Model.mark(self, trial: Str, shop: Str) -> Int? {
+  @reports.filter(one => one.trial == trial and one.shop == shop).map(one => one.minute).max()
 }
 
 // Says which shops are behind, if any are.
-fn Reference.lateness(self, trial: Trial, sample: [Visitor]) -> Text? {
+fn Model.lateness(self, trial: Trial, sample: [Visitor]) -> Text? {
   end = try sample.map(one => one.minute + trial.window).max()
   behind = trial.shops.filter(shop => not (@mark(trial.name, shop) is some(mark) and mark >= end))
   if behind.is_empty() { none } else { "waiting for {behind.join(", ")} to report through {end}" }
@@ -184,15 +184,15 @@ fn exclusions(trial: Trial, excluded: [Int], visitors: [Visitor], sample: [Visit
 }
 
 fn visitor(entries: [Logged], trial: Trial, now: Int) -> Visitor {
-  exposures = entries.filter(entry => entry.report.saw is not none)
-  first = exposures.sorted_by(entry => entry.report.minute)[0]  // On a tie, it's the first taken.
-  (start, end) = (first.report.minute, first.report.minute + trial.window)
+  exposures = entries.filter(entry => entry.event.saw is not none)
+  first = exposures.sorted_by(entry => entry.event.minute)[0]  // On a tie, it's the first taken.
+  (start, end) = (first.event.minute, first.event.minute + trial.window)
   Visitor {
-    design: first.report.saw else panic("it's an exposure"),
-    shop: exposures.sorted_by(entry => (entry.report.minute, entry.shop[..]))[0].shop,
+    design: first.event.saw else panic("it's an exposure"),
+    shop: exposures.sorted_by(entry => (entry.event.minute, entry.shop[..]))[0].shop,
     minute: start,
     has_ordered: entries.any(
-      entry => entry.report.saw is none and start <= entry.report.minute <= end
+      entry => entry.event.saw is none and start <= entry.event.minute <= end
     ),
     is_waiting: now < end + trial.grace
       or (trial.grace > 0 and first.arrived - 5 <= now < first.arrived + trial.grace),

@@ -2,17 +2,17 @@
 // sample, so these are weighted to reach each verdict as well as each reason to withhold one.
 import random
 import /src/tests/harness
-import ./server_model { Progress, Report, Trial }
+import ./server_model { Event, Report, Trial }
 
 // One name begins with the other, and they share their shoppers' IDs.
 pub const trial_names: List<Text> = ["pickup", "pickup-2"]
 
 pub type Step =
   | plan(Trial)
-  | report(Text, List<Report>)
-  | report_to_full_disk(Text, List<Report>)
-  | report_to_fast_clock(Text, List<Report>, Int)  // It's this many minutes ahead meanwhile.
-  | sent(Progress)
+  | events(Text, List<Event>)
+  | events_to_full_disk(Text, List<Event>)
+  | events_to_fast_clock(Text, List<Event>, Int)  // It's this many minutes ahead meanwhile.
+  | report(Report)
   | reconnect(Text)
   | close(Text)
   | force_close(Text)
@@ -28,7 +28,7 @@ fn Habits.at_shop(self, shop: Str) -> Habits {
 }
 
 pub fn story(seed: u64) -> List<Step> {
-  var rng = random.new(seed), steps = List<Step>(), sent = List<Report>(), now = 0
+  var rng = random.new(seed), steps = List<Step>(), sent = List<Event>(), now = 0
   habits = trial_names.map(name => {
     orders_a = pick(edit rng, [10, 55, 100])
     Habits {
@@ -48,7 +48,7 @@ pub fn story(seed: u64) -> List<Step> {
       1 => steps.push(outage(edit rng, trial, turn, now))
       2 if turn > 10 => steps.push(:close(trial.name))
       3 if turn > 10 => steps.push(:force_close(trial.name))
-      4 => steps.push(:report(any_shop(edit rng), sent.filter(_ => rng.below(4) == 0)))
+      4 => steps.push(:events(any_shop(edit rng), sent.filter(_ => rng.below(4) == 0)))
       5..=9 => {
         minutes = 1 + rng.below(4)
         steps.push(:wait(minutes))
@@ -56,22 +56,22 @@ pub fn story(seed: u64) -> List<Step> {
       }
       else => {
         shop = any_shop(edit rng)
-        reports = crowd(edit rng, trial.at_shop(shop), turn, now)
+        events = crowd(edit rng, trial.at_shop(shop), turn, now)
         steps.push(
           if rng.below(6) == 0 {
-            :report_to_fast_clock(shop, reports, pick(edit rng, [2, 5, 6, 9, 525_600]))
+            :events_to_fast_clock(shop, events, pick(edit rng, [2, 5, 6, 9, 525_600]))
           } else {
-            :report(shop, reports)
+            :events(shop, events)
           }
         )
 
-        sent.extend(reports)
+        sent.extend(events)
       }
     }
 
     match rng.below(6) {
       0 => steps.push(:reconnect(any_shop(edit rng)))
-      1..=3 => steps.push(:sent(Progress {
+      1..=3 => steps.push(:report(Report {
         trial: trial.name,
         shop: any_shop(edit rng),
         minute: misdated(edit rng, 8) else now - 8 + rng.below(15),
@@ -88,7 +88,7 @@ pub fn story(seed: u64) -> List<Step> {
   for shop in harness.shops {
     if rng.below(4) > 0 { steps.push(:reconnect(shop)) }
     for trial in trial_names {
-      steps.push(:sent(Progress { trial, shop, minute: now + pick(edit rng, [0, 8, 8, 8, 8]) }))
+      steps.push(:report(Report { trial, shop, minute: now + pick(edit rng, [0, 8, 8, 8, 8]) }))
     }
   }
 
@@ -107,7 +107,7 @@ fn outage(edit rng: random.Rng, habits: Habits, turn: Int, now: Int) -> Step {
   if rng.below(2) == 0 {
     :restart
   } else {
-    :report_to_full_disk(any_shop(edit rng), crowd(edit rng, habits, turn, now))
+    :events_to_full_disk(any_shop(edit rng), crowd(edit rng, habits, turn, now))
   }
 }
 
@@ -135,25 +135,25 @@ fn any_trial(edit rng: random.Rng, name: Str) -> Trial {
 
 // Most of the shoppers are new, and a few have been here before. Their events are up to 8 minutes
 // old, or now and then from a clock that's wrong, and an order may miss its window on either side.
-fn crowd(edit rng: random.Rng, habits: Habits, turn: Int, now: Int) -> List<Report> {
-  var reports = List<Report>()
+fn crowd(edit rng: random.Rng, habits: Habits, turn: Int, now: Int) -> List<Event> {
+  var events = List<Event>()
   for i in 0..20 {
     shopper = if rng.below(8) == 0 { rng.below(20 * (turn + 1)) } else { 20 * turn + i }
     offset = if rng.below(30) == 0 { 5 + rng.below(2) } else { -rng.below(9) }
     minute = misdated(edit rng, 30) else now + offset
     sees_a = rng.below(100) < habits.sees_a
-    exposure = Report { trial: habits.name, shopper, saw: if sees_a { "A" } else { "B" }, minute }
-    if rng.below(20) > 0 { reports.push(exposure) }
+    exposure = Event { trial: habits.name, shopper, saw: if sees_a { "A" } else { "B" }, minute }
+    if rng.below(20) > 0 { events.push(exposure) }
     if rng.below(100) < habits.sees_both {
-      reports.push(Report { ..exposure, saw: if sees_a { "B" } else { "A" } })
+      events.push(Event { ..exposure, saw: if sees_a { "B" } else { "A" } })
     }
 
     if rng.below(100) < if sees_a { habits.orders_a } else { habits.orders_b } {
       delay = pick(edit rng, [-1, 0, 0, 0, 1, 1, 1, 2, 3, 4])
-      reports.push(Report { ..exposure, saw: none, minute: minute + delay })
+      events.push(Event { ..exposure, saw: none, minute: minute + delay })
     }
   }
 
-  rng.shuffle(edit reports)
-  reports
+  rng.shuffle(edit events)
+  events
 }

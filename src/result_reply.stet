@@ -11,7 +11,7 @@ import ./tally { Group, Share, Tally }
 import ./verdict { Concern, Conditions, Score }
 
 // The reply is "OK n", followed by n lines.
-pub fn reply(experiment: Experiment, score: Score, outage: Outage) -> Text {
+pub fn text_of(experiment: Experiment, score: Score, outage: Outage) -> Text {
   var lines = verdict_lines(experiment, score, outage)
     + count_lines(experiment.plan, score.counts)
     + shop_lines(experiment, score.counts.shares, shows_shop_conversions(experiment, score, outage))
@@ -133,8 +133,8 @@ pub proof fn withheld_reply_hides_who_converted(
       and one.verdict is :withheld(_)
       and one.counts.a.converted + one.counts.b.converted
         == other.counts.a.converted + other.counts.b.converted
-      and reply(experiment, one, outage) returns text
-      and reply(experiment, other, outage) returns other_text {
+      and text_of(experiment, one, outage) returns text
+      and text_of(experiment, other, outage) returns other_text {
     text == other_text
   }
 

@@ -1,5 +1,5 @@
 // Helpers for the tests that run the real main on a simulated network, disk and clock.
-import server/scenarios { power_loss, start, write_bytes }
+import server/scenarios { power_loss, start, wait, write_bytes }
 import /src/main
 
 // ## Starting the server
@@ -9,6 +9,8 @@ pub const shops: List<Text> = ["centro", "norte", "sur"]
 
 // 2026-11-02T18:00:00Z, which is months before a scene begins on 2027-03-01.
 pub const usual_time = Moment.from_seconds(1_793_642_400)
+
+pub const plan_line = "PLAN pickup split=50/50 sample=200 window=1h grace=10m"
 
 pub fn token(client: Str) -> Text { "{client}-0123456789abcdef" }
 
@@ -37,7 +39,7 @@ pub fn with_plan(ending: Str, scenario: fn()) {
   })
 }
 
-// The same, for a test that needs no particular plan.
+// The same, with the plan in `plan_line`.
 pub fn with_experiment(scenario: fn()) { with_plan("window=1h grace=10m", scenario) }
 
 // Cuts the power, and signs everyone in again once the server is back.
@@ -118,6 +120,23 @@ pub fn group_events(
 
 // These fill the sample, and B wins.
 pub fn usual_events() -> List<Text> { group_events("A", 100, 40) + group_events("B", 100, 60) }
+
+// Sends the events of a group that's exposed just now.
+pub fn send_group(design: Str, shoppers: Size, buyers: Size) {
+  send_all("norte", group_events(design, shoppers, buyers, Clock.now()))
+}
+
+// Waits until the shoppers who were just exposed have settled, and then signs in again, since idle
+// connections are closed meanwhile.
+pub fn wait_until_settled() {
+  wait(71m, jumps: 5)
+  reconnect_everyone()
+}
+
+pub fn reach_usual_verdict() {
+  send_all("norte", usual_events())
+  expect scenarios.becomes_true(10s, () => has_usual_verdict())
+}
 
 // ## Results
 

@@ -1,7 +1,10 @@
 // Tests how the whole server starts, stops and treats its connections. Its other tests are in
 // tests/.
 import server/scenarios { checkpoint, send_sigterm, set_disk_fault, start, wait, write_bytes }
-import ./tests/harness { order, plan_line, send, sign_in, token, with_experiment, with_server }
+import ./tests/harness {
+  exposure, order, plan_line, result_lines, send, sign_in, token, with_experiment, with_plan,
+  with_server,
+}
 
 with scenarios
 
@@ -60,6 +63,18 @@ test "a line of 1,024 bytes is read" {
   with_experiment(() => {
     event = order("s-1", Clock.now()).pad_end(1_024)
     expect send("norte", "{event}\n{event}") == "OK\nOK"
+  })
+}
+
+test "a line that's left unfinished for 30 seconds closes its connection, and isn't run" {
+  with_plan("window=1h grace=0s", () => {
+    expect write_bytes("norte", "{exposure("a1", "A")}\n{exposure("a2", "A")}", 1s).bytes()
+      == "OK\n"
+    early = write_bytes("norte", "", 29s)
+    expect early.bytes().is_empty() and not early.is_closed()
+    late = write_bytes("norte", "", 2s)
+    expect late.bytes().is_empty() and late.is_closed()
+    expect result_lines("shoppers") == ["A=1 B=0"]
   })
 }
 

@@ -66,6 +66,20 @@ test "an order that's a nanosecond outside the window doesn't count" {
   })
 }
 
+test "a leap second is read as the second after it, and digits past the nanosecond are dropped" {
+  with_plan("window=1h grace=0s", () => {
+    send_all("norte", [
+      "EXPOSURE pickup a1 A 2026-06-30T23:59:60Z",
+      "ORDER pickup a1 2026-06-30T23:59:59.999999999Z",
+      "ORDER pickup a1 2026-07-01T01:00:00.000000001Z",
+    ])
+    expect result_lines("converted") == ["0"]
+
+    send_all("norte", ["ORDER pickup a1 2026-07-01T01:00:00.0000000009Z"])
+    expect result_lines("converted") == ["1"]
+  })
+}
+
 test "the oldest times and the longest windows are scored like any others" {
   with_server(() => {
     sign_in_everyone()

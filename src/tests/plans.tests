@@ -1,7 +1,9 @@
 // Tests PLAN on the whole server.
 import tasks
 import server/scenarios { power_loss, set_disk_fault, start }
-import ./harness { order, plan_line, reach_usual_verdict, send, sign_in_on, with_plan, with_server }
+import ./harness {
+  order, plan_line, reach_usual_verdict, result_lines, send, sign_in_on, with_plan, with_server,
+}
 
 with scenarios
 
@@ -40,5 +42,13 @@ test "a plan or a closing that can't be saved is told to try again, and doesn't 
     set_disk_fault(:ok)
     expect send("ana", "RESULT delivery") == "ERR no_such_experiment"
     expect send("norte", order("s-1", Clock.now())) == "OK"
+  })
+}
+
+test "a repeated plan may spell its window differently, but not its split" {
+  with_plan("window=1d grace=0s", () => {
+    expect send("ana", "PLAN pickup split=50/50 sample=200 window=1440m grace=0s") == "OK"
+    expect result_lines("plan") == ["split=50/50 sample=200 window=24h0m0s grace=0s"]
+    expect send("ana", "PLAN pickup split=1/1 sample=200 window=1d grace=0s") == "ERR plan_is_fixed"
   })
 }

@@ -1,8 +1,9 @@
 // Tests the reply to RESULT on the whole server.
 import server/scenarios { move_clock, set_disk_fault, wait, write_bytes }
 import ./harness {
-  exposure, has_usual_verdict, order, plan_line, restart, result_lines, send, send_all, send_group,
-  usual_events, usual_time, wait_until_settled, with_experiment, with_plan,
+  exposure, group_events, has_usual_verdict, order, plan_line, restart, result_lines, send,
+  send_all, send_group, sign_in_everyone, usual_events, usual_time, wait_until_settled,
+  with_experiment, with_plan, with_server,
 }
 
 with scenarios
@@ -55,6 +56,41 @@ test "the verdict follows the orders" {
     send_group("B", 100, orders_b)
     wait_until_settled()
     expect result_lines("verdict") == [expected]
+  })
+}
+
+// Runs `scenario` once two groups of this size fill the sample. `buyers` is how many of each
+// ordered.
+fn with_equal_groups(size: Size, buyers: (Size, Size), scenario: fn()) {
+  with_server(() => {
+    sign_in_everyone()
+    expect send("ana", "PLAN pickup split=50/50 sample={2 * size} window=1h grace=0s") == "OK"
+    send_all("norte", group_events("A", size, buyers.0) + group_events("B", size, buyers.1))
+    scenario()
+  })
+}
+
+// That end is about 0.001 points from zero before it's rounded.
+test "a range that's shown as reaching 0.00 is inconclusive" {
+  (a, b, difference) = each(
+    (34, 50, "8.00 points, 95% range 0.00 to 15.89"),
+    (50, 34, "-8.00 points, 95% range -15.89 to 0.00"),
+  )
+  with_equal_groups(200, (a, b), () => {
+    expect result_lines("verdict") == ["inconclusive"]
+    expect result_lines("difference") == ["B-A={difference}"]
+  })
+}
+
+test "half a hundredth is rounded away from zero, whichever design leads" {
+  (a, b, winner, difference, conversion) = each(
+    (5, 20, "B", "9.38 points, 95% range 3.54 to 15.65", "A=3.13% (5/160) B=12.50% (20/160)"),
+    (20, 5, "A", "-9.38 points, 95% range -15.65 to -3.54", "A=12.50% (20/160) B=3.13% (5/160)"),
+  )
+  with_equal_groups(160, (a, b), () => {
+    expect result_lines("verdict") == ["winner {winner}"]
+    expect result_lines("difference") == ["B-A={difference}"]
+    expect result_lines("conversion") == [conversion]
   })
 }
 

@@ -2,7 +2,7 @@
 import server/scenarios
 import ./harness {
   exposure, exposures, has_usual_verdict, order, orders, reasons, restart, result_lines, send,
-  send_all, shops, usual_time,
+  send_all, shops, usual_time, with_plan,
 }
 import ./named_shops { at, both_report, plan, report, shares, with_pickup }
 
@@ -276,5 +276,41 @@ test "a shop is only checked once the split expects 5 of its shoppers in each de
     send_all("norte", in_delivery([exposure("B-29", "B")]))
     expect result_lines("reason", "delivery")
       == ["shops_unbalanced: the groups at norte don't fit the planned 1/9 split"]
+  })
+}
+
+test "the reasons name just the shops that are skewed, and just those that are behind" {
+  with_plan("window=1h grace=0s shops=centro,norte,sur", () => {
+    send_all("centro", exposures("A", 25) + exposures("B", 1) + [report()])
+    send_all("sur", exposures("A", 1, first: 25) + exposures("B", 25, first: 1) + [report()])
+    send_all("norte", exposures("A", 74, first: 26) + exposures("B", 74, first: 26))
+    send_usual_orders()
+    expect result_lines("reason") == [
+      "shops_unbalanced: the groups at centro, sur don't fit the planned 50/50 split",
+      "shops_behind: waiting for norte to report through 2026-11-02T19:00:00Z",
+    ]
+  })
+}
+
+test "six reasons that apply at once are given in order" {
+  with_plan("window=1h grace=3s shops=norte,sur", () => {
+    saw_both = exposures("A", 30, first: 200)
+    send_all("norte", exposures("A", 150) + exposures("B", 50) + saw_both)
+    send_all("norte", saw_both.map(event => event.replace(" A ", " B ")))
+    scenarios.wait(3.1s)
+    restart()
+    expect reasons() == [
+      "unbalanced",
+      "shops_unbalanced",
+      "too_many_excluded",
+      "shops_behind",
+      "catching_up",
+      "too_few_outcomes",
+    ]
+    expect result_lines("reason")[1..4] == [
+      "shops_unbalanced: the groups at norte don't fit the planned 50/50 split",
+      "too_many_excluded: 30 of the 230 exposed shoppers saw both designs",
+      "shops_behind: waiting for norte, sur to report through 2026-11-02T19:00:00Z",
+    ]
   })
 }

@@ -57,7 +57,7 @@ pub fn full_sample<S: Copy + Owned>(
   shoppers
 }
 
-fn usual_orders(has_ordered: Bool) -> List<Timestamp> {
+pub fn usual_orders(has_ordered: Bool) -> List<Timestamp> {
   if has_ordered { [Timestamp.of(usual_time)] } else { [] }
 }
 

@@ -32,10 +32,11 @@ pub fn is_balanced(split: Split, a: Size, b: Size) -> Bool {
   passes(split, a, b, critical_value)
 }
 
-// Such a shop weighs more in one group than in the other, so a difference between the shops would
-// pass for one between the designs. A shop that serves just one design isn't checked.
-pub fn fails_shop_check(split: Split, a: Size, b: Size) -> Bool {
-  claim result == is_skewed_shop(split, a, b)
+// A skewed shop weighs more in one group than in the other, so a difference between the shops would
+// pass for one between the designs. A shop that serves just one design isn't checked. RESULT calls
+// this reason `shops_unbalanced`.
+pub fn is_skewed_shop(split: Split, a: Size, b: Size) -> Bool {
+  claim result == is_skewed_shop_spec(split, a, b)
 
   min(a, b) > 0
     and (i128(a) + b) * min(split.a, split.b) >= min_expected_shoppers * (split.a + split.b)
@@ -53,7 +54,7 @@ fn passes(split: Split, a: Size, b: Size, thousandths: Int) -> Bool {
 pub spec fn fits(split: Split, a: Int, b: Int) -> Bool { has_chi_square_up_to(split, a, b, 10_828) }
 
 // Whether a shop has shoppers in both designs, expects 5 in each, and has a chi-square above 20.
-pub spec fn is_skewed_shop(split: Split, a: Int, b: Int) -> Bool {
+pub spec fn is_skewed_shop_spec(split: Split, a: Int, b: Int) -> Bool {
   weights = split.a + split.b
   a > 0
     and b > 0

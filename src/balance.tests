@@ -21,5 +21,5 @@ test "groups that are still empty pass" { expect is_balanced(Split { a: 9, b: 1 
 test "the largest groups can be checked" {
   expect not is_balanced(Split { a: 1, b: 1_000 }, 3_000_000, 0)
   expect is_balanced(Split { a: 1_000, b: 1_000 }, 1_501_000, 1_499_000)
-  expect fails_shop_check(Split { a: 1, b: 1_000 }, 2_999_999, 1)
+  expect is_skewed_shop(Split { a: 1, b: 1_000 }, 2_999_999, 1)
 }

@@ -1,7 +1,8 @@
 // Says what a shopper's record has to be, in terms of the events that were taken for them.
 part of shopper
 
-pub spec fn Shopper.has_room_for(self, event: Event) -> Bool {
+// Whether taking the event would keep the shopper within their quota of orders.
+pub spec fn Shopper.stays_within_quota(self, event: Event) -> Bool {
   event.action is :saw(_) or @orders.has(event.at) or @orders.size < 1_000
 }
 

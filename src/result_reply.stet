@@ -74,7 +74,7 @@ fn reason_line(concern: Concern, experiment: Experiment, counts: Tally, outage: 
   explanation = match concern {
     :unbalanced => "groups of {counts.a.shoppers} and {counts.b.shoppers} don't fit the planned"
       + " {plan.split.a}/{plan.split.b} split (p < 0.001)"
-    :shops_unbalanced => unbalanced_shops(plan, group_sizes(counts.shares))
+    :shops_unbalanced => skewed_shops(plan, group_sizes(counts.shares))
     :too_many_excluded if verdict.is_too_many(counts.excluded, counts.exposed()) =>
       "{counts.excluded} of the {counts.exposed()} exposed shoppers saw both designs"
     :too_many_excluded => "{counts.excluded_while_filling} of the {counts.exposed_while_filling()}"
@@ -98,10 +98,10 @@ fn reason_line(concern: Concern, experiment: Experiment, counts: Tally, outage: 
 // This leaves out the shops' conversions, which a reason mustn't depend on.
 fn group_sizes(shares: [Share]) -> List<(Size, Size)> { shares.map(share => (share.a, share.b)) }
 
-fn unbalanced_shops(plan: Plan, sizes: [(Size, Size)]) -> Text {
+fn skewed_shops(plan: Plan, sizes: [(Size, Size)]) -> Text {
   var names = List<Str>()
   for number, (a, b) in sizes {
-    if balance.fails_shop_check(plan.split, a, b) { names.push(plan.shops[number]) }
+    if balance.is_skewed_shop(plan.split, a, b) { names.push(plan.shops[number]) }
   }
 
   "the groups at {names.join(", ")} don't fit the planned {plan.split.a}/{plan.split.b} split"

@@ -120,11 +120,11 @@ pub spec fn have_same_shoppers(one: [Share], other: [Share]) -> Bool {
 }
 
 pub spec fn Tally.has_possible_shares(self) -> Bool {
-  every share in @shares { @has_room_for(share) }
+  every share in @shares { @is_possible_share(share) }
 }
 
 // Whether the shop's conversions fit among its own shoppers, and the rest among everyone else's.
-spec fn Tally.has_room_for(self, share: Share) -> Bool {
+spec fn Tally.is_possible_share(self, share: Share) -> Bool {
   0 <= share.converted <= share.a + share.b
     and 0 <= @a.converted + @b.converted - share.converted <= @sample_size() - share.a - share.b
 }

@@ -28,7 +28,7 @@ pub type Exposure =
   | saw_both_since(Timestamp)  // This is their earliest exposure, to either design.
   | saw_both                   // They were excluded by a release that didn't keep that time.
 
-pub fn Exposure.is_to_both(self) -> Bool { self is :saw_both_since(_) | :saw_both }
+pub fn Exposure.is_excluded(self) -> Bool { self is :saw_both_since(_) | :saw_both }
 
 pub type Shopper {
   pub readonly exposure: Exposure = :unexposed,
@@ -45,7 +45,7 @@ pub Shopper is store.Row {
 pub fn Shopper.new() -> Shopper { Shopper {} }
 
 pub fn Shopper.record(edit self, event: Event, shop: ShopNumber, now: Moment) {
-  claim succeeds == (old self).has_room_for(event)
+  claim succeeds == (old self).stays_within_quota(event)
   claim if fails {
     fails Rejection.too_many_orders and identical(self, old self)
   }

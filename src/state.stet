@@ -127,7 +127,7 @@ pub State is saved_state.Stored {
   }
 }
 
-fn is_excluded(row: Shopper?) -> Bool { row is some(known) and known.exposure.is_to_both() }
+fn is_excluded(row: Shopper?) -> Bool { row is some(known) and known.exposure.is_excluded() }
 
 // Repeating the same plan does nothing, so it's safe to retry, even if one of its shops is no
 // longer among the `known_shops`.
@@ -277,7 +277,7 @@ pub spec fn State.refusal(self, event: Event, shop: Str, now: Moment) -> Rejecti
   if is_before_2020(event.at) { return :old_time }
   if event.at.moment() - now > 5m { return :future_time }
   match @shoppers.row((event.experiment, event.shopper)) {
-    some(known) if not known.has_room_for(event) => :too_many_orders
+    some(known) if not known.stays_within_quota(event) => :too_many_orders
     none if @shoppers.count_in(:under(event.experiment)) >= 3_000_000 => :full
     else => none
   }
@@ -436,7 +436,9 @@ pub fn State.score(self, name: Name, now: Moment, outage: Outage) -> Score {
 
   // Nor while any shop's own groups are far from the planned split.
   claim if @experiments.row(name) is some(found) and found.closed_at is none and succeeds {
-    if result.counts.shares.any(own => balance.is_skewed_shop(found.plan.split, own.a, own.b)) {
+    if result.counts.shares.any(
+      own => balance.is_skewed_shop_spec(found.plan.split, own.a, own.b)
+    ) {
       result.verdict is :withheld(_)
     }
   }

@@ -85,7 +85,7 @@ fn judge(plan: Plan, counts: Tally, conditions: Conditions, marks: [Mark] = []) 
   spec is_complete = a.shoppers + b.shoppers >= plan.sample and counts.waiting == 0
   spec is_balanced = balance.fits(plan.split, a.shoppers, b.shoppers)
   spec has_skewed_shop = conditions.checks_shops
-    and counts.shares.any(own => balance.is_skewed_shop(plan.split, own.a, own.b))
+    and counts.shares.any(own => balance.is_skewed_shop_spec(plan.split, own.a, own.b))
   spec is_mixed_up = conditions.limits_exclusions
     and (counts.excluded > (a.shoppers + b.shoppers + counts.excluded + counts.after_sample) / 10
       or counts.excluded_while_filling
@@ -165,7 +165,7 @@ fn Concern.applies_to(
   match self {
     :unbalanced => not balance.is_balanced(plan.split, counts.a.shoppers, counts.b.shoppers)
     :shops_unbalanced => conditions.checks_shops
-      and counts.shares.any(share => balance.fails_shop_check(plan.split, share.a, share.b))
+      and counts.shares.any(share => balance.is_skewed_shop(plan.split, share.a, share.b))
     :too_many_excluded => conditions.limits_exclusions
       and (is_too_many(counts.excluded, counts.exposed())
         or is_too_many(counts.excluded_while_filling, counts.exposed_while_filling()))

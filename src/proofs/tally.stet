@@ -131,7 +131,7 @@ pub proof fn shares_fit_totals(
 
   spec sample = sample_of(standings, standings, planned)
   conversions_divide(sample, 0)
-  prove every shop in 0..shop_count { counts.has_room_for(counts.shares[shop]) } by {
+  prove every shop in 0..shop_count { counts.is_possible_share(counts.shares[shop]) } by {
     conversions_divide(sample, shop)
   }
 }

@@ -128,7 +128,7 @@ pub data Member {
   is_settled: Bool,  // Any order that could convert them should have arrived by now.
 }
 
-pub fn Member.exposed_nanos(self) -> Nanos { i128(@exposed_at.micros()) * 1_000 + @extra_nanos }
+pub fn Member.exposed_nanos(self) -> Nanos { nanos.of_moment(@exposed_at, @extra_nanos) }
 
 // Whether they were exposed after this time, if there is one.
 pub fn Member.is_after(self, time: Moment?) -> Bool { time is some(last) and @exposed_at > last }
@@ -193,7 +193,7 @@ pub fn Shopper.standing(
       design: first.design,
       shop: first.shop,
       exposed_at: first.at.moment(),
-      extra_nanos: u16(first.at.to_parts().1 % 1_000),
+      extra_nanos: nanos.extra(first.at),
       has_converted: @orders.any(order => first.has_in_window(order, plan)),
       is_settled: first.is_settled(plan, now, limits_arrival_wait),
     })
@@ -204,10 +204,7 @@ pub spec fn in_nanos(at: Timestamp) -> Int { 1_000_000_000 * at.to_parts().0 + a
 
 // A Moment only holds microseconds, and rounding to those could move an order into the window.
 fn FirstExposure.has_in_window(self, order: Timestamp, plan: Plan) -> Bool {
-  (start_seconds, start_nanos) = @at.to_parts()
-  (order_seconds, order_nanos) = order.to_parts()
-  delay = i128(order_seconds - start_seconds) * 1_000_000_000 + (order_nanos - start_nanos)
-  0 <= delay <= i128(plan.window.micros()) * 1_000
+  0 <= nanos.of(order) - nanos.of(@at) <= nanos.of_duration(plan.window)
 }
 
 // An exposure that arrives late is part of a backlog, and the shopper's order may be behind it. So

@@ -184,7 +184,7 @@ pub fn is_too_many(excluded: Size, exposed: Int) -> Bool { 10 * excluded > expos
 
 // The time that every shop has to report through.
 pub fn last_window_end(plan: Plan, counts: Tally) -> Nanos? {
-  counts.last_exposure.map(last => last + i128(plan.window.micros()) * 1_000)
+  counts.last_exposure.map(last => last + nanos.of_duration(plan.window))
 }
 
 // At the overall conversion rate, the smaller group has to expect enough shoppers who order, and

@@ -94,7 +94,13 @@ spec fn saw(log: [Delivery], design: Design) -> Bool {
 // Two logs with the same events from the same shops give a shopper the same standing, whatever
 // their order and however often each is repeated. Only the time at which the shopper settles
 // depends on when they arrived.
-pub proof fn arrival_is_ignored(first: [Delivery], second: [Delivery], plan: Plan, now: Moment) {
+pub proof fn arrival_is_ignored(
+  first: [Delivery],
+  second: [Delivery],
+  plan: Plan,
+  now: Moment,
+  rules: ScoringRules,
+) {
   require every each in first {
     second.any(other => other.event == each.event and other.shop == each.shop)
   }
@@ -104,7 +110,7 @@ pub proof fn arrival_is_ignored(first: [Delivery], second: [Delivery], plan: Pla
   }
 
   claim if replay(first) returns one and replay(second) returns other {
-    match (one.standing(plan, now), other.standing(plan, now)) {
+    match (one.standing(plan, now, rules), other.standing(plan, now, rules)) {
       (:member(x), :member(y)) => x == Member { ..y, is_settled: x.is_settled }
       (x, y) => x == y
     }

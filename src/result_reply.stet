@@ -5,16 +5,17 @@ import ./nanos
 import ./outage { Outage }
 import ./plan { Plan }
 import ./progress
+import ./scoring_rules { ScoringRules }
 import ./shopper { Standing }
 import ./state { Experiment }
 import ./tally { Group, Share, Tally }
-import ./verdict { Concern, Conditions, Score }
+import ./verdict { Concern, Score }
 
 // The reply is "OK n", followed by n lines.
 pub fn text_of(experiment: Experiment, score: Score, outage: Outage) -> Text {
   var lines = verdict_lines(experiment, score, outage)
     + count_lines(experiment.plan, score.counts)
-    + shop_lines(experiment, score.counts.shares, shows_shop_conversions(experiment, score, outage))
+    + shop_lines(experiment, score.counts.shares, shows_shop_conversions(experiment, score))
   if experiment.closed_at is some(time) { lines.push("closed {time}") }
   "OK {lines.size}\n{lines.join("\n")}"
 }
@@ -53,8 +54,8 @@ fn count_lines(plan: Plan, counts: Tally) -> List<Text> {
 
 // A shop may serve mostly one design, and then its conversions give that design's away. So a
 // withheld reply only has them if they tell nothing new.
-fn shows_shop_conversions(experiment: Experiment, score: Score, outage: Outage) -> Bool {
-  experiment.conditions(outage).has_shop_conversions
+fn shows_shop_conversions(experiment: Experiment, score: Score) -> Bool {
+  experiment.scoring_rules().shows_shop_conversions
     and (score.verdict is not :withheld(_) or score.counts.total_implies_shop_conversions())
 }
 
@@ -122,14 +123,19 @@ fn awaited_shops(experiment: Experiment, end: nanos.Nanos?) -> Text {
 // shows of them is how many of the whole sample converted.
 pub proof fn withheld_reply_hides_who_converted(
   experiment: Experiment,
-  conditions: Conditions,
+  rules: ScoringRules,
+  is_catching_up: Bool,
   outage: Outage,
   first: [Standing],
   second: [Standing],
 ) {
   require tally.differ_only_in_orders(first, second)
-  claim if verdict.score(experiment.plan, first, conditions, experiment.marks) returns one
-      and verdict.score(experiment.plan, second, conditions, experiment.marks) returns other
+  claim if verdict.score(
+    experiment.plan, first, rules, experiment.marks, is_catching_up,
+  ) returns one
+      and verdict.score(
+        experiment.plan, second, rules, experiment.marks, is_catching_up,
+      ) returns other
       and one.verdict is :withheld(_)
       and one.counts.a.converted + one.counts.b.converted
         == other.counts.a.converted + other.counts.b.converted
@@ -141,13 +147,13 @@ pub proof fn withheld_reply_hides_who_converted(
   tally.orders_only_move_conversions(
     first, second, experiment.plan.sample, experiment.plan.shops.size,
   )
-  one = verdict.score(experiment.plan, first, conditions, experiment.marks)
-  other = verdict.score(experiment.plan, second, conditions, experiment.marks)
+  one = verdict.score(experiment.plan, first, rules, experiment.marks, is_catching_up)
+  other = verdict.score(experiment.plan, second, rules, experiment.marks, is_catching_up)
   if one.verdict is :withheld(_)
       and one.counts.a.converted + one.counts.b.converted
         == other.counts.a.converted + other.counts.b.converted {
     verdict.withholding_ignores_who_converted(
-      experiment.plan, one.counts, other.counts, conditions, experiment.marks,
+      experiment.plan, one.counts, other.counts, rules, experiment.marks, is_catching_up,
     )
     prove one.verdict == other.verdict
     prove group_sizes(one.counts.shares) == group_sizes(other.counts.shares)
@@ -158,8 +164,8 @@ pub proof fn withheld_reply_hides_who_converted(
 
     prove verdict_lines(experiment, one, outage) == verdict_lines(experiment, other, outage)
     tally.implied_conversions_agree(one.counts, other.counts)
-    spec shows = shows_shop_conversions(experiment, one, outage)
-    prove shows == shows_shop_conversions(experiment, other, outage)
+    spec shows = shows_shop_conversions(experiment, one)
+    prove shows == shows_shop_conversions(experiment, other)
     prove shop_lines(experiment, one.counts.shares, shows)
       == shop_lines(experiment, other.counts.shares, shows)
   }

@@ -8,6 +8,7 @@ import ./event { Event }
 import ./nanos { Nanos }
 import ./plan { Design, Plan, ShopNumber }
 import ./rejection { Rejection }
+import ./scoring_rules { ScoringRules }
 
 pub const max_orders = 1_000
 
@@ -136,12 +137,7 @@ pub fn Member.is_after(self, time: Moment?) -> Bool { time is some(last) and @ex
 // An excluded shopper has the time of their earliest exposure, if that was kept.
 pub type Standing = unexposed | excluded(Moment?) | member(Member)
 
-pub fn Shopper.standing(
-  self,
-  plan: Plan,
-  now: Moment,
-  limits_arrival_wait: Bool = true,
-) -> Standing {
+pub fn Shopper.standing(self, plan: Plan, now: Moment, rules: ScoringRules) -> Standing {
   claim (result is :excluded(_)) == (@exposure is :saw_both_since(_) | :saw_both)
   claim (result is :excluded(none)) == (@exposure is :saw_both)
   claim if @exposure is :saw_both_since(at) { result == :excluded(at.moment()) }
@@ -166,20 +162,20 @@ pub fn Shopper.standing(
   // Once their window and its grace period are over, a shopper is never more than 5 minutes and one
   // more grace period from settling, whatever the clock said when their exposure arrived.
   claim if @exposure is :saw_one(first) and result is :member(member) and not member.is_settled {
-    if limits_arrival_wait {
+    if rules.has_arrival_exemptions {
       now - first.at.moment() - plan.window <= plan.grace or first.arrived - now <= 5m
     }
   }
 
   // With no grace period, a shopper whose window has ended is never waited for.
-  claim if result is :member(member) and plan.grace == 0s and limits_arrival_wait {
+  claim if result is :member(member) and plan.grace == 0s and rules.has_arrival_exemptions {
     member.is_settled == (now - member.exposed_at > plan.window)
   }
 
   // They settle once the grace period has run from both the window's end and the exposure's
   // arrival. The arrival isn't waited for if it's over 5 minutes away, or there's no grace period.
   claim if @exposure is :saw_one(first) and result is :member(member) {
-    is_exempt = limits_arrival_wait and (first.arrived - now > 5m or plan.grace == 0s)
+    is_exempt = rules.has_arrival_exemptions and (first.arrived - now > 5m or plan.grace == 0s)
     member.is_settled
       == (now - first.at.moment() - plan.window > plan.grace
         and (now - first.arrived >= plan.grace or is_exempt))
@@ -195,7 +191,7 @@ pub fn Shopper.standing(
       exposed_at: first.at.moment(),
       extra_nanos: nanos.extra(first.at),
       has_converted: @orders.any(order => first.has_in_window(order, plan)),
-      is_settled: first.is_settled(plan, now, limits_arrival_wait),
+      is_settled: first.is_settled(plan, now, rules),
     })
   }
 }
@@ -210,8 +206,9 @@ fn FirstExposure.has_in_window(self, order: Timestamp, plan: Plan) -> Bool {
 // An exposure that arrives late is part of a backlog, and the shopper's order may be behind it. So
 // the grace period runs from its arrival, as well as from the end of the window. An arrival can be
 // after `now`, if it came during this reading or the clock has been set back.
-fn FirstExposure.is_settled(self, plan: Plan, now: Moment, limits_arrival_wait: Bool) -> Bool {
-  ignores_arrival = limits_arrival_wait and (plan.grace == 0s or @arrived - now > max_arrival_lead)
+fn FirstExposure.is_settled(self, plan: Plan, now: Moment, rules: ScoringRules) -> Bool {
+  ignores_arrival =
+    rules.has_arrival_exemptions and (plan.grace == 0s or @arrived - now > max_arrival_lead)
   now - @at.moment() > plan.window + plan.grace
     and (ignores_arrival or now - @arrived >= plan.grace)
 }

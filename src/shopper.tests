@@ -23,11 +23,13 @@ fn after_steps(steps: [Step]) -> Shopper {
 }
 
 fn converts(steps: [Step]) -> Bool {
-  after_steps(steps).standing(hour_plan, noon) is :member(Member { has_converted: true, .. })
+  after_steps(steps).standing(hour_plan, noon, scoring_rules.current)
+    is :member(Member { has_converted: true, .. })
 }
 
 fn is_settled(shopper: Shopper, now: Moment) -> Bool {
-  shopper.standing(hour_plan, now) is :member(Member { is_settled: true, .. })
+  shopper.standing(hour_plan, now, scoring_rules.current)
+    is :member(Member { is_settled: true, .. })
 }
 
 test "an order counts from the moment of exposure to the end of the window" {
@@ -48,7 +50,7 @@ test "the window starts at the earliest exposure, whenever that arrives" {
 
 test "a shopper who saw both designs stays excluded" {
   shopper = after_steps([:saw(:a, 0s), :ordered(1m), :saw(:b, 48h), :saw(:a, -1m)])
-  expect shopper.standing(hour_plan, noon) == :excluded(noon - 1m)
+  expect shopper.standing(hour_plan, noon, scoring_rules.current) == :excluded(noon - 1m)
 }
 
 test "a shopper settles once the window and the grace period are over" {

@@ -5,14 +5,16 @@ import time { Timestamp }
 import server/saved_state
 import server/store
 import ./balance
+import ./closing { Closing }
 import ./event { Event, Report, ShopperId }
 import ./outage { Outage }
 import ./plan { Name, Plan, ShopNumber }
 import ./progress { Mark }
 import ./rejection { Rejection }
+import ./scoring_rules { ScoringRules }
 import ./shopper { Shopper, Standing }
 import ./tally
-import ./verdict { Conditions, Score }
+import ./verdict { Score }
 
 const max_experiments = 1_000
 const max_shoppers_per_experiment = 3 * plan.max_sample
@@ -26,32 +28,28 @@ const earliest_time = Moment.from_seconds(1_577_836_800)
 pub data Experiment {
   plan: Plan,
   closed_at: Moment? = none,
-
-  // Closing sets this. The default is for one that was closed before these rules existed.
-  closed_under: Conditions = Conditions { is_catching_up: false, limits_exclusions: false },
-
-  marks: List<Mark> = [],  // One for each of the plan's shops, in their order.
+  closed_under: Closing = Closing {},  // This means nothing while it's open.
+  marks: List<Mark> = [],              // One for each of the plan's shops, in their order.
 } where marks.size == plan.shops.size
 
 fn Experiment.new(plan: Plan) -> Experiment {
   Experiment { plan, marks: List<Mark>.filled(plan.shops.size, none) }
 }
 
-// A closed experiment keeps the conditions that it was closed under.
-pub fn Experiment.conditions(self, outage: Outage) -> Conditions {
+// A closed experiment keeps the rules that it was closed under.
+pub fn Experiment.scoring_rules(self) -> ScoringRules {
   // Every rule applies to one that's open.
   claim if @closed_at is none {
-    result.limits_exclusions and result.checks_shops and result.limits_arrival_wait
+    result.limits_exclusions and result.checks_skewed_shops and result.has_arrival_exemptions
   }
 
-  if @closed_at is not none { return @closed_under }
-  Conditions {
-    is_catching_up: outage.is_within(@plan.grace),
-    limits_exclusions: true,
-    has_shop_conversions: true,
-    checks_shops: true,
-    limits_arrival_wait: true,
-  }
+  if @closed_at is none { scoring_rules.current } else { @closed_under.scoring_rules() }
+}
+
+// Whether shops may still be sending what they held back in an outage, or might have been when the
+// experiment was closed.
+fn Experiment.is_catching_up(self, outage: Outage) -> Bool {
+  if @closed_at is none { outage.is_within(@plan.grace) } else { @closed_under.was_catching_up }
 }
 
 // Fails unless the experiment can take something that's dated `at`, from the shop with this number.
@@ -176,8 +174,11 @@ pub fn State.close(edit self, name: Name, tx: saved_state.Tx, outage: Outage, is
   }
 
   claim if succeeds and existing_row is some(was) and was.closed_at is none {
-    @experiments.row(name)
-        == Experiment { ..was, closed_at: tx.now, closed_under: was.conditions(outage) }
+    @experiments.row(name) == Experiment {
+      ..was,
+      closed_at: tx.now,
+      closed_under: Closing(was.scoring_rules(), was.is_catching_up(outage)),
+    }
       and @experiments.differs_only_at(old @experiments, name)
       and identical(@shoppers, old @shoppers)
   } else {
@@ -203,7 +204,7 @@ pub fn State.close(edit self, name: Name, tx: saved_state.Tx, outage: Outage, is
   if not is_forced { @check_closing(name, tx.now, outage) }
   experiment = @experiment(name)
   if experiment.closed_at is none {
-    closed_under = experiment.conditions(outage)
+    closed_under = Closing(experiment.scoring_rules(), experiment.is_catching_up(outage))
     @experiments.put(name, Experiment { ..experiment, closed_at: tx.now, closed_under })
   }
 }
@@ -400,9 +401,10 @@ pub fn State.score(self, name: Name, now: Moment, outage: Outage) -> Score {
     succeeds
       and result == verdict.score(
         found.plan,
-        @standings_of(name, found.plan, found.closed_at else now, found.conditions(outage)),
-        found.conditions(outage),
+        @standings_of(name, found.plan, found.closed_at else now, found.scoring_rules()),
+        found.scoring_rules(),
         found.marks,
+        found.is_catching_up(outage),
       )
   }
 
@@ -418,7 +420,7 @@ pub fn State.score(self, name: Name, now: Moment, outage: Outage) -> Score {
 
   // Nor has it one while more than a tenth of its exposed shoppers saw both designs.
   claim if @experiments.row(name) is some(found) and found.closed_at is none and succeeds {
-    all = @standings_of(name, found.plan, now, found.conditions(outage))
+    all = @standings_of(name, found.plan, now, found.scoring_rules())
     if 10 * all.count(each => each is :excluded(_))
         > all.size - all.count(each => each is :unexposed) {
       result.verdict is :withheld(_)
@@ -427,7 +429,7 @@ pub fn State.score(self, name: Name, now: Moment, outage: Outage) -> Score {
 
   // Nor while more than a tenth of those who were exposed while its sample was filling did.
   claim if @experiments.row(name) is some(found) and found.closed_at is none and succeeds {
-    all = @standings_of(name, found.plan, now, found.conditions(outage))
+    all = @standings_of(name, found.plan, now, found.scoring_rules())
     excluded = tally.count_excluded_while_filling(all, all, found.plan.sample)
     if 10 * excluded > excluded + result.counts.a.shoppers + result.counts.b.shoppers {
       result.verdict is :withheld(_)
@@ -447,9 +449,15 @@ pub fn State.score(self, name: Name, now: Moment, outage: Outage) -> Score {
 
   // A window that was cut short by closing never settles, since its later orders were refused.
   as_of = experiment.closed_at else now
-  conditions = experiment.conditions(outage)
-  standings = @standings(name, experiment.plan, as_of, conditions)
-  verdict.score(experiment.plan, standings, conditions, experiment.marks)
+  rules = experiment.scoring_rules()
+  standings = @standings(name, experiment.plan, as_of, rules)
+  verdict.score(
+    experiment.plan,
+    standings,
+    rules,
+    experiment.marks,
+    experiment.is_catching_up(outage),
+  )
 }
 
 // This visits each of the experiment's shoppers.
@@ -458,18 +466,17 @@ fn State.standings(
   name: Name,
   plan: Plan,
   now: Moment,
-  conditions: Conditions,
+  rules: ScoringRules,
 ) -> List<Standing> {
-  claim result == @standings_of(name, plan, now, conditions)
+  claim result == @standings_of(name, plan, now, rules)
 
   var standings = List<Standing>()
   spec var seen = List<Entry>()
   for row in @shoppers.all().under(name) {
-    invariant standings
-      == seen.map(entry => entry.1.standing(plan, now, conditions.limits_arrival_wait))
+    invariant standings == seen.map(entry => entry.1.standing(plan, now, rules))
     invariant @has_walked(name, seen, _rest.rows_left())
 
-    standings.push(row.value().standing(plan, now, conditions.limits_arrival_wait))
+    standings.push(row.value().standing(plan, now, rules))
     spec seen = seen + [(row.key(), row.value())]
   }
 
@@ -482,9 +489,9 @@ spec fn State.standings_of(
   name: Name,
   plan: Plan,
   now: Moment,
-  conditions: Conditions,
+  rules: ScoringRules,
 ) -> List<Standing> {
-  @entries_of(name).map(entry => entry.1.standing(plan, now, conditions.limits_arrival_wait))
+  @entries_of(name).map(entry => entry.1.standing(plan, now, rules))
 }
 
 spec fn State.entries_of(self, name: Name) -> List<Entry> {

@@ -4,6 +4,7 @@ import ./difference { Difference }
 import ./nanos { Nanos }
 import ./plan { Design, Plan }
 import ./progress { Mark }
+import ./scoring_rules { ScoringRules }
 import ./shopper { Standing }
 import ./tally { Group, Tally }
 
@@ -21,21 +22,19 @@ pub type Concern =
   | catching_up
   | too_few_outcomes
 
-// What a result depends on, besides the plan, the shoppers and the shops' marks.
-pub data Conditions {
-  is_catching_up: Bool,  // Shops may still be sending what they held back in an outage.
-  limits_exclusions: Bool,  // Too many shoppers who saw both designs withhold the verdict.
-  has_shop_conversions: Bool = false,  // The shops' lines may say how many converted.
-  checks_shops: Bool = false,  // A shop whose own groups are far from the split withholds it.
-  limits_arrival_wait: Bool = false,  // An arrival that's ahead of the clock may be ignored.
-}
-
 pub type Verdict = withheld(List<Concern>) | inconclusive(Difference) | winner(Design, Difference)
 
 // Only `score` can make one, so every verdict that's shown has been through it.
 pub type Score { pub readonly counts: Tally, pub readonly verdict: Verdict }
 
-pub fn score(plan: Plan, standings: [Standing], conditions: Conditions, marks: [Mark]) -> Score {
+// `is_catching_up` says that shops may still be sending what they held back in an outage.
+pub fn score(
+  plan: Plan,
+  standings: [Standing],
+  rules: ScoringRules,
+  marks: [Mark],
+  is_catching_up: Bool,
+) -> Score {
   require marks.size == plan.shops.size
 
   // Nothing is decided until the planned number of shoppers have had their whole window.
@@ -57,7 +56,7 @@ pub fn score(plan: Plan, standings: [Standing], conditions: Conditions, marks: [
   // The verdict is about the counts that are shown with it, and those are exact.
   claim result.counts.is_exact(standings, plan.sample)
   claim result.counts.is_exact_for_shops(standings, plan.sample, plan.shops.size)
-  claim result.verdict == judge(plan, result.counts, conditions, marks)
+  claim result.verdict == judge(plan, result.counts, rules, marks, is_catching_up)
 
   // The shops' counts add up to the groups' sizes.
   claim if not plan.shops.is_empty() {
@@ -76,17 +75,23 @@ pub fn score(plan: Plan, standings: [Standing], conditions: Conditions, marks: [
 
   counts = tally.tally(standings, plan.sample, plan.shops.size)
   proof tally.shares_fit_totals(counts, standings, plan.sample, plan.shops.size)
-  Score { counts, verdict: judge(plan, counts, conditions, marks) }
+  Score { counts, verdict: judge(plan, counts, rules, marks, is_catching_up) }
 }
 
-fn judge(plan: Plan, counts: Tally, conditions: Conditions, marks: [Mark] = []) -> Verdict {
+fn judge(
+  plan: Plan,
+  counts: Tally,
+  rules: ScoringRules,
+  marks: [Mark],
+  is_catching_up: Bool,
+) -> Verdict {
   spec a = counts.a
   spec b = counts.b
   spec is_complete = a.shoppers + b.shoppers >= plan.sample and counts.waiting == 0
   spec is_balanced = balance.fits(plan.split, a.shoppers, b.shoppers)
-  spec has_skewed_shop = conditions.checks_shops
+  spec has_skewed_shop = rules.checks_skewed_shops
     and counts.shares.any(own => balance.is_skewed_shop_spec(plan.split, own.a, own.b))
-  spec is_mixed_up = conditions.limits_exclusions
+  spec is_mixed_up = rules.limits_exclusions
     and (counts.excluded > (a.shoppers + b.shoppers + counts.excluded + counts.after_sample) / 10
       or counts.excluded_while_filling
         > (a.shoppers + b.shoppers + counts.excluded_while_filling) / 10)
@@ -106,7 +111,7 @@ fn judge(plan: Plan, counts: Tally, conditions: Conditions, marks: [Mark] = []) 
       and not is_mixed_up
       and has_enough
       and has_all_reports
-      and not conditions.is_catching_up)
+      and not is_catching_up)
   claim if result is :withheld(reasons) { not reasons.is_empty() }
 
   // Each reason is given exactly when it applies.
@@ -117,7 +122,7 @@ fn judge(plan: Plan, counts: Tally, conditions: Conditions, marks: [Mark] = []) 
       and reasons.has(:sample_incomplete) == (a.shoppers + b.shoppers < plan.sample)
       and reasons.has(:windows_open) == (counts.waiting > 0)
       and reasons.has(:shops_behind) == (is_complete and not has_all_reports)
-      and reasons.has(:catching_up) == (is_complete and conditions.is_catching_up)
+      and reasons.has(:catching_up) == (is_complete and is_catching_up)
       and reasons.has(:too_few_outcomes) == (is_complete and not has_enough)
   }
 
@@ -135,7 +140,7 @@ fn judge(plan: Plan, counts: Tally, conditions: Conditions, marks: [Mark] = []) 
   // The range that's shown is the one for these two groups.
   claim if result is :winner(_, gap) | :inconclusive(gap) { gap == difference.between(a, b) }
 
-  reasons = concerns(plan, counts, conditions, marks)
+  reasons = concerns(plan, counts, rules, marks, is_catching_up)
   if not reasons.is_empty() { return :withheld(reasons) }
 
   gap = difference.between(counts.a, counts.b)
@@ -147,33 +152,35 @@ fn judge(plan: Plan, counts: Tally, conditions: Conditions, marks: [Mark] = []) 
 fn concerns(
   plan: Plan,
   counts: Tally,
-  conditions: Conditions,
-  marks: [Mark] = [],
+  rules: ScoringRules,
+  marks: [Mark],
+  is_catching_up: Bool,
 ) -> List<Concern> {
-  Concern.all.filter(concern => concern.applies_to(plan, counts, conditions, marks))
+  Concern.all.filter(concern => concern.applies_to(plan, counts, rules, marks, is_catching_up))
 }
 
 fn Concern.applies_to(
   self,
   plan: Plan,
   counts: Tally,
-  conditions: Conditions,
+  rules: ScoringRules,
   marks: [Mark],
+  is_catching_up: Bool,
 ) -> Bool {
   is_filled = counts.sample_size() >= plan.sample
   is_complete = is_filled and counts.waiting == 0
   match self {
     :unbalanced => not balance.is_balanced(plan.split, counts.a.shoppers, counts.b.shoppers)
-    :shops_unbalanced => conditions.checks_shops
+    :shops_unbalanced => rules.checks_skewed_shops
       and counts.shares.any(share => balance.is_skewed_shop(plan.split, share.a, share.b))
-    :too_many_excluded => conditions.limits_exclusions
+    :too_many_excluded => rules.limits_exclusions
       and (is_too_many(counts.excluded, counts.exposed())
         or is_too_many(counts.excluded_while_filling, counts.exposed_while_filling()))
     :sample_incomplete => not is_filled
     :windows_open => counts.waiting > 0
     :shops_behind =>
       is_complete and marks.any(mark => progress.is_behind(mark, last_window_end(plan, counts)))
-    :catching_up => is_complete and conditions.is_catching_up
+    :catching_up => is_complete and is_catching_up
 
     // Every experiment begins with too few, so it's only news at the end.
     :too_few_outcomes => is_complete and not has_enough_outcomes(counts)
@@ -210,24 +217,26 @@ pub proof fn withholding_ignores_who_converted(
   plan: Plan,
   one: Tally,
   other: Tally,
-  conditions: Conditions,
+  rules: ScoringRules,
   marks: [Mark],
+  is_catching_up: Bool,
 ) {
   require one == Tally { ..other, a: one.a, b: one.b, shares: one.shares }
   require one.a.shoppers == other.a.shoppers, one.b.shoppers == other.b.shoppers
   require tally.have_same_shoppers(one.shares, other.shares)
   require one.a.converted + one.b.converted == other.a.converted + other.b.converted
-  claim if judge(plan, one, conditions, marks) returns first
-      and judge(plan, other, conditions, marks) returns second
+  claim if judge(plan, one, rules, marks, is_catching_up) returns first
+      and judge(plan, other, rules, marks, is_catching_up) returns second
       and first is :withheld(_) {
     first == second
   }
 
   prove last_window_end(plan, one) == last_window_end(plan, other)
   prove every concern: Concern {
-    concern.applies_to(plan, one, conditions, marks)
-      == concern.applies_to(plan, other, conditions, marks)
+    concern.applies_to(plan, one, rules, marks, is_catching_up)
+      == concern.applies_to(plan, other, rules, marks, is_catching_up)
   }
 
-  prove concerns(plan, one, conditions, marks) == concerns(plan, other, conditions, marks)
+  prove concerns(plan, one, rules, marks, is_catching_up)
+    == concerns(plan, other, rules, marks, is_catching_up)
 }

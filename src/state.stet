@@ -129,7 +129,7 @@ fn is_excluded(row: Shopper?) -> Bool { row is some(known) and known.exposure.is
 
 // Repeating the same plan does nothing, so it's safe to retry, even if one of its shops is no
 // longer among the `known_shops`.
-pub fn State.add_experiment(edit self, name: Name, plan: Plan, known_shops: [Text] = []) {
+pub fn State.add_experiment(edit self, name: Name, plan: Plan, known_shops: [Text]) {
   spec existing_row = (old @experiments).row(name)
   claim succeeds
     == if existing_row is some(was) {

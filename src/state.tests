@@ -9,7 +9,7 @@ const no_outage = Outage { at: Moment.epoch(), ago: forever }
 
 fn with_pickup() -> State {
   var state = State {}
-  state.add_experiment("pickup", even_plan)
+  state.add_experiment("pickup", even_plan, known_shops: [])
   state
 }
 
@@ -29,7 +29,7 @@ fn is_allowed(before: State, make_edit: fn(edit State) fails Rejection) -> Bool 
 
 test "the store refuses to change or remove a plan" {
   before = with_pickup()
-  expect is_allowed(before, state => state.add_experiment("delivery", even_plan))
+  expect is_allowed(before, state => state.add_experiment("delivery", even_plan, known_shops: []))
   expect not is_allowed(before, state => state.experiments.remove("pickup"))
   expect not is_allowed(before, state => {
     _ = state.experiments.update("pickup", experiment => { experiment.plan.sample = 50 })
@@ -38,9 +38,12 @@ test "the store refuses to change or remove a plan" {
 
 test "an experiment past the quota is refused" {
   var state = State {}
-  for i in 0..max_experiments { state.add_experiment("trial-{i}", even_plan) }
-  expect state.add_experiment("one-more", even_plan) fails :full
-  state.add_experiment("trial-0", even_plan)
+  for i in 0..max_experiments {
+    state.add_experiment("trial-{i}", even_plan, known_shops: [])
+  }
+
+  expect state.add_experiment("one-more", even_plan, known_shops: []) fails :full
+  state.add_experiment("trial-0", even_plan, known_shops: [])
 }
 
 test "the store refuses to bring back an excluded shopper" {

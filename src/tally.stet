@@ -27,7 +27,7 @@ pub fn Tally.exposed(self) -> Int { @sample_size() + @excluded + @after_sample }
 
 pub fn Tally.exposed_while_filling(self) -> Int { @sample_size() + @excluded_while_filling }
 
-pub fn tally(standings: [Standing], planned: SampleSize, shop_count: Size = 0) -> Tally {
+pub fn tally(standings: [Standing], planned: SampleSize, shop_count: Size) -> Tally {
   // The sample is the shoppers who were exposed first, and every count is exact.
   claim result.is_exact(standings, planned)
   claim result.is_exact_for_shops(standings, planned, shop_count)

@@ -9,7 +9,9 @@ fn member(
   :member(Member { design, exposed_at: Moment.from_seconds(second), has_converted, is_settled })
 }
 
-test "an experiment with no shoppers has an empty tally" { expect tally([], 10) == Tally {} }
+test "an experiment with no shoppers has an empty tally" {
+  expect tally([], 10, shop_count: 0) == Tally {}
+}
 
 test "the sample is the shoppers who were exposed first, and the excluded take no place in it" {
   standings = [
@@ -22,7 +24,7 @@ test "the sample is the shoppers who were exposed first, and the excluded take n
     Standing.unexposed,
     member(:b, 20),
   ]
-  expect tally(standings, 3) == Tally {
+  expect tally(standings, 3, shop_count: 0) == Tally {
     a: Group { shoppers: 1, converted: 1 },
     b: Group { shoppers: 2, converted: 0 },
     waiting: 1,
@@ -68,6 +70,6 @@ test "a shop's conversions are those of its own shoppers in the sample, in both 
 }
 
 test "shoppers who tie for the last place are all in the sample" {
-  counts = tally([member(:a, 10), member(:a, 20), member(:b, 20), member(:b, 21)], 2)
+  counts = tally([member(:a, 10), member(:a, 20), member(:b, 20), member(:b, 21)], 2, shop_count: 0)
   expect counts.a.shoppers == 2 and counts.b.shoppers == 1 and counts.after_sample == 1
 }

@@ -63,13 +63,14 @@ fn at_minute(minute: Int) -> Moment { start_of_2020 + minute * 1m }
 
 fn with_pickup(planned: Planned) -> State {
   var state = State.new()
-  state.add_experiment("pickup", Plan {
+  plan = Plan {
     split: Split { a: 1, b: 1 },
     sample: planned,
     window: window_minutes * 1m,
     grace: grace_minutes * 1m,
-  })
+  }
 
+  state.add_experiment("pickup", plan, known_shops: [])
   state
 }
 

@@ -7,10 +7,10 @@ pub type Mark = Timestamp?
 
 pub fn has_reached(mark: Mark, time: Timestamp) -> Bool { mark is some(latest) and latest >= time }
 
-// `end` is that of the latest window in the sample, if there's anyone in it.
-pub fn is_behind(mark: Mark, end: Nanos?) -> Bool {
+// `end` is that of the latest window in the sample.
+pub fn is_behind(mark: Mark, end: Nanos) -> Bool {
   reported = mark else return true
-  end is some(time) and nanos.of(reported) < time
+  nanos.of(reported) < end
 }
 
 // Whether no shop's mark is any further back than it was.

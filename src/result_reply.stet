@@ -1,10 +1,10 @@
 // Words the reply to RESULT.
+import time { Timestamp }
 import ./balance
 import ./difference { Difference }
-import ./nanos
+import ./nanos { Nanos }
 import ./outage { Outage }
 import ./plan { Plan }
-import ./progress
 import ./scoring_rules { ScoringRules }
 import ./shopper { Standing }
 import ./state { Experiment }
@@ -16,7 +16,7 @@ pub fn text_of(experiment: Experiment, score: Score, outage: Outage) -> Text {
   var lines = verdict_lines(experiment, score, outage)
     + count_lines(experiment.plan, score.counts)
     + shop_lines(experiment, score.counts.shares, shows_shop_conversions(experiment, score))
-  if experiment.closed_at is some(time) { lines.push("closed {time}") }
+  if experiment.closed_at is some(at) { lines.push("closed {at}") }
   "OK {lines.size}\n{lines.join("\n")}"
 }
 
@@ -72,51 +72,42 @@ fn shop_lines(experiment: Experiment, shares: [Share], shows_conversions: Bool) 
 
 fn reason_line(concern: Concern, experiment: Experiment, counts: Tally, outage: Outage) -> Text {
   plan = experiment.plan
-  explanation = match concern {
-    :unbalanced => "groups of {counts.a.shoppers} and {counts.b.shoppers} don't fit the planned"
-      + " {plan.split.a}/{plan.split.b} split (p < 0.001)"
-    :shops_unbalanced => skewed_shops(plan, group_sizes(counts.shares))
-    :too_many_excluded if verdict.is_too_many(counts.excluded, counts.exposed()) =>
-      "{counts.excluded} of the {counts.exposed()} exposed shoppers saw both designs"
-    :too_many_excluded => "{counts.excluded_while_filling} of the {counts.exposed_while_filling()}"
-      + " shoppers exposed while the sample was filling saw both designs"
-    :sample_incomplete => "it has {counts.sample_size()} of the {plan.sample} planned shoppers"
-    :windows_open if experiment.closed_at is not none => "it was closed while orders could still"
-      + " arrive for {counts.waiting} of the sample's shoppers"
-    :windows_open => "orders may still arrive for {counts.waiting} of the sample's shoppers"
-    :shops_behind => awaited_shops(experiment, verdict.last_window_end(plan, counts))
-    :catching_up if experiment.closed_at is not none =>
-      "it was closed during the wait for shops to catch up after an outage"
-    :catching_up =>
-      "shops may be catching up after an outage, so the wait ends at {outage.at + plan.grace}"
-    :too_few_outcomes => "at this conversion rate, a group expects fewer than"
+  split = "{plan.split.a}/{plan.split.b}"
+  is_closed = experiment.closed_at is not none
+  reason = match concern {
+    :unbalanced => "unbalanced: groups of {counts.a.shoppers} and {counts.b.shoppers} don't fit the"
+      + " planned {split} split (p < 0.001)"
+    :shops_unbalanced(skewed) =>
+      "shops_unbalanced: the groups at {names_of(skewed, plan)} don't fit the planned {split} split"
+    :too_many_excluded(:overall) => "too_many_excluded: {counts.excluded} of the {counts.exposed()}"
+      + " exposed shoppers saw both designs"
+    :too_many_excluded(:while_filling) =>
+      "too_many_excluded: {counts.excluded_while_filling} of the"
+        + " {counts.exposed_while_filling()} shoppers exposed while the sample was filling saw both"
+        + " designs"
+    :sample_incomplete =>
+      "sample_incomplete: it has {counts.sample_size()} of the {plan.sample} planned shoppers"
+    :windows_open if is_closed => "windows_open: it was closed while orders could still arrive for"
+      + " {counts.waiting} of the sample's shoppers"
+    :windows_open =>
+      "windows_open: orders may still arrive for {counts.waiting} of the sample's shoppers"
+    :shops_behind(behind, end) =>
+      "shops_behind: waiting for {names_of(behind, plan)} to report through {past_time(end)}"
+    :catching_up if is_closed =>
+      "catching_up: it was closed during the wait for shops to catch up after an outage"
+    :catching_up => "catching_up: shops may be catching up after an outage, so the wait ends at"
+      + " {outage.at + plan.grace}"
+    :too_few_outcomes => "too_few_outcomes: at this conversion rate, a group expects fewer than"
       + " {verdict.min_expected_outcomes} shoppers who order, or who don't"
   }
 
-  "reason {concern.name}: {explanation}"
+  "reason {reason}"
 }
 
-// This leaves out the shops' conversions, which a reason mustn't depend on.
-fn group_sizes(shares: [Share]) -> List<(Size, Size)> { shares.map(share => (share.a, share.b)) }
+fn names_of(shops: [Size], plan: Plan) -> Text { shops.map(shop => plan.shops[shop]).join(", ") }
 
-fn skewed_shops(plan: Plan, sizes: [(Size, Size)]) -> Text {
-  var names = List<Str>()
-  for number, (a, b) in sizes {
-    if balance.is_skewed_shop(plan.split, a, b) { names.push(plan.shops[number]) }
-  }
-
-  "the groups at {names.join(", ")} don't fit the planned {plan.split.a}/{plan.split.b} split"
-}
-
-fn awaited_shops(experiment: Experiment, end: nanos.Nanos?) -> Text {
-  var behind = List<Str>()
-  for number, mark in experiment.marks {
-    if progress.is_behind(mark, end) { behind.push(experiment.plan.shops[number]) }
-  }
-
-  last = end else panic("a sample that's full has a window")
-  through = nanos.to_timestamp(last) else panic("the sample's windows have ended")
-  "waiting for {behind.join(", ")} to report through {through}"
+fn past_time(at: Nanos) -> Timestamp {
+  nanos.to_timestamp(at) else panic("a window that has ended did so before the year 10000")
 }
 
 // A withheld reply is the same, byte for byte, whichever shoppers placed the orders. All that it
@@ -156,7 +147,6 @@ pub proof fn withheld_reply_hides_who_converted(
       experiment.plan, one.counts, other.counts, rules, experiment.marks, is_catching_up,
     )
     prove one.verdict == other.verdict
-    prove group_sizes(one.counts.shares) == group_sizes(other.counts.shares)
     prove every concern: Concern {
       reason_line(concern, experiment, one.counts, outage)
         == reason_line(concern, experiment, other.counts, outage)

@@ -119,6 +119,11 @@ pub spec fn have_same_shoppers(one: [Share], other: [Share]) -> Bool {
   }
 }
 
+// Whether the sample's last exposure is known, unless there's nobody in it.
+pub spec fn Tally.has_last_exposure(self) -> Bool {
+  @last_exposure is not none or @a.shoppers + @b.shoppers == 0
+}
+
 pub spec fn Tally.has_possible_shares(self) -> Bool {
   every share in @shares { @is_possible_share(share) }
 }

@@ -6,21 +6,24 @@ import ./plan { Design, Plan }
 import ./progress { Mark }
 import ./scoring_rules { ScoringRules }
 import ./shopper { Standing }
-import ./tally { Group, Tally }
+import ./tally { Group, Share, Tally }
 
 // The usual condition for comparing two proportions by a normal approximation.
 pub const min_expected_outcomes = 5
 
-// A reason to withhold the verdict.
+// A reason to withhold the verdict. A shop is given by its position among the plan's shops.
 pub type Concern =
   | unbalanced
-  | shops_unbalanced
-  | too_many_excluded
+  | shops_unbalanced(List<Size>)       // These shops are skewed.
+  | too_many_excluded(ExclusionLimit)  // This is the first limit that fails.
   | sample_incomplete
   | windows_open
-  | shops_behind
+  | shops_behind(List<Size>, Nanos)  // These shops haven't reported through this time.
   | catching_up
   | too_few_outcomes
+
+// Each limit is a tenth: of all the exposed, or of those exposed while the sample was filling.
+pub type ExclusionLimit = overall | while_filling
 
 pub type Verdict = withheld(List<Concern>) | inconclusive(Difference) | winner(Design, Difference)
 
@@ -56,6 +59,7 @@ pub fn score(
   // The verdict is about the counts that are shown with it, and those are exact.
   claim result.counts.is_exact(standings, plan.sample)
   claim result.counts.is_exact_for_shops(standings, plan.sample, plan.shops.size)
+  claim marks.is_empty() or result.counts.has_last_exposure()
   claim result.verdict == judge(plan, result.counts, rules, marks, is_catching_up)
 
   // The shops' counts add up to the groups' sizes.
@@ -85,6 +89,8 @@ fn judge(
   marks: [Mark],
   is_catching_up: Bool,
 ) -> Verdict {
+  proved require marks.is_empty() or counts.has_last_exposure()
+
   spec a = counts.a
   spec b = counts.b
   spec is_complete = a.shoppers + b.shoppers >= plan.sample and counts.waiting == 0
@@ -117,11 +123,12 @@ fn judge(
   // Each reason is given exactly when it applies.
   claim if result is :withheld(reasons) {
     reasons.has(:unbalanced) == not is_balanced
-      and reasons.has(:shops_unbalanced) == has_skewed_shop
-      and reasons.has(:too_many_excluded) == is_mixed_up
+      and reasons.any(reason => reason is :shops_unbalanced(_)) == has_skewed_shop
+      and reasons.any(reason => reason is :too_many_excluded(_)) == is_mixed_up
       and reasons.has(:sample_incomplete) == (a.shoppers + b.shoppers < plan.sample)
       and reasons.has(:windows_open) == (counts.waiting > 0)
-      and reasons.has(:shops_behind) == (is_complete and not has_all_reports)
+      and reasons.any(reason => reason is :shops_behind(_, _))
+        == (is_complete and not has_all_reports)
       and reasons.has(:catching_up) == (is_complete and is_catching_up)
       and reasons.has(:too_few_outcomes) == (is_complete and not has_enough)
   }
@@ -149,6 +156,7 @@ fn judge(
   :inconclusive(gap)
 }
 
+// They come in the order that RESULT gives them.
 fn concerns(
   plan: Plan,
   counts: Tally,
@@ -156,41 +164,66 @@ fn concerns(
   marks: [Mark],
   is_catching_up: Bool,
 ) -> List<Concern> {
-  Concern.all.filter(concern => concern.applies_to(plan, counts, rules, marks, is_catching_up))
-}
-
-fn Concern.applies_to(
-  self,
-  plan: Plan,
-  counts: Tally,
-  rules: ScoringRules,
-  marks: [Mark],
-  is_catching_up: Bool,
-) -> Bool {
-  is_filled = counts.sample_size() >= plan.sample
-  is_complete = is_filled and counts.waiting == 0
-  match self {
-    :unbalanced => not balance.is_balanced(plan.split, counts.a.shoppers, counts.b.shoppers)
-    :shops_unbalanced => rules.checks_skewed_shops
-      and counts.shares.any(share => balance.is_skewed_shop(plan.split, share.a, share.b))
-    :too_many_excluded => rules.limits_exclusions
-      and (is_too_many(counts.excluded, counts.exposed())
-        or is_too_many(counts.excluded_while_filling, counts.exposed_while_filling()))
-    :sample_incomplete => not is_filled
-    :windows_open => counts.waiting > 0
-    :shops_behind =>
-      is_complete and marks.any(mark => progress.is_behind(mark, last_window_end(plan, counts)))
-    :catching_up => is_complete and is_catching_up
-
-    // Every experiment begins with too few, so it's only news at the end.
-    :too_few_outcomes => is_complete and not has_enough_outcomes(counts)
+  var found = List<Concern>()
+  if not balance.is_balanced(plan.split, counts.a.shoppers, counts.b.shoppers) {
+    found.push(:unbalanced)
   }
+
+  skewed = skewed_shops(plan, counts.shares)
+  if rules.checks_skewed_shops and not skewed.is_empty() { found.push(:shops_unbalanced(skewed)) }
+  if rules.limits_exclusions and failed_limit(counts) is some(limit) {
+    found.push(:too_many_excluded(limit))
+  }
+
+  is_filled = counts.sample_size() >= plan.sample
+  if not is_filled { found.push(:sample_incomplete) }
+  if counts.waiting > 0 { found.push(:windows_open) }
+
+  // The rest are only news once the sample is complete.
+  if not is_filled or counts.waiting > 0 { return found }
+
+  if last_window_end(plan, counts) is some(end) {
+    behind = shops_behind(marks, end)
+    if not behind.is_empty() { found.push(:shops_behind(behind, end)) }
+  }
+
+  if is_catching_up { found.push(:catching_up) }
+  if not has_enough_outcomes(counts) { found.push(:too_few_outcomes) }
+  found
 }
 
-pub fn is_too_many(excluded: Size, exposed: Int) -> Bool { 10 * excluded > exposed }
+fn skewed_shops(plan: Plan, shares: [Share]) -> List<Size> {
+  positions_of_true(shares.map(share => balance.is_skewed_shop(plan.split, share.a, share.b)))
+}
 
-// The time that every shop has to report through.
-pub fn last_window_end(plan: Plan, counts: Tally) -> Nanos? {
+fn shops_behind(marks: [Mark], end: Nanos) -> List<Size> {
+  positions_of_true(marks.map(mark => progress.is_behind(mark, end)))
+}
+
+fn positions_of_true(flags: [Bool]) -> List<Size> {
+  claim result.is_empty() == not flags.has(true)
+
+  var positions = List<Size>()
+  for at, flag in flags {
+    if flag { positions.push(at) }
+  }
+
+  positions
+}
+
+fn failed_limit(counts: Tally) -> ExclusionLimit? {
+  if is_too_many(counts.excluded, counts.exposed()) { return :overall }
+  if is_too_many(counts.excluded_while_filling, counts.exposed_while_filling()) {
+    return :while_filling
+  }
+
+  none
+}
+
+fn is_too_many(excluded: Size, exposed: Int) -> Bool { 10 * excluded > exposed }
+
+// The time that every shop has to report through, if the plan names any.
+fn last_window_end(plan: Plan, counts: Tally) -> Nanos? {
   counts.last_exposure.map(last => last + nanos.of_duration(plan.window))
 }
 
@@ -224,6 +257,7 @@ pub proof fn withholding_ignores_who_converted(
   require one == Tally { ..other, a: one.a, b: one.b, shares: one.shares }
   require one.a.shoppers == other.a.shoppers, one.b.shoppers == other.b.shoppers
   require tally.have_same_shoppers(one.shares, other.shares)
+  require marks.is_empty() or one.has_last_exposure()
   require one.a.converted + one.b.converted == other.a.converted + other.b.converted
   claim if judge(plan, one, rules, marks, is_catching_up) returns first
       and judge(plan, other, rules, marks, is_catching_up) returns second
@@ -232,11 +266,8 @@ pub proof fn withholding_ignores_who_converted(
   }
 
   prove last_window_end(plan, one) == last_window_end(plan, other)
-  prove every concern: Concern {
-    concern.applies_to(plan, one, rules, marks, is_catching_up)
-      == concern.applies_to(plan, other, rules, marks, is_catching_up)
-  }
-
+  prove skewed_shops(plan, one.shares) == skewed_shops(plan, other.shares)
+  prove failed_limit(one) == failed_limit(other)
   prove concerns(plan, one, rules, marks, is_catching_up)
     == concerns(plan, other, rules, marks, is_catching_up)
 }

@@ -9,6 +9,7 @@ fn tally_of(a: (Size, Size), b: (Size, Size), waiting: Size = 0) -> Tally {
     a: Group { converted: a.0, shoppers: a.1 },
     b: Group { converted: b.0, shoppers: b.1 },
     waiting,
+    last_exposure: 0,
   }
 }
 
@@ -52,7 +53,7 @@ test "too many exclusions are a concern as soon as they show, and exactly a tent
   expect concerns_of(Tally {}) == [:sample_incomplete]
   expect concerns_of(Tally { ..tally_of((0, 5), (0, 4)), excluded: 1 }) == [:sample_incomplete]
   expect concerns_of(Tally { ..tally_of((0, 30), (0, 2), waiting: 32), excluded: 4 })
-    == [:unbalanced, :too_many_excluded, :sample_incomplete, :windows_open]
+    == [:unbalanced, :too_many_excluded(:overall), :sample_incomplete, :windows_open]
 }
 
 test "catching up is only a concern for a sample that's complete, and hides no other" {
@@ -67,13 +68,13 @@ test "a shop that's behind is only a concern for a sample that's complete, and h
   expect concerns_of(tally_of((10, 100), (90, 99)), [none]) == [:sample_incomplete]
   expect concerns_of(tally_of((10, 100), (90, 100), waiting: 1), [none]) == [:windows_open]
   expect concerns_of(tally_of((0, 130), (0, 70)), [none], is_catching_up: true)
-    == [:unbalanced, :shops_behind, :catching_up, :too_few_outcomes]
+    == [:unbalanced, :shops_behind([0], 3_600_000_000_000), :catching_up, :too_few_outcomes]
 }
 
 test "a skewed shop is a concern as soon as it shows, just after the whole sample's imbalance" {
   counts = Tally { ..tally_of((0, 30), (0, 2)), excluded: 4, shares: [tally.Share { a: 30, b: 2 }] }
   expect concerns_of(counts)
-    == [:unbalanced, :shops_unbalanced, :too_many_excluded, :sample_incomplete]
+    == [:unbalanced, :shops_unbalanced([0]), :too_many_excluded(:overall), :sample_incomplete]
 }
 
 test "an empty group is a concern even where it passes the balance check" {

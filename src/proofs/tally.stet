@@ -125,6 +125,7 @@ pub proof fn shares_fit_totals(
   require counts.is_exact(standings, planned)
   require counts.is_exact_for_shops(standings, planned, shop_count)
   claim counts.has_possible_shares()
+  claim if shop_count > 0 { counts.has_last_exposure() }
   claim if shop_count > 0 {
     counts.shares.sum(share => share.converted) == counts.a.converted + counts.b.converted
   }

@@ -2,7 +2,6 @@
 import time
 import server/scenarios { move_clock, set_disk_fault }
 import /src/tests/harness { reconnect, restart, send, sign_in_everyone, with_server }
-import /src/verdict { Concern }
 import ./server_model { Event, Model }
 import ./stories { Step }
 
@@ -103,6 +102,17 @@ test "the model agrees when a new store's disk is already full" {
   _ = follow([:events_to_full_disk("norte", [stray])])
 }
 
+const all_reasons: List<Text> = [
+  "unbalanced",
+  "shops_unbalanced",
+  "too_many_excluded",
+  "sample_incomplete",
+  "windows_open",
+  "shops_behind",
+  "catching_up",
+  "too_few_outcomes",
+]
+
 // This would fail if the stories became too tame to tell anything.
 test "the stories reach each verdict and each reason" {
   set_time_limit(120s)
@@ -115,5 +125,5 @@ test "the stories reach each verdict and each reason" {
   expect results.split_text("OK ")
     .any(reply => reply.contains("winner") and reply.contains("shops="))
   expect results.contains("exposed while the sample was filling")
-  for concern in Concern.all { expect results.contains("reason {concern.name}") }
+  for reason in all_reasons { expect results.contains("reason {reason}: ") }
 }

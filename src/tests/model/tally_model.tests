@@ -7,6 +7,7 @@ import /src/outage { Outage }
 import /src/plan { Design, Plan, Split }
 import /src/state { State }
 import /src/tally { Group, Tally }
+import /src/verdict { Concern, Verdict }
 
 // The ranges are small so that shoppers overlap, times tie and orders land on a window's edges.
 type Person = Int where 0 <= it < 6
@@ -108,6 +109,16 @@ test "the tally matches the model, in any order of arrival and with events sent 
   expect actual(repeated, planned, now) == expected
 }
 
+// This doesn't say which limit on exclusions fails, since later shoppers can meet the first and
+// leave the second to be named.
+fn final_verdict(state: State) -> Verdict {
+  found = state.score("pickup", at_minute(20), no_outage).verdict
+  :withheld(concerns) = found else return found
+  :withheld(concerns.map(concern => {
+    if concern is :too_many_excluded(_) { Concern.too_many_excluded(:overall) } else { concern }
+  }))
+}
+
 type Crowd = Int where 0 <= it <= 100
 
 // The sample fills in the last minute that a log can have, so all of the log is from while it was
@@ -121,8 +132,8 @@ test "shoppers who come after the sample is full never clear a reason to withhol
   var state = after_log(log, planned)
   if state.score("pickup", at_minute(8), no_outage).counts.sample_size() >= planned { return }
   for i in 0..planned { add_event(edit state, 10 + i, Design.all[i % 2], 8) }
-  before = state.score("pickup", at_minute(20), no_outage).verdict
+  before = final_verdict(state)
 
   for i in 0..crowd { add_event(edit state, 100 + i, design, 9) }
-  expect state.score("pickup", at_minute(20), no_outage).verdict == before
+  expect final_verdict(state) == before
 }

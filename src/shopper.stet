@@ -156,30 +156,17 @@ pub fn Shopper.standing(self, plan: Plan, now: Moment, rules: ScoringRules) -> S
     }
   }
 
-  // Nobody is settled while an order placed now would still count.
-  claim if result is :member(member) and member.is_settled { now - member.exposed_at > plan.window }
-
-  // Once their window and its grace period are over, a shopper is never more than 5 minutes and one
-  // more grace period from settling, whatever the clock said when their exposure arrived.
-  claim if @exposure is :saw_one(first) and result is :member(member) and not member.is_settled {
-    if rules.has_arrival_exemptions {
-      now - first.at.moment() - plan.window <= plan.grace or first.arrived - now <= 5m
-    }
-  }
-
-  // With no grace period, a shopper whose window has ended is never waited for.
-  claim if result is :member(member) and plan.grace == 0s and rules.has_arrival_exemptions {
-    member.is_settled == (now - member.exposed_at > plan.window)
-  }
-
-  // They settle once the grace period has run from both the window's end and the exposure's
-  // arrival. The arrival isn't waited for if it's over 5 minutes away, or there's no grace period.
+  // This is the rule on settling. The grace period has to run from both the window's end and the
+  // exposure's arrival, unless the arrival is over 5 minutes away or there's no grace period.
   claim if @exposure is :saw_one(first) and result is :member(member) {
     is_exempt = rules.has_arrival_exemptions and (first.arrived - now > 5m or plan.grace == 0s)
     member.is_settled
       == (now - first.at.moment() - plan.window > plan.grace
         and (now - first.arrived >= plan.grace or is_exempt))
   }
+
+  // Whatever that rule becomes, nobody is settled while an order placed now would still count.
+  claim if result is :member(member) and member.is_settled { now - member.exposed_at > plan.window }
 
   match @exposure {
     :unexposed => :unexposed

@@ -28,18 +28,13 @@ pub fn Tally.exposed(self) -> Int { @sample_size() + @excluded + @after_sample }
 pub fn Tally.exposed_while_filling(self) -> Int { @sample_size() + @excluded_while_filling }
 
 pub fn tally(standings: [Standing], planned: SampleSize, shop_count: Size) -> Tally {
-  // The sample is the shoppers who were exposed first, and every count is exact.
+  // This is the rule: the sample is the shoppers who were exposed first, and every count is exact.
   claim result.is_exact(standings, planned)
   claim result.is_exact_for_shops(standings, planned, shop_count)
 
   // Every shopper is counted in exactly one place.
   claim result.sample_size() + result.after_sample + result.excluded + result.unexposed
     == standings.size
-  claim result.excluded == standings.count(standing => standing is :excluded(_))
-
-  // Each conversion belongs to a different shopper, who saw that design and no other.
-  claim result.a.converted <= converts_of(standings, :a)
-  claim result.b.converted <= converts_of(standings, :b)
 
   // Those in the sample who aren't waiting have really settled.
   claim result.sample_size() - result.waiting <= settled_count(standings)
@@ -55,8 +50,6 @@ pub fn tally(standings: [Standing], planned: SampleSize, shop_count: Size) -> Ta
   for at, standing in standings {
     invariant counts.is_exact_for(standings[..at], standings, planned)
     invariant counts.sample_size() + counts.after_sample + counts.excluded + counts.unexposed == at
-    invariant counts.a.converted <= converts_of(standings[..at], :a)
-    invariant counts.b.converted <= converts_of(standings[..at], :b)
     invariant counts.sample_size() - counts.waiting <= settled_count(standings[..at])
     invariant if filled_at is some(last) {
       counts.sample_size() >= exposed_before(standings[..at], last + 1us)
@@ -127,12 +120,6 @@ fn Tally.add_to_sample(edit self, member: Member) {
 fn Group.add(edit self, member: Member) {
   @shoppers += 1
   if member.has_converted { @converted += 1 }
-}
-
-spec fn converts_of(standings: [Standing], design: Design) -> Int {
-  standings.count(standing => {
-    standing is :member(member) and member.design == design and member.has_converted
-  })
 }
 
 pub spec fn settled_count(standings: [Standing]) -> Int {

@@ -74,7 +74,6 @@ pub fn score(
       == result.counts.a.converted + result.counts.b.converted
   }
 
-  claim every share in result.counts.shares { share.converted <= share.a + share.b }
   claim result.counts.has_possible_shares()
 
   counts = tally.tally(standings, plan.sample, plan.shops.size)

@@ -264,9 +264,7 @@ pub proof fn withholding_ignores_who_converted(
     first == second
   }
 
-  prove last_window_end(plan, one) == last_window_end(plan, other)
   prove skewed_shops(plan, one.shares) == skewed_shops(plan, other.shares)
-  prove failed_limit(one) == failed_limit(other)
   prove concerns(plan, one, rules, marks, is_catching_up)
     == concerns(plan, other, rules, marks, is_catching_up)
 }

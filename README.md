@@ -1,6 +1,6 @@
 # Checkout Experiment Scorekeeper
 
-A TCP server that compares two checkout designs, A and B. The shops' servers stream anonymous exposures and orders to it. Analysts read back the difference in conversion with its 95% range, or the reasons that it can't be trusted yet.
+This TCP server tells you which of two checkout designs, A or B, leads more shoppers to order. An analyst plans an experiment, and the shops' servers stream anonymous events that say which design each shopper saw and when they ordered. The analyst then reads the difference with its 95% range, or the reasons that it can't be trusted yet.
 
 ## Running it
 Build it with `stet release`, and start it with a random token for each client, as `name:token` pairs separated by commas:
@@ -46,127 +46,98 @@ A request is one line. Its reply is `OK`, or `ERR` and a word from [src/rejectio
 | Who | Request | Meaning |
 |-|-|-|
 | anyone | `AUTH token` | This has to come first. The reply is `OK shop` or `OK analyst`. |
-| analyst | `PLAN name split=50/50 sample=20000 window=24h grace=10m` | Starts an experiment, whose plan can never change. It may end with `shops=norte,sur` (see [Waiting for every shop](#waiting-for-every-shop)). |
-| analyst | `RESULT name` | Reads the verdict and the tallies. |
-| analyst | `CLOSE name` | Fixes the verdict for good, and refuses further events and reports. If the verdict would be withheld, the reply is `ERR withheld`, and nothing changes. |
-| analyst | `CLOSE name force` | Closes it regardless, which is how to abandon an experiment. A verdict that's withheld then stays so for good, with the reasons that applied at that moment. |
-| shop | `EXPOSURE name shopper A time` | The shopper saw design `A`, or `B`. |
-| shop | `ORDER name shopper time` | The shopper placed an order. |
-| shop | `SENT name time` | This shop has sent all of its events for the experiment that are dated at or before the time. |
+| analyst | `PLAN name split=50/50 sample=20000 window=24h grace=10m` | This starts an experiment, whose plan can never change. |
+| analyst | `RESULT name` | This reads the verdict and the tallies. |
+| analyst | `CLOSE name` | This fixes the verdict for good, and refuses further events and reports. If there's no verdict yet, it gets `ERR withheld`. |
+| analyst | `CLOSE name force` | This closes it regardless. A withheld verdict then stays so, with the same reasons. |
+| shop | `EXPOSURE name shopper A time` | This event says that the shopper saw design `A`, or `B`. |
+| shop | `ORDER name shopper time` | This event says that the shopper placed an order. |
+| shop | `SENT name time` | This report says that the shop has sent all of its events that are dated at or before the time. |
 
-A name or a shopper's ID is 1 to 64 ASCII letters, digits, `-`, `_` or `.`. A time is RFC 3339, with its offset.
+A name or a shopper's ID is 1 to 64 ASCII letters, digits, `-`, `_` or `.`. A time is RFC 3339, with its offset. It can't be before 2020, or more than 5 minutes ahead of the server's clock.
 
-An event or a report that's dated before `2020-01-01T00:00:00Z` gets `ERR old_time`, since it must come from a clock that was never set. One that's more than 5 minutes ahead of the server's clock gets `ERR future_time`. **A wrong date between those can't be noticed.** An exposure that's dated too early moves its shopper's window for good, and can change the winner.
-
-A shop needn't wait for one reply before it sends the next event, but it has to keep reading them. They come in order, and `OK` means that the event is on disk. Every request is safe to repeat, so after `ERR try_again` or a lost connection, send whatever wasn't confirmed again.
+A shop can stream events and reports without waiting for the replies, but it has to keep reading those. They come in order, and `OK` means that the event or report is on disk. Every request is safe to repeat, so after `ERR try_again` or a lost connection, send whatever wasn't confirmed again.
 
 ## How it scores
 - **The window** starts at a shopper's earliest exposure. They convert if they have an order in it, and both ends count.
-- **The sample** is the first `sample` shoppers by time of exposure, leaving out those who saw both designs. Later ones are only tallied, so waiting longer doesn't give chance another try.
-- **The grace period** is how long to wait after a window for events that are still on their way. Make it longer than your servers' worst delay. An exposure that arrives late also gets a grace period from its arrival, except while that arrival is more than 5 minutes ahead of the server's clock, as it is once a fast clock has been put right. So **setting the clock back can cut a late exposure's grace period short.** Its window, and the grace period after that, are still waited for. With `grace=0s`, a shopper whose window has ended is never waited for.
-- **After an outage,** shops need time to catch up. So an open experiment waits one whole grace period from the server's start, and from the last time that any event got `ERR try_again`. Every restart costs this wait, unless the plan has `grace=0s`. A shop that's slower still can change a verdict, so name the shops in the plan, or else check that they've all caught up before you close.
+- **The sample** is the first `sample` shoppers by time of exposure. Those who saw both designs are excluded. Later shoppers are only tallied, so waiting longer doesn't give chance another try.
+- **The grace period** is how long to wait for events that are still on their way, so make it longer than your servers' worst delay. It runs after each window, after a late exposure arrives, and after an outage, which is a restart or a failure to save a shop's request.
 - **The verdict** is `winner A` or `winner B` if the whole range is on that side of zero, and otherwise `inconclusive`. The range is Newcombe's interval for a difference of proportions.
 
-Until it can be trusted, the verdict is `withheld`, and the reply gives only the total of conversions, and not each design's. It has a `reason` line for each of these that applies, in this order:
+Until it can be trusted, the verdict is `withheld`, and the reply gives only the total of conversions. It has a `reason` line for each of these that applies, in this order. The last three are only given once the sample is full and its windows have closed.
 
 | Reason | Meaning |
 |-|-|
 | `unbalanced` | The groups don't fit the planned split (chi-square, p < 0.001). Look for a fault in assignment or logging. |
-| `shops_unbalanced` | A named shop's own groups are far from the planned split (chi-square above 20), so a difference between shops could pass for one between designs. The line names those shops. A shop is only checked once the split expects at least 5 of its shoppers in each design, and **a shop that serves just one design isn't checked.** |
-| `too_many_excluded` | More than a tenth of all exposed shoppers saw both designs. The exposed are the sample, the excluded, and those exposed after the sample. Or the sample is full, and more than a tenth of those who were exposed while it was filling saw both. They're the sample, and the excluded whose earliest exposure is no later than its last, to the microsecond. The line gives the first limit that fails. A shopper who was excluded before the second limit existed counts only toward the first. Look for a fault in assignment. |
+| `shops_unbalanced` | A named shop is skewed: its own groups are far from the split (chi-square above 20). A difference between shops could then pass for one between designs. |
+| `too_many_excluded` | More than a tenth of the exposed shoppers saw both designs, or more than a tenth of those exposed while the sample was filling did. Look for a fault in assignment. |
 | `sample_incomplete` | There are fewer shoppers than planned. |
-| `windows_open` | Some of the sample are still in their window or grace period, or were when it was closed. |
-| `shops_behind` | The sample is complete, but some of the plan's shops haven't reported through the end of its latest window. The line names them, and that time. |
-| `catching_up` | The sample is complete, but the wait after an outage isn't over, or wasn't when it was closed. While it's open, the line says when the wait ends. |
-| `too_few_outcomes` | The sample is complete, but at the overall rate a group expects fewer than 5 shoppers who order, or 5 who don't. Check that orders are being sent. |
-
-Two mistakes can name the wrong winner with no reason given:
-- **Lost orders.** Orders that are refused, never sent or sent under the wrong ID make their shoppers look as if they didn't convert. If that hits one design more, the other can win. So check the shops' `ERR` replies, `ordered_without_exposure` and each shop's `converted=`.
-- **A rollout before closing.** Showing one design to the other's shoppers excludes them, even long after their window, and the limits only notice when that's more than a tenth. So close the experiment first.
+| `windows_open` | Some of the sample are still in their window or grace period. |
+| `shops_behind` | A named shop hasn't reported through the end of the sample's latest window. |
+| `catching_up` | The grace period after an outage isn't over. |
+| `too_few_outcomes` | At the overall rate, a group expects fewer than 5 shoppers who order, or 5 who don't. Check that orders are being sent. |
 
 ## Waiting for every shop
-The server can't tell a quiet shop from one that's behind, unless the shop says so. To have the verdict wait for that, end the plan with 1 to 50 different names from SHOP_TOKENS, in any order:
+The server can't tell a quiet shop from one that's behind, unless the shop says so. To have the verdict wait for that, end the plan with 1 to 50 different names from SHOP_TOKENS:
 
-    PLAN pickup split=50/50 sample=200 window=1h grace=0s shops=norte,sur
+    PLAN delivery split=50/50 sample=200 window=1h grace=0s shops=norte,sur
 
-Any other list gets `ERR bad_shops`. Tokens with the same name are one shop, and a plan can still be repeated after one of its shops has lost its token. Events from a shop that it doesn't name get `ERR not_in_plan`.
+Only those shops may then send events. Each of them reports from time to time, even if it has no events:
 
-Each named shop then reports from time to time, even if it has no events:
+    SENT delivery 2026-11-02T13:00:00-06:00
 
-    SENT pickup 2026-11-02T13:00:00-06:00
+A shop with several servers or connections should only report a time once all of them have had their events confirmed up to it. Once anything on a connection has had `ERR try_again`, its reports get `ERR reconnect`. Connect again, resend whatever wasn't confirmed, and then report.
 
-- **A report is handled like an event.** It can be streamed among them, `OK` means that it's on disk, and it gets the same refusals. It gets `ERR not_in_plan` if the plan names no shops. `closed` comes before `not_in_plan`, and that before `old_time` or `future_time`.
-- **A shop's mark** is the latest time that it has reported, so an earlier report changes nothing. An event from before the mark still counts. If a shop has several servers or connections, it should only report a time once all of them have had their events confirmed up to it.
-- **A report can't overtake an event that wasn't saved.** Once anything on a connection has had `ERR try_again`, its reports get `ERR reconnect`, or `ERR try_again` while saves still fail. Its events are still taken. Connect again, resend whatever wasn't confirmed, and then report.
-- **A shop is behind** if it has no mark, or its mark is before the end of the latest window in the sample. That's judged afresh at each reading, since a later shopper may join the sample.
-
-If only norte has reported, RESULT says:
-
-    OK 10
-    verdict withheld
-    reason shops_behind: waiting for sur to report through 2026-11-02T19:00:00Z
-    plan split=50/50 sample=200 window=1h0m0s grace=0s shops=norte,sur
-    shoppers A=100 B=100
-    converted 40
-    excluded_saw_both 0
-    ordered_without_exposure 0
-    exposed_after_sample 0
-    shop norte A=100 B=100 converted=40 sent=2026-11-02T19:00:00Z
-    shop sur A=0 B=0 converted=0 sent=none
-
-Each `shop` line has that shop's own shoppers in the sample, how many of them converted, and its mark in UTC. A shopper belongs to the shop that sent their earliest exposure, and on a tie to the first in byte order. The line ends with `unbalanced` if its two counts fail the balance check. That hint only says where to look. It takes more to withhold the verdict for `shops_unbalanced`.
-
-`converted=` counts both designs together, and goes by the shopper's shop, whichever shop sent the order. It changes no verdict, so look at it yourself. Here sur's orders may have gone missing:
+RESULT gains a line for each shop. It has the shop's shoppers in the sample, how many of them converted, and its *mark*, which is the latest time that it has reported. Here sur's orders may have gone missing:
 
     shop norte A=60 B=60 converted=100 sent=2026-11-02T19:00:00Z
     shop sur A=40 B=40 converted=0 sent=2026-11-02T19:00:00Z
 
-The field is left out of every shop's line in two cases:
-- **The verdict is withheld,** since a shop that serves mostly one design would give that design's conversions away. It's still there if the `converted` line implies it: when nobody in the sample converted, everybody did, or they all belong to one shop.
-- **The experiment was closed by a release that didn't have the field,** since a closed experiment's reply never changes.
+The line ends with the hint `unbalanced` if its two counts fail the balance check. A withheld reply leaves `converted=` out where it could give a design's conversions away.
+
+[NOTES.md](NOTES.md) has the finer rules and the limits.
+
+## Warnings
+These can change a verdict, or name the wrong winner, with no reason given.
+- **Orders can be lost.** If they're refused, never sent or sent under the wrong ID, their shoppers seem not to have converted. So check the shops' `ERR` replies, `ordered_without_exposure` and each shop's `converted=`.
+- **A rollout before closing excludes shoppers.** Seeing the other design does so even long after their window, and that's only noticed above a tenth. So close the experiment first.
+- **A wrong date can't be noticed** if it's within the allowed range. An exposure that's dated too early moves its shopper's window for good.
+- **A shop may be slower than the grace period.** So name the shops in the plan, or else check that they've all caught up before you close.
+- **A milder skew withholds nothing, and a shop that serves just one design isn't checked.** So where shops convert at very different rates, the design that did worse in each of them can still win.
+- **Setting the server's clock back can cut a late exposure's grace period short.** Its window, and the grace period after that, are still waited for.
+- **After a crash, a data file that was cut short isn't refused,** as by a bad copy. The server starts without what was cut off.
+
+## Data from earlier releases
+The server opens the data of every earlier release. Take a backup before you upgrade, since an earlier release may refuse what a later one has written.
+- A closed experiment keeps its reply, so a rule that was added after its closing doesn't apply to it. Those rules are the wait after an outage, the limits on exclusions, each shop's `converted=`, the check for skewed shops, and the two cases in which a late exposure's arrival isn't waited for.
+- There's one exception. If the first release closed an experiment with windows open, upgrading rewords that reason's line.
+- A shopper whom an earlier release excluded without keeping their time counts only toward the first limit on exclusions, even if they're exposed again.
+- A stored event or report from before 2020 still counts, though it's refused if it's sent again.
 
 ## What's proved and what's tested
-The proofs cover every input, but they share three limits:
-- They're about the verdict and the numbers that the server works out. That RESULT prints those correctly, including the winner's letter, is only tested.
-- They don't rule out a crash or a request that never finishes.
-- They trust Stet's store to keep the data, and to say when a change is on disk.
+The proofs cover every input, and are about what the server works out, not how it's printed. They don't rule out a crash or a request that never finishes. They trust Stet's store to keep the data, and to say when a change is on disk.
 
-**Proved about events**
-- A well-formed event is taken exactly when its experiment is open, the plan names its shop or names none, it isn't from before 2020 or from the future, and the quotas allow it. It's then added to its own shopper's record, and nothing else changes. One that's refused changes nothing.
-- An event or a report only gets `OK` once it's recorded and saved. That every valid line of a stream is recorded, and gets `OK` if the save succeeds, is only tested.
-- Seeing the other design excludes a shopper. Otherwise they convert exactly when they have an order between their earliest exposure and the end of their window. That goes by the times that the shops wrote, to the nanosecond.
-- The order in which a shopper's events are taken, and repeats of them, make no difference to the shopper's design, shop, window or conversion, or to an excluded shopper's earliest exposure. They can affect when the grace period ends.
+**These are proved.**
+- Only a shop can send events and reports, and only in its own name. Only an analyst can plan, read or close an experiment.
+- A well-formed event or report is taken exactly when the rules and quotas allow it. It then changes only its own shopper or mark, and one that's refused changes nothing. Neither gets `OK` until it's saved, and no report is taken after `ERR try_again` on its connection.
+- A shopper who saw both designs is excluded. Any other converts exactly when they have an order in their window, to the nanosecond. The order in which their events arrive, and repeats of them, can only affect when their grace period ends.
+- A result is made from all of its experiment's shoppers and no others, and an open one is scored as of a moment during the request. The sample is the shoppers who were exposed first, and every count is exact. That includes each shop's counts, which go by who sent each shopper's earliest exposure, and add up to the totals.
+- A shopper is waited for exactly as long as the rules on the grace period say. Every failure to save a shop's requests is noted as an outage.
+- A verdict is given exactly when none of the eight reasons applies, and otherwise the reasons are just those that do. Both chi-square checks agree with Pearson's formula for any plan.
+- A winner converted a larger share of its group, and the whole range is on its side. The rates and their difference are right to the nearest hundredth of a point.
+- A withheld reply is the same, byte for byte, whichever of the exposed shoppers ordered, so long as the same number of the sample converted. The total can still tell something (see NOTES.md).
+- Closing keeps the result that the experiment had at that moment, whatever happens later. Only a request that says `force` can close one without a verdict.
+- A plan never changes, an excluded shopper stays excluded, a recorded event is never forgotten, a mark never goes back, and a closed experiment never changes. These are also checked on each write.
 
-**Proved about shops**
-- A well-formed report is taken exactly when its experiment is open, the plan names its shop, it isn't from before 2020 or from the future, and nothing on its connection has had `ERR try_again`. The shop's mark is then the later of that time and its old mark, and nothing else changes. One that's refused changes nothing.
-- No verdict is given until every shop that the plan names has a mark at or after the end of every window in the sample, to the nanosecond. Which shops and what time the reason's line names are only tested.
-- A shopper belongs to the shop that sent their earliest exposure, and on a tie to the first in the plan's sorted list. Each shop's counts are exact, and they add up to the groups' sizes. The `unbalanced` hint on its line is only tested.
-- Each shop's conversions are exactly those of its own shoppers in the sample. They add up to the sample's conversions, and are never more than the shop's shoppers.
+**These are only tested.**
+- Parsing requests, matching tokens, and printing replies are only tested. That includes the winner's letter, a shop's `unbalanced` hint, and which shops, time or limit a reason names.
+- So is that each valid line of a stream is recorded and gets `OK`, that a plain CLOSE gets `OK` whenever there's a verdict, and that its `OK` means closed.
+- So is the timing: that a result waits for events that are being saved, that a start counts as an outage, when each outage is dated, and that a busy server never takes a real arrival for one from a fast clock.
+- The ends of the range are compared with Newcombe's published table and a slow search, and the balance check's limit with the textbook p-value.
+- Every reply of the whole server is compared with a [plain model](src/tests/model/server_model.tests), through restarts, a full disk, a fast clock, and late, misdated or repeated events. The model takes the range from the real code.
+- Other tests cover crashes, disk faults, low memory, the limits on a connection, clients that act at once, and upgrades from each earlier release.
 
-**Proved about results**
-- A result is made from all of its experiment's shoppers and no others, by its own plan. An open experiment is scored as of a moment during the request, from data that's read no earlier. That this waits for events that are still being saved is only tested.
-- A shopper who saw one design is in the sample unless the planned number were exposed in an earlier microsecond. Each group's size and conversions are exact, and so is every other tally.
-- A verdict is given exactly when the sample is full, all of it has had its window and grace period, no named shop is behind, the groups pass the balance check, no named shop fails its own check, both limits on exclusions hold, no wait after an outage is running and there are enough outcomes. Otherwise the reasons are just those that apply. The shops' check, the limits on exclusions and the wait don't apply to an experiment that was closed before they existed. Which shops and which limit a reason's line names are only tested.
-- In an open experiment, a shopper is waited for exactly until a grace period has run from both their window's end and their exposure's arrival. The arrival is left out just when it's more than 5 minutes ahead of the time that's scored at, or there's no grace period. That a busy server never mistakes a real arrival for such a one is only tested.
-- An open experiment has no verdict until a whole grace period after the latest outage that the server has noted, and it notes one whenever a batch of events can't be saved. That it notes its own start, and the times that it gives them, are only tested.
-- For any plan, the groups pass the balance check exactly when Pearson's chi-square is at most 10.828. So among 10,000 shoppers or more, a group that's 2 points off its planned share fails. A shop fails its own check exactly when it has shoppers in both designs, the split expects at least 5 in each, and its chi-square is above 20.
-- A winner converted a larger share of its group than the other design, and the whole range is on its side. The rates and their difference are right to the nearest hundredth of a point.
-- A plain CLOSE that closes an experiment leaves it with a verdict. An experiment is only closed by force if the request said `force`. That a plain CLOSE gets `OK` whenever there's a verdict, and that `OK` means it's closed, are only tested.
-- Closing, by force or not, keeps the result that the experiment had at that moment. It stays the same as the clock moves, outages happen and other experiments change.
-- A withheld reply is the same, byte for byte, whichever of the exposed shoppers placed the orders, so long as the same number of the sample converted. That's about one reply, and the total can still tell something (see NOTES.md).
+To check it all, run `stet prove --thorough` and then `stet test --thorough --scripts`.
 
-**Proved of every request, and checked again on each write**
-- A plan never changes, an excluded shopper stays excluded, a recorded event is never forgotten, a mark never goes back, and a closed experiment never changes.
-
-**Proved about access**
-- Only a shop can send events and reports, and only in the name that it signed in with. Only an analyst can plan, read or close an experiment. Matching a token to its role and name is only tested.
-
-**Only tested**
-- The ends of the range are compared with Newcombe's published table, and with a slow search for groups of any size. That 10.828 means p < 0.001 is compared with the textbook p-value.
-- Parsing requests, printing replies, and running each request on the right experiment by the right clock. Every reply of the whole server is compared with a plain model, over two experiments with three shops, their reports, closings, restarts, a full disk, a server clock that's briefly fast, and events that are late, misdated, repeated or refused. The model takes the range from the real code.
-- Sign-in, the limits on a connection, clients acting at once, and that confirmed events, reports, plans and closings survive crashes, are tested on the whole server. So are disk faults, reading and closing while events stream in, and a RESULT or a CLOSE that runs out of memory.
-- Upgrading the plans and shoppers that an earlier release saved, and that an experiment that it closed keeps its reply, with or without shops.
-
-slow/largest.sh runs the largest experiment, with 3 million shoppers. At that size, one machine took about 60,000 events a second, kept them in about 300 MB of memory, answered RESULT in 0.4 s and restarted in 3 s.
-
-slow/largest_with_shops.sh runs it with 50 shops, whose names have the longest size. With all 50 streaming at once, a 4-core machine took about 24,000 events a second, kept them in about 165 MB of memory (240 MB while scoring), answered RESULT in 0.2 s and restarted in 2.4 s. Streams that run at once are slower whether or not the plan names shops: over one connection, that plan took about 85,000 events a second.
+## Size and speed
+The two scripts in slow/ run the largest experiment, which has 3 million shoppers. On one machine, the server took about 60,000 events a second, kept them in about 300 MB, answered RESULT in 0.4 s and restarted in 3 s. Streams that run at once are slower, and with 50 shops it took about 24,000 events a second.
